@@ -1,0 +1,82 @@
+// Reads OpenTelemetry's JSON encoding of traces (OTLP/JSON).
+import json { Node }
+import ./span { Interval, Kind, Nanos, Span }
+
+// The attributes that can say whose clock timed a span, the best first.
+const host_keys = ["host.name", "host.id", "k8s.node.name", "k8s.pod.name", "service.instance.id"]
+
+pub fn read_spans(document: Node) -> List<Span> {
+  var spans = List<Span>()
+  for group in document.at("resourceSpans").items() {
+    attributes = text_attributes(group.at("resource").at("attributes"))
+    service = attributes.get("service.name") else "unknown"
+    host = host_keys.filter_map(key => attributes.get(key)).first() else service
+    for scope in items_if_any(group.at("scopeSpans")) {
+      for node in items_if_any(scope.at("spans")) { spans.push(read_span(node, service, host)) }
+    }
+  }
+
+  spans
+}
+
+fn read_span(node: Node, service: Str, host: Str) -> Span {
+  start = read_time(node.at("startTimeUnixNano"))
+  end_node = node.at("endTimeUnixNano")
+  end = if end_node.has_value() { read_time(end_node) } else { none }
+  status = node.at("status").at("code")
+  Span {
+    trace_id: node.at("traceId").text(),
+    id: node.at("spanId").text(),
+    parent_id: read_parent_id(node.at("parentSpanId")),
+    name: node.at("name").opt_text() else "",
+    service,
+    host,
+    time: Interval { start, end: max(start, end else start) },
+    kind: read_kind(node.at("kind")),
+    has_failed: status.as_int() == 2 or status.as_text() == "STATUS_CODE_ERROR",
+    has_bad_end: not (end is some(time) and time >= start),
+  }
+}
+
+// The encoding leaves out a list that's empty.
+fn items_if_any(list: Node) -> json.Items {
+  if list.has_value() { list.items() } else { json.no_items }
+}
+
+fn text_attributes(list: Node) -> Map<Text, Text> {
+  var attributes = Map<Text, Text>()
+  for attribute in items_if_any(list) {
+    if attribute.at("value").at("stringValue").opt_text() is some(value) and not value.is_empty() {
+      attributes[attribute.at("key").text()] = value
+    }
+  }
+
+  attributes
+}
+
+// A 64-bit number may be written with or without quotes.
+fn read_time(node: Node) -> Nanos {
+  digits = node.as_text() else return node.u64()
+  digits.to_u64() else fail node.error("must be a whole number of nanoseconds")
+}
+
+// Exporters write a root's parent as nothing, as an empty text or as zeros.
+fn read_parent_id(node: Node) -> Text? {
+  id = try node.opt_text()
+  if id.trim_chars("0").is_empty() { none } else { id }
+}
+
+// The standard writes a kind as its number, but some tools write its name.
+fn read_kind(node: Node) -> Kind { kind_of(node.as_int(), node.as_text() else "") }
+
+table kind_of(number: Int?, name: Str) -> Kind {
+  some(2) | _                    => :server
+  some(3) | _                    => :client
+  some(4) | _                    => :producer
+  some(5) | _                    => :consumer
+  _       | "SPAN_KIND_SERVER"   => :server
+  _       | "SPAN_KIND_CLIENT"   => :client
+  _       | "SPAN_KIND_PRODUCER" => :producer
+  _       | "SPAN_KIND_CONSUMER" => :consumer
+  _       | _                    => :internal
+}

@@ -1,0 +1,66 @@
+// Reads one span that has these members, from a resource that has these attributes.
+fn read_one(members: Str, attributes: Str = "") -> Span {
+  resource = `"resource":{"attributes":[` + attributes + "]}"
+  scopes = `"scopeSpans":[{},{"spans":[{"traceId":"t","spanId":"a",` + members + "}]}]"
+  document = json.parse(`{"resourceSpans":[{` + resource + "," + scopes + "}]}")
+  read_spans(document.root())[0]
+}
+
+fn attribute(key: Str, value: Str) -> Text {
+  `{"key":"` + key + `","value":{"stringValue":"` + value + `"}}`
+}
+
+const times = `"startTimeUnixNano":"5","endTimeUnixNano":"9"`
+
+test "a span is read to the nanosecond" {
+  members = `"parentSpanId":"b","name":"GET /","kind":2,"status":{"code":2},`
+    + `"startTimeUnixNano":"1799215200000000001","endTimeUnixNano":1799215209000000003`
+  attributes = attribute("service.name", "web") + "," + attribute("host.name", "web-1")
+  expect read_one(members, attributes) == Span {
+    trace_id: "t",
+    id: "a",
+    parent_id: "b",
+    name: "GET /",
+    service: "web",
+    host: "web-1",
+    time: Interval { start: 1799215200000000001, end: 1799215209000000003 },
+    kind: :server,
+    has_failed: true,
+  }
+}
+
+test "kinds and statuses are read by number or by name" {
+  (number, kind) = each(
+    (1, Kind.internal),
+    (2, Kind.server),
+    (3, Kind.client),
+    (4, Kind.producer),
+    (5, Kind.consumer),
+  )
+  expect read_one(times + `,"kind":` + "{number}").kind == kind
+  expect read_one(times + `,"kind":"SPAN_KIND_` + kind.name.upper_ascii() + `"`).kind == kind
+  expect read_one(times + `,"status":{"code":"STATUS_CODE_ERROR"}`).has_failed
+  expect not read_one(times + `,"status":{"code":1}`).has_failed
+}
+
+test "a root's parent may be left out, empty or zeros" {
+  parent = each("", `,"parentSpanId":""`, `,"parentSpanId":"0000000000000000"`)
+  expect read_one(times + parent).parent_id is none
+}
+
+test "without a host's name, the next best attribute says whose clock it is" {
+  service = attribute("service.name", "web")
+  expect read_one(times, service + "," + attribute("k8s.pod.name", "web-x")).host == "web-x"
+  expect read_one(times, service).host == "web"
+}
+
+test "a span with no usable end is kept, with no length" {
+  unfinished = read_one(`"startTimeUnixNano":"5"` + each("", `,"endTimeUnixNano":"4"`))
+  expect unfinished.has_bad_end and unfinished.time == Interval { start: 5, end: 5 }
+  expect not read_one(`"startTimeUnixNano":"5","endTimeUnixNano":"5"`).has_bad_end
+}
+
+test "a start that isn't a time is refused" {
+  start = each(`"soon"`, `"-1"`, "-1", "1.5", "null", `"18446744073709551616"`)
+  expect read_one(`"startTimeUnixNano":` + start) fails json.Error { .. }
+}

@@ -1,0 +1,28 @@
+// A span, which is one timed piece of work, and the intervals that time is measured in.
+
+// A time since 1970, or a length of time. Recorded times nearly fill 64 bits, and corrections add
+// up along a chain of hosts, so this is wider.
+pub type Nanos = i128
+
+// The time from `start` up to, but not including, `end`.
+pub data Interval { start: Nanos, end: Nanos } where start <= end
+
+pub fn Interval.length(self) -> Nanos { @end - @start }
+
+// A span's part in a call, as OpenTelemetry names it. A server answers a client, which waits for
+// it. A consumer handles a message, and nobody waits for that.
+pub type Kind = internal | server | client | producer | consumer
+
+pub data Span {
+  trace_id: Text = "",
+  id: Text,
+  parent_id: Text? = none,
+  name: Text,
+  service: Text,
+  host: Text,
+  time: Interval,
+  kind: Kind = :internal,
+  has_failed: Bool = false,
+  // The recorded end was missing or before the start, so `time` has no length.
+  has_bad_end: Bool = false,
+}
