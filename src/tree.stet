@@ -1,0 +1,117 @@
+// Works out which span is whose child, and the order of the waterfall's rows. A span is named by
+// its index in the list that the tree was made from.
+import graph { Graph }
+import ./span { Span }
+
+// What a span hangs from. Any case but `span` puts it at the top level.
+pub type Parent =
+  | span(Size)
+  // It names no parent.
+  | root
+  // It names a parent that isn't in the trace.
+  | missing
+  // It's its own ancestor, and the loop was cut here.
+  | circular
+
+pub data Row { span: Size, depth: Size }
+
+pub data Tree {
+  parents: List<Parent>,
+  // Each span's children, the earliest first.
+  children: List<List<Size>>,
+  // Each span comes just before its descendants, and the request comes first.
+  rows: List<Row>,
+}
+
+pub fn Tree.of(spans: [Span]) -> Tree {
+  // Every span has exactly one row, whatever has become of its parent.
+  claim every index in 0..spans.size { result.rows.count(row => row.span == index) == 1 }
+
+  parents = find_parents(spans)
+  indexes: List<Size> = List.filled_by(spans.size, index => index)
+  by_start = indexes.sorted_by(index => spans[index].time.start)
+  var children = List.filled(spans.size, List<Size>())
+  for index in by_start {
+    if parents[index] is :span(parent) { children[parent].push(index) }
+  }
+
+  tops = indexes.sorted_by(index => precedence(spans[index], parents[index], index))
+  Tree { parents, children, rows: outline(children, tops) }
+}
+
+// The span whose duration is to be explained.
+pub fn Tree.request(self) -> Size { @rows[0].span }
+
+pub fn Tree.parent_of(self, index: Size) -> Size? {
+  if @parents[index] is :span(parent) { parent } else { none }
+}
+
+// The longest root comes first, or if there's no root, the longest span with no known parent. This
+// mustn't depend on when spans start, or correcting the clocks could change which is the request.
+fn precedence(span: Span, parent: Parent, index: Size) -> (Int, i128, Size) {
+  rank = match parent {
+    :root => 0
+    :missing | :circular => 1
+    :span(_) => 2
+  }
+
+  (rank, -span.time.length(), index)
+}
+
+// If several spans have one id, the first of them gets the children.
+pub fn index_by_id(spans: [Span]) -> Map<Text, Size> {
+  var indexes = Map<Text, Size>()
+  for index, span in spans { _ = indexes.get_or_insert(span.id, index) }
+  indexes
+}
+
+fn find_parents(spans: [Span]) -> List<Parent> {
+  indexes = index_by_id(spans)
+  var parents = spans.map(span => {
+    id = span.parent_id else return Parent.root
+    Parent.span(indexes.get(id) else return Parent.missing)
+  })
+
+  links = Graph.of(parents, (edit edges, parent) => if parent is :span(index) { edges.add(index) })
+  components = links.strongly_connected_components()
+  for members in components.to_lists() {
+    longest = members.min_by(index => (-spans[index].time.length(), index)) else continue
+    if links.is_on_cycle(components, longest) { parents[longest] = :circular }
+  }
+
+  parents
+}
+
+// Lists each of `tops` that has no row yet, followed by its descendants. It keeps its own stack,
+// since a trace can be nested to any depth.
+fn outline(children: [List<Size>], tops: [Size]) -> List<Row> {
+  claim every top in tops { result.count(row => row.span == top) == 1 }
+
+  var rows = List<Row>(), has_row = List.filled(children.size, false)
+  for done, top in tops {
+    invariant marks_rows(has_row, rows)
+    invariant every earlier in tops[..done] { earlier < has_row.size and has_row[earlier] }
+
+    var pending: List<Row> = [Row { span: top, depth: 0 }]
+    while pending.pop() is some(row) {
+      invariant marks_rows(has_row, rows)
+      invariant every earlier in tops[..done] { earlier < has_row.size and has_row[earlier] }
+      invariant (top < has_row.size and has_row[top]) or pending == [Row { span: top, depth: 0 }]
+
+      if has_row[row.span] { continue }
+      has_row[row.span] = true
+      rows.push(row)
+      for child in reverse children[row.span] {
+        pending.push(Row { span: child, depth: row.depth + 1 })
+      }
+    }
+  }
+
+  rows
+}
+
+spec fn marks_rows(has_row: [Bool], rows: [Row]) -> Bool {
+  every index in 0..has_row.size {
+    rows.count(row => row.span == index) == if has_row[index] { 1 } else { 0 }
+  }
+}
