@@ -1,0 +1,112 @@
+// Finds the critical path: for each moment of a request, the one span that was being waited for.
+import ./span { Interval, Nanos, Span }
+import ./tree { Tree }
+
+// A stretch of time during which the request was waiting for one span's own work.
+pub data Piece { span: Size, time: Interval }
+
+// Tracers often end a span just after its caller has gone on, so a child still counts as finished
+// if no more than one part in this many of it is left.
+const overrun_tolerance = 100
+
+// A span that the walk is inside. The walk leaves it at `floor`, and has yet to visit `waits`.
+data Visit { span: Size, floor: Nanos, waits: List<Size> }
+
+// Returns the pieces in order of time. It walks backward from the request's finish, into each child
+// that was waited for. Whatever time no such child covers is the span's own.
+pub fn find_path(spans: [Span], family: Tree, request: Size) -> List<Piece> {
+  claim result.sum(piece => piece.time.end - piece.time.start) == spans[request].time.length()
+  claim tiles(result, spans[request].time.start, spans[request].time.end)
+  claim every piece in result { is_during_its_span(piece, spans) }
+
+  whole = spans[request].time
+  var pieces = List<Piece>(), now = whole.end
+  var visits: List<Visit> = [
+    Visit { span: request, floor: whole.start, waits: awaited_children(spans, family, request) },
+  ]
+
+  while now > whole.start {
+    invariant whole.start <= now <= whole.end
+    invariant pieces.sum(piece => piece.time.end - piece.time.start) == whole.end - now
+    invariant tiles_backward(pieces, now, whole.end)
+    invariant every piece in pieces { is_during_its_span(piece, spans) }
+    invariant every visit in visits {
+      visit.span < spans.size
+        and max(whole.start, spans[visit.span].time.start) <= visit.floor
+        and now <= spans[visit.span].time.end
+    }
+
+    var visit = visits.pop() else panic("the request's visit lasts until its start")
+    child = visit.waits.pop()
+    own_start = if child is some(index) {
+      max(spans[index].time.end, visit.floor)
+    } else {
+      visit.floor
+    }
+
+    if own_start < now {
+      pieces.push(Piece { span: visit.span, time: Interval { start: own_start, end: now } })
+      now = own_start
+    }
+
+    if child is some(index) and now > visit.floor {
+      floor = max(spans[index].time.start, visit.floor)
+      visits.push(visit)
+      visits.push(Visit { span: index, floor, waits: awaited_children(spans, family, index) })
+    }
+  }
+
+  pieces.reversed()
+}
+
+// Returns the children that held this span up, the earliest first. The last is the last to finish,
+// and each other is the last to finish before the next one started.
+fn awaited_children(spans: [Span], family: Tree, parent: Size) -> List<Size> {
+  var awaited = List<Size>(), resumed = spans[parent].time.end
+  for child in reverse family.children[parent].sorted_by(index => finish_order(spans[index])) {
+    time = spans[child].time
+    if not can_hold_up(spans[child]) or time.start >= resumed { continue }
+    was_given_up_on = awaited.is_empty() and may_give_up(spans[parent])
+    if has_finished_by(time, resumed) or was_given_up_on {
+      awaited.push(child)
+      resumed = time.start
+    }
+  }
+
+  awaited.reversed()
+}
+
+// Of two children that finish together, the one that started first was waited for longer.
+fn finish_order(span: Span) -> (Nanos, Nanos) { (span.time.end, span.time.length()) }
+
+fn can_hold_up(child: Span) -> Bool { child.kind is not :consumer and child.time.length() > 0 }
+
+// Returns whether a span may have been waiting for a child that outlived it, as at a timeout.
+fn may_give_up(parent: Span) -> Bool { parent.kind is :client or parent.has_failed }
+
+fn has_finished_by(time: Interval, moment: Nanos) -> Bool {
+  time.end - moment <= time.length() / overrun_tolerance
+}
+
+// The pieces run from `start` to `end`, each beginning just where the one before it ends.
+spec fn tiles(pieces: [Piece], start: Int, end: Int) -> Bool {
+  if pieces.is_empty() { return start == end }
+  pieces[0].time.start == start
+    and pieces[pieces.size - 1].time.end == end
+    and every at in 1..pieces.size { pieces[at - 1].time.end == pieces[at].time.start }
+}
+
+spec fn tiles_backward(pieces: [Piece], start: Int, end: Int) -> Bool {
+  if pieces.is_empty() { return start == end }
+  pieces[0].time.end == end
+    and pieces[pieces.size - 1].time.start == start
+    and every at in 1..pieces.size { pieces[at - 1].time.start == pieces[at].time.end }
+}
+
+spec fn is_during_its_span(piece: Piece, spans: [Span]) -> Bool {
+  piece.span < spans.size
+    and spans[piece.span].time.start
+      <= piece.time.start
+      < piece.time.end
+      <= spans[piece.span].time.end
+}

@@ -1,0 +1,101 @@
+import ./samples { Sketch, from_sketches, sample }
+
+fn path_of(spans: [Span]) -> Text {
+  family = Tree.of(spans)
+  pieces = find_path(spans, family, family.request())
+  pieces.map(piece => "{spans[piece.span].id} {piece.time.start}-{piece.time.end}").join(", ")
+}
+
+test "calls made one after another are all on the path, with the gaps between them" {
+  spans = [sample("r", "", 0, 100), sample("a", "r", 10, 40), sample("b", "r", 40, 90)]
+  expect path_of(spans) == "r 0-10, a 10-40, b 40-90, r 90-100"
+}
+
+test "of calls made side by side, only the last to finish is on the path" {
+  spans = [
+    sample("r", "", 0, 100),
+    sample("quick", "r", 10, 50),
+    sample("slow", "r", 12, 90),
+    sample("tied", "r", 14, 90),
+    sample("query", "slow", 20, 80),
+  ]
+  expect path_of(spans) == "r 0-12, slow 12-20, query 20-80, slow 80-90, r 90-100"
+}
+
+test "work that the request finished without isn't on the path" {
+  root = sample("r", "", 0, 100)
+  expect path_of([root, sample("mail", "r", 10, 500), sample("a", "r", 5, 50)])
+    == "r 0-5, a 5-50, r 50-100"
+  expect path_of([root, sample("job", "r", 10, 90, kind: :consumer)]) == "r 0-100"
+  expect path_of([root, sample("lost", "gone", 10, 90)]) == "r 0-100"
+}
+
+test "a call that timed out is followed into what the server was doing until then" {
+  caller = each(sample("r", "", 0, 100, kind: :client), Span {
+    ..sample("r", "", 0, 100),
+    has_failed: true,
+  })
+
+  spans = [
+    caller,
+    sample("server", "r", 10, 500),
+    sample("query", "server", 20, 400),
+    sample("afterward", "server", 410, 490),
+  ]
+  expect path_of(spans) == "r 0-10, server 10-20, query 20-100"
+}
+
+test "a call may overrun the next by a hundredth of its length, and no more" {
+  root = sample("r", "", 0, 200)
+  next = sample("b", "r", 100, 200)
+  expect path_of([root, sample("a", "r", 1, 101), next]) == "r 0-1, a 1-100, b 100-200"
+  expect path_of([root, sample("a", "r", 2, 101), next]) == "r 0-100, b 100-200"
+}
+
+test "a child that starts before the request counts only from the request's start" {
+  expect path_of([sample("r", "", 10, 100), sample("a", "r", 0, 50)]) == "a 10-50, r 50-100"
+}
+
+test "spans with no length don't break up the path" {
+  expect path_of([sample("r", "", 0, 9), sample("a", "r", 4, 4)]) == "r 0-9"
+  expect path_of([sample("r", "", 5, 5), sample("a", "r", 0, 9)]) == ""
+}
+
+// Returns the span that's being waited for at one tick, by searching down from `parent`. Generated
+// spans are too short for any overrun to be tolerated.
+fn waited_for(spans: [Span], parent: Size, tick: Int) -> Size {
+  var deadline = spans[parent].time.end
+  var accepts_unfinished = spans[parent].kind is :client or spans[parent].has_failed
+  loop {
+    var last: Size? = none
+    for index, child in spans {
+      if child.parent_id != spans[parent].id or child.kind is :consumer { continue }
+      (start, end) = (child.time.start, child.time.end)
+      if start == end or start >= deadline or (end > deadline and not accepts_unfinished) {
+        continue
+      }
+
+      if last is some(best) and (end, -start) < (spans[best].time.end, -spans[best].time.start) {
+        continue
+      }
+
+      last = index
+    }
+
+    found = last else return parent
+    if tick >= spans[found].time.end { return parent }
+    if tick >= spans[found].time.start { return waited_for(spans, found, tick) }
+    (deadline, accepts_unfinished) = (spans[found].time.start, false)
+  }
+}
+
+test "each tick is blamed on the span that a plain search finds" (sketches: List<Sketch>) {
+  spans = from_sketches(sketches)
+  var blamed = List<Size>()
+  for piece in find_path(spans, Tree.of(spans), 0) {
+    blamed.grow_by(Size(piece.time.length()), piece.span)
+  }
+
+  expected: List<Size> = List.filled_by(65, tick => waited_for(spans, 0, 5 + tick))
+  expect blamed == expected
+}
