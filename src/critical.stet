@@ -59,6 +59,15 @@ pub fn find_path(spans: [Span], family: Tree, request: Size) -> List<Piece> {
   pieces.reversed()
 }
 
+// Returns the part of a path that's inside `window`, with the pieces at its edges cut to fit.
+pub fn within(path: [Piece], window: Interval) -> List<Piece> {
+  first = path.partition_point(piece => piece.time.end <= window.start)
+  count = path[first..].partition_point(piece => piece.time.start < window.end)
+  path[first..first + count].filter_map(piece => {
+    Piece { span: piece.span, time: try piece.time.overlap(window) }
+  })
+}
+
 // Returns the children that held this span up, the earliest first. The last is the last to finish,
 // and each other is the last to finish before the next one started.
 fn awaited_children(spans: [Span], family: Tree, parent: Size) -> List<Size> {

@@ -9,6 +9,12 @@ pub data Interval { start: Nanos, end: Nanos } where start <= end
 
 pub fn Interval.length(self) -> Nanos { @end - @start }
 
+// Returns the time that's in both intervals, if there is any.
+pub fn Interval.overlap(self, other: Interval) -> Interval? {
+  (start, end) = (max(@start, other.start), min(@end, other.end))
+  if start < end { Interval { start, end } } else { none }
+}
+
 // A span's part in a call, as OpenTelemetry names it. A server answers a client, which waits for
 // it. A consumer handles a message, and nobody waits for that.
 pub type Kind = internal | server | client | producer | consumer
