@@ -1,0 +1,68 @@
+fn limit(leader: Size, follower: Size, gap: Int) -> Limit { Limit { leader, follower, gap } }
+
+test "a host moves just far enough, in either direction" {
+  expect solve(2, [limit(0, 1, 30), limit(0, 1, 50), limit(1, 0, -80)]) == [0, 50]
+  expect solve(2, [limit(1, 0, 30)]) == [0, -30]
+  expect solve(2, [limit(0, 1, -5), limit(1, 0, -5)]) == [0, 0]
+}
+
+test "a host drags along those that would otherwise fall behind it" {
+  expect solve(4, [limit(1, 2, -10), limit(1, 3, -90), limit(0, 1, 50)]) == [0, 50, 40, 0]
+}
+
+test "a limit that conflicts with earlier ones has no effect" {
+  expect solve(3, [limit(0, 1, 5), limit(1, 2, 5), limit(2, 0, -9)]) == [0, 5, 10]
+  expect solve(2, [limit(1, 0, -20), limit(0, 1, 21)]) == [0, 0]
+  expect solve(2, [limit(1, 1, 7)]) == [0, 0]
+}
+
+const model_hosts = 5
+
+type Host = Int where 0 <= it < model_hosts
+type Gap = Int where -12 <= it <= 8
+
+// Returns, for each two hosts, the largest gap that the limits imply (by Floyd and Warshall).
+fn implied_gaps(limits: [Limit]) -> List<List<Nanos?>> {
+  var gaps = List.filled(model_hosts, List<Nanos?>.filled(model_hosts, none))
+  for host in 0..model_hosts { gaps[host][host] = 0 }
+  for given in limits {
+    edit known = gaps[given.leader][given.follower]
+    known = max(given.gap, known else given.gap)
+  }
+
+  for via in 0..model_hosts {
+    for from in 0..model_hosts {
+      for to in 0..model_hosts {
+        total = (gaps[from][via] else continue) + (gaps[via][to] else continue)
+        gaps[from][to] = max(total, gaps[from][to] else total)
+      }
+    }
+  }
+
+  gaps
+}
+
+fn plain_solve(limits: [Limit]) -> List<Nanos> {
+  var accepted = List<Limit>(), shifts: List<Nanos> = [0]
+  for next in limits {
+    gaps = implied_gaps(accepted + [next])
+    if (every host in 0..model_hosts { gaps[host][host] == 0 }) { accepted.push(next) }
+  }
+
+  for host in 1..model_hosts {
+    gaps = implied_gaps(accepted)
+    var shift: Nanos = 0
+    if gaps[0][host] is some(least) { shift = max(shift, least) }
+    if gaps[host][0] is some(least) { shift = min(shift, -least) }
+    accepted.push(Limit { leader: 0, follower: host, gap: shift })
+    accepted.push(Limit { leader: host, follower: 0, gap: -shift })
+    shifts.push(shift)
+  }
+
+  shifts
+}
+
+test "the shifts are those of a plain solver" (given: List<(Host, Host, Gap)>) {
+  limits = given.map(((leader, follower, gap)) => limit(leader, follower, gap))
+  expect solve(model_hosts, limits) == plain_solve(limits)
+}
