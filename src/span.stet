@@ -15,6 +15,11 @@ pub fn Interval.overlap(self, other: Interval) -> Interval? {
   if start < end { Interval { start, end } } else { none }
 }
 
+// Returns the shortest interval that covers both.
+pub fn Interval.joined(self, other: Interval) -> Interval {
+  Interval { start: min(@start, other.start), end: max(@end, other.end) }
+}
+
 // A span's part in a call, as OpenTelemetry names it. A server answers a client, which waits for
 // it. A consumer handles a message, and nobody waits for that.
 pub type Kind = internal | server | client | producer | consumer

@@ -1,0 +1,99 @@
+// All that the viewer knows about one trace, which is worked out once when it's opened.
+import ./clocks { Shifts }
+import ./critical { Piece }
+import ./problems { Problem }
+import ./shares { Share }
+import ./span { Interval, Nanos, Span }
+import ./tree { Tree }
+
+// What one span has to do with the critical path.
+pub data Involvement {
+  // When the path is in this span's own work, in order of time.
+  own: List<Interval> = [],
+  // When the path is in this span or in a descendant. It's none for a span that's off the path.
+  reach: Interval? = none,
+}
+
+pub fn Involvement.own_time(self) -> Nanos { @own.sum(time => time.length()) }
+
+// A trace as one set of clocks tells it.
+pub type Timeline {
+  pub readonly spans: List<Span>,
+  pub readonly family: Tree,
+  // When the request ran.
+  pub readonly time: Interval,
+  // The time that all of the spans cover, which may be more.
+  pub readonly extent: Interval,
+  pub readonly path: List<Piece>,
+  pub readonly shares: List<Share>,
+  pub readonly involvement: List<Involvement>,
+  pub readonly problems: List<List<Problem>>,
+}
+  claim @family.rows.size > 0
+    and @family.rows[0].span < @spans.size
+    and @spans[@family.rows[0].span].time == @time
+  claim @path.sum(piece => piece.time.end - piece.time.start) == @time.end - @time.start
+  claim @shares.sum(share => share.time) == @time.end - @time.start
+  claim @problems.size == @spans.size and every index in 0..@spans.size {
+    problems.flags_truly(@problems[index], @spans, @family, index)
+  }
+
+fn Timeline.of(take spans: List<Span>) -> Timeline {
+  claim result.spans == old spans
+
+  family = Tree.of(spans)
+  time = spans[family.request()].time
+  path = critical.find_path(spans, family, family.request())
+  var extent = time
+  for span in spans { extent = extent.joined(span.time) }
+  Timeline {
+    time,
+    extent,
+    shares: shares.by_service(spans, path),
+    involvement: find_involvement(family, path),
+    problems: problems.find_all(spans, family),
+    spans,
+    family,
+    path,
+  }
+}
+
+pub fn Timeline.request(self) -> read Span { @spans[@family.request()] }
+
+pub fn Timeline.is_on_path(self, span: Size) -> Bool { @involvement[span].reach is not none }
+
+pub fn Timeline.is_flagged(self, span: Size) -> Bool { not @problems[span].is_empty() }
+
+fn find_involvement(family: Tree, path: [Piece]) -> List<Involvement> {
+  var all = List.filled(family.parents.size, Involvement {})
+  for piece in path {
+    all[piece.span].own.push(piece.time)
+    all[piece.span].extend_reach(piece.time)
+  }
+
+  for row in reverse family.rows {
+    reach = all[row.span].reach else continue
+    if family.parent_of(row.span) is some(parent) { all[parent].extend_reach(reach) }
+  }
+
+  all
+}
+
+fn Involvement.extend_reach(edit self, time: Interval) { @reach = time.joined(@reach else time) }
+
+// A span has the same index in both timelines.
+pub type Analysis {
+  pub readonly recorded: Timeline,
+  pub readonly corrected: Timeline,
+  pub readonly shifts: Shifts,
+}
+  claim clocks.is_same_but_for_clocks(@corrected.spans, @recorded.spans)
+
+pub fn Analysis.of(take spans: List<Span>) -> Analysis {
+  require not spans.is_empty()
+  claim result.recorded.spans == old spans
+
+  recorded = Timeline.of(spans)
+  shifts = clocks.find_shifts(recorded.spans, recorded.family)
+  Analysis { corrected: Timeline.of(clocks.shifted(recorded.spans, shifts)), recorded, shifts }
+}

@@ -1,0 +1,39 @@
+import ./samples { Sketch, from_sketches, sample }
+
+test "correcting a clock gives its service its real share" {
+  analysis = Analysis.of([
+    sample("r", "", 100, 200, "web", :client),
+    sample("query", "r", 20, 110, "db", :server),
+  ])
+  expect analysis.recorded.shares
+    == [Share { service: "web", time: 90 }, Share { service: "db", time: 10 }]
+  expect analysis.corrected.shares
+    == [Share { service: "db", time: 90 }, Share { service: "web", time: 10 }]
+  expect analysis.recorded.is_flagged(1) and not analysis.corrected.is_flagged(1)
+  expect analysis.recorded.extent == Interval { start: 20, end: 200 }
+}
+
+test "a contradiction on one host can't be corrected, so it stays flagged" {
+  analysis = Analysis.of([sample("r", "", 100, 200), sample("early", "r", 90, 150)])
+  expect analysis.corrected.problems == [[], [:starts_early(10)]]
+}
+
+test "a span that only waits for its child is still on the path" {
+  timeline = Timeline.of([
+    sample("r", "", 0, 100),
+    sample("wrapper", "r", 10, 60),
+    sample("work", "wrapper", 10, 60),
+    sample("beside", "r", 10, 20),
+  ])
+  expect timeline.involvement[1] == Involvement { own: [], reach: Interval { start: 10, end: 60 } }
+  expect timeline.involvement.map(each => each.own_time()) == [50, 0, 50, 0]
+  expect timeline.is_on_path(1) and not timeline.is_on_path(3)
+}
+
+test "a correction changes neither the request nor any span's parent" (sketches: List<Sketch>) {
+  // Without the root, the request has to be chosen among the others.
+  spans = from_sketches(sketches)
+  Analysis { recorded, corrected, .. } = Analysis.of(spans[min(1, sketches.size)..])
+  expect corrected.request() == recorded.request()
+  expect corrected.family.parents == recorded.family.parents
+}
