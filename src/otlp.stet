@@ -10,13 +10,17 @@ pub fn read_spans(document: Node) -> List<Span> {
   for group in document.at("resourceSpans").items() {
     attributes = text_attributes(group.at("resource").at("attributes"))
     service = attributes.get("service.name") else "unknown"
-    host = host_keys.filter_map(key => attributes.get(key)).first() else service
+    host = host_in(attributes) else service
     for scope in items_if_any(group.at("scopeSpans")) {
       for node in items_if_any(scope.at("spans")) { spans.push(read_span(node, service, host)) }
     }
   }
 
   spans
+}
+
+pub fn host_in(attributes: Map<Text, Text>) -> Text? {
+  host_keys.filter_map(key => attributes.get(key)).first()
 }
 
 fn read_span(node: Node, service: Str, host: Str) -> Span {
@@ -38,8 +42,8 @@ fn read_span(node: Node, service: Str, host: Str) -> Span {
   }
 }
 
-// The encoding leaves out a list that's empty.
-fn items_if_any(list: Node) -> json.Items {
+// An empty list may be left out, or be null.
+pub fn items_if_any(list: Node) -> json.Items {
   if list.has_value() { list.items() } else { json.no_items }
 }
 

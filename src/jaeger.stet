@@ -1,0 +1,82 @@
+// Reads the JSON that Jaeger's API returns, and that its web page offers as a download.
+import json { Node }
+import ./otlp
+import ./span { Interval, Kind, Nanos, Span }
+
+const nanos_per_microsecond = 1000
+
+data Process { service: Text, host: Text }
+
+// `is_awaited` is false if the span merely follows from its parent.
+data Reference { span_id: Text, is_awaited: Bool }
+
+pub fn read_spans(document: Node) -> List<Span> {
+  var spans = List<Span>()
+  for trace in document.at("data").items() {
+    var processes = Map<Text, Process>()
+    for member in trace.at("processes").entries() {
+      processes[member.name] = read_process(member.value)
+    }
+
+    for node in trace.at("spans").items() { spans.push(read_span(node, processes)) }
+  }
+
+  spans
+}
+
+fn read_process(node: Node) -> Process {
+  service = node.at("serviceName").text()
+  tags = read_tags(node.at("tags"))
+
+  // Jaeger passes OpenTelemetry's attributes on, and its own clients have other names for a host.
+  host = otlp.host_in(tags) else tags.get("hostname") else tags.get("ip") else service
+  Process { service, host }
+}
+
+fn read_span(node: Node, processes: Map<Text, Process>) -> Span {
+  process_id = node.at("processID")
+  process = processes.get(process_id.text())
+    else fail process_id.error("must name one of the trace's processes")
+  trace_id = node.at("traceID").text()
+  parent = read_parent(node.at("references"), trace_id)
+  tags = read_tags(node.at("tags"))
+  start = Nanos(node.at("startTime").int(min: 0)) * nanos_per_microsecond
+  duration = Nanos(node.at("duration").int()) * nanos_per_microsecond
+  tagged_kind = Kind.from_name(tags.get("span.kind") else "") else Kind.internal
+  Span {
+    trace_id,
+    id: node.at("spanID").text(),
+    parent_id: parent?.span_id,
+    name: node.at("operationName").text(),
+    service: process.service,
+    host: process.host,
+    time: Interval { start, end: start + max(duration, 0) },
+    kind: if parent?.is_awaited == false { :consumer } else { tagged_kind },
+    has_failed: tags.get("error") == "true",
+    has_bad_end: duration < 0,
+  }
+}
+
+// A span may refer to several others. Links to other traces aren't parents.
+fn read_parent(list: Node, trace_id: Str) -> Reference? {
+  var references = List<Reference>()
+  for node in otlp.items_if_any(list) {
+    if node.at("traceID").text() != trace_id { continue }
+    is_awaited = node.at("refType").text() == "CHILD_OF"
+    references.push(Reference { span_id: node.at("spanID").text(), is_awaited })
+  }
+
+  references.first_where(reference => reference.is_awaited) else references.first()
+}
+
+// Returns the tags whose values are texts or Bools.
+fn read_tags(list: Node) -> Map<Text, Text> {
+  var tags = Map<Text, Text>()
+  for tag in otlp.items_if_any(list) {
+    (key, value) = (tag.at("key").text(), tag.at("value"))
+    if value.as_text() is some(text) and not text.is_empty() { tags[key] = text }
+    if value.as_bool() is some(flag) { tags[key] = "{flag}" }
+  }
+
+  tags
+}

@@ -1,0 +1,48 @@
+fn read_one(members: Str, process_tags: Str = "null") -> Span {
+  processes = `"processes":{"p1":{"serviceName":"web","tags":` + process_tags + "}}"
+  spans = `"spans":[{"traceID":"t","spanID":"a","operationName":"GET /",` + members + "}]"
+  document = json.parse(`{"data":[{` + processes + "," + spans + "}]}")
+  read_spans(document.root())[0]
+}
+
+fn reference(kind: Str, trace: Str, id: Str) -> Text {
+  json.object().text("refType", kind).text("traceID", trace).text("spanID", id).finish()
+}
+
+fn with_references(references: [Text]) -> Span {
+  read_one(
+    `"processID":"p1","startTime":5,"duration":4,"references":[` + references.join(",") + "]"
+  )
+}
+
+test "a span is read, with its times in microseconds" {
+  members = `"processID":"p1","startTime":1799215200000001,"duration":250,"tags":[`
+    + `{"key":"span.kind","value":"client"},{"key":"error","value":true},{"key":"n","value":3}]`
+  expect read_one(members, `[{"key":"ip","value":"10.0.0.1"},{"key":"hostname","value":"web-1"}]`)
+    == Span {
+      trace_id: "t",
+      id: "a",
+      name: "GET /",
+      service: "web",
+      host: "web-1",
+      time: Interval { start: 1799215200000001000, end: 1799215200000251000 },
+      kind: :client,
+      has_failed: true,
+    }
+}
+
+test "the parent is the span that it's a child of, or else one that it follows from" {
+  (follows, child_of) = (reference("FOLLOWS_FROM", "t", "f"), reference("CHILD_OF", "t", "c"))
+  expect with_references([follows, child_of]) is Span { parent_id: some("c"), kind: :internal, .. }
+  expect with_references([follows]) is Span { parent_id: some("f"), kind: :consumer, .. }
+  expect with_references([reference("FOLLOWS_FROM", "other", "f")]).parent_id is none
+}
+
+test "a span with a negative duration is kept, with no length" {
+  backward = read_one(`"processID":"p1","startTime":5,"duration":-4`)
+  expect backward.has_bad_end and backward.time.length() == 0 and backward.host == "web"
+}
+
+test "a span of an unknown process is refused" {
+  expect read_one(`"processID":"p2","startTime":5,"duration":4`) fails json.Error { .. }
+}
