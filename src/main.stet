@@ -3,18 +3,20 @@
 // Shows one request's trace on the terminal until the user quits.
 import cli
 import io
-import json
 import screen_io { ScreenIo }
 import terminal
 import extra/term_ui as ui
 import ./app { App }
-import ./otlp
+import ./trace_file
 import ./view
 
 // Shows one request's trace as a waterfall.
-data Options { file: cli.File }
+data Options {
+  file: cli.File,   // a trace in OpenTelemetry's or Jaeger's JSON
+  trace_id: Text?,  // show this trace, and not the file's slowest
+}
 
-Options is cli.Cli { file as "FILE" }
+Options is cli.Cli { file as "FILE", trace_id as "--trace ID" }
 
 // How long the program has to finish after a signal such as SIGTERM.
 const time_to_stop = 5s
@@ -34,11 +36,11 @@ fn run_on_screen(edit app: App) -> ui.Ending {
 
 fn main() -> u8 {
   options = cli.read<Options>("waterfall") catch e { return cli.report(e) }
-  spans = otlp.read_spans(json.parse(io.read(options.file.path())).root()) catch e {
-    return io.report(1, "waterfall: {e}")
+  chosen = trace_file.read(io.read(options.file.path()), options.trace_id) catch e {
+    return io.report(1, "waterfall: can't read the trace: {e}")
   }
 
-  var app = App.new(spans)
+  var app = App.new(chosen.spans)
   ending = run_on_screen(edit app) catch e {
     return io.report(1, "waterfall: can't use the terminal: {e}")
   }

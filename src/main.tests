@@ -49,3 +49,14 @@ test "it says so if the file is missing" {
   Env.arguments = ["other.json"]
   expect main() == 1 and Log.lines.any(line => line.contains("no such file"))
 }
+
+test "it says what's wrong with a file, without taking over the screen" {
+  Fs.files["trace.json"] = copy `{"resourceSpans":[{"scopeSpans":[{"spans":[{}]}]}]}`.bytes
+  expect main() == 1 and Stdout.out.is_empty()
+  expect Log.lines.any(line => line.contains("spans[0].startTimeUnixNano"))
+}
+
+test "it says so if the file doesn't have the trace that was asked for" {
+  Env.arguments = ["trace.json", "--trace", "1234"]
+  expect main() == 1 and Log.lines.any(line => line.contains("no trace with that id"))
+}

@@ -1,0 +1,67 @@
+// Tells which format a file is in, and picks one trace from it.
+import json { Node }
+import ./jaeger
+import ./otlp
+import ./span { Span }
+import ./tree { Tree }
+
+// A file that's well formed, but has nothing to show.
+pub type Unusable = unknown_format | no_spans | no_such_trace
+
+pub Unusable is Shown {
+  fn text(self) -> LogLine {
+    match self {
+      :unknown_format => "it's neither OpenTelemetry's JSON nor Jaeger's"
+      :no_spans => "it has no spans"
+      :no_such_trace => "it has no trace with that id"
+    }
+  }
+}
+
+// What's wrong with one line of a file that has a document on each.
+pub data BadLine { number: Int, cause: json.Error }
+
+pub BadLine is Shown {
+  fn text(self) -> LogLine { "line {@number}: {@cause}" }
+}
+
+// `trace_count` is how many traces the file has, counting this one.
+pub data Chosen { spans: List<Span>, trace_count: Size }
+
+// Returns the trace that has this id, or with no id, the one whose request took longest.
+pub fn read(contents: [u8], trace_id: Str?) -> Chosen {
+  var traces = Map<Text, List<Span>>()
+  for span in take read_spans(contents) { traces.get_or_insert(span.trace_id, []).push(span) }
+
+  slowest = traces.keys().max_by(id => request_length(traces[id])) else fail Unusable.no_spans
+  spans = traces.get(trace_id else slowest) else fail Unusable.no_such_trace
+  Chosen { spans, trace_count: traces.size }
+}
+
+fn request_length(spans: [Span]) -> span.Nanos { spans[Tree.of(spans).request()].time.length() }
+
+// OpenTelemetry's collector writes each batch of spans as a document on a line of its own.
+fn read_spans(contents: [u8]) -> List<Span> {
+  (first_line, rest) = contents.trim().cut('\n')
+  if rest is none or json.parse_object(first_line) is none {
+    return read_document(json.parse(contents).root())
+  }
+
+  var spans = List<Span>()
+  for index, line in contents.split('\n').list() {
+    if line.trim().is_empty() { continue }
+    batch = read_document(json.parse(line).root()) catch json.Error(cause) {
+      fail BadLine { number: index + 1, cause }
+    }
+
+    spans.append(batch)
+  }
+
+  spans
+}
+
+fn read_document(document: Node) -> List<Span> {
+  if document.at("resourceSpans").has_value() { return otlp.read_spans(document) }
+  if document.at("data").has_value() { return jaeger.read_spans(document) }
+  fail Unusable.unknown_format
+}

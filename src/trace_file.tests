@@ -1,0 +1,51 @@
+const example: [u8] = embed "../examples/login.json"
+
+// Returns a line of the collector's output that holds one root span.
+fn batch(trace_id: Str, span_id: Str, length: Int) -> Text {
+  root = json.object()
+    .text("traceId", trace_id)
+    .text("spanId", span_id)
+    .int("startTimeUnixNano", 0)
+    .int("endTimeUnixNano", length)
+    .finish()
+  `{"resourceSpans":[{"scopeSpans":[{"spans":[` + root + "]}]}]}\n"
+}
+
+fn ids_in(contents: Str, trace_id: Str? = none) -> Text {
+  read(contents, trace_id).spans.map(each => each.id).join(" ")
+}
+
+test "a document may take many lines" {
+  chosen = read(example, none)
+  expect chosen.spans.size == 8 and chosen.trace_count == 1
+}
+
+test "Jaeger's format is recognized" {
+  contents = `{"data":[{"processes":{"p":{"serviceName":"web"}},"spans":[{"traceID":"t",`
+    + `"spanID":"a","operationName":"x","processID":"p","startTime":1,"duration":2}]}]}`
+  expect ids_in(contents) == "a"
+}
+
+test "a trace is gathered from all of the lines, and the slowest is the default" {
+  contents = batch("quick", "a", 5) + batch("slow", "b", 9) + "\r\n" + batch("slow", "c", 1)
+  expect ids_in(contents) == "b c" and read(contents, none).trace_count == 2
+  expect ids_in(contents, "quick") == "a"
+  expect ids_in(contents, "other") fails Unusable.no_such_trace
+}
+
+test "a damaged line is refused by its number" {
+  expect ids_in(batch("t", "a", 5) + `{"resourceSpans":[`) fails BadLine { number: 2, .. }
+}
+
+test "a file with nothing to show is refused" {
+  expect ids_in(each(`{"resourceSpans":[]}`, `{"data":[]}`)) fails Unusable.no_spans
+  expect ids_in(each("\{}", "[]", "7")) fails Unusable.unknown_format
+  expect ids_in(each("", "hello")) fails json.Error { .. }
+}
+
+test "a damaged file is read or refused, and never causes a panic" (damage: List<(u16, u8)>) {
+  var contents = copy example
+  for (at, byte) in damage.first_items(3) { contents[Int(at) * 37 % contents.size] = byte }
+  chosen = read(contents, none) catch _ { return }
+  expect not chosen.spans.is_empty()
+}
