@@ -3,7 +3,7 @@
 ## Open questions about the spec
 - **Which file format?** The spec names none. The program reads what tracing tools already export: OpenTelemetry's JSON and Jaeger's.
 - **Should a clock that runs ahead be corrected?** The spec only speaks of children that start before their parents, which reveals a clock that's behind. A clock that's ahead spoils the critical path just as much, so a server span that ends after the successful client call that it answers counts as a contradiction too. Any other child may outlive its parent.
-- **Which contradictions stay, when no shift fixes them all?** The program never breaks a call that was in order as recorded, even to fix many others. It then fixes early starts before late ends, and small errors before large ones.
+- **Which contradictions stay, when no shift fixes them all?** The program never breaks a call that was in order as recorded, even to fix many others. It then goes by what most calls between two hosts agree on, and in a tie by the smaller error.
 - **Was a child that outlives its parent waited for?** Only if the parent is a client call or failed, as after a timeout. Otherwise the parent evidently finished without it.
 
 ## Rules that must always hold

@@ -15,6 +15,10 @@ pub fn must_end_first(child: Span, parent: Span) -> Bool {
     and not parent.has_bad_end
 }
 
+// A parent and a child on different hosts. They're in order if the callee's clock is moved by
+// `least` to `most` more than the caller's. `most` is none if the child may end at any time.
+data Call { caller: Size, callee: Size, least: Nanos, most: Nanos? }
+
 // Returns a shift for every host. The request's host comes first and isn't moved.
 pub fn find_shifts(spans: [Span], family: Tree) -> Shifts {
   var numbers = Map<Text, Size>()
@@ -22,33 +26,52 @@ pub fn find_shifts(spans: [Span], family: Tree) -> Shifts {
     _ = numbers.get_or_insert(spans[row.span].host, numbers.size)
   }
 
-  var starts = List<Limit>(), ends = List<Limit>()
+  var calls = List<Call>()
   for row in family.rows {
     child = spans[row.span]
     parent = spans[family.parent_of(row.span) else continue]
-    (caller, callee) = (numbers[parent.host], numbers[child.host])
-    if caller == callee { continue }
-    starts.push(Limit {
-      leader: caller,
-      follower: callee,
-      gap: parent.time.start - child.time.start,
-    })
+    if child.host == parent.host { continue }
 
     // No shift can fit a child into a parent that's shorter, so then only its start counts.
-    if must_end_first(child, parent) and child.time.length() <= parent.time.length() {
-      ends.push(Limit { leader: callee, follower: caller, gap: child.time.end - parent.time.end })
-    }
+    is_enclosed = must_end_first(child, parent) and child.time.length() <= parent.time.length()
+    calls.push(Call {
+      caller: numbers[parent.host],
+      callee: numbers[child.host],
+      least: parent.time.start - child.time.start,
+      most: if is_enclosed { parent.time.end - child.time.end } else { none },
+    })
   }
 
-  // The solver favors earlier limits. Those that already hold go first, so that none of them is
-  // broken. Small errors go before large ones, so that one wild timestamp can't overrule the rest.
-  holding = (starts + ends).filter(limit => limit.gap <= 0)
-  shifts = solver.solve(numbers.size, holding + broken(starts) + broken(ends))
+  shifts = solver.solve(numbers.size, by_priority(calls).flat_map(call => call.limits()))
   Map.of_pairs(numbers.map((host, number) => (host, shifts[number])))
 }
 
-fn broken(limits: [Limit]) -> List<Limit> {
-  limits.filter(limit => limit.gap > 0).sorted_by(limit => limit.gap)
+// Where calls conflict, the solver favors the earlier. Those that are already in order go first, so
+// that none of them is broken. Then come those that most others agree with, so that one wild
+// timestamp can't overrule the rest, and among equals, the smallest errors.
+fn by_priority(calls: [Call]) -> List<Call> {
+  var ranked = List<(Call, Size)>()
+  for _, peers in calls.group_by(call => (call.caller, call.callee)) {
+    leasts = peers.map(peer => peer.least).sorted()
+    mosts = peers.filter_map(peer => peer.most).sorted()
+    for call in peers {
+      not_above = leasts.partition_point(least => least <= (call.most else least))
+      below = mosts.partition_point(most => most < call.least)
+      ranked.push((call, not_above - below))
+    }
+  }
+
+  ranked.sort_by(((call, agreeing)) => (call.error() > 0, -agreeing, call.error()))
+  ranked.map(((call, _)) => call)
+}
+
+// How far the call is out of order as it was recorded.
+fn Call.error(self) -> Nanos { max(max(@least, -(@most else 0)), 0) }
+
+fn Call.limits(self) -> List<Limit> {
+  start = Limit { leader: @caller, follower: @callee, gap: @least }
+  most = @most else return [start]
+  [start, Limit { leader: @callee, follower: @caller, gap: -most }]
 }
 
 pub fn shifted(spans: [Span], shifts: Shifts) -> List<Span> {

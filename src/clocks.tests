@@ -46,6 +46,18 @@ test "one wild timestamp doesn't overrule the host's other calls" {
   expect shifts_of(under_root(wild + call("x", 100, 200, 105, 195))) == "a 0, b 0"
 }
 
+test "a clock that's ahead is corrected even if one of its spans is far too early" {
+  ahead = call("x", 100, 200, 705, 795) + call("y", 300, 400, 905, 995)
+  wild_start = each(5, 4900, 5100)
+  expect shifts_of(under_root(call("wild", 5000, 5100, wild_start, wild_start + 90) + ahead))
+    == "a 0, b -595"
+}
+
+test "a call that's in order outweighs any number that aren't" {
+  behind = call("x", 100, 200, 55, 145) + call("y", 300, 400, 255, 345)
+  expect shifts_of(under_root(behind + call("z", 500, 600, 505, 595))) == "a 0, b 0"
+}
+
 test "a span whose parent is missing moves with its host" {
   spans = under_root(call("x", 100, 200, 55, 145) + [sample("lost", "gone", 500, 510, "b")])
   corrected = shifted(spans, find_shifts(spans, Tree.of(spans)))

@@ -7,19 +7,28 @@ import screen_io { ScreenIo }
 import terminal
 import extra/term_ui as ui
 import ./app { App }
-import ./trace_file
+import ./demo
+import ./trace_file { Chosen }
 import ./view
 
 // Shows one request's trace as a waterfall.
 data Options {
-  file: cli.File,   // a trace in OpenTelemetry's or Jaeger's JSON
+  file: cli.File?,  // a trace in OpenTelemetry's or Jaeger's JSON
   trace_id: Text?,  // show this trace, and not the file's slowest
+  demo: Bool,       // show a made-up request that took nine seconds
 }
+  where (file is none) == demo, "give either a FILE or --demo",
+    not (demo and trace_id is not none), "--trace needs a FILE"
 
 Options is cli.Cli { file as "FILE", trace_id as "--trace ID" }
 
 // How long the program has to finish after a signal such as SIGTERM.
 const time_to_stop = 5s
+
+fn load(options: Options) -> Chosen {
+  file = options.file else return Chosen { spans: demo.spans(), trace_count: 1 }
+  trace_file.read(io.read(file.path()), options.trace_id)
+}
 
 // Takes over the terminal, runs the view until it ends, and then puts the terminal back.
 fn run_on_screen(edit app: App) -> ui.Ending {
@@ -36,9 +45,7 @@ fn run_on_screen(edit app: App) -> ui.Ending {
 
 fn main() -> u8 {
   options = cli.read<Options>("waterfall") catch e { return cli.report(e) }
-  chosen = trace_file.read(io.read(options.file.path()), options.trace_id) catch e {
-    return io.report(1, "waterfall: can't read the trace: {e}")
-  }
+  chosen = load(options) catch e { return io.report(1, "waterfall: can't read the trace: {e}") }
 
   var app = App.new(chosen.spans)
   ending = run_on_screen(edit app) catch e {

@@ -60,3 +60,15 @@ test "it says so if the file doesn't have the trace that was asked for" {
   Env.arguments = ["trace.json", "--trace", "1234"]
   expect main() == 1 and Log.lines.any(line => line.contains("no trace with that id"))
 }
+
+test "the demo needs no file" {
+  run_as_written()
+  Env.arguments = ["--demo"]
+  Stdin.after(1s, "q")
+  expect main() == 0 and Stdout.out.contains("/checkout")
+}
+
+test "it needs either a file or the demo" {
+  Env.arguments = each([], ["trace.json", "--demo"], ["--demo", "--trace", "1"])
+  expect main() == 2 and Stdout.out.is_empty()
+}
