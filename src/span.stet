@@ -9,6 +9,15 @@ pub data Interval { start: Nanos, end: Nanos } where start <= end
 
 pub fn Interval.length(self) -> Nanos { @end - @start }
 
+pub fn Interval.middle(self) -> Nanos { @start + @length() / 2 }
+
+pub fn Interval.has(self, moment: Nanos) -> Bool { @start <= moment < @end }
+
+// Gives an interval with no length its first nanosecond, so that there's something to show.
+pub fn Interval.or_instant(self) -> Interval {
+  Interval { start: @start, end: max(@end, @start + 1) }
+}
+
 // Returns the time that's in both intervals, if there is any.
 pub fn Interval.overlap(self, other: Interval) -> Interval? {
   (start, end) = (max(@start, other.start), min(@end, other.end))
