@@ -86,6 +86,8 @@ pub type Analysis {
   pub readonly recorded: Timeline,
   pub readonly corrected: Timeline,
   pub readonly shifts: Shifts,
+  // Numbers every service from 0, beginning with the largest share of the corrected path.
+  pub readonly service_ranks: Map<Text, Size>,
 }
   claim clocks.is_same_but_for_clocks(@corrected.spans, @recorded.spans)
 
@@ -95,5 +97,13 @@ pub fn Analysis.of(take spans: List<Span>) -> Analysis {
 
   recorded = Timeline.of(spans)
   shifts = clocks.find_shifts(recorded.spans, recorded.family)
-  Analysis { corrected: Timeline.of(clocks.shifted(recorded.spans, shifts)), recorded, shifts }
+  corrected = Timeline.of(clocks.shifted(recorded.spans, shifts))
+  Analysis { service_ranks: rank_services(corrected), recorded, corrected, shifts }
+}
+
+fn rank_services(timeline: Timeline) -> Map<Text, Size> {
+  var ranks = Map<Text, Size>()
+  for share in timeline.shares { _ = ranks.get_or_insert(share.service, ranks.size) }
+  for span in timeline.spans { _ = ranks.get_or_insert(span.service, ranks.size) }
+  ranks
 }

@@ -6,6 +6,7 @@ import io
 import screen_io { ScreenIo }
 import terminal
 import extra/term_ui as ui
+import ./analysis { Analysis }
 import ./app { App }
 import ./demo
 import ./trace_file { Chosen }
@@ -33,9 +34,11 @@ fn load(options: Options) -> Chosen {
 // Takes over the terminal, runs the view until it ends, and then puts the terminal back.
 fn run_on_screen(edit app: App) -> ui.Ending {
   (ending, received) = terminal.full_screen(time_to_stop, screen => with ScreenIo = screen.io() {
-    ui.run(edit app, (edit draft, edit provider) => with ui.View = edit provider {
-      view.show(edit draft)
-    })
+    ui.run(
+      edit app,
+      ui.Options { uses_mouse: false },
+      (edit draft, edit provider) => with ui.View = edit provider { view.show(edit draft) },
+    )
   })
 
   // If a signal stopped the program, it exits by that signal once main has returned.
@@ -47,7 +50,7 @@ fn main() -> u8 {
   options = cli.read<Options>("waterfall") catch e { return cli.report(e) }
   chosen = load(options) catch e { return io.report(1, "waterfall: can't read the trace: {e}") }
 
-  var app = App.new(chosen.spans)
+  var app = App.new(Analysis.of(chosen.spans), chosen.trace_count)
   ending = run_on_screen(edit app) catch e {
     return io.report(1, "waterfall: can't use the terminal: {e}")
   }

@@ -1,0 +1,69 @@
+// Draws the waterfall: a row for each span, with its name on the left and its bar on the right.
+import extra/tui { Frame, Run, Style }
+import ./app { App }
+import ./bars
+import ./palette
+import ./readable
+import ./tree { Row }
+
+// The axis and the critical path come above the spans.
+pub const heading_rows = 2
+
+const max_label_columns = 60
+const duration_columns = 9
+
+pub fn draw(edit frame: Frame, app: App) {
+  label_columns = min(frame.columns * 9 / 20, max_label_columns)
+  left = min(label_columns + 1, frame.columns)
+  cells = bars.cells(app.viewport.window, frame.columns - left)
+  bars.draw_axis(edit frame, left, 0, app, cells)
+  bars.draw_path(edit frame, left, 1, app, cells)
+  frame.put(1, 1, tui.truncate("Critical path", label_columns), palette.strong)
+
+  // The selection stays in the middle, so that there's context on both sides of it.
+  count = min(max(frame.rows - heading_rows, 0), app.rows.size)
+  first = (app.selected - count / 2).clamp(0, app.rows.size - count)
+
+  // In a deep trace, the outer levels give up their indentation to those around the selection.
+  max_indent = label_columns / 3
+  base_depth = max(app.rows[app.selected].depth + 2 - max_indent, 0)
+  cursor_column = left + bars.column_of(cells, app.viewport.cursor)
+  for line, row in app.rows[first..first + count] {
+    indent = (row.depth - base_depth).clamp(0, max_indent)
+    frame.put_frame(0, heading_rows + line, label(app, row, indent, label_columns))
+    frame.put(cursor_column, heading_rows + line, "│", palette.muted)
+    bars.draw_bar(edit frame, left, heading_rows + line, app, cells, row.span)
+  }
+}
+
+// Names come from the trace, so each label has a frame of its own that they can't spill out of.
+fn label(app: App, row: Row, indent: Size, columns: Size) -> Frame {
+  timeline = app.timeline()
+  span = timeline.spans[row.span]
+  style = Style { reverse: row.span == app.selected_span() }
+  text_style = Style { ..style, dim: not timeline.is_on_path(row.span) and not style.reverse }
+  var frame = Frame.new((columns, 1))
+  frame.put(0, 0, " ".repeat(columns), style)
+  if timeline.is_flagged(row.span) {
+    frame.put(0, 0, "!", Style { ..palette.warning, reverse: style.reverse })
+  }
+
+  marker = if timeline.family.children[row.span].is_empty() { " " } else { "▾" }
+  color = if style.reverse { :usual } else { palette.color_of(app.analysis.value, span.service) }
+  var runs: List<Run> = [Run { text: " ".repeat(indent) + marker + " ", style: text_style }]
+  if span.has_failed {
+    runs.push(Run { text: "✗ ", style: Style { ..style, color: :red } })
+  }
+
+  // A long service name mustn't crowd out the span's own.
+  room = max(columns - 1 - duration_columns - tui.row_width(runs), 0)
+  service = tui.truncate(span.service, max(room / 2, room - tui.display_width(span.name) - 1))
+  name = tui.truncate(" " + span.name, max(room - tui.display_width(service), 0))
+  runs.push(Run { text: service, style: Style { ..style, color } })
+  runs.push(Run { text: name, style: text_style })
+  frame.put_row(1, 0, runs)
+
+  duration = readable.duration(span.time.length())
+  frame.put(columns - tui.display_width(duration), 0, duration, text_style)
+  frame
+}
