@@ -8,7 +8,7 @@ import ./readable
 import ./shares
 import ./span { Interval, Nanos }
 
-const min_columns_per_tick = 12
+const min_columns_per_tick = 9
 
 // Returns the time that each column stands for. Columns repeat if there are more than nanoseconds.
 pub fn cells(window: Interval, columns: Size) -> List<Interval> {
@@ -22,18 +22,20 @@ pub fn column_of(cells: [Interval], moment: Nanos) -> Size {
   cells.partition_point(cell => cell.end <= moment)
 }
 
-// Marks round times since the request's start.
+// Marks the cursor, and round times since the request's start.
 pub fn draw_axis(edit frame: Frame, left: Size, row: Size, app: App, cells: [Interval]) {
   if cells.is_empty() { return }
   (window, origin) = (app.viewport.window, app.timeline().time.start)
   step = round_step(window.length() * min_columns_per_tick / cells.size)
   largest = max((window.start - origin).abs(), (window.end - origin).abs())
+  cursor = column_of(cells, app.viewport.cursor)
+  frame.put(left + cursor, row, "▼", palette.strong)
   var tick = (window.start - origin + step - 1).floor_div(step) * step, free_column = 0
   while origin + tick < window.end {
     column = column_of(cells, origin + tick)
     label = "▏" + readable.offset(tick, step, largest)
     end = column + tui.display_width(label)
-    if column >= free_column and end <= cells.size {
+    if column >= free_column and end <= cells.size and not column <= cursor < end {
       frame.put(left + column, row, label, palette.muted)
       free_column = end + 1
     }

@@ -11,6 +11,7 @@ pub fn show(edit app: App) {
     ui.canvas((edit frame) => waterfall.draw(edit frame, app))
   })
 
+  handle_time_keys(edit app)
   if is_typed('q') { ui.quit() }
 }
 
@@ -25,4 +26,17 @@ fn handle_row_keys(edit app: App, page_rows: Size) {
   if ui.is_pressed(:page_up) { app.move_selection(-page_rows) }
   if is_either(:end, 'G') { app.move_selection(app.rows.size) }
   if is_either(:home, 'g') { app.move_selection(-app.rows.size) }
+}
+
+fn handle_time_keys(edit app: App) {
+  if is_either(:right, 'l') { app.move_cursor(:forward) }
+  if is_either(:left, 'h') { app.move_cursor(:backward) }
+  if is_typed('n') { app.visit_next_piece(:forward) }
+  if is_typed('p') { app.visit_next_piece(:backward) }
+  if is_typed('b') { app.visit_longest(:forward) }
+  if is_typed('B') { app.visit_longest(:backward) }
+  if is_typed('+') or is_typed('=') { app.zoom_in() }
+  if is_typed('-') { app.zoom_out() }
+  if is_either(:enter, 'z') { app.zoom_to_selection() }
+  if is_typed('0') { app.zoom_to_request() }
 }

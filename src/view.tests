@@ -30,6 +30,24 @@ test "the arrows select a span, and stop at the ends" {
   expect selection_after(each("G", "Gj", "\x1b[6~")).contains("record login")
 }
 
+test "the keys move along the path, and select what was being waited for" {
+  expect selection_after(each("l", "\x1b[D", "np", "b", "bbB")).contains("SELECT user")
+  expect selection_after(each("n", "llll", "bbb")).contains("verify password")
+  expect screen_after("bb").contains("Path piece 8/9: 240 ms")
+}
+
+test "the keys zoom" {
+  expect screen_after(each("", "+-", "b0")).contains("showing 900 ms")
+  expect screen_after(each("+", "=")).contains("At 450 ms, showing 450 ms")
+  expect screen_after(each("Gz", "G\r")).contains("showing 72.0 ms")
+}
+
+test "a span that's out of sight has an arrow toward it" {
+  lines = screen_after("+++").lines()
+  expect lines.any(line => line.contains("load banner") and line.contains("‹"))
+  expect lines.any(line => line.contains("render") and line.ends_with("›"))
+}
+
 test "a span that's far shorter than a column still has a bar" {
   spans = [sample("r", "", 0, 1_000_000), sample("blip", "r", 500, 501), sample("mark", "r", 9, 9)]
   lines = frame_of(spans, "").text().lines()

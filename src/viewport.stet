@@ -31,6 +31,12 @@ pub fn Viewport.fit(edit self, time: Interval) {
   self = @placed(time.middle(), time.length() + time.length() / 5 + 2, @cursor)
 }
 
+pub fn Viewport.is_fitted_to(self, time: Interval) -> Bool {
+  var fitted = self
+  fitted.fit(time)
+  fitted == self
+}
+
 pub fn Viewport.step(edit self, direction: Int) {
   distance = max(@window.length() / steps_per_window, 1) * direction
   cursor = (@cursor + distance).clamp(@bounds.start, @bounds.end - 1)

@@ -18,7 +18,8 @@ pub fn draw(edit frame: Frame, app: App) {
   cells = bars.cells(app.viewport.window, frame.columns - left)
   bars.draw_axis(edit frame, left, 0, app, cells)
   bars.draw_path(edit frame, left, 1, app, cells)
-  frame.put(1, 1, tui.truncate("Critical path", label_columns), palette.strong)
+  frame.put(0, 0, tui.truncate(cursor_caption(app), label_columns), palette.muted)
+  frame.put(0, 1, tui.truncate(path_caption(app), label_columns), palette.strong)
 
   // The selection stays in the middle, so that there's context on both sides of it.
   count = min(max(frame.rows - heading_rows, 0), app.rows.size)
@@ -34,6 +35,18 @@ pub fn draw(edit frame: Frame, app: App) {
     frame.put(cursor_column, heading_rows + line, "│", palette.muted)
     bars.draw_bar(edit frame, left, heading_rows + line, app, cells, row.span)
   }
+}
+
+fn cursor_caption(app: App) -> Text {
+  (length, since_start) =
+    (app.viewport.window.length(), app.viewport.cursor - app.timeline().time.start)
+  " At {readable.offset(since_start, length / 100, since_start)}, showing {readable.duration(length)}"
+}
+
+fn path_caption(app: App) -> Text {
+  path = app.timeline().path
+  position = app.current_piece() else return " Critical path"
+  " Path piece {position + 1}/{path.size}: {readable.duration(path[position].time.length())}"
 }
 
 // Names come from the trace, so each label has a frame of its own that they can't spill out of.
