@@ -32,6 +32,7 @@ pub type Timeline {
   claim @family.rows.size > 0
     and @family.rows[0].span < @spans.size
     and @spans[@family.rows[0].span].time == @time
+  claim every index in 0..@spans.size { @family.rows.count(row => row.span == index) == 1 }
   claim @path.sum(piece => piece.time.end - piece.time.start) == @time.end - @time.start
   claim @shares.sum(share => share.time) == @time.end - @time.start
   claim @problems.size == @spans.size and every index in 0..@spans.size {
@@ -100,6 +101,9 @@ pub fn Analysis.of(take spans: List<Span>) -> Analysis {
   corrected = Timeline.of(clocks.shifted(recorded.spans, shifts))
   Analysis { service_ranks: rank_services(corrected), recorded, corrected, shifts }
 }
+
+// The time that the spans cover by either set of clocks.
+pub fn Analysis.extent(self) -> Interval { @recorded.extent.joined(@corrected.extent) }
 
 fn rank_services(timeline: Timeline) -> Map<Text, Size> {
   var ranks = Map<Text, Size>()

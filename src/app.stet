@@ -15,6 +15,11 @@ pub type App {
   pub readonly analysis: Frozen<Analysis>,
   // How many traces the file has, counting this one.
   pub readonly trace_count: Size,
+  pub readonly uses_recorded_clocks: Bool = false,
+  pub readonly shows_only_path: Bool = false,
+  // The spans whose descendants are hidden.
+  pub readonly folded: Set<Size> = Set(),
+  // The rows that aren't hidden. The request's is always the first.
   pub readonly rows: Frozen<List<Row>>,
   // A position in `rows`.
   pub readonly selected: Size = 0,
@@ -24,12 +29,17 @@ pub type App {
 }
 
 pub fn App.new(take analysis: Analysis, trace_count: Size) -> App {
-  viewport = Viewport.new(analysis.corrected.extent, analysis.corrected.time)
+  // The viewer opens with a row for every span.
+  claim result.rows.value == result.analysis.corrected.family.rows
+
+  viewport = Viewport.new(analysis.extent(), analysis.corrected.time)
   rows = Frozen.of(analysis.corrected.family.rows)
   App { analysis: Frozen.of(analysis), trace_count, rows, viewport }
 }
 
-pub fn App.timeline(self) -> read Timeline { @analysis.corrected }
+pub fn App.timeline(self) -> read Timeline {
+  if @uses_recorded_clocks { @analysis.recorded } else { @analysis.corrected }
+}
 
 pub fn App.selected_span(self) -> Size { @rows[@selected].span }
 
@@ -48,7 +58,7 @@ pub fn App.zoom_to_selection(edit self) { @viewport.fit(@selected_time()) }
 
 pub fn App.zoom_to_request(edit self) {
   cursor = @viewport.cursor
-  @viewport = Viewport.new(@timeline().extent, @timeline().time)
+  @viewport = Viewport.new(@analysis.extent(), @timeline().time)
   if @viewport.window.has(cursor) { @viewport.move_to(cursor) }
 }
 
@@ -90,6 +100,79 @@ fn App.select_current_piece(edit self) {
   @select(@timeline().path[@current_piece() else return].span)
 }
 
+// Selects a span, or if that's hidden, its nearest ancestor that isn't, or else the request.
 fn App.select(edit self, span: Size) {
-  @selected = @rows.find_where(row => row.span == span) else panic("every span has a row")
+  var lineage = Set<Size>(), next: Size? = span
+  while next is some(ancestor) {
+    lineage.add(ancestor)
+    next = @timeline().family.parent_of(ancestor)
+  }
+
+  @selected = @rows.find_last_where(row => lineage.has(row.span)) else 0
+}
+
+pub fn App.toggle_fold(edit self) {
+  span = @selected_span()
+  if @timeline().family.children[span].is_empty() { return }
+  if @folded.has(span) { _ = @folded.swap_remove(span) } else { @folded.add(span) }
+  @refresh_rows(span)
+}
+
+pub fn App.toggle_only_path(edit self) {
+  @shows_only_path = not @shows_only_path
+  @refresh_rows(@selected_span())
+}
+
+// The window stays where it is, so that the bars can be seen to move.
+pub fn App.toggle_clocks(edit self) {
+  @uses_recorded_clocks = not @uses_recorded_clocks
+  @refresh_rows(@selected_span())
+}
+
+// Goes to the next flagged span, even if it's hidden. After the last one comes the first.
+pub fn App.visit_flagged(edit self, direction: Direction) {
+  span = @next_flagged(direction) else return
+  if not @timeline().is_on_path(span) { @shows_only_path = false }
+  var inner = span
+  while @timeline().family.parent_of(inner) is some(parent) {
+    _ = @folded.swap_remove(parent)
+    inner = parent
+  }
+
+  @refresh_rows(span)
+  @viewport.reveal_part_of(@selected_time().or_instant())
+}
+
+fn App.next_flagged(self, direction: Direction) -> Size? {
+  all = @timeline().family.rows
+  from = all.find_where(row => row.span == @selected_span()) else panic("every span has a row")
+  for distance in 1..=all.size {
+    span = all[(from + distance * direction.sign).floor_mod(all.size)].span
+    if @timeline().is_flagged(span) { return span }
+  }
+
+  none
+}
+
+fn App.refresh_rows(edit self, selected_span: Size) {
+  @rows = Frozen.of(visible_rows(@timeline(), @folded, @shows_only_path))
+  @select(selected_span)
+}
+
+fn visible_rows(timeline: Timeline, folded: Set<Size>, shows_only_path: Bool) -> List<Row> {
+  // Nothing is hidden unless the user has asked for that.
+  claim if folded.is_empty() and not shows_only_path { result == timeline.family.rows }
+
+  var rows = List<Row>(), fold_depth: Size? = none
+  for position, row in timeline.family.rows {
+    invariant if folded.is_empty() and not shows_only_path {
+      fold_depth is none and rows == timeline.family.rows[..position]
+    }
+
+    if fold_depth is some(depth) and row.depth > depth { continue }
+    fold_depth = if folded.has(row.span) { row.depth } else { none }
+    if position == 0 or not shows_only_path or timeline.is_on_path(row.span) { rows.push(row) }
+  }
+
+  rows
 }

@@ -54,3 +54,59 @@ test "the longest pieces are visited in order, and from the top after a change o
   app.visit_longest(:forward)
   expect app.selected_id() == "b" and app.viewport.window == Interval { start: 479, end: 961 }
 }
+
+fn App.listed_ids(self) -> Text { @rows.map(row => @timeline().spans[row.span].id).join(" ") }
+
+test "folding hides a span's descendants, and the path then selects the fold" {
+  var app = small_app()
+  app.move_selection(1)
+  app.toggle_fold()
+  expect app.listed_ids() == "r a beside b lost" and app.selected_id() == "a"
+  app.visit_longest(:forward)
+  app.visit_longest(:forward)
+  expect app.current_piece() == 2 and app.selected_id() == "a"
+  app.toggle_fold()
+  expect app.listed_ids() == "r a inner beside b lost"
+}
+
+test "showing only the path moves the selection off a span that it hides" {
+  var app = small_app()
+  app.move_selection(each(3, 5))
+  app.toggle_only_path()
+  expect app.listed_ids() == "r a inner b" and app.selected_id() == "r"
+}
+
+test "a request with no length keeps its row when only the path is shown" {
+  var app = open([sample("r", "", 5, 5), sample("a", "r", 5, 5)])
+  app.toggle_only_path()
+  expect app.listed_ids() == "r"
+}
+
+test "every flagged span can be reached, however it's hidden" {
+  var app = open([
+    sample("r", "", 100, 1000),
+    sample("a", "r", 200, 500),
+    sample("early", "a", 150, 450),
+    sample("lost", "gone", 5000, 5100),
+  ])
+  app.toggle_fold()
+  app.toggle_only_path()
+  app.visit_flagged(:forward)
+  expect app.selected_id() == "early" and app.shows_only_path
+  app.visit_flagged(:forward)
+  expect app.selected_id() == "lost" and app.viewport.cursor == 5050
+  app.visit_flagged(:forward)
+  expect app.selected_id() == "early"
+  app.visit_flagged(:backward)
+  expect app.selected_id() == "lost"
+}
+
+test "switching clocks keeps the selected span, even if the rows change places" {
+  var app =
+    open([sample("r", "", 100, 900), sample("a", "r", 100, 200), sample("b", "r", 50, 90, "b")])
+  app.move_selection(1)
+  expect app.listed_ids() == "r a b"
+  app.toggle_clocks()
+  expect app.listed_ids() == "r b a" and app.selected_id() == "a"
+  expect app.timeline().is_flagged(2)
+}

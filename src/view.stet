@@ -26,6 +26,10 @@ fn handle_row_keys(edit app: App, page_rows: Size) {
   if ui.is_pressed(:page_up) { app.move_selection(-page_rows) }
   if is_either(:end, 'G') { app.move_selection(app.rows.size) }
   if is_either(:home, 'g') { app.move_selection(-app.rows.size) }
+  if is_typed('f') { app.visit_flagged(:forward) }
+  if is_typed('F') { app.visit_flagged(:backward) }
+  if is_typed(' ') { app.toggle_fold() }
+  if is_typed('c') { app.toggle_only_path() }
 }
 
 fn handle_time_keys(edit app: App) {
@@ -39,4 +43,5 @@ fn handle_time_keys(edit app: App) {
   if is_typed('-') { app.zoom_out() }
   if is_either(:enter, 'z') { app.zoom_to_selection() }
   if is_typed('0') { app.zoom_to_request() }
+  if is_typed('r') { app.toggle_clocks() }
 }

@@ -42,6 +42,14 @@ test "the keys zoom" {
   expect screen_after(each("Gz", "G\r")).contains("showing 72.0 ms")
 }
 
+test "the keys fold, filter and go to flags" {
+  expect screen_after("j ").contains("▸ web call auth")
+    and not screen_after("j ").contains("SELECT")
+  expect screen_after("").contains("load banner") and not screen_after("c").contains("load banner")
+  expect selection_after(each("f", "F", "rfff")).contains("record login")
+  expect selection_after("rf").contains("verify password")
+}
+
 test "a span that's out of sight has an arrow toward it" {
   lines = screen_after("+++").lines()
   expect lines.any(line => line.contains("load banner") and line.contains("‹"))

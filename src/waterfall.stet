@@ -61,7 +61,7 @@ fn label(app: App, row: Row, indent: Size, columns: Size) -> Frame {
     frame.put(0, 0, "!", Style { ..palette.warning, reverse: style.reverse })
   }
 
-  marker = if timeline.family.children[row.span].is_empty() { " " } else { "▾" }
+  marker = fold_marker(not timeline.family.children[row.span].is_empty(), app.folded.has(row.span))
   color = if style.reverse { :usual } else { palette.color_of(app.analysis.value, span.service) }
   var runs: List<Run> = [Run { text: " ".repeat(indent) + marker + " ", style: text_style }]
   if span.has_failed {
@@ -79,4 +79,10 @@ fn label(app: App, row: Row, indent: Size, columns: Size) -> Frame {
   duration = readable.duration(span.time.length())
   frame.put(columns - tui.display_width(duration), 0, duration, text_style)
   frame
+}
+
+table fold_marker(has_children: Bool, is_folded: Bool) -> Str {
+  false | _     => " "
+  true  | false => "▾"
+  true  | true  => "▸"
 }
