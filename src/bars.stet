@@ -78,6 +78,15 @@ pub fn draw_path(edit frame: Frame, left: Size, row: Size, app: App, cells: [Int
   }
 }
 
+// Draws the whole request's path across the frame, and raises the part that's in view.
+pub fn draw_overview(edit frame: Frame, app: App) {
+  for column, cell in cells(app.timeline().time, frame.columns) {
+    service = main_service(app, cell) else continue
+    mark = if cell.overlap(app.viewport.window) is none { "▁" } else { "▄" }
+    frame.put(column, 0, mark, Style { color: palette.color_of(app.analysis.value, service) })
+  }
+}
+
 // What a span is doing in one column.
 pub table Activity | mark: Str | meaning: Str {
   awaited          | "█"       | "on the critical path"

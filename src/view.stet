@@ -2,17 +2,40 @@
 import extra/term_ui as ui
 import extra/tui
 import ./app { App }
+import ./bars
+import ./palette
+import ./panels
 import ./waterfall
+
+// On a screen with fewer rows, the waterfall gets the panels' room.
+const min_rows_for_panels = 18
+const panel_border_rows = 2
 
 // This runs again after every key, so change the state only inside a handler.
 pub fn show(edit app: App) {
   ui.with_size((_, rows) => {
-    handle_row_keys(edit app, max(rows - waterfall.heading_rows, 1))
-    ui.canvas((edit frame) => waterfall.draw(edit frame, app))
+    panels.summary(app)
+    ui.canvas(height: :fixed(1), (edit frame) => bars.draw_overview(edit frame, app))
+    ui.with_size((_, waterfall_rows) => {
+      handle_row_keys(edit app, max(waterfall_rows - waterfall.heading_rows, 1))
+      ui.canvas((edit frame) => waterfall.draw(edit frame, app))
+    })
+
+    if rows >= min_rows_for_panels { show_panels(app, (rows / 3).clamp(8, 12)) }
   })
 
   handle_time_keys(edit app)
   if is_typed('q') { ui.quit() }
+}
+
+fn show_panels(app: App, rows: Size) {
+  id = app.timeline().spans[app.selected_span()].id
+  ui.row(height: :fixed(rows), () => {
+    ui.panel("Span {id}", width: :fill, border_style: palette.muted, () => panels.details(app))
+    ui.panel("Shares of the critical path", width: :fill, border_style: palette.muted, () => {
+      panels.share_table(app, rows - panel_border_rows - 1)
+    })
+  })
 }
 
 fn is_typed(char: Char) -> Bool { ui.is_pressed(:char(char)) }

@@ -24,6 +24,67 @@ fn selection_after(keys: Str) -> Text {
   highlighted.lines().last() else ""
 }
 
+test "the example's whole screen" {
+  expect screen_after("jj").lines() == [
+    " 900 ms · 8 spans · 1 flagged · 1 clock corrected · trace 5b8efff798038103d269b…",
+    "▄▄▄▄▄▄▄▄▄▄▄▄▄▄▄▄▄▄▄▄▄▄▄▄▄▄▄▄▄▄▄▄▄▄▄▄▄▄▄▄▄▄▄▄▄▄▄▄▄▄▄▄▄▄▄▄▄▄▄▄▄▄▄▄▄▄▄▄▄▄▄▄▄▄▄▄▄▄▄▄",
+    " At 450 ms, showing 900 ms           ▏0 ms    ▏200 ms     ▼      ▏600 ms",
+    " Path piece 4/9: 440 ms              ████users█████████████████████web██████████",
+    " ▾ web POST /login            900 ms █━━━━━━━━━━━━━━━━━━━━━━━━━━━━━█━━━━━━━━━━━█",
+    "  ▾ web call auth             600 ms ━━━━━━━━━━━━━━━━━━━━━━━━━━━━━█",
+    "   ▾ auth verify password     590 ms ██━━━━━━━━━━━━━━━━━━━━━━██████",
+    "    ▾ auth call users         450 ms   █━━━━━━━━━━━━━━━━━━━━━",
+    "       users SELECT user      440 ms   ██████████████████████",
+    "    web load banner           170 ms  ┄┄┄┄┄┄┄┄┄           │",
+    "    web render                240 ms                      │        █████████████",
+    "!  audit record login        60.0 ms                      │           ┄┄┄┄",
+    "",
+    "",
+    "",
+    "",
+    "╭ Span 0000000000000003 ───────────────╮╭ Shares of the critical path ─────────╮",
+    "│verify password                       ││service         time  of view  overall│",
+    "│auth on auth-1, moved +245 ms         ││users         440 ms    48.9%    48.9%│",
+    "│Lasts 590 ms from 20.00 ms            ││web           310 ms    34.4%    34.4%│",
+    "│On the path for 590 ms (65.6%)        ││auth          150 ms    16.7%    16.7%│",
+    "│Its own work: 140 ms (15.6%)          ││                                      │",
+    "│                                      ││                                      │",
+    "╰──────────────────────────────────────╯╰──────────────────────────────────────╯",
+  ]
+}
+
+// Returns whether the screen has these words together, with any spaces between them.
+fn has_words(screen: Str, words: Str) -> Bool { screen.words().list().join(" ").contains(words) }
+
+test "the shares and the overview follow the zoom" {
+  // The window is from 225 ms to 675 ms.
+  screen = screen_after("+")
+  expect has_words(screen, "users 270 ms 60.0% 48.9%")
+    and has_words(screen, "web 65.0 ms 14.4% 34.4%")
+  expect screen.lines()[1] == "▁".repeat(20) + "▄".repeat(40) + "▁".repeat(20)
+}
+
+fn eight_services() -> List<Span> {
+  calls = List.filled_by(7, n => sample("call {n}", "r", n * 10, n * 11 + 1, host: "host{n}"))
+  calls + [sample("r", "", 0, 100)]
+}
+
+test "shares that don't fit are added together, and not dropped" {
+  expect has_words(frame_of(eight_services(), "").text(), "4 others 10 ns 10.0% 10.0%")
+}
+
+test "there are no shares outside the request" {
+  spans = [sample("r", "", 0, 100), sample("lost", "gone", 500, 600)]
+  expect frame_of(spans, "jz").text().contains("None of the path is in view.")
+}
+
+test "the selected span's flags are explained" {
+  expect screen_after("f").contains("! Missing parent 0000000000000063")
+  expect screen_after("rf").contains("! Starts 245 ms before its parent")
+  expect screen_after("rff").contains("! Ends 245 ms after its caller")
+  expect screen_after("r").contains("3 flagged · clocks as recorded")
+}
+
 test "the arrows select a span, and stop at the ends" {
   expect selection_after(each("", "k", "Gg", "\x1b[6~\x1b[5~")).contains("POST /login")
   expect selection_after(each("jj", "\x1b[B\x1b[B\x1b[B\x1b[A")).contains("verify password")
