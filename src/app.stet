@@ -10,6 +10,12 @@ pub table Direction | sign: Int {
   backward          | -1
 }
 
+pub table Dialog | key: Char | title: Str {
+  help           | '?'       | "Keys"
+  shares         | 's'       | "Shares of the critical path"
+  clocks         | 'o'       | "Clock offsets"
+}
+
 // The state is copied for each key, so its large parts are frozen.
 pub type App {
   pub readonly analysis: Frozen<Analysis>,
@@ -24,6 +30,7 @@ pub type App {
   // A position in `rows`.
   pub readonly selected: Size = 0,
   pub readonly viewport: Viewport,
+  pub dialog: Dialog? = none,
   // The rank by length of the piece that `visit_longest` last went to.
   longest_rank: Size = 0,
 }

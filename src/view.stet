@@ -1,8 +1,9 @@
 // How the screen is laid out, and what each key does.
 import extra/term_ui as ui
 import extra/tui
-import ./app { App }
+import ./app { App, Dialog }
 import ./bars
+import ./dialogs
 import ./palette
 import ./panels
 import ./waterfall
@@ -10,6 +11,8 @@ import ./waterfall
 // On a screen with fewer rows, the waterfall gets the panels' room.
 const min_rows_for_panels = 18
 const panel_border_rows = 2
+
+const hints = " ? keys  ←→ along path  b biggest  +- zoom  0 all  c path only  f flags  q quit"
 
 // This runs again after every key, so change the state only inside a handler.
 pub fn show(edit app: App) {
@@ -22,10 +25,16 @@ pub fn show(edit app: App) {
     })
 
     if rows >= min_rows_for_panels { show_panels(app, (rows / 3).clamp(8, 12)) }
+    ui.label(hints, style: palette.muted)
   })
 
   handle_time_keys(edit app)
+  for dialog in Dialog.all {
+    if is_typed(dialog.key) { app.dialog = dialog }
+  }
+
   if is_typed('q') { ui.quit() }
+  if app.dialog is some(dialog) { dialogs.show(edit app, dialog) }
 }
 
 fn show_panels(app: App, rows: Size) {

@@ -41,7 +41,6 @@ test "the example's whole screen" {
     "",
     "",
     "",
-    "",
     "╭ Span 0000000000000003 ───────────────╮╭ Shares of the critical path ─────────╮",
     "│verify password                       ││service         time  of view  overall│",
     "│auth on auth-1, moved +245 ms         ││users         440 ms    48.9%    48.9%│",
@@ -50,6 +49,7 @@ test "the example's whole screen" {
     "│Its own work: 140 ms (15.6%)          ││                                      │",
     "│                                      ││                                      │",
     "╰──────────────────────────────────────╯╰──────────────────────────────────────╯",
+    " ? keys  ←→ along path  b biggest  +- zoom  0 all  c path only  f flags  q quit",
   ]
 }
 
@@ -83,6 +83,22 @@ test "the selected span's flags are explained" {
   expect screen_after("rf").contains("! Starts 245 ms before its parent")
   expect screen_after("rff").contains("! Ends 245 ms after its caller")
   expect screen_after("r").contains("3 flagged · clocks as recorded")
+}
+
+test "the dialogs list the keys, every share and every clock" {
+  expect has_words(screen_after("?"), "n p go to its next or previous piece")
+  expect has_words(frame_of(eight_services(), "s").text(), "host0 1 ns 1.0% 1.0%")
+  clocks = screen_after("o")
+  expect has_words(clocks, "auth-1 +245 ms") and has_words(clocks, "db-1 not moved")
+}
+
+test "a dialog closes with Esc, q or its own key" {
+  expect screen_after(each("?\x1b", "oq", "ss")) == screen_after("")
+}
+
+test "a dialog that's too long for the screen scrolls" {
+  expect not frame_of(eight_services(), "s", (80, 8)).text().contains("host0 ")
+  expect has_words(frame_of(eight_services(), "s\x1b[6~\x1b[6~", (80, 8)).text(), "host0 1 ns")
 }
 
 test "the arrows select a span, and stop at the ends" {

@@ -1,0 +1,70 @@
+// The pages that open over the waterfall.
+import extra/term_ui as ui
+import ./app { App, Dialog }
+import ./bars { Activity }
+import ./palette
+import ./panels
+import ./readable
+
+const width = 64
+const term_columns = 16
+const shift_columns = 12
+
+const key_guide: List<(Str, Str)> = [
+  ("← → or h l", "move along the critical path"),
+  ("n p", "go to its next or previous piece"),
+  ("b B", "zoom to its biggest pieces in turn, or back"),
+  ("+ -", "zoom in or out at the cursor"),
+  ("Enter or z", "zoom to the selected span"),
+  ("0", "zoom to the whole request"),
+  ("↑ ↓ or k j", "select a span (also PgUp, PgDn, Home, End)"),
+  ("Space", "fold or unfold it"),
+  ("c", "show only the critical path, or everything"),
+  ("f F", "go to the next or previous flagged span"),
+  ("r", "switch between corrected and recorded clocks"),
+  ("s o", "list all shares, or the clocks' offsets"),
+  ("q", "quit"),
+]
+
+pub fn show(edit app: App, dialog: Dialog) {
+  ui.dialog(dialog.name, "{dialog.title} (Esc closes)", width: :fixed(width), () => {
+    match dialog {
+      :help => help()
+      :shares => panels.share_table(app, app.timeline().shares.size)
+      :clocks => clock_table(app)
+    }
+
+    if ui.is_pressed(:escape) or ui.is_pressed(:char('q')) or ui.is_pressed(:char(dialog.key)) {
+      app.dialog = none
+    }
+  })
+}
+
+fn help() {
+  for (keys, action) in key_guide { definition(keys, action) }
+  ui.separator()
+  for activity in Activity.all { definition(activity.mark.repeat(4), activity.meaning) }
+  definition("! ✗", "flagged, and failed")
+}
+
+fn definition(term: Str, meaning: Str) {
+  ui.row(() => {
+    ui.label(term, style: palette.strong, width: :fixed(term_columns))
+    ui.label(meaning, width: :fill)
+  })
+}
+
+// The largest corrections come first.
+fn clock_table(app: App) {
+  ui.label(
+    "Each clock is corrected to agree with {app.timeline().request().host}.",
+    style: palette.muted,
+  )
+  for entry in app.analysis.shifts.entry_list().sorted_by(each => -each.value.abs()) {
+    shift = if entry.value == 0 { "not moved" } else { readable.shift(entry.value) }
+    ui.row(() => {
+      ui.label(entry.key, width: :fill)
+      ui.label(shift, align: :right, width: :fixed(shift_columns))
+    })
+  }
+}
