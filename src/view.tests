@@ -140,6 +140,19 @@ test "a span that's far shorter than a column still has a bar" {
   expect lines.any(line => line.contains("mark") and line.count("┄") == 1)
 }
 
+test "clocks that are centuries apart can be corrected and shown" {
+  last: span.Nanos = u64.max_value()
+  at_the_end = span.Interval { start: last - 5, end: last }
+  spans = [
+    sample("r", "", 0, 9),
+    Span { ..sample("far", "r", 0, 0, "b"), time: at_the_end },
+    sample("near", "far", 0, 5, "c"),
+    Span { ..sample("lost", "gone", 0, 0, "c"), time: at_the_end },
+  ]
+  screen = frame_of(spans, each("", "r") + each("Gz", "-".repeat(70), "fb", "o")).text()
+  expect screen.contains("9 ns · 4 spans · ")
+}
+
 test "names from a trace can't send commands to the terminal" {
   screen = frame_of([sample("\x1b[2Jx", "", 0, 9, host: "\x1b]0;y\x07")], "").text()
   expect screen.contains("?[2Jx") and not screen.contains("\x1b") and not screen.contains("\x07")

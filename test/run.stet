@@ -1,8 +1,9 @@
 // Types into the built program, PROGRAM, on a terminal of its own, and checks what it draws.
 //
-// Keep this to starting, a key or two and quitting. Test whole screens with a ui.Session.
+// This covers starting, quitting and very large traces. Whole screens are tested with a ui.Session.
 import exec
 import io
+import json
 import net
 import settings
 import tasks
@@ -10,32 +11,86 @@ import extra/tui
 
 const example: [u8] = embed "../examples/login.json"
 
+const large_count = 100_000
+const patience = 30s
+
 // Plays the program's output on `screen`, which is a terminal emulator, until that shows `text`.
 fn wait_for(terminal: net.Conn, edit screen: tui.Pane, text: Str) {
   while not screen.frame(0).text().contains(text) {
-    output = tasks.limit_waits(10s, () => terminal.next()) catch _ { none }
+    output = tasks.limit_waits(patience, () => terminal.next()) catch _ { none }
     _ = screen.push(output else panic("it didn't show {text}, but {screen.frame(0).text()}"))
   }
 }
 
-fn main() {
+// Opens a trace and waits for `opening`. It then types each step's keys and waits for its text.
+fn play(contents: [u8], opening: Str, steps: [(Str, Str)]) {
   program = settings.program("PROGRAM") else panic("PROGRAM isn't set")
   options = exec.Start {
     input: :terminal,
     output: :terminal,
-    rows: 24,
-    columns: 80,
+    rows: 30,
+    columns: 100,
     input_permit: exec.any_input(),
   }
 
-  io.save("login.json", example)
-  :started(child) = exec.start("{program} login.json", options) else panic("it didn't start")
+  io.save("trace.json", contents)
+  :started(child) = exec.start("{program} trace.json", options) else panic("it didn't start")
   terminal = Exec.stream(child, :input) else panic("it has no terminal")
-  var screen = tui.Pane.new(80, 24, 0)
-  wait_for(terminal, edit screen, "POST /login")
+  var screen = tui.Pane.new(100, 30, 0)
+  wait_for(terminal, edit screen, opening)
+  for (keys, text) in steps {
+    terminal.add(keys.bytes)
+    wait_for(terminal, edit screen, text)
+  }
+
   terminal.add("q".bytes)
 
   // Read to the end, since it can't end while the terminal's buffer is full.
-  while tasks.limit_waits(10s, () => terminal.next()) is not none {}
+  while tasks.limit_waits(patience, () => terminal.next()) is not none {}
   if not exec.wait_for_end(child) is :exited(0) { panic("it didn't end cleanly") }
+}
+
+// Writes a line of the collector's output. Each host's clock is a second behind the one before.
+fn span_line(number: Int, parent: Int, host: Int, start_ms: Int, end_ms: Int) -> Text {
+  epoch_ms = 1_799_215_200_000 - host * 1000
+  span = json.object()
+    .text("traceId", "t")
+    .text("spanId", "{number}")
+    .text("parentSpanId", "{parent}")
+    .text("name", "step-{number}")
+    .int("startTimeUnixNano", (epoch_ms + start_ms) * 1_000_000)
+    .int("endTimeUnixNano", (epoch_ms + end_ms) * 1_000_000)
+    .finish()
+  resource = `{"attributes":[{"key":"service.name","value":{"stringValue":"h` + "{host}" + `"}}]}`
+  `{"resourceSpans":[{"resource":` + resource + `,"scopeSpans":[{"spans":[` + span + "]}]}]}\n"
+}
+
+// The request makes all of the calls itself, one after another, to a thousand hosts.
+fn wide_trace() -> Text {
+  var lines = span_line(1, 0, 0, 0, large_count)
+  for number in 2..=large_count {
+    lines.add(span_line(number, 1, number % 1000, number - 1, number))
+  }
+
+  lines
+}
+
+// Each span is the child of the one before.
+fn deep_trace() -> Text {
+  var lines = ""
+  for number in 1..=large_count {
+    lines.add(
+      span_line(number, number - 1, (number - 1) % 50, number, 2 * large_count + 1 - number)
+    )
+  }
+
+  lines
+}
+
+fn main() {
+  play(example, "1 clock corrected", [("b", "Path piece 4/9: 440 ms"), ("f", "Missing parent")])
+
+  play(wide_trace(), "100,000 spans · 0 flagged", [("G", "step-100000"), ("r", "as recorded")])
+
+  play(deep_trace(), "0 flagged · 49 clocks corrected", [("Gz", "Span 100000"), ("c", "path only")])
 }
