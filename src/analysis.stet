@@ -34,6 +34,9 @@ pub type Timeline {
     and @spans[@family.rows[0].span].time == @time
   claim every index in 0..@spans.size { @family.rows.count(row => row.span == index) == 1 }
   claim @path.sum(piece => piece.time.end - piece.time.start) == @time.end - @time.start
+  claim critical.tiles(@path, @time.start, @time.end)
+  claim every piece in @path { critical.is_during_its_span(piece, @spans) }
+  claim every share in @shares { share.time == shares.time_of(share.service, @spans, @path) }
   claim @shares.sum(share => share.time) == @time.end - @time.start
   claim @problems.size == @spans.size and every index in 0..@spans.size {
     problems.flags_truly(@problems[index], @spans, @family, index)

@@ -98,7 +98,7 @@ fn has_finished_by(time: Interval, moment: Nanos) -> Bool {
 }
 
 // The pieces run from `start` to `end`, each beginning just where the one before it ends.
-spec fn tiles(pieces: [Piece], start: Int, end: Int) -> Bool {
+pub spec fn tiles(pieces: [Piece], start: Int, end: Int) -> Bool {
   if pieces.is_empty() { return start == end }
   pieces[0].time.start == start
     and pieces[pieces.size - 1].time.end == end
@@ -112,7 +112,7 @@ spec fn tiles_backward(pieces: [Piece], start: Int, end: Int) -> Bool {
     and every at in 1..pieces.size { pieces[at - 1].time.start == pieces[at].time.end }
 }
 
-spec fn is_during_its_span(piece: Piece, spans: [Span]) -> Bool {
+pub spec fn is_during_its_span(piece: Piece, spans: [Span]) -> Bool {
   piece.span < spans.size
     and spans[piece.span].time.start
       <= piece.time.start

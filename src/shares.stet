@@ -22,7 +22,7 @@ pub fn by_service(spans: [Span], pieces: [Piece]) -> List<Share> {
   totals.map((service, time) => Share { service, time }).sorted_by(share => -share.time)
 }
 
-spec fn time_of(service: Str, spans: [Span], pieces: [Piece]) -> Int {
+pub spec fn time_of(service: Str, spans: [Span], pieces: [Piece]) -> Int {
   pieces.sum(piece => {
     is_in_service = piece.span < spans.size and spans[piece.span].service == service
     if is_in_service { piece.time.end - piece.time.start } else { 0 }
