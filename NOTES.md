@@ -13,3 +13,29 @@
 4. A correction never makes things worse: a call that was in order stays in order, and a trace with no contradictions isn't moved.
 5. Every contradiction that's left is flagged.
 6. Every span has exactly one row, even if its parent is missing.
+
+## Other rules
+**The request**
+- It's the longest span that names no parent. If there's none, it's the longest whose parent is missing or circular.
+- Other spans without a known parent are listed after it, with their descendants. They move with their hosts' clocks, and are never on the critical path.
+
+**The critical path**
+- Going backward from a span's end, the child that was waited for is the last to finish. Before that, it's the last to finish before that child started. Of two that finish together, it's the longer.
+- A child still counts as finished if at most 1% of it is left, since tracers often end a span just after its caller has gone on.
+- A consumer span, or one that Jaeger says follows from its parent, is never waited for.
+- Time that no such child covers is the span's own. So a call's time on the network is in the caller's share.
+
+**Clocks**
+- The request's host is never moved. Each other host, in the order of the recorded rows, moves as little as it can. So a corrected clock may still be off by a call's network delay, and a correct one that it calls may be moved by that much.
+- A host has one shift for the whole trace. Drift, or a clock that's reset partway, leaves flagged spans.
+- A span's host is the first of `host.name`, `host.id`, `k8s.node.name`, `k8s.pod.name` and `service.instance.id`, then in Jaeger's format `hostname` and `ip`, and failing those its service.
+
+**Damaged traces**
+- A loop of parents is cut at its longest span, which is flagged.
+- If spans share an id, the first in the file gets the children, and the others are flagged.
+- A span that ends before it starts, or in OpenTelemetry's format has no end, is shown with no length and flagged.
+- A file with a span that can't be read is refused whole, with where and why, and exit code 1.
+
+**The screen**
+- The shares and the selected span's details are left out on a screen of fewer than 18 rows.
+- Moving along the path into a folded span selects the fold. Going to a flagged span undoes whatever hides it.
