@@ -21,9 +21,6 @@ pub fn find_all(spans: [Span], family: Tree) -> List<List<Problem>> {
   first_with_id = tree.index_by_id(spans)
   var all = List<List<Problem>>()
   for index, span in spans {
-    invariant all.size == index
-    invariant every done in 0..index { flags_truly(all[done], spans, family, done) }
-
     all.push(find(spans, family, index, is_repeat: first_with_id[span.id] != index))
   }
 

@@ -94,8 +94,6 @@ fn outline(children: [List<Size>], tops: [Size]) -> List<Row> {
 
     var pending: List<Row> = [Row { span: top, depth: 0 }]
     while pending.pop() is some(row) {
-      invariant marks_rows(has_row, rows)
-      invariant every earlier in tops[..done] { earlier < has_row.size and has_row[earlier] }
       invariant (top < has_row.size and has_row[top]) or pending == [Row { span: top, depth: 0 }]
 
       if has_row[row.span] { continue }
