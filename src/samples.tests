@@ -49,3 +49,11 @@ pub fn from_sketches(sketches: [Sketch]) -> List<Span> {
 
   spans
 }
+
+// Takes the spans' times to be milliseconds, for tests that read figures off the screen.
+pub fn in_ms(spans: [Span]) -> List<Span> {
+  spans.map(span => Span {
+    ..span,
+    time: Interval { start: span.time.start * 1_000_000, end: span.time.end * 1_000_000 },
+  })
+}

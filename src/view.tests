@@ -1,6 +1,6 @@
 // A Session runs the view with no terminal.
 import ./analysis { Analysis }
-import ./samples { Sketch, from_sketches, sample }
+import ./samples { Sketch, from_sketches, in_ms, sample }
 import ./span { Span }
 import ./trace_file
 
@@ -83,6 +83,32 @@ test "the selected span's flags are explained" {
   expect screen_after("rf").contains("! Starts 245 ms before its parent")
   expect screen_after("rff").contains("! Ends 245 ms after its caller")
   expect screen_after("r").contains("3 flagged · clocks as recorded")
+}
+
+// Returns what one service exports of a request that spends nearly all of its time in a query.
+fn batch(service: Str) -> List<Span> {
+  in_ms([
+    sample("request", "", 0, 9000, "web", :server),
+    sample("call api", "request", 100, 8900, "web", :client),
+    sample("handle", "call api", 110, 8890, "api", :server),
+    sample("call db", "handle", 200, 8800, "api", :client),
+    sample("query", "call db", 210, 8790, "db", :server),
+  ]).filter(span => span.service == service)
+}
+
+test "a batch that was sent twice is flagged, and doesn't take the blame" {
+  (services, counts) = each(
+    ("web api api db", "7 spans · 2 flagged"),
+    ("web web api api db db", "10 spans · 5 flagged"),
+    ("web api db web api db", "10 spans · 5 flagged"),
+  )
+  screen = frame_of(services.words().list().flat_map(service => batch(service)), "").text()
+  expect screen.contains(counts) and screen.contains("Path piece 5/9: 8.58 s")
+  for share in ["db 8.58 s 95.3%", "web 220 ms 2.4%", "api 200 ms 2.2%"] {
+    expect has_words(screen, share)
+  }
+
+  expect screen.lines().any(line => line.contains("db query") and line.contains("█"))
 }
 
 test "the dialogs list the keys, every share and every clock" {
