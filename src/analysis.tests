@@ -37,3 +37,37 @@ test "a correction changes neither the request nor any span's parent" (sketches:
   expect corrected.request() == recorded.request()
   expect corrected.family.parents == recorded.family.parents
 }
+
+// What a user goes by to find the slow service. It has no indexes, since copies change those.
+data Findings { request: Span, shifts: Shifts, path: List<(Span, Interval)>, shares: List<Share> }
+
+fn findings(spans: [Span]) -> List<Findings> {
+  Analysis { recorded, corrected, shifts, .. } = Analysis.of(spans)
+  [recorded, corrected].map(timeline => Findings {
+    request: timeline.request(),
+    shifts,
+    path: timeline.path.map(piece => (timeline.spans[piece.span], piece.time)),
+    shares: timeline.shares,
+  })
+}
+
+test "exact copies change neither the request, the shifts, the path nor the shares" (
+  sketches: List<Sketch>,
+  shared_ids: List<(u8, u8)>,
+  copies: List<(u8, u8)>,
+) {
+  // The trace may have no root, and spans that share an id without being copies.
+  var spans = copy from_sketches(sketches)[sketches.size % 2..]
+  for (from, to) in shared_ids.first_items(2) {
+    spans[Int(to) % spans.size].id = spans[Int(from) % spans.size].id
+  }
+
+  var repeated = copy spans
+  for (choice, distance) in copies {
+    original = Int(choice) % repeated.size
+    repeated.insert(original + 1 + Int(distance) % (repeated.size - original), repeated[original])
+  }
+
+  expect findings(repeated) == findings(spans)
+  expect findings(spans + spans) == findings(spans)
+}
