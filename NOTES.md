@@ -13,6 +13,7 @@
 4. A correction never makes things worse: a call that was in order stays in order, and a trace with no contradictions isn't moved.
 5. Every contradiction that's left is flagged.
 6. Every span has exactly one row, even if its parent is missing.
+7. Exact copies of spans never change the request, a clock's shift, the critical path or a share.
 
 ## Other rules
 **The request**
@@ -33,6 +34,7 @@
 **Damaged traces**
 - A loop of parents is cut at its longest span, which is flagged.
 - If spans share an id, the first in the file gets the children, and the others are flagged.
+- An exact copy equals an earlier span of its trace in id, parent, name, service, host, kind, status and times. It has its own row and flags, but is never on the critical path and has no say in the clocks. Spans are compared as they're read, so a status is only failed or not, and all bad ends are alike.
 - A span that ends before it starts, or in OpenTelemetry's format has no end, is shown with no length and flagged.
 - A file with a span that can't be read is refused whole, with where and why, and exit code 1.
 

@@ -30,7 +30,7 @@ pub fn find_shifts(spans: [Span], family: Tree) -> Shifts {
   for row in family.rows {
     child = spans[row.span]
     parent = spans[family.parent_of(row.span) else continue]
-    if child.host == parent.host { continue }
+    if child.host == parent.host or family.is_copy[row.span] { continue }
 
     // No shift can fit a child into a parent that's shorter, so then only its start counts.
     is_enclosed = must_end_first(child, parent) and child.time.length() <= parent.time.length()

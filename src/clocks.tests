@@ -58,6 +58,16 @@ test "a call that's in order outweighs any number that aren't" {
   expect shifts_of(under_root(behind + call("z", 500, 600, 505, 595))) == "a 0, b 0"
 }
 
+test "copies of a wild timestamp don't outvote the host's other calls" {
+  wild = call("wild", 5000, 5100, 5, 95)
+  expect shifts_of(under_root(wild + wild + call("x", 100, 200, 55, 145))) == "a 0, b 45"
+}
+
+test "a copy of the span where a loop was cut doesn't close the loop again" {
+  looped = [sample("r", "s", 10, 90, "a"), sample("s", "r", 6, 20, "b")]
+  expect shifts_of(looped) == "a 0, b 4" and shifts_of(looped[..] + looped) == "a 0, b 4"
+}
+
 test "a span whose parent is missing moves with its host" {
   spans = under_root(call("x", 100, 200, 55, 145) + [sample("lost", "gone", 500, 510, "b")])
   corrected = shifted(spans, find_shifts(spans, Tree.of(spans)))

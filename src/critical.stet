@@ -74,7 +74,7 @@ fn awaited_children(spans: [Span], family: Tree, parent: Size) -> List<Size> {
   var awaited = List<Size>(), resumed = spans[parent].time.end
   for child in reverse family.children[parent].sorted_by(index => finish_order(spans[index])) {
     time = spans[child].time
-    if not can_hold_up(spans[child]) or time.start >= resumed { continue }
+    if family.is_copy[child] or not can_hold_up(spans[child]) or time.start >= resumed { continue }
     was_given_up_on = awaited.is_empty() and may_give_up(spans[parent])
     if has_finished_by(time, resumed) or was_given_up_on {
       awaited.push(child)

@@ -21,13 +21,17 @@ pub data Tree {
   children: List<List<Size>>,
   // Each span comes just before its descendants, and the request comes first.
   rows: List<Row>,
+  // Whether each span equals an earlier one, as when an exporter sends a batch again. A copy has a
+  // row, but it's no evidence of what the request did.
+  is_copy: List<Bool>,
 }
 
 pub fn Tree.of(spans: [Span]) -> Tree {
   // Every span has exactly one row, whatever has become of its parent.
   claim every index in 0..spans.size { result.rows.count(row => row.span == index) == 1 }
 
-  parents = find_parents(spans)
+  first_with_id = index_by_id(spans)
+  parents = find_parents(spans, first_with_id)
   indexes: List<Size> = List.filled_by(spans.size, index => index)
   by_start = indexes.sorted_by(index => spans[index].time.start)
   var children = List.filled(spans.size, List<Size>())
@@ -36,7 +40,8 @@ pub fn Tree.of(spans: [Span]) -> Tree {
   }
 
   tops = indexes.sorted_by(index => precedence(spans[index], parents[index], index))
-  Tree { parents, children, rows: outline(children, tops) }
+  is_copy = find_copies(spans, first_with_id)
+  Tree { parents, children, rows: outline(children, tops), is_copy }
 }
 
 // The span whose duration is to be explained.
@@ -65,11 +70,21 @@ pub fn index_by_id(spans: [Span]) -> Map<Text, Size> {
   indexes
 }
 
-fn find_parents(spans: [Span]) -> List<Parent> {
-  indexes = index_by_id(spans)
+fn find_copies(spans: [Span], first_with_id: Map<Text, Size>) -> List<Bool> {
+  // Few spans repeat an id, so only those are stored.
+  var is_copy = List<Bool>(), repeats = Set<Span>()
+  for index, span in spans {
+    first = first_with_id[span.id]
+    is_copy.push(first != index and (span == spans[first] or not repeats.add(span)))
+  }
+
+  is_copy
+}
+
+fn find_parents(spans: [Span], first_with_id: Map<Text, Size>) -> List<Parent> {
   var parents = spans.map(span => {
     id = span.parent_id else return Parent.root
-    Parent.span(indexes.get(id) else return Parent.missing)
+    Parent.span(first_with_id.get(id) else return Parent.missing)
   })
 
   links = Graph.of(parents, (edit edges, parent) => if parent is :span(index) { edges.add(index) })

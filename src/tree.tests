@@ -43,6 +43,22 @@ test "spans that share an id are all listed" {
   expect listing(spans) == "a .b ..c .b"
 }
 
+test "a span is a copy only if it equals an earlier one in every way" {
+  first = sample("s", "r", 1, 5)
+  other = each(
+    Span { ..first, id: "t" },
+    Span { ..first, parent_id: none },
+    Span { ..first, name: "other" },
+    Span { ..first, service: "other" },
+    Span { ..first, host: "other" },
+    Span { ..first, kind: :client },
+    Span { ..first, has_failed: true },
+    sample("s", "r", 2, 5),
+    sample("s", "r", 1, 6),
+  )
+  expect Tree.of([first, other, other, first]).is_copy == [false, false, true, true]
+}
+
 test "each span has one row, which is nested under its parent's" (sketches: List<Sketch>) {
   spans = from_sketches(sketches)
   tree = Tree.of(spans)
