@@ -111,6 +111,66 @@ test "a batch that was sent twice is flagged, and doesn't take the blame" {
   expect screen.lines().any(line => line.contains("db query") and line.contains("█"))
 }
 
+// A request on web that makes these calls to db. Each has the caller's times, and then db's.
+fn queries(length: Int, calls: [(Int, Int, Int, Int)]) -> List<Span> {
+  var spans: List<Span> = [sample("request", "", 0, length, "web", :server)]
+  for (start, end, served_from, served_to) in calls {
+    spans.push(sample("call {start}", "request", start, end, "web", :client))
+    spans.push(sample("answer {start}", "call {start}", served_from, served_to, "db", :server))
+  }
+
+  in_ms(spans)
+}
+
+// Returns whether these keys lead to a span with this id and this flag.
+fn leads_to(spans: [Span], keys: Str, id: Str, flag: Str) -> Bool {
+  screen = frame_of(spans, keys).text()
+  screen.contains("Span {id} ") and screen.contains("! {flag}")
+}
+
+test "one call that's in order doesn't stop 200 from correcting a clock" {
+  var calls: List<(Int, Int, Int, Int)> = [(10, 200, 60, 153)]
+  for number in 1..=200 {
+    start = 200 + 43 * number
+    calls.push((start, start + 42, start - 49, start - 9))
+  }
+
+  spans = queries(9000, calls)
+  screen = frame_of(spans, "").text()
+  expect screen.contains(" 1 flagged · 1 clock corrected")
+  expect has_words(screen, "db 8.09 s 89.9%") and has_words(screen, "web 909 ms 10.1%")
+  expect has_words(frame_of(spans, "o").text(), "db +49.0 ms")
+  expect leads_to(spans, "f", "answer 10", "Ends 2.00 ms after its caller")
+}
+
+const tied_calls: List<(Int, Int, Int, Int)> = [(100, 200, 55, 145), (500, 600, 505, 595)]
+
+test "in a tie no clock moves, and the call that's out of order is flagged" {
+  spans = queries(1000, tied_calls)
+  expect frame_of(spans, "").text().contains(" 1 flagged · 0 clocks corrected")
+  expect leads_to(spans, "f", "answer 100", "Starts 45.0 ms before its parent")
+}
+
+test "a third call breaks the tie, and the call that's outvoted is flagged" {
+  spans = queries(1000, tied_calls + [(300, 400, 255, 345)])
+  expect frame_of(spans, "").text().contains(" 1 flagged · 1 clock corrected")
+  expect has_words(frame_of(spans, "o").text(), "db +45.0 ms")
+  expect leads_to(spans, "f", "answer 500", "Ends 40.0 ms after its caller")
+}
+
+test "copies of a call don't break the tie" {
+  spans = queries(1000, tied_calls)
+  repeated = spans + [spans[2], spans[2]]
+  expect frame_of(repeated, "").text().contains(" 3 flagged · 0 clocks corrected")
+}
+
+test "no majority makes a child start before its parent" {
+  spans = queries(1000, [(100, 200, 145, 235), (300, 400, 345, 435), (500, 600, 505, 595)])
+  expect frame_of(spans, "").text().contains(" 2 flagged · 0 clocks corrected")
+  expect leads_to(spans, "f", "answer 100", "Ends 35.0 ms after its caller")
+  expect leads_to(spans, "ff", "answer 300", "Ends 35.0 ms after its caller")
+}
+
 test "the dialogs list the keys, every share and every clock" {
   expect has_words(screen_after("?"), "n p go to its next or previous piece")
   expect has_words(frame_of(eight_services(), "s").text(), "host0 1 ns 1.0% 1.0%")
