@@ -1,4 +1,4 @@
-import ./samples { Sketch, from_sketches, sample }
+import ./samples { HostNumber, Sketch, from_sketches, sample }
 
 fn shifts_of(spans: [Span]) -> Text {
   find_shifts(spans, Tree.of(spans)).map((host, shift) => "{host} {shift}").join(", ")
@@ -123,5 +123,113 @@ test "if only the clocks are wrong, every call is put right" (
   corrected = shifted(spans, find_shifts(spans, family))
   for child in 1..spans.size {
     expect family.parent_of(child) is some(parent) and is_in_order(corrected, child, parent)
+  }
+}
+
+type Offset = Int where -15 <= it <= 15
+type Slack = Int where -2 <= it <= 12
+
+// A generated call. Its server span starts `offset` after its client span, and is `slack` shorter.
+data Exchange { caller: HostNumber, callee: HostNumber, offset: Offset, slack: Slack, kind: Ending }
+
+type Ending = answered | answered_twice | timed_out
+
+// Returns a request on h0, and the calls' spans. The client spans have no parent, so that these are
+// the only calls between hosts.
+fn from_exchanges(exchanges: [Exchange]) -> List<Span> {
+  var spans: List<Span> = [sample("root", "", 0, 1000, "h0")]
+  for Exchange { caller, callee, offset, slack, kind } in exchanges {
+    client = sample("s{spans.size}", "", 100, 120, "h{caller}", :client)
+    spans.push(Span { ..client, has_failed: kind is :timed_out })
+    for _ in 0..if kind is :answered_twice { 2 } else { 1 } {
+      start = 100 + offset
+      spans.push(
+        sample("s{spans.size}", client.id, start, start + 20 - slack, "h{callee}", :server)
+      )
+    }
+  }
+
+  spans
+}
+
+// What a correction does to a trace's children.
+data Effect {
+  made_early: Int = 0,
+  broken: Int = 0,
+  mended: Int = 0,
+  // A server span that's longer than its client can't be in order, so only its start has a say.
+  disagreeing: Int = 0,
+}
+
+fn effect_of(shifts: Shifts, spans: [Span], family: Tree) -> Effect {
+  moved = shifted(spans, shifts)
+  var effect = Effect {}
+  for child in 0..spans.size {
+    parent = family.parent_of(child) else continue
+    was_early = spans[child].time.start < spans[parent].time.start
+    is_early = moved[child].time.start < moved[parent].time.start
+    (was_right, is_right) = (is_in_order(spans, child, parent), is_in_order(moved, child, parent))
+    is_too_long = spans[child].time.length() > spans[parent].time.length()
+    if is_early and not was_early { effect.made_early += 1 }
+    if was_right and not is_right { effect.broken += 1 }
+    if is_right and not was_right { effect.mended += 1 }
+    if is_early or not (is_right or is_too_long) { effect.disagreeing += 1 }
+  }
+
+  effect
+}
+
+fn Effect.is_allowed(self) -> Bool { @made_early == 0 and @broken <= @mended }
+
+// Tries every shift of one host that could matter. Returns the least that any which is allowed
+// leaves disagreeing, then the fewest calls that it breaks, and then its size.
+fn best_by_search(spans: [Span], host: Str) -> (Int, Int, Int) {
+  family = Tree.of(spans)
+  var shifts: Shifts = Map.of(spans, span => (span.host, Nanos(0)))
+  var scores = List<(Int, Int, Int)>()
+  for shift in -30..=30 {
+    shifts[host] = shift
+    effect = effect_of(shifts, spans, family)
+    if effect.is_allowed() {
+      scores.push((effect.disagreeing, effect.broken, shift.abs()))
+    }
+  }
+
+  scores.min() else panic("it's always allowed to move nothing")
+}
+
+test "between two hosts, the shift is the best that a plain search finds" (drawn: List<Exchange>) {
+  spans = from_exchanges(drawn.map(each => {
+    Exchange { ..each, caller: each.caller % 2, callee: 1 - each.caller % 2 }
+  }))
+
+  family = Tree.of(spans)
+  shifts = find_shifts(spans, family)
+  effect = effect_of(shifts, spans, family)
+  expect effect.is_allowed() and shifts["h0"] == 0
+  expect (effect.disagreeing, effect.broken, Int(shifts.get("h1") else 0).abs())
+    == best_by_search(spans, "h1")
+}
+
+test "along a chain of hosts, each two get the best that they could alone" (drawn: List<Exchange>) {
+  chain = drawn.filter(each => (each.caller - each.callee).abs() == 1)
+  all = from_exchanges(chain)
+  shifts = find_shifts(all, Tree.of(all))
+  for host, calls in chain.group_by(each => max(each.caller, each.callee)) {
+    spans = from_exchanges(calls)
+    effect = effect_of(shifts, spans, Tree.of(spans))
+    (disagreeing, broken, _) = best_by_search(spans, "h{host}")
+    expect effect.is_allowed() and (effect.disagreeing, effect.broken) == (disagreeing, broken)
+  }
+}
+
+test "no correction makes a child start early, leaves more out of order or moves the request" (
+  sketches: List<Sketch>,
+  exchanges: List<Exchange>,
+) {
+  for spans in [from_sketches(sketches), from_exchanges(exchanges)] {
+    family = Tree.of(spans)
+    shifts = find_shifts(spans, family)
+    expect effect_of(shifts, spans, family).is_allowed() and shifts["h0"] == 0
   }
 }
