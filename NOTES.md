@@ -1,16 +1,13 @@
 # Notes
 
 ## Open questions about the spec
-- **Which file format?** The spec names none. The program reads what tracing tools already export: OpenTelemetry's JSON and Jaeger's.
-- **Should a clock that runs ahead be corrected?** The spec only speaks of children that start before their parents, which reveals a clock that's behind. A clock that's ahead spoils the critical path just as much, so a server span that ends after the successful client call that it answers counts as a contradiction too. Any other child may outlive its parent.
-- **Which contradictions stay, when no shift fixes them all?** The program never breaks a call that was in order as recorded, even to fix many others. It then goes by what most calls between two hosts agree on, and in a tie by the smaller error.
-- **Was a child that outlives its parent waited for?** Only if the parent is a client call or failed, as after a timeout. Otherwise the parent evidently finished without it.
+There are none.
 
 ## Rules that must always hold
 1. The pieces of the critical path add up to the request's duration exactly, with no gap or overlap, and so do the services' shares.
 2. No span is blamed for time when it wasn't running.
 3. A clock correction moves all of a host's spans equally, and changes no durations.
-4. A correction never makes things worse: a call that was in order stays in order, and a trace with no contradictions isn't moved.
+4. Not counting copies, a correction never makes a child start before its parent if it didn't as recorded, and never leaves more spans out of order than there were. A trace with no contradictions isn't moved. This comes before any majority.
 5. Every contradiction that's left is flagged.
 6. Every span has exactly one row, even if its parent is missing.
 7. Exact copies of spans never change the request, a clock's shift, the critical path or a share.
@@ -23,15 +20,22 @@
 **The critical path**
 - Going backward from a span's end, the child that was waited for is the last to finish. Before that, it's the last to finish before that child started. Of two that finish together, it's the longer.
 - A child still counts as finished if at most 1% of it is left, since tracers often end a span just after its caller has gone on.
+- A child that outlives its parent was waited for only if the parent is a client call or failed, as after a timeout.
 - A consumer span, or one that Jaeger says follows from its parent, is never waited for.
 - Time that no such child covers is the span's own. So a call's time on the network is in the caller's share.
 
 **Clocks**
+- A span is out of order if it starts before its parent, or if it's a server span that ends after the successful client call that it answers. So a clock that runs ahead is corrected, as well as one that's behind. Any other child may outlive its parent.
+- Between two hosts, the shift that most of their calls agree on wins, whichever host made them. A server span that was in order may then end after its caller, and is flagged.
+- Only shifts that keep rule 4 for those two hosts' own calls can win. If the majority's doesn't, the best one that does is taken.
+- In a tie, what was in order as recorded stays so, as far as it can. After that, the smaller difference between the two clocks wins.
+- A server span that's longer than its client call is out of order at any shift. It agrees with every shift at which it doesn't start early.
 - The request's host is never moved. Each other host, in the order of the recorded rows, moves as little as it can. So a corrected clock may still be off by a call's network delay, and a correct one that it calls may be moved by that much.
 - A host has one shift for the whole trace. Drift, or a clock that's reset partway, leaves flagged spans.
 - A span's host is the first of `host.name`, `host.id`, `k8s.node.name`, `k8s.pod.name` and `service.instance.id`, then in Jaeger's format `hostname` and `ip`, and failing those its service.
 
-**Damaged traces**
+**Files and damaged traces**
+- The formats are OpenTelemetry's JSON and Jaeger's.
 - A loop of parents is cut at its longest span, which is flagged.
 - If spans share an id, the first in the file gets the children, and the others are flagged.
 - An exact copy equals an earlier span of its trace in id, parent, name, service, host, kind, status and times. It has its own row and flags, but is never on the critical path and has no say in the clocks. Spans are compared as they're read, so a status is only failed or not, and all bad ends are alike.

@@ -53,7 +53,15 @@ In the demo, press `b` a few times to see what took longest, `r` to see the cloc
 
 In a bar, `█` is the span's own work on the critical path, `━` is waiting for a child that's on it, and `┄` is work that wasn't being waited for. `!` marks a flagged span and `✗` a failed one. The second line is the whole request, with the part that's in view raised.
 
-[NOTES.md](NOTES.md) has the rules for what counts as waiting, and for moving a clock.
+## Which calls are believed
+
+Between two hosts, the shift that most of their calls agree on wins, unless it would make a child start before its parent or leave more spans out of order. Exact copies of spans, as an exporter writes when it retries, are shown and flagged but count for nothing.
+
+Where calls among three or more hosts conflict, the larger group of calls wins, and in a tie the one that's in order. A group is the calls between two hosts that their vote leaves in order, or those that it puts right, or those that it overrules.
+
+The limit is that groups are weighed one against one, so the result isn't always the fewest flags, and one group can overrule several smaller ones. If that would leave more spans out of order than there were, then throughout the trace no call that was in order is overruled, even by its own two hosts' majority.
+
+[NOTES.md](NOTES.md) has the other rules for moving a clock, and those for what counts as waiting.
 
 ## What's proved
 

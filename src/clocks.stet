@@ -1,7 +1,8 @@
 // Corrects the hosts' clocks, going by calls that can't have happened as they were recorded.
-import ./solver { Limit }
+import ./solver
 import ./span { Interval, Nanos, Span }
 import ./tree { Tree }
+import ./voting { Call }
 
 // How far each host's clock is moved. A positive shift makes its spans later.
 pub type Shifts = Map<Text, Nanos>
@@ -14,10 +15,6 @@ pub fn must_end_first(child: Span, parent: Span) -> Bool {
     and not parent.has_failed
     and not parent.has_bad_end
 }
-
-// A parent and a child on different hosts. They're in order if the callee's clock is moved by
-// `least` to `most` more than the caller's. `most` is none if the child may end at any time.
-data Call { caller: Size, callee: Size, least: Nanos, most: Nanos? }
 
 // Returns a shift for every host. The request's host comes first and isn't moved.
 pub fn find_shifts(spans: [Span], family: Tree) -> Shifts {
@@ -33,45 +30,61 @@ pub fn find_shifts(spans: [Span], family: Tree) -> Shifts {
     if child.host == parent.host or family.is_copy[row.span] { continue }
 
     // No shift can fit a child into a parent that's shorter, so then only its start counts.
-    is_enclosed = must_end_first(child, parent) and child.time.length() <= parent.time.length()
+    is_answer = must_end_first(child, parent)
+    is_too_long = is_answer and child.time.length() > parent.time.length()
     calls.push(Call {
       caller: numbers[parent.host],
       callee: numbers[child.host],
       least: parent.time.start - child.time.start,
-      most: if is_enclosed { parent.time.end - child.time.end } else { none },
+      most: if is_answer and not is_too_long { parent.time.end - child.time.end } else { none },
+      is_too_long,
     })
   }
 
-  shifts = solver.solve(numbers.size, by_priority(calls).flat_map(call => call.limits()))
+  ranked = voting.by_priority(calls)
+  voted = shifts_for(numbers, ranked)
+  if does_no_harm(voted, spans, family) { return voted }
+
+  // Among three or more hosts, one group of calls may have overruled several smaller ones. So this
+  // time, all that are in order go first.
+  cautious = shifts_for(numbers, ranked.sorted_by(call => not call.agrees_as_recorded()))
+  if not does_no_harm(cautious, spans, family) {
+    panic("limits that are already met can't conflict")
+  }
+
+  cautious
+}
+
+// Where calls conflict, the solver favors the earlier.
+fn shifts_for(numbers: Map<Text, Size>, calls: [Call]) -> Shifts {
+  limits = voting.sound_starts(calls) + calls.flat_map(call => call.limits())
+  shifts = solver.solve(numbers.size, limits)
   Map.of_pairs(numbers.map((host, number) => (host, shifts[number])))
 }
 
-// Where calls conflict, the solver favors the earlier. Those that are already in order go first, so
-// that none of them is broken. Then come those that most others agree with, so that one wild
-// timestamp can't overrule the rest, and among equals, the smallest errors.
-fn by_priority(calls: [Call]) -> List<Call> {
-  var ranked = List<(Call, Size)>()
-  for _, peers in calls.group_by(call => (call.caller, call.callee)) {
-    leasts = peers.map(peer => peer.least).sorted()
-    mosts = peers.filter_map(peer => peer.most).sorted()
-    for call in peers {
-      not_above = leasts.partition_point(least => least <= (call.most else least))
-      below = mosts.partition_point(most => most < call.least)
-      ranked.push((call, not_above - below))
-    }
+// Returns whether the shifts make no child start early, and leave no more spans out of order.
+fn does_no_harm(shifts: Shifts, spans: [Span], family: Tree) -> Bool {
+  var wrong_before = 0, wrong_after = 0
+  for index, child in spans {
+    if family.is_copy[index] { continue }
+    parent = spans[family.parent_of(index) else continue]
+    shift = shifts[child.host] - shifts[parent.host]
+    if not starts_early(child, parent, 0) and starts_early(child, parent, shift) { return false }
+    if is_out_of_order(child, parent, 0) { wrong_before += 1 }
+    if is_out_of_order(child, parent, shift) { wrong_after += 1 }
   }
 
-  ranked.sort_by(((call, agreeing)) => (call.error() > 0, -agreeing, call.error()))
-  ranked.map(((call, _)) => call)
+  wrong_after <= wrong_before
 }
 
-// How far the call is out of order as it was recorded.
-fn Call.error(self) -> Nanos { max(max(@least, -(@most else 0)), 0) }
+// `shift` is how much more the child is moved than its parent.
+fn starts_early(child: Span, parent: Span, shift: Nanos) -> Bool {
+  child.time.start + shift < parent.time.start
+}
 
-fn Call.limits(self) -> List<Limit> {
-  start = Limit { leader: @caller, follower: @callee, gap: @least }
-  most = @most else return [start]
-  [start, Limit { leader: @callee, follower: @caller, gap: -most }]
+fn is_out_of_order(child: Span, parent: Span, shift: Nanos) -> Bool {
+  starts_early(child, parent, shift)
+    or (must_end_first(child, parent) and child.time.end + shift > parent.time.end)
 }
 
 pub fn shifted(spans: [Span], shifts: Shifts) -> List<Span> {

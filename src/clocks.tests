@@ -46,16 +46,56 @@ test "one wild timestamp doesn't overrule the host's other calls" {
   expect shifts_of(under_root(wild + call("x", 100, 200, 105, 195))) == "a 0, b 0"
 }
 
-test "a clock that's ahead is corrected even if one of its spans is far too early" {
-  ahead = call("x", 100, 200, 705, 795) + call("y", 300, 400, 905, 995)
-  wild_start = each(5, 4900, 5100)
-  expect shifts_of(under_root(call("wild", 5000, 5100, wild_start, wild_start + 90) + ahead))
-    == "a 0, b -595"
+fn two_calls_ahead() -> List<Span> {
+  call("x", 100, 200, 705, 795) + call("y", 300, 400, 905, 995)
 }
 
-test "a call that's in order outweighs any number that aren't" {
+test "a clock that's ahead is corrected even if one of its spans is far too early" {
+  wild_start = each(5, 4900)
+  wild = call("wild", 5000, 5100, wild_start, wild_start + 90)
+  expect shifts_of(under_root(wild + two_calls_ahead())) == "a 0, b -595"
+}
+
+test "a span that only ends late isn't made to start early, so the next best shift wins" {
+  expect shifts_of(under_root(call("z", 5000, 5100, 5100, 5190) + two_calls_ahead()))
+    == "a 0, b -90"
+}
+
+test "a call that's in order is outvoted by two that aren't" {
   behind = call("x", 100, 200, 55, 145) + call("y", 300, 400, 255, 345)
-  expect shifts_of(under_root(behind + call("z", 500, 600, 505, 595))) == "a 0, b 0"
+  expect shifts_of(under_root(behind + call("z", 500, 600, 505, 595))) == "a 0, b 45"
+}
+
+test "servers that are too long to be put in order can't outvote one that is" {
+  too_long = call("x", 100, 200, 40, 190) + call("y", 300, 400, 240, 390)
+  expect shifts_of(under_root(too_long + call("z", 500, 600, 505, 595))) == "a 0, b 0"
+}
+
+// Returns `count` calls that are in order if the callee is moved `middle` more, give or take 5.
+fn group(caller: Str, callee: Str, count: Size, middle: Int) -> List<Span> {
+  List.filled_by(count, number => "{caller}{callee}{number}").flat_map(id => [
+    sample(id, "", 100, 200, caller, :client),
+    sample("{id} served", id, 105 - middle, 195 - middle, callee, :server),
+  ])
+}
+
+test "a clock is corrected even if two callers each have a call in order" {
+  votes =
+    group("a", "c", 2, 50) + group("a", "c", 1, 0) + group("b", "c", 2, 50) + group("b", "c", 1, 0)
+  expect shifts_of(under_root(group("a", "b", 9, 0) + votes)) == "a 0, b 0, c 45"
+}
+
+test "among three hosts the larger group wins, and in a tie the one that's in order" {
+  through_b = group("a", "b", 9, 0) + group("b", "c", 2, 0)
+  expect shifts_of(under_root(through_b + group("a", "c", 3, 50))) == "a 0, b 0, c 45"
+  expect shifts_of(under_root(through_b + group("a", "c", 2, 50))) == "a 0, b 0, c 0"
+}
+
+test "if a group would break more calls than it mends, only what breaks none is corrected" {
+  through_b = group("a", "b", 9, 0) + group("b", "c", 3, 0)
+  through_d = group("a", "d", 9, 0) + group("d", "c", 3, 0)
+  spans = through_b + through_d + group("a", "c", 4, 50) + group("a", "e", 1, 50)
+  expect shifts_of(under_root(spans)) == "a 0, b 0, c 0, d 0, e 45"
 }
 
 test "copies of a wild timestamp don't outvote the host's other calls" {
@@ -78,17 +118,6 @@ fn is_in_order(spans: [Span], child: Size, parent: Size) -> Bool {
   (inner, outer) = (spans[child], spans[parent])
   is_answer = inner.kind is :server and outer.kind is :client and not outer.has_failed
   inner.time.start >= outer.time.start and (inner.time.end <= outer.time.end or not is_answer)
-}
-
-test "a call that was in order stays so, and the request isn't moved" (sketches: List<Sketch>) {
-  spans = from_sketches(sketches)
-  family = Tree.of(spans)
-  corrected = shifted(spans, find_shifts(spans, family))
-  expect corrected[0] == spans[0]
-  for child in 0..spans.size {
-    parent = family.parent_of(child) else continue
-    if is_in_order(spans, child, parent) { expect is_in_order(corrected, child, parent) }
-  }
 }
 
 // Returns a trace in which each child lies inside its parent.

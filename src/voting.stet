@@ -1,0 +1,113 @@
+// Decides which calls to believe, when no shift of the clocks can put them all in order.
+import ./solver { Limit }
+import ./span { Nanos }
+
+// A parent and a child on different hosts. The call agrees with moving the callee's clock by
+// `least` to `most` more than the caller's. `most` is none if only the child's start counts.
+pub data Call {
+  caller: Size,
+  callee: Size,
+  least: Nanos,
+  most: Nanos?,
+  // The child has to end first but is longer than its parent, so it's out of order at any shift.
+  is_too_long: Bool,
+}
+
+// The smallest shift that the call agrees with.
+fn Call.nearest(self) -> Nanos { max(@least, min(@most else 0, 0)) }
+
+pub fn Call.agrees_as_recorded(self) -> Bool { @nearest() == 0 }
+
+fn Call.start_limit(self) -> Limit { Limit { leader: @caller, follower: @callee, gap: @least } }
+
+pub fn Call.limits(self) -> List<Limit> {
+  most = @most else return [@start_limit()]
+  [@start_limit(), Limit { leader: @callee, follower: @caller, gap: -most }]
+}
+
+// Returns the limits that no vote can overrule: a child that didn't start early mustn't be made to.
+pub fn sound_starts(calls: [Call]) -> List<Limit> {
+  calls.filter(call => call.least <= 0).map(call => call.start_limit())
+}
+
+// Two hosts vote on how much more the later one is moved than the earlier. This converts between
+// that and how much more the callee is moved than the caller.
+fn Call.sign(self) -> Nanos {
+  if @callee > @caller { 1 } else { -1 }
+}
+
+// What the vote between two hosts means for one of their calls.
+type Verdict = kept | mended | overruled | rejected
+
+table verdict_of(agreed_before: Bool, agrees_now: Bool) -> Verdict {
+  true  | true  => :kept
+  false | true  => :mended
+  true  | false => :overruled
+  false | false => :rejected
+}
+
+fn Call.verdict(self, shift: Nanos) -> Verdict {
+  own = shift * @sign()
+  verdict_of(@agrees_as_recorded(), @least <= own <= (@most else own))
+}
+
+// Returns the calls in the order in which to meet their limits. Calls between the same two hosts
+// that have the same verdict are a group, and larger groups go first, with the rejected last of
+// all. A vote mends more calls than it overrules, so this order carries it out unless other hosts'
+// calls are in the way. Among equals, the smallest errors go first, and so those with none.
+pub fn by_priority(calls: [Call]) -> List<Call> {
+  var ranked = List<(Call, Size)>()
+  for _, peers in calls.group_by(
+    call => (min(call.caller, call.callee), max(call.caller, call.callee))
+  ) {
+    shift = winning_shift(peers)
+    for verdict, group in peers.group_by(call => call.verdict(shift)) {
+      for call in group {
+        ranked.push((call, if verdict is :rejected { 0 } else { group.size }))
+      }
+    }
+  }
+
+  ranked.sort_by(((call, weight)) => (-weight, call.nearest().abs()))
+  ranked.map(((call, _)) => call)
+}
+
+// Returns the shift that most calls between two hosts agree with, of those that make no child start
+// early and leave no more out of order. A tie goes to the one that overrules fewest, and then to
+// the smallest.
+fn winning_shift(peers: [Call]) -> Nanos {
+  starts = Tally.of(sound_starts(peers))
+  all = tally_of(peers, _ => true)
+  fitting = tally_of(peers, call => not call.is_too_long)
+  in_order = tally_of(peers, call => call.agrees_as_recorded())
+
+  // The winner is as small as the calls that agree with it allow, so it's 0 or one call's nearest.
+  peers
+      .map(call => call.nearest() * call.sign())
+      .filter(shift => starts.unmet(shift) == 0 and fitting.unmet(shift) <= fitting.unmet(0))
+      .filter(shift => all.unmet(shift) < all.unmet(0))
+      .min_by(shift => (all.unmet(shift), in_order.unmet(shift), shift.abs()))
+    else 0
+}
+
+// Counts the limits between two hosts that a shift doesn't meet. Both lists are sorted.
+type Tally { floors: List<Nanos>, ceilings: List<Nanos> }
+
+fn Tally.of(limits: [Limit]) -> Tally {
+  var floors = List<Nanos>(), ceilings = List<Nanos>()
+  for Limit { leader, follower, gap } in limits {
+    if follower > leader { floors.push(gap) } else { ceilings.push(-gap) }
+  }
+
+  Tally { floors: floors.sorted(), ceilings: ceilings.sorted() }
+}
+
+// A shift can miss only one of a call's limits, so this tally counts calls.
+fn tally_of(calls: [Call], is_counted: fn(Call) -> Bool) -> Tally {
+  Tally.of(calls.filter(is_counted).flat_map(call => call.limits()))
+}
+
+fn Tally.unmet(self, shift: Nanos) -> Int {
+  above = @floors.size - @floors.partition_point(floor => floor <= shift)
+  above + @ceilings.partition_point(ceiling => ceiling < shift)
+}
