@@ -24,7 +24,7 @@ pub fn solve(host_count: Size, limits: [Limit]) -> List<Nanos> {
 
   for limit in limits { solver.accept_if_possible(limit) }
   for host in 0..host_count {
-    solver.move(host, -solver.shifts[host], other => other < host)
+    solver.move(host, -solver.shifts[host], :as_far_as_possible, other => other < host)
   }
 
   solver.shifts
@@ -40,9 +40,9 @@ fn Solver.accept_if_possible(edit self, limit: Limit) {
   if shortfall > 0 {
     // Moving either host gives the same answer, but the later one usually drags fewer along.
     if follower > leader {
-      @move(follower, shortfall, other => other == leader)
+      @move(follower, shortfall, :all_or_nothing, other => other == leader)
     } else {
-      @move(leader, -shortfall, other => other == follower)
+      @move(leader, -shortfall, :all_or_nothing, other => other == follower)
     }
 
     if @shortfall(limit) > 0 { return }
@@ -53,10 +53,13 @@ fn Solver.accept_if_possible(edit self, limit: Limit) {
   @leaders[follower][leader] = largest
 }
 
-// Moves a host by as much of `amount` as it can without moving a pinned host. Other hosts are
-// dragged along once the slack in the limits that lead to them is used up, so this is Dijkstra's
-// search with slack for distance.
-fn Solver.move(edit self, host: Size, amount: Nanos, is_pinned: fn(Size) -> Bool) {
+// Giving up at the first sign of a pinned host is much quicker than finding how far a move can go.
+type Extent = all_or_nothing | as_far_as_possible
+
+// Moves a host by `amount`, but never so as to move a pinned host. Other hosts are dragged along
+// once the slack in the limits that lead to them is used up, so this is Dijkstra's search with
+// slack for distance.
+fn Solver.move(edit self, host: Size, amount: Nanos, extent: Extent, is_pinned: fn(Size) -> Bool) {
   direction: Nanos = if amount > 0 { 1 } else { -1 }
   var distance = amount * direction, dragged = Map<Size, Nanos>(), queue = Heap<(Nanos, Size)>()
   queue.push((0, host), is_nearer)
@@ -71,7 +74,9 @@ fn Solver.move(edit self, host: Size, amount: Nanos, is_pinned: fn(Size) -> Bool
     neighbors = if amount > 0 { @followers[next] } else { @leaders[next] }
     for other, gap in neighbors {
       total = slack + (@shifts[other] - @shifts[next]) * direction - gap
-      if total < distance { queue.push((total, other), is_nearer) }
+      if total >= distance { continue }
+      if extent is :all_or_nothing and is_pinned(other) { return }
+      queue.push((total, other), is_nearer)
     }
   }
 
