@@ -94,6 +94,8 @@ pub type Analysis {
   pub readonly service_ranks: Map<Text, Size>,
 }
   claim clocks.is_same_but_for_clocks(@corrected.spans, @recorded.spans)
+  claim clocks.is_moved_by(@shifts, @corrected.spans, @recorded.spans)
+  claim clocks.does_no_harm(@shifts, @recorded.spans, @recorded.family)
 
 pub fn Analysis.of(take spans: List<Span>) -> Analysis {
   require not spans.is_empty()

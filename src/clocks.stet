@@ -18,6 +18,8 @@ pub fn must_end_first(child: Span, parent: Span) -> Bool {
 
 // Returns a shift for every host. The request's host comes first and isn't moved.
 pub fn find_shifts(spans: [Span], family: Tree) -> Shifts {
+  claim does_no_harm(result, spans, family)
+
   var numbers = Map<Text, Size>()
   for row in family.rows {
     _ = numbers.get_or_insert(spans[row.span].host, numbers.size)
@@ -63,7 +65,7 @@ fn shifts_for(numbers: Map<Text, Size>, calls: [Call]) -> Shifts {
 }
 
 // Returns whether the shifts make no child start early, and leave no more spans out of order.
-fn does_no_harm(shifts: Shifts, spans: [Span], family: Tree) -> Bool {
+pub fn does_no_harm(shifts: Shifts, spans: [Span], family: Tree) -> Bool {
   var wrong_before = 0, wrong_after = 0
   for index, child in spans {
     if family.is_copy[index] { continue }
@@ -89,15 +91,19 @@ fn is_out_of_order(child: Span, parent: Span, shift: Nanos) -> Bool {
 
 pub fn shifted(spans: [Span], shifts: Shifts) -> List<Span> {
   claim is_same_but_for_clocks(result, spans)
-  claim every at in 0..spans.size {
-    shifts.get(spans[at].host) is some(shift)
-      and result[at].time.start == spans[at].time.start + shift
-  }
+  claim is_moved_by(shifts, result, spans)
 
   spans.map(span => {
     shift = shifts[span.host]
     Span { ..span, time: Interval { start: span.time.start + shift, end: span.time.end + shift } }
   })
+}
+
+pub spec fn is_moved_by(shifts: Shifts, after: [Span], before: [Span]) -> Bool {
+  after.size == before.size and every at in 0..before.size {
+    shifts.get(before[at].host) is some(shift)
+      and after[at].time.start == before[at].time.start + shift
+  }
 }
 
 // No duration has changed, nor anything but the time, and each host's spans have moved together.

@@ -262,3 +262,13 @@ test "no correction makes a child start early, leaves more out of order or moves
     expect effect_of(shifts, spans, family).is_allowed() and shifts["h0"] == 0
   }
 }
+
+test "the final check accepts just the shifts that are allowed" (
+  exchanges: List<Exchange>,
+  moves: [Offset; 4],
+) {
+  spans = from_exchanges(exchanges)
+  family = Tree.of(spans)
+  shifts: Shifts = Map.of_pairs(List.filled_by(4, host => ("h{host}", Nanos(moves[host]))))
+  expect does_no_harm(shifts, spans, family) == effect_of(shifts, spans, family).is_allowed()
+}
