@@ -159,7 +159,13 @@ type Offset = Int where -15 <= it <= 15
 type Slack = Int where -2 <= it <= 12
 
 // A generated call. Its server span starts `offset` after its client span, and is `slack` shorter.
-data Exchange { caller: HostNumber, callee: HostNumber, offset: Offset, slack: Slack, kind: Ending }
+data Exchange {
+  caller: HostNumber,
+  callee: HostNumber,
+  offset: Offset,
+  slack: Slack,
+  ending: Ending,
+}
 
 type Ending = answered | answered_twice | timed_out
 
@@ -167,10 +173,10 @@ type Ending = answered | answered_twice | timed_out
 // the only calls between hosts.
 fn from_exchanges(exchanges: [Exchange]) -> List<Span> {
   var spans: List<Span> = [sample("root", "", 0, 1000, "h0")]
-  for Exchange { caller, callee, offset, slack, kind } in exchanges {
+  for Exchange { caller, callee, offset, slack, ending } in exchanges {
     client = sample("s{spans.size}", "", 100, 120, "h{caller}", :client)
-    spans.push(Span { ..client, has_failed: kind is :timed_out })
-    for _ in 0..if kind is :answered_twice { 2 } else { 1 } {
+    spans.push(Span { ..client, has_failed: ending is :timed_out })
+    for _ in 0..if ending is :answered_twice { 2 } else { 1 } {
       start = 100 + offset
       spans.push(
         sample("s{spans.size}", client.id, start, start + 20 - slack, "h{callee}", :server)

@@ -30,6 +30,9 @@ pub fn sound_starts(calls: [Call]) -> List<Limit> {
   calls.filter(call => call.least <= 0).map(call => call.start_limit())
 }
 
+// The call's two hosts, whichever of them made it.
+fn Call.hosts(self) -> (Size, Size) { (min(@caller, @callee), max(@caller, @callee)) }
+
 // Two hosts vote on how much more the later one is moved than the earlier. This converts between
 // that and how much more the callee is moved than the caller.
 fn Call.sign(self) -> Nanos {
@@ -57,9 +60,7 @@ fn Call.verdict(self, shift: Nanos) -> Verdict {
 // calls are in the way. Among equals, the smallest errors go first, and so those with none.
 pub fn by_priority(calls: [Call]) -> List<Call> {
   var ranked = List<(Call, Size)>()
-  for _, peers in calls.group_by(
-    call => (min(call.caller, call.callee), max(call.caller, call.callee))
-  ) {
+  for _, peers in calls.group_by(call => call.hosts()) {
     shift = winning_shift(peers)
     for verdict, group in peers.group_by(call => call.verdict(shift)) {
       for call in group {
@@ -82,12 +83,11 @@ fn winning_shift(peers: [Call]) -> Nanos {
   in_order = tally_of(peers, call => call.agrees_as_recorded())
 
   // The winner is as small as the calls that agree with it allow, so it's 0 or one call's nearest.
-  peers
-      .map(call => call.nearest() * call.sign())
-      .filter(shift => starts.unmet(shift) == 0 and fitting.unmet(shift) <= fitting.unmet(0))
-      .filter(shift => all.unmet(shift) < all.unmet(0))
-      .min_by(shift => (all.unmet(shift), in_order.unmet(shift), shift.abs()))
-    else 0
+  improvements = peers
+    .map(call => call.nearest() * call.sign())
+    .filter(shift => starts.unmet(shift) == 0 and fitting.unmet(shift) <= fitting.unmet(0))
+    .filter(shift => all.unmet(shift) < all.unmet(0))
+  improvements.min_by(shift => (all.unmet(shift), in_order.unmet(shift), shift.abs())) else 0
 }
 
 // Counts the limits between two hosts that a shift doesn't meet. Both lists are sorted.
