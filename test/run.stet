@@ -92,5 +92,7 @@ fn main() {
 
   play(wide_trace(), "100,000 spans · 0 flagged", [("G", "step-100000"), ("r", "as recorded")])
 
+  play(wide_trace().repeat(2), "200,000 spans · 100000 flagged", [("f", "Has another span's id")])
+
   play(deep_trace(), "0 flagged · 49 clocks corrected", [("Gz", "Span 100000"), ("c", "path only")])
 }
