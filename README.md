@@ -57,7 +57,7 @@ In a bar, `█` is the span's own work on the critical path, `━` is waiting fo
 
 Between two hosts, the shift that most of their calls agree on wins, unless it would make a child start before its parent or leave more spans out of order. Exact copies of spans, as an exporter writes when it retries, are shown and flagged but count for nothing.
 
-Where calls among three or more hosts conflict, the larger group of calls wins, and in a tie the one that's in order. A group is the calls between two hosts that their vote leaves in order, or those that it puts right, or those that it overrules.
+Where calls among three or more hosts conflict, the larger group of calls wins, and in a tie the one that's in order. A group is the calls between two hosts that their vote leaves in order, or those that it puts right, or those that it overrules. Calls that stay out of order by their own vote come last.
 
 The limit is that groups are weighed one against one, so the result isn't always the fewest flags, and one group can overrule several smaller ones. If that would leave more spans out of order than there were, then throughout the trace no call that was in order is overruled, even by its own two hosts' majority.
 
@@ -74,10 +74,15 @@ These hold for every trace that opens, both as recorded and as corrected:
 - The viewer opens with exactly one row for each span that was read, whatever has become of its parent.
 - The cursor stays within the stretch of time that's shown.
 
+## What's checked on every trace
+
+- Not counting copies, a correction makes no child start before its parent, and leaves no more spans out of order. It's proved that no correction is shown unless it has passed this check. That the check is right, and that some correction always passes it, is only tested.
+
 ## What's only tested
 
 - Which span each moment is blamed on, against a plain search.
-- How far each clock is moved. The solver is compared with a plain one, and generated traces check that a call that was in order stays so, that a consistent trace isn't moved, and that every call is put right when only the clocks are wrong.
+- That exact copies change neither the request, the shifts, the path nor the shares, on generated traces.
+- How far each clock is moved. The vote between two hosts is compared with a search of every shift, and the solver with a plain one. Generated traces check that neither the request nor a consistent trace is moved, and that every call is put right when only the clocks are wrong. Which group wins among three or more hosts is tested on examples.
 - Reading files, finding each span's parent, choosing the request, and the flags for damaged spans.
 - The shares of a zoomed view, the keys and all that's drawn. Figures on the screen are rounded, so they may not add up as the exact ones do.
-- That opening a trace finishes without a panic. test/run.stet opens traces of 100,000 spans, one wide and one deep, which take under a second each. Contradictions cost more: 100,000 spans with random errors across 1,000 hosts took 17 seconds.
+- That opening a trace finishes without a panic. test/run.stet opens traces of 100,000 spans, one wide and one deep, which take under a second each, and the wide one sent twice. Contradictions cost more: 100,000 spans with random errors across 1,000 hosts took from 2 to 9 seconds.
