@@ -1,4 +1,4 @@
-import ./samples { Sketch, from_sketches, sample }
+import ./samples { Flaw, Sketch, from_flawed_sketches, from_sketches, sample }
 
 fn path_of(spans: [Span]) -> Text {
   family = Tree.of(spans)
@@ -61,17 +61,20 @@ test "spans with no length don't break up the path" {
   expect path_of([sample("r", "", 5, 5), sample("a", "r", 0, 9)]) == ""
 }
 
-// Returns the span that's being waited for at one tick, by searching down from `parent`. Generated
-// spans are too short for any overrun to be tolerated.
-fn waited_for(spans: [Span], parent: Size, tick: Int) -> Size {
+// Returns the span that's being waited for at one tick, by searching down from `parent`.
+fn waited_for(spans: [Span], parent: Size, tick: Nanos) -> Size {
+  if spans[..parent].any(earlier => earlier.id == spans[parent].id) { return parent }
+
   var deadline = spans[parent].time.end
   var accepts_unfinished = spans[parent].kind is :client or spans[parent].has_failed
   loop {
     var last: Size? = none
     for index, child in spans {
       if child.parent_id != spans[parent].id or child.kind is :consumer { continue }
+      if spans[..index].has(child) { continue }
       (start, end) = (child.time.start, child.time.end)
-      if start == end or start >= deadline or (end > deadline and not accepts_unfinished) {
+      is_unfinished = (end - deadline) * 100 > end - start
+      if start == end or start >= deadline or (is_unfinished and not accepts_unfinished) {
         continue
       }
 
@@ -98,4 +101,43 @@ test "each tick is blamed on the span that a plain search finds" (sketches: List
 
   expected: List<Size> = List.filled_by(65, tick => waited_for(spans, 0, 5 + tick))
   expect blamed == expected
+}
+
+// The blame can only change where a span starts or ends, so those are the moments to try.
+fn expect_plain_blame(spans: [Span]) {
+  path = find_path(spans, Tree.of(spans), 0)
+  for span in spans {
+    for tick in [span.time.start - 1, span.time.start, span.time.end - 1, span.time.end] {
+      if not spans[0].time.has(tick) { continue }
+      expect path.first_where(piece => piece.time.has(tick))?.span == waited_for(spans, 0, tick)
+    }
+  }
+}
+
+test "so is each moment of a trace with overruns, bad ends, shared ids and copies" (
+  drawn: List<(Sketch, Flaw)>,
+  request_kind: span.Kind,
+) {
+  var spans = from_flawed_sketches(drawn)
+  spans[0].kind = request_kind
+  expect_plain_blame(spans)
+}
+
+// A generated trace seldom has an overrun of just 1%, so this tries those on both sides of it: past
+// the next call, past the parent's end, and inside a call that itself overruns.
+test "overruns near 1% are blamed as a plain search blames them" {
+  for outer in 0..=5 {
+    for inner in 0..=8 {
+      for last in 0..=3 {
+        expect_plain_blame([
+          sample("r", "", 0, 600),
+          sample("outer", "r", 4, 400 + outer),
+          sample("quick", "r", 50, 390),
+          sample("inner", "outer", 203, 400 + inner),
+          sample("brief", "outer", 401, 402),
+          sample("last", "r", 400, 600 + last),
+        ])
+      }
+    }
+  }
 }

@@ -50,6 +50,33 @@ pub fn from_sketches(sketches: [Sketch]) -> List<Span> {
   spans
 }
 
+// `same_id` and `copy_of` choose one of the earlier spans.
+pub type Flaw = sound | overruns(Overrun) | bad_end | same_id(u8) | copy_of(u8)
+pub type Overrun = Int where 1 <= it <= 8
+
+// Like `from_sketches`, but with the flaws of a real file. Times are rounded to hundreds, so a span
+// often ends just where another starts, and an overrun may be more or less than 1% of its span.
+pub fn from_flawed_sketches(drawn: [(Sketch, Flaw)]) -> List<Span> {
+  var spans = from_sketches(drawn.map(((sketch, _)) => sketch))
+  spans[0].time = Interval { start: 100, end: 900 }
+  for at, (sketch, flaw) in drawn {
+    start = sketch.start % 9 * 100
+    end = start + sketch.length % 7 * 100
+    var made = Span { ..spans[at + 1], time: Interval { start, end } }
+    match flaw {
+      :sound => {}
+      :overruns(overrun) => made.time = Interval { start, end: end + overrun }
+      :bad_end => made = Span { ..made, time: Interval { start, end: start }, has_bad_end: true }
+      :same_id(choice) => made.id = spans[Int(choice) % (at + 1)].id
+      :copy_of(choice) => made = spans[Int(choice) % (at + 1)]
+    }
+
+    spans[at + 1] = made
+  }
+
+  spans
+}
+
 // Takes the spans' times to be milliseconds, for tests that read figures off the screen.
 pub fn in_ms(spans: [Span]) -> List<Span> {
   spans.map(span => Span {
