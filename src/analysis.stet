@@ -33,6 +33,7 @@ pub type Timeline {
     and @family.rows[0].span < @spans.size
     and @spans[@family.rows[0].span].time == @time
   claim every index in 0..@spans.size { @family.rows.count(row => row.span == index) == 1 }
+  claim tree.are_true_parents(@family.parents, @spans)
   claim @path.sum(piece => piece.time.end - piece.time.start) == @time.end - @time.start
   claim critical.tiles(@path, @time.start, @time.end)
   claim every piece in @path { critical.is_during_its_span(piece, @spans) }

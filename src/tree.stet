@@ -29,6 +29,7 @@ pub data Tree {
 pub fn Tree.of(spans: [Span]) -> Tree {
   // Every span has exactly one row, whatever has become of its parent.
   claim every index in 0..spans.size { result.rows.count(row => row.span == index) == 1 }
+  claim are_true_parents(result.parents, spans)
 
   first_with_id = index_by_id(spans)
   parents = find_parents(spans, first_with_id)
@@ -65,8 +66,15 @@ fn precedence(span: Span, parent: Parent, index: Size) -> (Int, i128, Size) {
 
 // If several spans have one id, the first of them gets the children.
 pub fn index_by_id(spans: [Span]) -> Map<Text, Size> {
+  claim indexes_first_ids(result, spans)
+
   var indexes = Map<Text, Size>()
-  for index, span in spans { _ = indexes.get_or_insert(span.id, index) }
+  for index, span in spans {
+    invariant indexes_first_ids(indexes, spans[..index])
+
+    _ = indexes.get_or_insert(span.id, index)
+  }
+
   indexes
 }
 
@@ -82,19 +90,42 @@ fn find_copies(spans: [Span], first_with_id: Map<Text, Size>) -> List<Bool> {
 }
 
 fn find_parents(spans: [Span], first_with_id: Map<Text, Size>) -> List<Parent> {
+  proved require indexes_first_ids(first_with_id, spans)
+  claim are_true_parents(result, spans)
+
   var parents = spans.map(span => {
     id = span.parent_id else return Parent.root
     Parent.span(first_with_id.get(id) else return Parent.missing)
   })
 
   links = Graph.of(parents, (edit edges, parent) => if parent is :span(index) { edges.add(index) })
-  components = links.strongly_connected_components()
-  for members in components.to_lists() {
+  for members in links.strongly_connected_components().to_lists() {
+    invariant are_true_parents(parents, spans)
+
     longest = members.min_by(index => (-spans[index].time.length(), index)) else continue
-    if links.is_on_cycle(components, longest) { parents[longest] = :circular }
+    if is_on_loop(spans, parents, longest, members.size) { parents[longest] = :circular }
   }
 
   parents
+}
+
+// Returns whether following parents leads back to `index` in at most `max_steps`. The graph library
+// can say that too, but its answer isn't proved, and a span that's cut escapes its parent's checks.
+fn is_on_loop(spans: [Span], parents: [Parent], index: Size, max_steps: Size) -> Bool {
+  proved require are_true_parents(parents, spans)
+  claim if result { is_own_ancestor(spans, index) }
+
+  var reached = index
+  for steps in 0..max_steps {
+    invariant named_ancestor(spans, index, steps) == reached
+
+    :span(parent) = parents[reached] else return false
+    prove named_ancestor(spans, index, steps + 1) == parent
+    if parent == index { return true }
+    reached = parent
+  }
+
+  false
 }
 
 // Lists each of `tops` that has no row yet, followed by its descendants. It keeps its own stack,
@@ -126,5 +157,42 @@ fn outline(children: [List<Size>], tops: [Size]) -> List<Row> {
 spec fn marks_rows(has_row: [Bool], rows: [Row]) -> Bool {
   every index in 0..has_row.size {
     rows.count(row => row.span == index) == if has_row[index] { 1 } else { 0 }
+  }
+}
+
+// Each span hangs from the parent that it names, unless there's no such span or it's on a loop.
+pub spec fn are_true_parents(parents: [Parent], spans: [Span]) -> Bool {
+  parents.size == spans.size and every index in 0..spans.size {
+    match parents[index] {
+      :span(parent) => named_parent(spans, index) == parent
+      :root => spans[index].parent_id is none
+      :missing => spans[index].parent_id is some(id) and every other in spans { other.id != id }
+      :circular => is_own_ancestor(spans, index)
+    }
+  }
+}
+
+// Returns the first span in the file that has the id which this one gives as its parent's.
+pub spec fn named_parent(spans: [Span], index: Int) -> Int? {
+  id = try (try spans.get(index)).parent_id
+  spans.find_where(other => other.id == id)
+}
+
+spec fn named_ancestor(spans: [Span], index: Int, generations: Int) -> Int? {
+  if generations <= 0 { return index }
+  named_parent(spans, try named_ancestor(spans, index, generations - 1))
+}
+
+pub spec fn is_own_ancestor(spans: [Span], index: Int) -> Bool {
+  any generations: Size {
+    generations > 0 and named_ancestor(spans, index, generations) == index
+  }
+}
+
+pub spec fn indexes_first_ids(indexes: Map<Text, Size>, spans: [Span]) -> Bool {
+  (every span in spans { indexes.has(span.id) }) and every id, first in indexes {
+    first < spans.size
+      and spans[first].id == id
+      and every earlier in 0..first { spans[earlier].id != id }
   }
 }

@@ -71,3 +71,48 @@ test "each span has one row, which is nested under its parent's" (sketches: List
     }
   }
 }
+
+// With so few ids and lengths, most traces have loops, shared ids and ties.
+type Id = Int where 0 <= it <= 5
+type Length = Int where 0 <= it <= 2
+
+// Returns a span's ancestors by their ids, going round any loop at least once.
+fn plain_ancestors(spans: [Span], index: Size) -> List<Size> {
+  var found = List<Size>()
+  for _ in spans {
+    id = spans[found.last() else index].parent_id
+    found.push(spans.find_where(other => id == other.id) else break)
+  }
+
+  found
+}
+
+fn plain_parent(spans: [Span], index: Size) -> Parent {
+  if spans[index].parent_id is none { return :root }
+  ancestors = plain_ancestors(spans, index)
+  parent = ancestors.first() else return :missing
+  longest = ancestors.sorted().max_by(other => spans[other].time.length())
+  if longest == index { :circular } else { :span(parent) }
+}
+
+test "the parents and the request are those that a plain search finds" (
+  drawn: List<(Id, Id?, Length)>,
+) {
+  if drawn.is_empty() { return }
+  spans = drawn.map(((id, parent, length)) => {
+    sample("{id}", parent.map(other => "{other}") else "", 9 - id, 9 - id + length)
+  })
+
+  indexes: List<Size> = List.filled_by(spans.size, index => index)
+  parents = indexes.map(index => plain_parent(spans, index))
+  roots = indexes.filter(index => parents[index] is :root)
+  tops = if roots.is_empty() {
+    indexes.filter(index => parents[index] is not :span(_))
+  } else {
+    roots
+  }
+
+  tree = Tree.of(spans)
+  expect tree.parents == parents
+  expect tree.request() == tops.max_by(index => spans[index].time.length())
+}
