@@ -15,6 +15,7 @@ pub type Problem =
 
 // Returns the problems of each span.
 pub fn find_all(spans: [Span], family: Tree) -> List<List<Problem>> {
+  proved require tree.are_true_parents(family.parents, spans)
   claim result.size == spans.size
   claim every index in 0..spans.size { flags_truly(result[index], spans, family, index) }
 
@@ -28,9 +29,14 @@ pub fn find_all(spans: [Span], family: Tree) -> List<List<Problem>> {
 }
 
 fn find(spans: [Span], family: Tree, index: Size, is_repeat: Bool) -> List<Problem> {
+  proved require tree.are_true_parents(family.parents, spans), index < spans.size
+  proved require is_repeat == repeats_an_id(spans, index)
   claim flags_truly(result, spans, family, index)
 
   child = spans[index]
+  prove (family.parents[index] is :missing)
+    == (child.parent_id is not none and tree.named_parent(spans, index) is none)
+
   var found = List<Problem>()
   match family.parents[index] {
     :span(parent) => {
@@ -51,18 +57,37 @@ fn find(spans: [Span], family: Tree, index: Size, is_repeat: Bool) -> List<Probl
   found
 }
 
-// A span is flagged for contradicting its parent if it does, and only then.
+// A span has each flag that's true of it, just once, and no other.
 pub spec fn flags_truly(flags: [Problem], spans: [Span], family: Tree, index: Int) -> Bool {
-  is_flagged_early = flags.any(flag => flag is :starts_early(_))
-  is_flagged_late = flags.any(flag => flag is :ends_late(_))
   child = spans.get(index) else return false
-  some(:span(parent_index)) =
-    family.parents.get(index) else return not is_flagged_early and not is_flagged_late
-  parent = spans.get(parent_index) else return false
-  is_answer = child.kind is :server
-    and parent.kind is :client
-    and not parent.has_failed
-    and not parent.has_bad_end
-  is_flagged_early == (child.time.start < parent.time.start)
-    and is_flagged_late == (is_answer and child.time.end > parent.time.end)
+  named = tree.named_parent(spans, index)
+  is_cut = family.parents.get(index) is some(:circular)
+  var early_by = 0, late_by = 0
+  if not is_cut and named is some(parent_index) {
+    parent = spans[parent_index]
+    is_answer = child.kind is :server
+      and parent.kind is :client
+      and not parent.has_failed
+      and not parent.has_bad_end
+    early_by = parent.time.start - child.time.start
+    late_by = if is_answer { child.time.end - parent.time.end } else { 0 }
+  }
+
+  flags.count(flag => flag is :starts_early(_)) == Int(early_by > 0)
+    and flags.count(flag => flag is :ends_late(_)) == Int(late_by > 0)
+    and (every flag in flags {
+      if flag is :starts_early(amount) { amount == early_by }
+    })
+    and (every flag in flags {
+      if flag is :ends_late(amount) { amount == late_by }
+    })
+    and flags.count_of(:missing_parent) == Int(child.parent_id is not none and named is none)
+    and flags.count_of(:circular_parent) == Int(is_cut)
+    and flags.count_of(:repeated_id) == Int(repeats_an_id(spans, index))
+    and flags.count_of(:bad_end) == Int(child.has_bad_end)
+}
+
+spec fn repeats_an_id(spans: [Span], index: Int) -> Bool {
+  span = spans.get(index) else return false
+  any earlier in 0..index { spans[earlier].id == span.id }
 }

@@ -179,6 +179,8 @@ pub spec fn named_parent(spans: [Span], index: Int) -> Int? {
 }
 
 spec fn named_ancestor(spans: [Span], index: Int, generations: Int) -> Int? {
+  claim if generations > 0 and result is not none { named_parent(spans, index) is not none }
+
   if generations <= 0 { return index }
   named_parent(spans, try named_ancestor(spans, index, generations - 1))
 }
