@@ -37,6 +37,11 @@ pub type Timeline {
   claim @path.sum(piece => piece.time.end - piece.time.start) == @time.end - @time.start
   claim critical.tiles(@path, @time.start, @time.end)
   claim every piece in @path { critical.is_during_its_span(piece, @spans) }
+  claim tree.are_true_copies(@family.is_copy, @spans)
+  claim every piece in @path { not tree.is_exact_copy(@spans, piece.span) }
+  claim every index, each in @involvement {
+    if tree.is_exact_copy(@spans, index) { each.own.is_empty() and each.reach is none }
+  }
   claim every share in @shares { share.time == shares.time_of(share.service, @spans, @path) }
   claim @shares.sum(share => share.time) == @time.end - @time.start
   claim @problems.size == @spans.size and every index in 0..@spans.size {
@@ -70,6 +75,13 @@ pub fn Timeline.is_on_path(self, span: Size) -> Bool { @involvement[span].reach 
 pub fn Timeline.is_flagged(self, span: Size) -> Bool { not @problems[span].is_empty() }
 
 fn find_involvement(family: Tree, path: [Piece]) -> List<Involvement> {
+  // Only the spans on the path, and spans that have children, have anything to do with it.
+  claim every index, each in result {
+    (each.own.is_empty() and each.reach is none)
+      or path.any(piece => piece.span == index)
+      or family.parents.has(:span(index))
+  }
+
   var all = List.filled(family.parents.size, Involvement {})
   for piece in path {
     all[piece.span].own.push(piece.time)
@@ -96,6 +108,7 @@ pub type Analysis {
 }
   claim clocks.is_same_but_for_clocks(@corrected.spans, @recorded.spans)
   claim clocks.is_moved_by(@shifts, @corrected.spans, @recorded.spans)
+  claim @corrected.family.is_copy == @recorded.family.is_copy
   claim clocks.does_no_harm(@shifts, @recorded.spans, @recorded.family)
 
 pub fn Analysis.of(take spans: List<Span>) -> Analysis {

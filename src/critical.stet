@@ -18,6 +18,7 @@ pub fn find_path(spans: [Span], family: Tree, request: Size) -> List<Piece> {
   claim result.sum(piece => piece.time.end - piece.time.start) == spans[request].time.length()
   claim tiles(result, spans[request].time.start, spans[request].time.end)
   claim every piece in result { is_during_its_span(piece, spans) }
+  claim every piece in result { piece.span == request or is_original(family, piece.span) }
 
   whole = spans[request].time
   var pieces = List<Piece>(), now = whole.end
@@ -30,6 +31,12 @@ pub fn find_path(spans: [Span], family: Tree, request: Size) -> List<Piece> {
     invariant pieces.sum(piece => piece.time.end - piece.time.start) == whole.end - now
     invariant tiles_backward(pieces, now, whole.end)
     invariant every piece in pieces { is_during_its_span(piece, spans) }
+    invariant every piece in pieces { piece.span == request or is_original(family, piece.span) }
+    invariant every visit in visits {
+      (visit.span == request or is_original(family, visit.span))
+        and every child in visit.waits { is_original(family, child) }
+    }
+
     invariant every visit in visits {
       visit.span < spans.size
         and max(whole.start, spans[visit.span].time.start) <= visit.floor
@@ -71,6 +78,8 @@ pub fn within(path: [Piece], window: Interval) -> List<Piece> {
 // Returns the children that held this span up, the earliest first. The last is the last to finish,
 // and each other is the last to finish before the next one started.
 fn awaited_children(spans: [Span], family: Tree, parent: Size) -> List<Size> {
+  claim every child in result { is_original(family, child) }
+
   var awaited = List<Size>(), resumed = spans[parent].time.end
   for child in reverse family.children[parent].sorted_by(index => finish_order(spans[index])) {
     time = spans[child].time
@@ -119,3 +128,5 @@ pub spec fn is_during_its_span(piece: Piece, spans: [Span]) -> Bool {
       < piece.time.end
       <= spans[piece.span].time.end
 }
+
+pub spec fn is_original(family: Tree, index: Int) -> Bool { family.is_copy.get(index) == false }

@@ -30,6 +30,10 @@ pub fn Tree.of(spans: [Span]) -> Tree {
   // Every span has exactly one row, whatever has become of its parent.
   claim every index in 0..spans.size { result.rows.count(row => row.span == index) == 1 }
   claim are_true_parents(result.parents, spans)
+  claim are_true_copies(result.is_copy, spans)
+  claim if not spans.is_empty() {
+    result.rows.size > 0 and not is_exact_copy(spans, result.rows[0].span)
+  }
 
   first_with_id = index_by_id(spans)
   parents = find_parents(spans, first_with_id)
@@ -41,6 +45,20 @@ pub fn Tree.of(spans: [Span]) -> Tree {
   }
 
   tops = indexes.sorted_by(index => precedence(spans[index], parents[index], index))
+  prove every index in 0..spans.size {
+    if is_exact_copy(spans, index) { parents[index] is not :circular }
+  }
+
+  prove every original in 0..spans.size {
+    every index in original + 1..spans.size {
+      if spans[original] == spans[index] {
+        precedence(spans[original], parents[original], original)
+          < precedence(spans[index], parents[index], index)
+      }
+    }
+  }
+
+  prove if not spans.is_empty() { not is_exact_copy(spans, tops[0]) }
   is_copy = find_copies(spans, first_with_id)
   Tree { parents, children, rows: outline(children, tops), is_copy }
 }
@@ -79,9 +97,19 @@ pub fn index_by_id(spans: [Span]) -> Map<Text, Size> {
 }
 
 fn find_copies(spans: [Span], first_with_id: Map<Text, Size>) -> List<Bool> {
+  proved require indexes_first_ids(first_with_id, spans)
+  claim are_true_copies(result, spans)
+
   // Few spans repeat an id, so only those are stored.
   var is_copy = List<Bool>(), repeats = Set<Span>()
   for index, span in spans {
+    invariant is_copy.size == index
+    invariant every earlier in 0..index { is_copy[earlier] == is_exact_copy(spans, earlier) }
+    invariant every repeat in repeats { spans[..index].has(repeat) }
+    invariant every earlier in 0..index {
+      spans[earlier] == spans[first_with_id[spans[earlier].id]] or repeats.has(spans[earlier])
+    }
+
     first = first_with_id[span.id]
     is_copy.push(first != index and (span == spans[first] or not repeats.add(span)))
   }
@@ -132,15 +160,22 @@ fn is_on_loop(spans: [Span], parents: [Parent], index: Size, max_steps: Size) ->
 // since a trace can be nested to any depth.
 fn outline(children: [List<Size>], tops: [Size]) -> List<Row> {
   claim every top in tops { result.count(row => row.span == top) == 1 }
+  claim if not tops.is_empty() { result.size > 0 and result[0].span == tops[0] }
 
   var rows = List<Row>(), has_row = List.filled(children.size, false)
   for done, top in tops {
     invariant marks_rows(has_row, rows)
     invariant every earlier in tops[..done] { earlier < has_row.size and has_row[earlier] }
+    invariant if done == 0 { rows.is_empty() } else { rows.size > 0 and rows[0].span == tops[0] }
 
     var pending: List<Row> = [Row { span: top, depth: 0 }]
     while pending.pop() is some(row) {
       invariant (top < has_row.size and has_row[top]) or pending == [Row { span: top, depth: 0 }]
+      invariant if rows.is_empty() {
+        done == 0 and pending == [Row { span: top, depth: 0 }]
+      } else {
+        rows[0].span == tops[0]
+      }
 
       if has_row[row.span] { continue }
       has_row[row.span] = true
@@ -189,6 +224,15 @@ pub spec fn is_own_ancestor(spans: [Span], index: Int) -> Bool {
   any generations: Size {
     generations > 0 and named_ancestor(spans, index, generations) == index
   }
+}
+
+pub spec fn is_exact_copy(spans: [Span], index: Int) -> Bool {
+  0 <= index < spans.size and any earlier in 0..index { spans[earlier] == spans[index] }
+}
+
+pub spec fn are_true_copies(is_copy: [Bool], spans: [Span]) -> Bool {
+  is_copy.size == spans.size
+    and every index in 0..spans.size { is_copy[index] == is_exact_copy(spans, index) }
 }
 
 pub spec fn indexes_first_ids(indexes: Map<Text, Size>, spans: [Span]) -> Bool {
