@@ -1,6 +1,7 @@
 // All that the viewer knows about one trace, which is worked out once when it's opened.
 import ./clocks { Shifts }
 import ./critical { Piece }
+import ./harm
 import ./problems { Problem }
 import ./shares { Share }
 import ./span { Interval, Nanos, Span }
@@ -109,7 +110,7 @@ pub type Analysis {
   claim clocks.is_same_but_for_clocks(@corrected.spans, @recorded.spans)
   claim clocks.is_moved_by(@shifts, @corrected.spans, @recorded.spans)
   claim @corrected.family.is_copy == @recorded.family.is_copy
-  claim clocks.does_no_harm(@shifts, @recorded.spans, @recorded.family)
+  claim harm.is_harmless(@shifts, @recorded.spans, @recorded.family)
 
 pub fn Analysis.of(take spans: List<Span>) -> Analysis {
   require not spans.is_empty()

@@ -1,4 +1,5 @@
 // Corrects the hosts' clocks, going by calls that can't have happened as they were recorded.
+import ./harm
 import ./solver
 import ./span { Interval, Nanos, Span }
 import ./tree { Tree }
@@ -18,7 +19,7 @@ pub fn must_end_first(child: Span, parent: Span) -> Bool {
 
 // Returns a shift for every host. The request's host comes first and isn't moved.
 pub fn find_shifts(spans: [Span], family: Tree) -> Shifts {
-  claim does_no_harm(result, spans, family)
+  claim harm.is_harmless(result, spans, family)
 
   var numbers = Map<Text, Size>()
   for row in family.rows {
@@ -65,12 +66,28 @@ fn shifts_for(numbers: Map<Text, Size>, calls: [Call]) -> Shifts {
 }
 
 // Returns whether the shifts make no child start early, and leave no more spans out of order.
-pub fn does_no_harm(shifts: Shifts, spans: [Span], family: Tree) -> Bool {
+fn does_no_harm(shifts: Shifts, spans: [Span], family: Tree) -> Bool {
+  claim result == harm.is_harmless(shifts, spans, family)
+
   var wrong_before = 0, wrong_after = 0
   for index, child in spans {
+    invariant every earlier in 0..index {
+      if harm.is_early(shifts, spans, family, earlier) {
+        harm.is_early(none, spans, family, earlier)
+      }
+    }
+
+    invariant wrong_before
+      == range_list(0, index).count(earlier => harm.is_out_of_order(none, spans, family, earlier))
+    invariant wrong_after
+      == range_list(0, index).count(earlier => harm.is_out_of_order(shifts, spans, family, earlier))
+
     if family.is_copy[index] { continue }
     parent = spans[family.parent_of(index) else continue]
     shift = shifts[child.host] - shifts[parent.host]
+    prove harm.is_early(none, spans, family, index) == (child.time.start < parent.time.start)
+    prove harm.is_early(shifts, spans, family, index)
+      == (child.time.start + shift < parent.time.start)
     if not starts_early(child, parent, 0) and starts_early(child, parent, shift) { return false }
     if is_out_of_order(child, parent, 0) { wrong_before += 1 }
     if is_out_of_order(child, parent, shift) { wrong_after += 1 }
