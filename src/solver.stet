@@ -2,28 +2,68 @@
 // numbered from 0, in the order in which their clocks are trusted.
 import ./span { Nanos }
 
+part proofs/solver
+
 // Asks that the shift of `follower` be at least `gap` more than the shift of `leader`.
 pub data Limit { leader: Size, follower: Size, gap: Nanos }
 
-// The shifts always meet every limit that has been accepted. Those are stored under both of their
-// hosts, each time as the other host and the largest gap.
+// The limits that have been accepted are stored under both of their hosts, each time as the other
+// host and the largest gap.
 type Solver {
   shifts: List<Nanos>,
   followers: List<Map<Size, Nanos>>,
   leaders: List<Map<Size, Nanos>>,
 }
+  claim @followers.size == @shifts.size
+    and @leaders.size == @shifts.size
+    and are_mirrored(@followers, @leaders)
+    and are_mirrored(@leaders, @followers)
+  // The shifts always meet every limit that has been accepted.
+  claim meets_all(@shifts, @followers)
 
 // Returns shifts that meet each limit, unless it conflicts with those that were accepted before it.
 // Each host in turn moves as little as the hosts before it allow, so host 0 never moves.
 pub fn solve(host_count: Size, limits: [Limit]) -> List<Nanos> {
+  claim result.size == host_count
+  claim if host_count > 0 { result[0] == 0 }
+
+  // Nothing moves without a reason.
+  claim if needs_no_shift(limits) {
+    every shift in result { shift == 0 }
+  }
+
+  // Limits that need no shift can't conflict, so those that come before any other are met.
+  claim every at, limit in limits {
+    if needs_no_shift(limits[..at + 1]) { meets(result, limit) }
+  }
+
   var solver = Solver {
     shifts: List.filled(host_count, Nanos(0)),
     followers: List.filled(host_count, Map<Size, Nanos>()),
     leaders: List.filled(host_count, Map<Size, Nanos>()),
   }
 
-  for limit in limits { solver.accept_if_possible(limit) }
+  for done, limit in limits {
+    invariant solver.shifts.size == host_count
+    invariant if needs_no_shift(limits[..done]) {
+      every shift in solver.shifts { shift == 0 }
+    }
+
+    invariant every at in 0..done {
+      if needs_no_shift(limits[..at + 1]) { is_accepted(solver.followers, limits[at]) }
+    }
+
+    solver.accept_if_possible(limit)
+  }
+
+  spec accepted = solver.followers
   for host in 0..host_count {
+    invariant solver.shifts.size == host_count and identical(solver.followers, accepted)
+    invariant if host > 0 { solver.shifts[0] == 0 }
+    invariant if needs_no_shift(limits) {
+      every shift in solver.shifts { shift == 0 }
+    }
+
     solver.move(host, -solver.shifts[host], :as_far_as_possible, other => other < host)
   }
 
@@ -35,6 +75,12 @@ fn Solver.shortfall(self, limit: Limit) -> Nanos {
 }
 
 fn Solver.accept_if_possible(edit self, limit: Limit) {
+  claim @shifts.size == old @shifts.size
+  claim if meets(old @shifts, limit) { @shifts == old @shifts and is_accepted(@followers, limit) }
+  claim every earlier: Limit {
+    if is_accepted(old @followers, earlier) { is_accepted(@followers, earlier) }
+  }
+
   Limit { leader, follower, gap } = limit
   shortfall = @shortfall(limit)
   if shortfall > 0 {
@@ -56,31 +102,129 @@ fn Solver.accept_if_possible(edit self, limit: Limit) {
 // Giving up at the first sign of a pinned host is much quicker than finding how far a move can go.
 type Extent = all_or_nothing | as_far_as_possible
 
-// Moves a host by `amount`, but never so as to move a pinned host. Other hosts are dragged along
-// once the slack in the limits that lead to them is used up, so this is Dijkstra's search with
-// slack for distance.
+// Moves a host by `amount`, but never so as to move a pinned host.
 fn Solver.move(edit self, host: Size, amount: Nanos, extent: Extent, is_pinned: fn(Size) -> Bool) {
+  claim identical(@followers, old @followers) and identical(@leaders, old @leaders)
+  claim @shifts.size == old @shifts.size
+  claim if amount == 0 { @shifts == old @shifts }
+  claim every other in 0..@shifts.size {
+    if is_pinned(other) { @shifts[other] == (old @shifts)[other] }
+  }
+
+  claim if host < @shifts.size and (every other: Size { not is_pinned(other) }) {
+    @shifts[host] == (old @shifts)[host] + amount
+  }
+
   direction: Nanos = if amount > 0 { 1 } else { -1 }
-  var distance = amount * direction, dragged = Map<Size, Nanos>(), queue = Heap<(Nanos, Size)>()
-  queue.push((0, host), is_nearer)
-  while queue.pop(is_nearer) is some((slack, next)) and slack < distance {
-    if dragged.has(next) { continue }
-    if is_pinned(next) {
-      distance = slack
-      break
+  drag = @find_drag(host, amount * direction, direction, extent, is_pinned) else return
+  spec before = @shifts
+  for other, slack in drag.slacks {
+    invariant @shifts.size == before.size
+    invariant every each in 0..before.size {
+      @shifts[each]
+        == before[each] + if _rest.has(each) { 0 } else { drag.pull_on(each) * direction }
     }
 
+    @shifts[other] += (drag.distance - slack) * direction
+  }
+
+  proof drag_keeps_limits(before, @shifts, @followers, @leaders, direction, drag)
+}
+
+// How far a host can move, and which hosts move with it. Each lags behind it by a slack.
+data Drag { distance: Nanos, slacks: Map<Size, Nanos> }
+
+// Other hosts are dragged along once the slack in the limits that lead to them is used up, so this
+// is Dijkstra's search with slack for distance.
+fn Solver.find_drag(
+  self,
+  host: Size,
+  wanted: Nanos,
+  direction: Nanos,
+  extent: Extent,
+  is_pinned: fn(Size) -> Bool,
+) -> Drag? {
+  proved require wanted >= 0 and (direction == 1 or direction == -1)
+  claim if result is some(drag) {
+    drag.is_whole(@shifts, if direction > 0 { @followers } else { @leaders }, direction)
+  }
+
+  claim if result is some(drag) {
+    every other, _ in drag.slacks { not is_pinned(other) }
+  }
+
+  claim if result is some(drag) { drag.distance <= wanted }
+  claim if (every other: Size { not is_pinned(other) }) {
+    result is some(drag) and drag.pull_on(host) == wanted
+  }
+
+  links = if direction > 0 { @followers } else { @leaders }
+  prove have_slack(@shifts, links, direction)
+  var dragged = Map<Size, Nanos>(), queue = Heap<(Nanos, Size)>()
+  queue.push((0, host), is_nearer)
+  while queue.pop(is_nearer) is some((slack, next)) and slack < wanted {
+    invariant is_heap(queue.items(), is_nearer)
+    invariant every item in queue.items() { item.0 >= 0 }
+    invariant every other, lag in dragged {
+      0 <= lag < wanted and other < @shifts.size and not is_pinned(other)
+    }
+
+    invariant every _, lag in dragged {
+      every item in queue.items() { lag <= item.0 }
+    }
+
+    invariant dragged.get(host) == 0 or (dragged.is_empty() and queue.items() == [(0, host)])
+    invariant every from, lag in dragged {
+      every to, gap in links[from] {
+        is_reached(
+          dragged,
+          queue.items(),
+          wanted,
+          to,
+          lag + slack_of(@shifts, from, to, gap, direction),
+        )
+      }
+    }
+
+    if dragged.has(next) { continue }
+    if is_pinned(next) { return Drag { distance: slack, slacks: dragged } }
+
     dragged[next] = slack
-    neighbors = if amount > 0 { @followers[next] } else { @leaders[next] }
+    neighbors = links[next]
     for other, gap in neighbors {
+      invariant is_heap(queue.items(), is_nearer)
+      invariant every item in queue.items() { item.0 >= slack }
+      invariant every from, lag in dragged {
+        every to, size in links[from] {
+          (from == next and _rest.has(to))
+            or is_reached(
+              dragged,
+              queue.items(),
+              wanted,
+              to,
+              lag + slack_of(@shifts, from, to, size, direction),
+            )
+        }
+      }
+
       total = slack + (@shifts[other] - @shifts[next]) * direction - gap
-      if total >= distance { continue }
-      if extent is :all_or_nothing and is_pinned(other) { return }
+      if total >= wanted { continue }
+      if extent is :all_or_nothing and is_pinned(other) { return none }
       queue.push((total, other), is_nearer)
     }
   }
 
-  for other, slack in dragged { @shifts[other] += (distance - slack) * direction }
+  Drag { distance: wanted, slacks: dragged }
 }
 
 fn is_nearer(a: (Nanos, Size), b: (Nanos, Size)) -> Bool { a < b }
+
+pub spec fn needs_no_shift(limits: [Limit]) -> Bool {
+  every limit in limits { limit.gap <= 0 }
+}
+
+pub spec fn meets(shifts: [Nanos], limit: Limit) -> Bool {
+  limit.leader < shifts.size
+    and limit.follower < shifts.size
+    and shifts[limit.follower] - shifts[limit.leader] >= limit.gap
+}
