@@ -111,6 +111,10 @@ pub type Analysis {
   claim clocks.is_moved_by(@shifts, @corrected.spans, @recorded.spans)
   claim @corrected.family.is_copy == @recorded.family.is_copy
   claim harm.is_harmless(@shifts, @recorded.spans, @recorded.family)
+  claim if harm.is_consistent(@recorded.spans, @recorded.family) {
+    @corrected.spans == @recorded.spans
+  }
+  claim @shifts.get(@recorded.spans[@recorded.family.rows[0].span].host) == 0
 
 pub fn Analysis.of(take spans: List<Span>) -> Analysis {
   require not spans.is_empty()

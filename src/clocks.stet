@@ -5,6 +5,8 @@ import ./span { Interval, Nanos, Span }
 import ./tree { Tree }
 import ./voting { Call }
 
+part proofs/clocks
+
 // How far each host's clock is moved. A positive shift makes its spans later.
 pub type Shifts = Map<Text, Nanos>
 
@@ -19,15 +21,74 @@ pub fn must_end_first(child: Span, parent: Span) -> Bool {
 
 // Returns a shift for every host. The request's host comes first and isn't moved.
 pub fn find_shifts(spans: [Span], family: Tree) -> Shifts {
+  proved require every index in 0..spans.size { family.rows.any(row => row.span == index) }
   claim harm.is_harmless(result, spans, family)
+  claim if harm.is_consistent(spans, family) {
+    every _, shift in result { shift == 0 }
+  }
+
+  claim if family.rows.first() is some(request) {
+    request.span < spans.size and result.get(spans[request.span].host) == 0
+  }
+
+  numbers = number_hosts(spans, family)
+  calls = find_calls(spans, family, numbers)
+  prove every index in 0..spans.size { has_call_for(calls, numbers, spans, family, index) }
+  ranked = voting.by_priority(calls)
+  voted = by_host(numbers, solve(numbers.size, ranked))
+  if does_no_harm(voted, spans, family) { return voted }
+
+  // Among three or more hosts, one group of calls may have overruled several smaller ones. So this
+  // time, all that are in order go first. None of those is then broken, so there's no need to
+  // check.
+  in_order_first = ranked.sorted_by(call => not call.agrees_as_recorded())
+  solved = solve(numbers.size, in_order_first)
+  prove every at, call in in_order_first {
+    if call.agrees_with(0) { all_agree(in_order_first[..at + 1]) }
+  }
+
+  prove every call in in_order_first {
+    keeps_start(solved, call) and (not call.agrees_with(0) or keeps_order(solved, call))
+  }
+
+  prove every call in calls { in_order_first.has(call) }
+  cautious = by_host(numbers, solved)
+  proof keeping_order_is_harmless(spans, family, numbers, calls, solved, cautious)
+  cautious
+}
+
+// Numbers the hosts from 0, in the order of their first rows.
+fn number_hosts(spans: [Span], family: Tree) -> Map<Text, Size> {
+  claim if family.rows.first() is some(request) {
+    request.span < spans.size and result.get(spans[request.span].host) == 0
+  }
 
   var numbers = Map<Text, Size>()
-  for row in family.rows {
+  for done, row in family.rows {
+    invariant if done == 0 {
+      numbers.is_empty()
+    } else {
+      family.rows[0].span < spans.size and numbers.get(spans[family.rows[0].span].host) == 0
+    }
+
     _ = numbers.get_or_insert(spans[row.span].host, numbers.size)
   }
 
+  numbers
+}
+
+fn find_calls(spans: [Span], family: Tree, numbers: Map<Text, Size>) -> List<Call> {
+  claim every row in family.rows { has_call_for(result, numbers, spans, family, row.span) }
+  claim if harm.is_consistent(spans, family) { all_agree(result) }
+
   var calls = List<Call>()
-  for row in family.rows {
+  for done, row in family.rows {
+    invariant every earlier in family.rows[..done] {
+      has_call_for(calls, numbers, spans, family, earlier.span)
+    }
+
+    invariant if harm.is_consistent(spans, family) { all_agree(calls) }
+
     child = spans[row.span]
     parent = spans[family.parent_of(row.span) else continue]
     if child.host == parent.host or family.is_copy[row.span] { continue }
@@ -35,6 +96,10 @@ pub fn find_shifts(spans: [Span], family: Tree) -> Shifts {
     // No shift can fit a child into a parent that's shorter, so then only its start counts.
     is_answer = must_end_first(child, parent)
     is_too_long = is_answer and child.time.length() > parent.time.length()
+    prove if harm.is_consistent(spans, family) {
+      not harm.is_out_of_order(none, spans, family, row.span)
+    }
+
     calls.push(Call {
       caller: numbers[parent.host],
       callee: numbers[child.host],
@@ -42,26 +107,53 @@ pub fn find_shifts(spans: [Span], family: Tree) -> Shifts {
       most: if is_answer and not is_too_long { parent.time.end - child.time.end } else { none },
       is_too_long,
     })
+
+    prove stands_for(calls[calls.size - 1], numbers, child, parent)
   }
 
-  ranked = voting.by_priority(calls)
-  voted = shifts_for(numbers, ranked)
-  if does_no_harm(voted, spans, family) { return voted }
-
-  // Among three or more hosts, one group of calls may have overruled several smaller ones. So this
-  // time, all that are in order go first.
-  cautious = shifts_for(numbers, ranked.sorted_by(call => not call.agrees_as_recorded()))
-  if not does_no_harm(cautious, spans, family) {
-    panic("limits that are already met can't conflict")
-  }
-
-  cautious
+  calls
 }
 
-// Where calls conflict, the solver favors the earlier.
-fn shifts_for(numbers: Map<Text, Size>, calls: [Call]) -> Shifts {
-  limits = voting.sound_starts(calls) + calls.flat_map(call => call.limits())
-  shifts = solver.solve(numbers.size, limits)
+// Returns each host's shift, by its number. Where calls conflict, the solver favors the earlier.
+fn solve(host_count: Size, calls: [Call]) -> List<Nanos> {
+  claim result.size == host_count and (host_count == 0 or result[0] == 0)
+  claim if all_agree(calls) {
+    every shift in result { shift == 0 }
+  }
+
+  claim every call in calls { keeps_start(result, call) }
+  claim every at, call in calls {
+    if all_agree(calls[..at + 1]) { keeps_order(result, call) }
+  }
+
+  var limits = voting.sound_starts(calls)
+  spec starts = limits
+  prove solver.needs_no_shift(starts)
+  prove every call in calls {
+    if call.least <= 0 { comes_first(limits, call.caller, call.callee, call.least) }
+  }
+
+  for done, call in calls {
+    invariant if all_agree(calls[..done]) { solver.needs_no_shift(limits) }
+    invariant every each in calls {
+      if each.least <= 0 { comes_first(limits, each.caller, each.callee, each.least) }
+    }
+
+    invariant every at in 0..done {
+      if all_agree(calls[..at + 1]) and calls[at].most is some(most) {
+        comes_first(limits, calls[at].callee, calls[at].caller, -most)
+      }
+    }
+
+    limits.append(call.limits())
+  }
+
+  solver.solve(host_count, limits)
+}
+
+fn by_host(numbers: Map<Text, Size>, shifts: [Nanos]) -> Shifts {
+  claim is_by_host(result, numbers, shifts)
+
   Map.of_pairs(numbers.map((host, number) => (host, shifts[number])))
 }
 

@@ -14,6 +14,11 @@ pub spec fn is_harmless(shifts: Shifts, spans: [Span], family: Tree) -> Bool {
       <= indexes.count(index => is_out_of_order(none, spans, family, index))
 }
 
+// Not counting copies, the trace has no contradictions as it was recorded.
+pub spec fn is_consistent(spans: [Span], family: Tree) -> Bool {
+  every index in 0..spans.size { not is_out_of_order(none, spans, family, index) }
+}
+
 // Here and below, no `shifts` means the clocks as they were recorded.
 pub spec fn is_out_of_order(shifts: Shifts?, spans: [Span], family: Tree, index: Int) -> Bool {
   is_early(shifts, spans, family, index) or is_late(shifts, spans, family, index)
@@ -40,4 +45,4 @@ pub spec fn with_parent(spans: [Span], family: Tree, index: Int) -> (Span, Span)
   (try spans.get(index), try spans.get(parent))
 }
 
-spec fn shift_of(shifts: Shifts?, span: Span) -> Int { shifts?.get(span.host) else 0 }
+pub spec fn shift_of(shifts: Shifts?, span: Span) -> Int { shifts?.get(span.host) else 0 }

@@ -11,7 +11,9 @@ pub data Call {
   most: Nanos?,
   // The child has to end first but is longer than its parent, so it's out of order at any shift.
   is_too_long: Bool,
-}
+} where least <= (most else least)
+
+pub spec fn Call.agrees_with(self, shift: Int) -> Bool { @least <= shift <= (@most else shift) }
 
 // The smallest shift that the call agrees with.
 fn Call.nearest(self) -> Nanos { max(@least, min(@most else 0, 0)) }
@@ -59,18 +61,45 @@ fn Call.verdict(self, shift: Nanos) -> Verdict {
 // all. A vote mends more calls than it overrules, so this order carries it out unless other hosts'
 // calls are in the way. Among equals, the smallest errors go first, and so those with none.
 pub fn by_priority(calls: [Call]) -> List<Call> {
+  claim every call in calls { result.has(call) }
+  claim every call in result { calls.has(call) }
+
+  by_hosts = calls.group_by(call => call.hosts())
   var ranked = List<(Call, Size)>()
-  for _, peers in calls.group_by(call => call.hosts()) {
-    shift = winning_shift(peers)
-    for verdict, group in peers.group_by(call => call.verdict(shift)) {
-      for call in group {
-        ranked.push((call, if verdict is :rejected { 0 } else { group.size }))
-      }
+  for _, peers in by_hosts {
+    invariant every entry in ranked { calls.has(entry.0) }
+    invariant every hosts, group in by_hosts {
+      _rest.has(hosts) or every call in group { ranked.any(entry => entry.0 == call) }
     }
+
+    ranked.append(weigh(peers))
   }
 
+  prove every call in calls { by_hosts[call.hosts()].has(call) }
   ranked.sort_by(((call, weight)) => (-weight, call.nearest().abs()))
   ranked.map(((call, _)) => call)
+}
+
+// Returns the calls between two hosts, each with the size of its group, or 0 if it's rejected.
+fn weigh(peers: [Call]) -> List<(Call, Size)> {
+  claim every call in peers { result.any(entry => entry.0 == call) }
+  claim every entry in result { peers.has(entry.0) }
+
+  shift = winning_shift(peers)
+  groups = peers.group_by(call => call.verdict(shift))
+  var weighed = List<(Call, Size)>()
+  for verdict, group in groups {
+    invariant every entry in weighed { peers.has(entry.0) }
+    invariant every key, calls in groups {
+      _rest.has(key) or every call in calls { weighed.any(entry => entry.0 == call) }
+    }
+
+    weight = if verdict is :rejected { 0 } else { group.size }
+    weighed.append(group.map(call => (call, weight)))
+  }
+
+  prove every call in peers { groups[call.verdict(shift)].has(call) }
+  weighed
 }
 
 // Returns the shift that most calls between two hosts agree with, of those that make no child start
