@@ -1,3 +1,4 @@
+import random
 import ./samples { HostNumber, Sketch, from_sketches, sample }
 
 fn shifts_of(spans: [Span]) -> Text {
@@ -277,4 +278,65 @@ test "the final check accepts just the shifts that are allowed" (
   family = Tree.of(spans)
   shifts: Shifts = Map.of_pairs(List.filled_by(4, host => ("h{host}", Nanos(moves[host]))))
   expect does_no_harm(shifts, spans, family) == effect_of(shifts, spans, family).is_allowed()
+}
+
+type HostCount = Int where 5 <= it <= 40
+
+// Returns groups of calls between random hosts. Each clock is wrong by up to `skew`, and each group
+// by up to `noise` more.
+fn among_many(seed: u64, host_count: HostCount, skew: Size, noise: Size) -> List<Span> {
+  var rng = random.new(seed), spans: List<Span> = [sample("root", "", 0, 1000, "h0")]
+  errors: List<Int> = List.filled_by(host_count, _ => rng.below(skew + 1))
+  for number in 0..2 * host_count {
+    (caller, callee) = (rng.below(host_count), rng.below(host_count))
+    middle = errors[caller] - errors[callee] + (rng.below(3) - 1) * rng.below(noise + 1)
+    for each in group("h{caller}", "h{callee}", 1 + rng.below(3), middle) {
+      parent_id = each.parent_id.map(id => "{number} {id}")
+      spans.push(Span { ..each, id: "{number} {each.id}", parent_id })
+    }
+  }
+
+  spans
+}
+
+test "among many hosts, if only the clocks are wrong, every call is put right" (
+  seed: u64,
+  host_count: HostCount,
+  skew: u32,
+) {
+  spans = among_many(seed, host_count, Int(skew), 0)
+  family = Tree.of(spans)
+  expect effect_of(find_shifts(spans, family), spans, family).disagreeing == 0
+}
+
+test "among many hosts whose calls conflict, a correction is found and does no harm" (
+  seed: u64,
+  host_count: HostCount,
+) {
+  // This host is called just once, so nothing can stand in the way of correcting it.
+  spans = among_many(seed, host_count, 0, 40) + group("h0", "apart", 1, 50)
+  family = Tree.of(spans)
+  shifts = find_shifts(spans, family)
+  expect effect_of(shifts, spans, family).is_allowed()
+  expect shifts["h0"] == 0 and shifts["apart"] == 45
+}
+
+test "among many hosts, if the vote would do harm, no call that was in order is broken" (
+  seed: u64,
+  host_count: HostCount,
+) {
+  var spans = among_many(seed, host_count, 0, 40) + group("h0", "apart", 1, 50)
+  wrong = effect_of(Map.of(spans, span => (span.host, Nanos(0))), spans, Tree.of(spans)).disagreeing
+
+  // Four calls would move the hub, and so break more calls than the whole trace has to mend.
+  spans.append(group("h0", "hub", 4, 50))
+  for number in 0..wrong / 3 + 2 {
+    spans.append(group("h0", "via {number}.", 5, 0) + group("via {number}.", "hub", 3, 0))
+  }
+
+  family = Tree.of(spans)
+  shifts = find_shifts(spans, family)
+  effect = effect_of(shifts, spans, family)
+  expect effect.broken == 0 and effect.made_early == 0
+  expect shifts["hub"] == 0 and shifts["apart"] == 45
 }

@@ -1,3 +1,5 @@
+import random
+
 fn limit(leader: Size, follower: Size, gap: Int) -> Limit { Limit { leader, follower, gap } }
 
 test "a host moves just far enough, in either direction" {
@@ -22,17 +24,17 @@ type Host = Int where 0 <= it < model_hosts
 type Gap = Int where -12 <= it <= 8
 
 // Returns, for each two hosts, the largest gap that the limits imply (by Floyd and Warshall).
-fn implied_gaps(limits: [Limit]) -> List<List<Nanos?>> {
-  var gaps = List.filled(model_hosts, List<Nanos?>.filled(model_hosts, none))
-  for host in 0..model_hosts { gaps[host][host] = 0 }
+fn implied_gaps(host_count: Size, limits: [Limit]) -> List<List<Nanos?>> {
+  var gaps = List.filled(host_count, List<Nanos?>.filled(host_count, none))
+  for host in 0..host_count { gaps[host][host] = 0 }
   for given in limits {
     edit known = gaps[given.leader][given.follower]
     known = max(given.gap, known else given.gap)
   }
 
-  for via in 0..model_hosts {
-    for from in 0..model_hosts {
-      for to in 0..model_hosts {
+  for via in 0..host_count {
+    for from in 0..host_count {
+      for to in 0..host_count {
         total = (gaps[from][via] else continue) + (gaps[via][to] else continue)
         gaps[from][to] = max(total, gaps[from][to] else total)
       }
@@ -42,15 +44,15 @@ fn implied_gaps(limits: [Limit]) -> List<List<Nanos?>> {
   gaps
 }
 
-fn plain_solve(limits: [Limit]) -> List<Nanos> {
+fn plain_solve(host_count: Size, limits: [Limit]) -> List<Nanos> {
   var accepted = List<Limit>(), shifts: List<Nanos> = [0]
   for next in limits {
-    gaps = implied_gaps(accepted + [next])
-    if (every host in 0..model_hosts { gaps[host][host] == 0 }) { accepted.push(next) }
+    gaps = implied_gaps(host_count, accepted + [next])
+    if (every host in 0..host_count { gaps[host][host] == 0 }) { accepted.push(next) }
   }
 
-  for host in 1..model_hosts {
-    gaps = implied_gaps(accepted)
+  for host in 1..host_count {
+    gaps = implied_gaps(host_count, accepted)
     var shift: Nanos = 0
     if gaps[0][host] is some(least) { shift = max(shift, least) }
     if gaps[host][0] is some(least) { shift = min(shift, -least) }
@@ -64,5 +66,16 @@ fn plain_solve(limits: [Limit]) -> List<Nanos> {
 
 test "the shifts are those of a plain solver" (given: List<(Host, Host, Gap)>) {
   limits = given.map(((leader, follower, gap)) => limit(leader, follower, gap))
-  expect solve(model_hosts, limits) == plain_solve(limits)
+  expect solve(model_hosts, limits) == plain_solve(model_hosts, limits)
+}
+
+// The limits mostly join hosts that are near one another, so that a move drags long chains along.
+test "so are those of a dozen hosts" (seed: u64) {
+  var rng = random.new(seed), limits = List<Limit>()
+  for _ in 0..36 {
+    leader = rng.below(12)
+    limits.push(limit(leader, (leader + rng.below(7) - 3).floor_mod(12), rng.below(21) - 12))
+  }
+
+  expect solve(12, limits) == plain_solve(12, limits)
 }
