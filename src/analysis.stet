@@ -44,6 +44,7 @@ pub type Timeline {
     if tree.is_exact_copy(@spans, index) { each.own.is_empty() and each.reach is none }
   }
   claim every share in @shares { share.time == shares.time_of(share.service, @spans, @path) }
+  claim @shares.all_distinct(share => share.service)
   claim @shares.sum(share => share.time) == @time.end - @time.start
   claim @problems.size == @spans.size and every index in 0..@spans.size {
     problems.flags_truly(@problems[index], @spans, @family, index)

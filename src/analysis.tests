@@ -1,4 +1,4 @@
-import ./samples { Sketch, from_sketches, sample }
+import ./samples { Flaw, Sketch, from_flawed_sketches, from_sketches, sample }
 
 test "correcting a clock gives its service its real share" {
   analysis = Analysis.of([
@@ -70,4 +70,48 @@ test "exact copies change neither the request, the shifts, the path nor the shar
 
   expect findings(repeated) == findings(spans)
   expect findings(spans + spans) == findings(spans)
+}
+
+// Returns whether `span` is `ancestor` or one of its descendants.
+fn is_under(family: Tree, span: Size, ancestor: Size) -> Bool {
+  span == ancestor
+    or (family.parent_of(span) is some(parent) and is_under(family, parent, ancestor))
+}
+
+test "a span's time on the path is that of its own pieces and its descendants'" (
+  drawn: List<(Sketch, Flaw)>,
+) {
+  Analysis { recorded, corrected, .. } = Analysis.of(from_flawed_sketches(drawn))
+  for Timeline { path, family, involvement, .. } in [recorded, corrected] {
+    expect path.all(piece => is_under(family, piece.span, family.request()))
+    for index, each in involvement {
+      expect each.own == path.filter(piece => piece.span == index).map(piece => piece.time)
+      below = path.filter(piece => is_under(family, piece.span, index))
+      expect each.reach?.start == below.first()?.time.start
+      expect (each.reach?.length() else 0) == below.sum(piece => piece.time.length())
+    }
+  }
+}
+
+// Jaeger's times reach furthest: a start and a duration are each up to 2^63 microseconds.
+const latest_start = Nanos(Int.max_value()) * 1000
+
+test "a flawed trace on many hosts opens, however far apart its times are" (
+  drawn: List<((Sketch, Flaw), u8, Bool, Bool)>,
+) {
+  var spans = from_flawed_sketches(drawn.map(each => each.0))
+  for at, (_, host, is_late, is_long) in drawn {
+    edit span = spans[at + 1]
+    start = span.time.start + if is_late { latest_start } else { 0 }
+    end = start
+      + span.time.length()
+      + if is_long and not span.has_bad_end { latest_start } else { 0 }
+    span.time = Interval { start, end }
+    span.host = "h{host % 16}"
+  }
+
+  Analysis { recorded, corrected, shifts, .. } = Analysis.of(spans[drawn.size % 2..])
+  expect corrected.request() == recorded.request()
+  expect corrected.family.parents == recorded.family.parents
+  expect shifts.size == Set.of(recorded.spans.map(span => span.host)).size
 }

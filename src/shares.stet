@@ -8,6 +8,7 @@ pub data Share { service: Text, time: Nanos }
 pub fn by_service(spans: [Span], pieces: [Piece]) -> List<Share> {
   claim result.sum(share => share.time) == pieces.sum(piece => piece.time.end - piece.time.start)
   claim every share in result { share.time == time_of(share.service, spans, pieces) }
+  claim result.all_distinct(share => share.service)
 
   var totals = Map<Text, Nanos>()
   for done, piece in pieces {
