@@ -1,4 +1,4 @@
-import ./samples { Sketch, from_sketches, sample }
+import ./samples { Flaw, Sketch, from_flawed_sketches, from_sketches, sample }
 import ./span { Span }
 
 fn open(spans: [Span]) -> App { App.new(Analysis.of(spans), 1) }
@@ -109,4 +109,57 @@ test "switching clocks keeps the selected span, even if the rows change places" 
   app.toggle_clocks()
   expect app.listed_ids() == "r b a" and app.selected_id() == "a"
   expect app.timeline().is_flagged(2)
+}
+
+type Action = select(i8) | fold | only_path | clocks | flagged(Direction) | piece(Direction)
+
+fn App.is_folded_away(self, span: Size) -> Bool {
+  parent = @timeline().family.parent_of(span) else return false
+  @folded.has(parent) or @is_folded_away(parent)
+}
+
+test "after any actions, a span is hidden only by a fold above it or by showing only the path" (
+  drawn: List<(Sketch, Flaw)>,
+  actions: List<Action>,
+) {
+  var app = open(from_flawed_sketches(drawn))
+  for action in actions {
+    match action {
+      :select(rows) => app.move_selection(rows)
+      :fold => app.toggle_fold()
+      :only_path => app.toggle_only_path()
+      :clocks => app.toggle_clocks()
+      :flagged(direction) => app.visit_flagged(direction)
+      :piece(direction) => app.visit_next_piece(direction)
+    }
+
+    timeline = app.timeline()
+    expect app.rows.value == timeline.family.rows.filter(row => {
+      row.span == timeline.family.request()
+        or (not app.is_folded_away(row.span)
+          and (timeline.is_on_path(row.span) or not app.shows_only_path))
+    })
+  }
+}
+
+test "going from flag to flag visits every flagged span, whatever was hidden" (
+  drawn: List<(Sketch, Flaw)>,
+  folds: List<i8>,
+  direction: Direction,
+) {
+  var app = open(from_flawed_sketches(drawn)), visited = List<Size>()
+  for rows in folds {
+    app.move_selection(rows)
+    app.toggle_fold()
+  }
+
+  app.toggle_only_path()
+  indexes: List<Size> = List.filled_by(drawn.size + 1, index => index)
+  flagged = indexes.filter(index => not app.timeline().problems[index].is_empty())
+  for _ in flagged {
+    app.visit_flagged(direction)
+    visited.push(app.selected_span())
+  }
+
+  expect visited.sorted() == flagged
 }

@@ -1,6 +1,6 @@
 // A Session runs the view with no terminal.
 import ./analysis { Analysis }
-import ./samples { Sketch, from_sketches, in_ms, sample }
+import ./samples { Flaw, Sketch, from_flawed_sketches, from_sketches, in_ms, sample }
 import ./span { Span }
 import ./trace_file
 
@@ -83,6 +83,36 @@ test "the selected span's flags are explained" {
   expect screen_after("rf").contains("! Starts 245 ms before its parent")
   expect screen_after("rff").contains("! Ends 245 ms after its caller")
   expect screen_after("r").contains("3 flagged · clocks as recorded")
+}
+
+test "so are a damaged span's" {
+  spans = [
+    sample("r", "", 0, 9),
+    sample("r", "", 0, 5),
+    sample("self", "self", 0, 3),
+    Span { ..sample("open", "r", 1, 1), has_bad_end: true },
+  ]
+  expect frame_of(spans, "f").text().contains("! Has no valid end time")
+  expect frame_of(spans, "ff").text().contains("! Has another span's id")
+  expect frame_of(spans, "fff").text().contains("! Is its own ancestor")
+}
+
+type FewSketches = List<(Sketch, Flaw)> where it.size <= 12
+
+test "every span is drawn on a line of its own, with a mark just if it's flagged" (
+  drawn: FewSketches,
+  uses_recorded_clocks: Bool,
+) {
+  spans = from_flawed_sketches(drawn)
+  opened = Analysis.of(spans)
+  timeline = if uses_recorded_clocks { opened.recorded } else { opened.corrected }
+  lines = frame_of(spans, if uses_recorded_clocks { "r" } else { "" }, (120, 32)).text().lines()
+  expect lines[0].contains(" {timeline.problems.count(found => not found.is_empty())} flagged")
+  for at, row in timeline.family.rows {
+    (line, span) = (lines[4 + at], spans[row.span])
+    expect line.contains(" {span.service} {span.name} ")
+    expect line.starts_with("!") != timeline.problems[row.span].is_empty()
+  }
 }
 
 // Returns what one service exports of a request that spends nearly all of its time in a query.
