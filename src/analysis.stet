@@ -38,6 +38,7 @@ pub type Timeline {
   claim @path.sum(piece => piece.time.end - piece.time.start) == @time.end - @time.start
   claim critical.tiles(@path, @time.start, @time.end)
   claim every piece in @path { critical.is_during_its_span(piece, @spans) }
+  // No exact copy is on the path, or is drawn as if it were.
   claim tree.are_true_copies(@family.is_copy, @spans)
   claim every piece in @path { not tree.is_exact_copy(@spans, piece.span) }
   claim every index, each in @involvement {
@@ -111,6 +112,7 @@ pub type Analysis {
   claim clocks.is_same_but_for_clocks(@corrected.spans, @recorded.spans)
   claim clocks.is_moved_by(@shifts, @corrected.spans, @recorded.spans)
   claim @corrected.family.is_copy == @recorded.family.is_copy
+  // Rule 4 in NOTES.md.
   claim harm.is_harmless(@shifts, @recorded.spans, @recorded.family)
   claim if harm.is_consistent(@recorded.spans, @recorded.family) {
     @corrected.spans == @recorded.spans

@@ -33,14 +33,12 @@ pub fn find_shifts(spans: [Span], family: Tree) -> Shifts {
 
   numbers = number_hosts(spans, family)
   calls = find_calls(spans, family, numbers)
-  prove every index in 0..spans.size { has_call_for(calls, numbers, spans, family, index) }
   ranked = voting.by_priority(calls)
   voted = by_host(numbers, solve(numbers.size, ranked))
   if does_no_harm(voted, spans, family) { return voted }
 
   // Among three or more hosts, one group of calls may have overruled several smaller ones. So this
-  // time, all that are in order go first. None of those is then broken, so there's no need to
-  // check.
+  // time, all that are in order go first. The solver can't break those, so this needs no check.
   in_order_first = ranked.sorted_by(call => not call.agrees_as_recorded())
   solved = solve(numbers.size, in_order_first)
   prove every at, call in in_order_first {
@@ -51,7 +49,6 @@ pub fn find_shifts(spans: [Span], family: Tree) -> Shifts {
     keeps_start(solved, call) and (not call.agrees_with(0) or keeps_order(solved, call))
   }
 
-  prove every call in calls { in_order_first.has(call) }
   cautious = by_host(numbers, solved)
   proof keeping_order_is_harmless(spans, family, numbers, calls, solved, cautious)
   cautious
@@ -82,13 +79,7 @@ fn find_calls(spans: [Span], family: Tree, numbers: Map<Text, Size>) -> List<Cal
   claim if harm.is_consistent(spans, family) { all_agree(result) }
 
   var calls = List<Call>()
-  for done, row in family.rows {
-    invariant every earlier in family.rows[..done] {
-      has_call_for(calls, numbers, spans, family, earlier.span)
-    }
-
-    invariant if harm.is_consistent(spans, family) { all_agree(calls) }
-
+  for row in family.rows {
     child = spans[row.span]
     parent = spans[family.parent_of(row.span) else continue]
     if child.host == parent.host or family.is_copy[row.span] { continue }
@@ -96,10 +87,6 @@ fn find_calls(spans: [Span], family: Tree, numbers: Map<Text, Size>) -> List<Cal
     // No shift can fit a child into a parent that's shorter, so then only its start counts.
     is_answer = must_end_first(child, parent)
     is_too_long = is_answer and child.time.length() > parent.time.length()
-    prove if harm.is_consistent(spans, family) {
-      not harm.is_out_of_order(none, spans, family, row.span)
-    }
-
     calls.push(Call {
       caller: numbers[parent.host],
       callee: numbers[child.host],
@@ -107,8 +94,6 @@ fn find_calls(spans: [Span], family: Tree, numbers: Map<Text, Size>) -> List<Cal
       most: if is_answer and not is_too_long { parent.time.end - child.time.end } else { none },
       is_too_long,
     })
-
-    prove stands_for(calls[calls.size - 1], numbers, child, parent)
   }
 
   calls
@@ -127,17 +112,12 @@ fn solve(host_count: Size, calls: [Call]) -> List<Nanos> {
   }
 
   var limits = voting.sound_starts(calls)
-  spec starts = limits
-  prove solver.needs_no_shift(starts)
   prove every call in calls {
     if call.least <= 0 { comes_first(limits, call.caller, call.callee, call.least) }
   }
 
   for done, call in calls {
     invariant if all_agree(calls[..done]) { solver.needs_no_shift(limits) }
-    invariant every each in calls {
-      if each.least <= 0 { comes_first(limits, each.caller, each.callee, each.least) }
-    }
 
     invariant every at in 0..done {
       if all_agree(calls[..at + 1]) and calls[at].most is some(most) {
@@ -163,12 +143,6 @@ fn does_no_harm(shifts: Shifts, spans: [Span], family: Tree) -> Bool {
 
   var wrong_before = 0, wrong_after = 0
   for index, child in spans {
-    invariant every earlier in 0..index {
-      if harm.is_early(shifts, spans, family, earlier) {
-        harm.is_early(none, spans, family, earlier)
-      }
-    }
-
     invariant wrong_before
       == range_list(0, index).count(earlier => harm.is_out_of_order(none, spans, family, earlier))
     invariant wrong_after

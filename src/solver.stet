@@ -44,7 +44,6 @@ pub fn solve(host_count: Size, limits: [Limit]) -> List<Nanos> {
   }
 
   for done, limit in limits {
-    invariant solver.shifts.size == host_count
     invariant if needs_no_shift(limits[..done]) {
       every shift in solver.shifts { shift == 0 }
     }
@@ -56,13 +55,8 @@ pub fn solve(host_count: Size, limits: [Limit]) -> List<Nanos> {
     solver.accept_if_possible(limit)
   }
 
-  spec accepted = solver.followers
   for host in 0..host_count {
-    invariant solver.shifts.size == host_count and identical(solver.followers, accepted)
     invariant if host > 0 { solver.shifts[0] == 0 }
-    invariant if needs_no_shift(limits) {
-      every shift in solver.shifts { shift == 0 }
-    }
 
     solver.move(host, -solver.shifts[host], :as_far_as_possible, other => other < host)
   }
@@ -119,7 +113,6 @@ fn Solver.move(edit self, host: Size, amount: Nanos, extent: Extent, is_pinned: 
   drag = @find_drag(host, amount * direction, direction, extent, is_pinned) else return
   spec before = @shifts
   for other, slack in drag.slacks {
-    invariant @shifts.size == before.size
     invariant every each in 0..before.size {
       @shifts[each]
         == before[each] + if _rest.has(each) { 0 } else { drag.pull_on(each) * direction }
@@ -169,11 +162,14 @@ fn Solver.find_drag(
       0 <= lag < wanted and other < @shifts.size and not is_pinned(other)
     }
 
+    // Hosts are reached in order of slack, so the first way to each is the tightest.
     invariant every _, lag in dragged {
       every item in queue.items() { lag <= item.0 }
     }
 
     invariant dragged.get(host) == 0 or (dragged.is_empty() and queue.items() == [(0, host)])
+
+    // No limit that leads from a dragged host has been overlooked.
     invariant every from, lag in dragged {
       every to, gap in links[from] {
         is_reached(

@@ -31,6 +31,8 @@ pub fn Tree.of(spans: [Span]) -> Tree {
   claim every index in 0..spans.size { result.rows.count(row => row.span == index) == 1 }
   claim are_true_parents(result.parents, spans)
   claim are_true_copies(result.is_copy, spans)
+
+  // The request isn't a copy.
   claim if not spans.is_empty() {
     result.rows.size > 0 and not is_exact_copy(spans, result.rows[0].span)
   }
@@ -45,6 +47,8 @@ pub fn Tree.of(spans: [Span]) -> Tree {
   }
 
   tops = indexes.sorted_by(index => precedence(spans[index], parents[index], index))
+
+  // A copy is nobody's parent, so no loop is cut there, and it never outranks its original.
   prove every index in 0..spans.size {
     if is_exact_copy(spans, index) { parents[index] is not :circular }
   }
@@ -87,12 +91,7 @@ pub fn index_by_id(spans: [Span]) -> Map<Text, Size> {
   claim indexes_first_ids(result, spans)
 
   var indexes = Map<Text, Size>()
-  for index, span in spans {
-    invariant indexes_first_ids(indexes, spans[..index])
-
-    _ = indexes.get_or_insert(span.id, index)
-  }
-
+  for index, span in spans { _ = indexes.get_or_insert(span.id, index) }
   indexes
 }
 
@@ -104,7 +103,6 @@ fn find_copies(spans: [Span], first_with_id: Map<Text, Size>) -> List<Bool> {
   var is_copy = List<Bool>(), repeats = Set<Span>()
   for index, span in spans {
     invariant is_copy.size == index
-    invariant every earlier in 0..index { is_copy[earlier] == is_exact_copy(spans, earlier) }
     invariant every repeat in repeats { spans[..index].has(repeat) }
     invariant every earlier in 0..index {
       spans[earlier] == spans[first_with_id[spans[earlier].id]] or repeats.has(spans[earlier])
@@ -145,6 +143,7 @@ fn is_on_loop(spans: [Span], parents: [Parent], index: Size, max_steps: Size) ->
 
   var reached = index
   for steps in 0..max_steps {
+    // The walk follows the parents that the file names.
     invariant named_ancestor(spans, index, steps) == reached
 
     :span(parent) = parents[reached] else return false
@@ -165,8 +164,9 @@ fn outline(children: [List<Size>], tops: [Size]) -> List<Row> {
   var rows = List<Row>(), has_row = List.filled(children.size, false)
   for done, top in tops {
     invariant marks_rows(has_row, rows)
+
+    // A span keeps its row once it has one.
     invariant every earlier in tops[..done] { earlier < has_row.size and has_row[earlier] }
-    invariant if done == 0 { rows.is_empty() } else { rows.size > 0 and rows[0].span == tops[0] }
 
     var pending: List<Row> = [Row { span: top, depth: 0 }]
     while pending.pop() is some(row) {

@@ -67,7 +67,6 @@ pub fn by_priority(calls: [Call]) -> List<Call> {
   by_hosts = calls.group_by(call => call.hosts())
   var ranked = List<(Call, Size)>()
   for _, peers in by_hosts {
-    invariant every entry in ranked { calls.has(entry.0) }
     invariant every hosts, group in by_hosts {
       _rest.has(hosts) or every call in group { ranked.any(entry => entry.0 == call) }
     }

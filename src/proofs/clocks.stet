@@ -73,10 +73,6 @@ proof fn keeping_order_is_harmless(
   claim harm.is_harmless(shifts, spans, family)
 
   prove every index in 0..spans.size {
-    if harm.is_early(shifts, spans, family, index) { harm.is_early(none, spans, family, index) }
-  }
-
-  prove every index in 0..spans.size {
     if harm.is_out_of_order(shifts, spans, family, index) {
       harm.is_out_of_order(none, spans, family, index)
     }
