@@ -65,24 +65,33 @@ The limit is that groups are weighed one against one, so the result isn't always
 
 ## What's proved
 
-These hold for every trace that opens, both as recorded and as corrected:
+These hold for every trace that opens, both as recorded and as corrected. The proofs start from the spans as they were read, and stop before anything is drawn.
 
+**The path**
 - The pieces of the critical path follow one another from the request's start to its end, and add up to its duration exactly. Each lies within the span that it's blamed on.
-- A service's share of the request is exactly the time of its pieces, and the shares add up to the request's duration.
-- A correction moves all of a host's spans equally, and changes no duration or anything else about them.
-- A span is flagged as starting before its parent, or as ending after the call that it answers, exactly when it does.
-- The viewer opens with exactly one row for each span that was read, whatever has become of its parent.
+- Each service on the path has one share, which is exactly the time of its pieces, and the shares add up to the request's duration.
+- A span that equals an earlier one is never the request, and is never on the path.
+
+**Parents and flags**
+- A span's parent is the first span in the file with the id that it names. It has none only if it names none, if no span has that id, or if it's its own ancestor and the loop was cut there.
+- A span is flagged as starting before that parent, or as ending after the call that it answers, exactly when it does, and by the exact amount. A span where a loop was cut is flagged for that instead.
+- A span is flagged for a missing parent, a repeated id or a bad end exactly when it has one.
+
+**Clocks**
+- A correction moves all of a host's spans equally, and changes no duration or anything else about them. The request's host isn't moved.
+- Not counting copies, a correction makes no child start before its parent, and leaves no more spans out of order. The vote's correction is checked for this on every trace, by a check that's proved right. If it fails, the cautious one that's used instead is proved to pass, so no trace is refused for want of a correction.
+- A trace that has no contradictions, not counting copies, isn't moved.
+
+**The viewer**
+- It opens with exactly one row for each span that was read, whatever has become of its parent.
 - The cursor stays within the stretch of time that's shown.
-
-## What's checked on every trace
-
-- Not counting copies, a correction makes no child start before its parent, and leaves no more spans out of order. It's proved that no correction is shown unless it has passed this check. That the check is right, and that some correction always passes it, is only tested.
 
 ## What's only tested
 
-- Which span each moment is blamed on, against a plain search.
-- That exact copies change neither the request, the shifts, the path nor the shares, on generated traces.
-- How far each clock is moved. The vote between two hosts is compared with a search of every shift, and the solver with a plain one. Generated traces check that neither the request nor a consistent trace is moved, and that every call is put right when only the clocks are wrong. Which group wins among three or more hosts is tested on examples.
-- Reading files, finding each span's parent, choosing the request, and the flags for damaged spans.
-- The shares of a zoomed view, the keys and all that's drawn. Figures on the screen are rounded, so they may not add up as the exact ones do.
-- That opening a trace finishes without a panic. test/run.stet opens traces of 100,000 spans, one wide and one deep, which take under a second each, and the wide one sent twice. Contradictions cost more: 100,000 spans with random errors across 1,000 hosts took from 2 to 9 seconds.
+- Which span each moment is blamed on, against a plain search. The generated traces have shared ids, copies, bad ends and overruns on both sides of 1%. Each span's time on the path is compared with the pieces.
+- That exact copies change neither the request, the shifts, the rest of the path nor the shares, on generated traces.
+- That a correction does any good, since moving nothing would meet all that's proved. The vote between two hosts is compared with a search of every shift, and the solver with a plain one on up to twelve hosts. Generated traces of up to forty hosts check that every call is put right when only the clocks are wrong, and that the cautious correction still moves a host that nothing holds back. Which group wins among three or more hosts is tested on examples.
+- That every loop of parents is cut, at its longest span, and which span is the request. Both are compared with a plain search, and neither is changed by a correction of a generated trace.
+- Reading files, which includes deciding a span's host and whether its end is bad.
+- The order and nesting of the rows, which rows are left after folding or switching clocks, the shares of a zoomed view, the keys and all that's drawn. Figures on the screen are rounded, so they may not add up as the exact ones do.
+- That opening a trace finishes, with no overflow or other panic. Generated traces try times as far apart as a file can give. test/run.stet opens traces of 100,000 spans, one wide and one deep, which take under a second each, and the wide one sent twice. Contradictions cost more: 100,000 spans with random errors across 1,000 hosts took from 2 to 9 seconds.

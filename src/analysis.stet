@@ -38,8 +38,9 @@ pub type Timeline {
   claim @path.sum(piece => piece.time.end - piece.time.start) == @time.end - @time.start
   claim critical.tiles(@path, @time.start, @time.end)
   claim every piece in @path { critical.is_during_its_span(piece, @spans) }
-  // No exact copy is on the path, or is drawn as if it were.
   claim tree.are_true_copies(@family.is_copy, @spans)
+  // No exact copy is the request or is on the path, and none is marked as if it were.
+  claim not tree.is_exact_copy(@spans, @family.rows[0].span)
   claim every piece in @path { not tree.is_exact_copy(@spans, piece.span) }
   claim every index, each in @involvement {
     if tree.is_exact_copy(@spans, index) { each.own.is_empty() and each.reach is none }
