@@ -321,16 +321,14 @@ test "among many hosts whose calls conflict, a correction is found and does no h
   expect shifts["h0"] == 0 and shifts["apart"] == 45
 }
 
-test "among many hosts, if the vote would do harm, no call that was in order is broken" (
-  seed: u64,
-  host_count: HostCount,
-) {
+fn expect_caution(seed: u64, host_count: HostCount) {
   var spans = among_many(seed, host_count, 0, 40) + group("h0", "apart", 1, 50)
   wrong = effect_of(Map.of(spans, span => (span.host, Nanos(0))), spans, Tree.of(spans)).disagreeing
 
-  // Four calls would move the hub, and so break more calls than the whole trace has to mend.
+  // Four calls would move the hub, and so break more calls than the whole trace has to mend,
+  // counting those four.
   spans.append(group("h0", "hub", 4, 50))
-  for number in 0..wrong / 3 + 2 {
+  for number in 0..(wrong + 4) / 3 + 1 {
     spans.append(group("h0", "via {number}.", 5, 0) + group("via {number}.", "hub", 3, 0))
   }
 
@@ -340,3 +338,12 @@ test "among many hosts, if the vote would do harm, no call that was in order is 
   expect effect.broken == 0 and effect.made_early == 0
   expect shifts["hub"] == 0 and shifts["apart"] == 45
 }
+
+test "among many hosts, if the vote would do harm, no call that was in order is broken" (
+  seed: u64,
+  host_count: HostCount,
+) {
+  expect_caution(seed, host_count)
+}
+
+test "nor if the vote would mend every other call" { expect_caution(28854581541159, 5) }
