@@ -33,6 +33,11 @@ test "a trace is gathered from all of the lines, and the slowest is the default"
   expect ids_in(contents, "other") fails Unusable.no_such_trace
 }
 
+test "a trace isn't split by exporters that write its id in different cases" {
+  contents = batch("5b8e", "1", 9) + batch("5B8E", "2", 5)
+  expect ids_in(contents, each(none, "5b8e", "5B8E")) == "1 2"
+}
+
 test "a damaged line is refused by its number" {
   expect ids_in(batch("t", "a", 5) + `{"resourceSpans":[`) fails BadLine { number: 2, .. }
 }
