@@ -1,3 +1,7 @@
+import random
+import ./exports { as_jaeger, as_otlp }
+import ./samples { Sketch, from_sketches, in_ms }
+
 const example: [u8] = embed "../examples/login.json"
 
 // Returns a line of the collector's output that holds one root span.
@@ -53,4 +57,35 @@ test "a damaged file is read or refused, and never causes a panic" (damage: List
   for (at, byte) in damage.first_items(3) { contents[Int(at) * 37 % contents.size] = byte }
   chosen = read(contents, none) catch _ { return }
   expect not chosen.spans.is_empty()
+}
+
+fn with_ids(spans: [Span], spell: fn(Str) -> Text) -> List<Span> {
+  spans.map(each => Span {
+    ..each,
+    trace_id: spell(each.trace_id),
+    id: spell(each.id),
+    parent_id: each.parent_id.map(id => spell(id)),
+  })
+}
+
+fn in_any_case(edit rng: random.Rng, id: Str) -> Text {
+  if rng.below(2) == 0 { id.upper_ascii() } else { id }
+}
+
+test "a trace is read as it was written, in either format, whatever the case of its ids" (
+  sketches: List<Sketch>,
+  seed: u64,
+) {
+  var rng = random.new(seed)
+  spans = with_ids(in_ms(from_sketches(sketches)), id => "abcdef" + id.trim_prefix("s"))
+  written = with_ids(spans, id => in_any_case(edit rng, id))
+  for contents in [as_otlp(written), as_jaeger(written)] {
+    expect read(contents, none) == Chosen { spans, trace_count: 1 }
+    expect read(contents, in_any_case(edit rng, "abcdef")).spans == spans
+  }
+}
+
+test "ids that aren't hexadecimal, such as those in base 64, are told apart by their case" {
+  contents = batch("W47/9w==", "Zg==", 9) + batch("w47/9w==", "zg==", 5)
+  expect ids_in(contents, "W47/9w==") == "Zg==" and ids_in(contents, "w47/9w==") == "zg=="
 }
