@@ -36,6 +36,7 @@ There are none.
 
 **Files and damaged traces**
 - The formats are OpenTelemetry's JSON and Jaeger's.
+- Hexadecimal ids are the same in either case, in a file and after `--trace`, and are shown in lower case.
 - A loop of parents is cut at its longest span, which is flagged.
 - If spans share an id, the first in the file gets the children, and the others are flagged.
 - An exact copy equals an earlier span of its trace in id, parent, name, service, host, kind, status and times. It has its own row and flags, but is never on the critical path and has no say in the clocks. Spans are compared as they're read, so a status is only failed or not, and all bad ends are alike.

@@ -37,7 +37,7 @@ fn read_span(node: Node, processes: Map<Text, Process>) -> Span {
   process_id = node.at("processID")
   process = processes.get(process_id.text())
     else fail process_id.error("must name one of the trace's processes")
-  trace_id = node.at("traceID").text()
+  trace_id = otlp.read_id(node.at("traceID"))
   parent = read_parent(node.at("references"), trace_id)
   tags = read_tags(node.at("tags"))
   start = Nanos(node.at("startTime").int(min: 0)) * nanos_per_microsecond
@@ -45,7 +45,7 @@ fn read_span(node: Node, processes: Map<Text, Process>) -> Span {
   tagged_kind = Kind.from_name(tags.get("span.kind") else "") else Kind.internal
   Span {
     trace_id,
-    id: node.at("spanID").text(),
+    id: otlp.read_id(node.at("spanID")),
     parent_id: parent?.span_id,
     name: node.at("operationName").text(),
     service: process.service,
@@ -61,9 +61,9 @@ fn read_span(node: Node, processes: Map<Text, Process>) -> Span {
 fn read_parent(list: Node, trace_id: Str) -> Reference? {
   var references = List<Reference>()
   for node in otlp.items_if_any(list) {
-    if node.at("traceID").text() != trace_id { continue }
+    if otlp.read_id(node.at("traceID")) != trace_id { continue }
     is_awaited = node.at("refType").text() == "CHILD_OF"
-    references.push(Reference { span_id: node.at("spanID").text(), is_awaited })
+    references.push(Reference { span_id: otlp.read_id(node.at("spanID")), is_awaited })
   }
 
   references.first_where(reference => reference.is_awaited) else references.first()

@@ -29,8 +29,8 @@ fn read_span(node: Node, service: Str, host: Str) -> Span {
   end = if end_node.has_value() { read_time(end_node) } else { none }
   status = node.at("status").at("code")
   Span {
-    trace_id: node.at("traceId").text(),
-    id: node.at("spanId").text(),
+    trace_id: read_id(node.at("traceId")),
+    id: read_id(node.at("spanId")),
     parent_id: read_parent_id(node.at("parentSpanId")),
     name: node.at("name").opt_text() else "",
     service,
@@ -64,10 +64,12 @@ fn read_time(node: Node) -> Nanos {
   digits.to_u64() else fail node.error("must be a whole number of nanoseconds")
 }
 
+pub fn read_id(node: Node) -> Text { span.normal_id(node.text()) }
+
 // Exporters write a root's parent as nothing, as an empty text or as zeros.
 fn read_parent_id(node: Node) -> Text? {
   id = try node.opt_text()
-  if id.trim_chars("0").is_empty() { none } else { id }
+  if id.trim_chars("0").is_empty() { none } else { span.normal_id(id) }
 }
 
 // The standard writes a kind as its number, but some tools write its name.

@@ -33,6 +33,14 @@ pub fn Interval.joined(self, other: Interval) -> Interval {
 // it. A consumer handles a message, and nobody waits for that.
 pub type Kind = internal | server | client | producer | consumer
 
+const hex_digits = ascii_set("0123456789abcdefABCDEF")
+
+// Returns the one spelling by which a span's or a trace's id is compared. Hexadecimal means the
+// same in either case, but other ids, such as those in base 64, may not.
+pub fn normal_id(id: Str) -> Text {
+  if id.trim_chars(hex_digits).is_empty() { id.lower_ascii() } else { id }
+}
+
 pub data Span {
   trace_id: Text = "",
   id: Text,

@@ -31,10 +31,10 @@ pub data Chosen { spans: List<Span>, trace_count: Size }
 // Returns the trace that has this id, or with no id, the one whose request took longest.
 pub fn read(contents: [u8], trace_id: Str?) -> Chosen {
   var traces = Map<Text, List<Span>>()
-  for span in take read_spans(contents) { traces.get_or_insert(span.trace_id, []).push(span) }
+  for each in take read_spans(contents) { traces.get_or_insert(each.trace_id, []).push(each) }
 
   slowest = traces.keys().max_by(id => request_length(traces[id])) else fail Unusable.no_spans
-  spans = traces.get(trace_id else slowest) else fail Unusable.no_such_trace
+  spans = traces.get(span.normal_id(trace_id else slowest)) else fail Unusable.no_such_trace
   Chosen { spans, trace_count: traces.size }
 }
 
