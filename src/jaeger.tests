@@ -1,3 +1,5 @@
+import ./analysis { Analysis }
+
 fn read_one(members: Str, process_tags: Str = "null") -> Span {
   processes = `"processes":{"p1":{"serviceName":"web","tags":` + process_tags + "}}"
   spans = `"spans":[{"traceID":"t","spanID":"a","operationName":"GET /",` + members + "}]"
@@ -36,6 +38,20 @@ test "the parent is the span that it's a child of, or else one that it follows f
   expect with_references([follows, child_of]) is Span { parent_id: some("c"), kind: :internal, .. }
   expect with_references([follows]) is Span { parent_id: some("f"), kind: :consumer, .. }
   expect with_references([reference("FOLLOWS_FROM", "other", "f")]).parent_id is none
+}
+
+test "a call that only follows from its parent still corrects its server's clock" {
+  contents = `{"data":[{"processes":{"w":{"serviceName":"web"},"d":{"serviceName":"db"}},"spans":[`
+    + `{"traceID":"t","spanID":"r","operationName":"","processID":"w","startTime":0,"duration":900},`
+    + `{"traceID":"t","spanID":"c","operationName":"","processID":"w","startTime":100,"duration":90,`
+    + `"tags":[{"key":"span.kind","value":"client"}],`
+    + `"references":[{"refType":"FOLLOWS_FROM","traceID":"t","spanID":"r"}]},`
+    + `{"traceID":"t","spanID":"s","operationName":"","processID":"d","startTime":710,"duration":80,`
+    + `"tags":[{"key":"span.kind","value":"server"}],`
+    + `"references":[{"refType":"CHILD_OF","traceID":"t","spanID":"c"}]}]}]}`
+  analysis = Analysis.of(read_spans(json.parse(contents).root()))
+  expect analysis.recorded.problems == [[], [], [:ends_late(600_000)]]
+  expect analysis.shifts["db"] == -600_000 and not analysis.corrected.is_on_path(1)
 }
 
 test "a span with a negative duration is kept, with no length" {
