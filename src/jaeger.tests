@@ -1,4 +1,6 @@
-import ./analysis { Analysis }
+import ./analysis { Analysis, Timeline }
+import ./exports { as_jaeger }
+import ./samples { Sketch, from_sketches, in_ms }
 
 fn read_one(members: Str, process_tags: Str = "null") -> Span {
   processes = `"processes":{"p1":{"serviceName":"web","tags":` + process_tags + "}}"
@@ -52,6 +54,28 @@ test "a call that only follows from its parent still corrects its server's clock
   analysis = Analysis.of(read_spans(json.parse(contents).root()))
   expect analysis.recorded.problems == [[], [], [:ends_late(600_000)]]
   expect analysis.shifts["db"] == -600_000 and not analysis.corrected.is_on_path(1)
+}
+
+fn as_recorded(contents: Str) -> Timeline {
+  Analysis.of(read_spans(json.parse(contents).root())).recorded
+}
+
+test "following from a parent only means that the parent didn't wait" (
+  drawn: List<(Sketch, Bool)>,
+) {
+  spans = in_ms(from_sketches(drawn.map(((sketch, _)) => sketch)))
+  var followers = List<Text>()
+  for at, (_, follows) in drawn {
+    if follows { followers.push(spans[at + 1].id) }
+  }
+
+  (plain, mixed) = (as_recorded(as_jaeger(spans)), as_recorded(as_jaeger(spans, followers)))
+  for index, each in spans {
+    follows = followers.has(each.id)
+    expect not (follows and mixed.is_on_path(index))
+    expect mixed.problems[index]
+      == plain.problems[index].filter(problem => not (follows and problem is :ends_late(_)))
+  }
 }
 
 test "a span with a negative duration is kept, with no length" {
