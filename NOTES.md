@@ -21,7 +21,7 @@ There are none.
 - Going backward from a span's end, the child that was waited for is the last to finish. Before that, it's the last to finish before that child started. Of two that finish together, it's the longer.
 - A child still counts as finished if at most 1% of it is left, since tracers often end a span just after its caller has gone on.
 - A child that outlives its parent was waited for only if the parent is a client call or failed, as after a timeout.
-- A consumer span, or one that Jaeger says follows from its parent, is never waited for.
+- A consumer span, or one that Jaeger says follows from its parent, is never waited for. One that follows keeps its kind, so if it's a client call, its server is checked like any other.
 - Time that no such child covers is the span's own. So a call's time on the network is in the caller's share.
 
 **Clocks**
@@ -39,7 +39,7 @@ There are none.
 - Hexadecimal ids are the same in either case, in a file and after `--trace`, and are shown in lower case.
 - A loop of parents is cut at its longest span, which is flagged.
 - If spans share an id, the first in the file gets the children, and the others are flagged.
-- An exact copy equals an earlier span of its trace in id, parent, name, service, host, kind, status and times. It has its own row and flags, but is never on the critical path and has no say in the clocks. Spans are compared as they're read, so a status is only failed or not, and all bad ends are alike.
+- An exact copy equals an earlier span of its trace in id, parent, whether it follows from it, name, service, host, kind, status and times. It has its own row and flags, but is never on the critical path and has no say in the clocks. Spans are compared as they're read, so a status is only failed or not, and all bad ends are alike.
 - A span that ends before it starts, or in OpenTelemetry's format has no end, is shown with no length and flagged.
 - A file with a span that can't be read is refused whole, with where and why, and exit code 1.
 

@@ -14,6 +14,7 @@ pub type Shifts = Map<Text, Nanos>
 // that succeeded has had its server's answer.
 pub fn must_end_first(child: Span, parent: Span) -> Bool {
   child.kind is :server
+    and not child.only_follows
     and parent.kind is :client
     and not parent.has_failed
     and not parent.has_bad_end

@@ -97,7 +97,9 @@ fn awaited_children(spans: [Span], family: Tree, parent: Size) -> List<Size> {
 // Of two children that finish together, the one that started first was waited for longer.
 fn finish_order(span: Span) -> (Nanos, Nanos) { (span.time.end, span.time.length()) }
 
-fn can_hold_up(child: Span) -> Bool { child.kind is not :consumer and child.time.length() > 0 }
+fn can_hold_up(child: Span) -> Bool {
+  child.kind is not :consumer and not child.only_follows and child.time.length() > 0
+}
 
 // Returns whether a span may have been waiting for a child that outlived it, as at a timeout.
 fn may_give_up(parent: Span) -> Bool { parent.kind is :client or parent.has_failed }

@@ -71,7 +71,7 @@ fn waited_for(spans: [Span], parent: Size, tick: Nanos) -> Size {
     var last: Size? = none
     for index, child in spans {
       if child.parent_id != spans[parent].id or child.kind is :consumer { continue }
-      if spans[..index].has(child) { continue }
+      if child.only_follows or spans[..index].has(child) { continue }
       (start, end) = (child.time.start, child.time.end)
       is_unfinished = (end - deadline) * 100 > end - start
       if start == end or start >= deadline or (is_unfinished and not accepts_unfinished) {

@@ -27,27 +27,27 @@ fn attribute(key: Str, value: Str) -> Text {
   json.object().text("key", key).object("value", json.object().text("stringValue", value)).finish()
 }
 
-// Writes Jaeger's download. The times have to be whole microseconds. The spans with the ids in
-// `followers` only follow from their parents.
-pub fn as_jaeger(spans: [Span], followers: [Text] = []) -> Text {
+// Writes Jaeger's download. The times have to be whole microseconds.
+pub fn as_jaeger(spans: [Span]) -> Text {
   var processes = json.object(), written = List<Text>()
   for index, span in spans {
     process =
       json.object().text("serviceName", span.service).raw_list("tags", [tag("hostname", span.host)])
     processes = processes.object("p{index}", process)
-    written.push(jaeger_span(span, "p{index}", followers.has(span.id)))
+    written.push(jaeger_span(span, "p{index}"))
   }
 
   whole = json.object().object("processes", processes).raw_list("spans", written)
   json.object().raw_list("data", [whole.finish()]).finish()
 }
 
-fn jaeger_span(span: Span, process_id: Str, follows: Bool) -> Text {
+fn jaeger_span(span: Span, process_id: Str) -> Text {
   var references = List<Text>()
   if span.parent_id is some(id) {
     reference = json.object().text("traceID", span.trace_id).text("spanID", id)
     references.push(
-      reference.text("refType", if follows { "FOLLOWS_FROM" } else { "CHILD_OF" }).finish()
+      reference.text("refType", if span.only_follows { "FOLLOWS_FROM" } else { "CHILD_OF" })
+        .finish()
     )
   }
 

@@ -32,6 +32,7 @@ pub spec fn is_early(shifts: Shifts?, spans: [Span], family: Tree, index: Int) -
 pub spec fn is_late(shifts: Shifts?, spans: [Span], family: Tree, index: Int) -> Bool {
   (child, parent) = with_parent(spans, family, index) else return false
   child.kind is :server
+    and not child.only_follows
     and parent.kind is :client
     and not parent.has_failed
     and not parent.has_bad_end

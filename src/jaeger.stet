@@ -42,7 +42,6 @@ fn read_span(node: Node, processes: Map<Text, Process>) -> Span {
   tags = read_tags(node.at("tags"))
   start = Nanos(node.at("startTime").int(min: 0)) * nanos_per_microsecond
   duration = Nanos(node.at("duration").int()) * nanos_per_microsecond
-  tagged_kind = Kind.from_name(tags.get("span.kind") else "") else Kind.internal
   Span {
     trace_id,
     id: otlp.read_id(node.at("spanID")),
@@ -51,7 +50,8 @@ fn read_span(node: Node, processes: Map<Text, Process>) -> Span {
     service: process.service,
     host: process.host,
     time: Interval { start, end: start + max(duration, 0) },
-    kind: if parent?.is_awaited == false { :consumer } else { tagged_kind },
+    kind: Kind.from_name(tags.get("span.kind") else "") else Kind.internal,
+    only_follows: parent?.is_awaited == false,
     has_failed: tags.get("error") == "true",
     has_bad_end: duration < 0,
   }

@@ -37,8 +37,10 @@ test "a span is read, with its times in microseconds" {
 
 test "the parent is the span that it's a child of, or else one that it follows from" {
   (follows, child_of) = (reference("FOLLOWS_FROM", "t", "f"), reference("CHILD_OF", "t", "c"))
-  expect with_references([follows, child_of]) is Span { parent_id: some("c"), kind: :internal, .. }
-  expect with_references([follows]) is Span { parent_id: some("f"), kind: :consumer, .. }
+  expect with_references([follows, child_of])
+    is Span { parent_id: some("c"), kind: :internal, only_follows: false, .. }
+  expect with_references([follows])
+    is Span { parent_id: some("f"), kind: :internal, only_follows: true, .. }
   expect with_references([reference("FOLLOWS_FROM", "other", "f")]).parent_id is none
 }
 
@@ -64,14 +66,14 @@ test "following from a parent only means that the parent didn't wait" (
   drawn: List<(Sketch, Bool)>,
 ) {
   spans = in_ms(from_sketches(drawn.map(((sketch, _)) => sketch)))
-  var followers = List<Text>()
+  var marked = copy spans
   for at, (_, follows) in drawn {
-    if follows { followers.push(spans[at + 1].id) }
+    marked[at + 1].only_follows = follows and spans[at + 1].parent_id is not none
   }
 
-  (plain, mixed) = (as_recorded(as_jaeger(spans)), as_recorded(as_jaeger(spans, followers)))
-  for index, each in spans {
-    follows = followers.has(each.id)
+  (plain, mixed) = (as_recorded(as_jaeger(spans)), as_recorded(as_jaeger(marked)))
+  for index, each in marked {
+    follows = each.only_follows
     expect not (follows and mixed.is_on_path(index))
     expect mixed.problems[index]
       == plain.problems[index].filter(problem => not (follows and problem is :ends_late(_)))

@@ -66,6 +66,7 @@ pub spec fn flags_truly(flags: [Problem], spans: [Span], family: Tree, index: In
   if not is_cut and named is some(parent_index) {
     parent = spans[parent_index]
     is_answer = child.kind is :server
+      and not child.only_follows
       and parent.kind is :client
       and not parent.has_failed
       and not parent.has_bad_end

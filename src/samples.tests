@@ -51,7 +51,7 @@ pub fn from_sketches(sketches: [Sketch]) -> List<Span> {
 }
 
 // `same_id` and `copy_of` choose one of the earlier spans.
-pub type Flaw = sound | overruns(Overrun) | bad_end | same_id(u8) | copy_of(u8)
+pub type Flaw = sound | overruns(Overrun) | bad_end | only_follows | same_id(u8) | copy_of(u8)
 pub type Overrun = Int where 1 <= it <= 8
 
 // Like `from_sketches`, but with the flaws of a real file. Times are rounded to hundreds, so a span
@@ -67,6 +67,7 @@ pub fn from_flawed_sketches(drawn: [(Sketch, Flaw)]) -> List<Span> {
       :sound => {}
       :overruns(overrun) => made.time = Interval { start, end: end + overrun }
       :bad_end => made = Span { ..made, time: Interval { start, end: start }, has_bad_end: true }
+      :only_follows => made.only_follows = true
       :same_id(choice) => made.id = spans[Int(choice) % (at + 1)].id
       :copy_of(choice) => made = spans[Int(choice) % (at + 1)]
     }

@@ -50,6 +50,8 @@ pub data Span {
   host: Text,
   time: Interval,
   kind: Kind = :internal,
+  // Jaeger says that it follows from its parent, so the parent didn't wait, whatever their kinds.
+  only_follows: Bool = false,
   has_failed: Bool = false,
   // The recorded end was missing or before the start, so `time` has no length.
   has_bad_end: Bool = false,

@@ -52,6 +52,7 @@ test "a span is a copy only if it equals an earlier one in every way" {
     Span { ..first, service: "other" },
     Span { ..first, host: "other" },
     Span { ..first, kind: :client },
+    Span { ..first, only_follows: true },
     Span { ..first, has_failed: true },
     sample("s", "r", 2, 5),
     sample("s", "r", 1, 6),
