@@ -54,6 +54,12 @@ test "without a host's name, the next best attribute says whose clock it is" {
   expect read_one(times, service).host == "web"
 }
 
+test "two services that each call themselves instance 1 don't share a clock" {
+  first = attribute("service.instance.id", "1")
+  expect read_one(times, attribute("service.name", "web") + "," + first).host
+    != read_one(times, attribute("service.name", "db") + "," + first).host
+}
+
 test "a span with no usable end is kept, with no length" {
   unfinished = read_one(`"startTimeUnixNano":"5"` + each("", `,"endTimeUnixNano":"4"`))
   expect unfinished.has_bad_end and unfinished.time == Interval { start: 5, end: 5 }
