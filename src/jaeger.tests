@@ -35,6 +35,11 @@ test "a span is read, with its times in microseconds" {
     }
 }
 
+test "an instance's id names a host only together with its service" {
+  tags = `[{"key":"service.instance.id","value":"1"}]`
+  expect read_one(`"processID":"p1","startTime":5,"duration":4`, tags).host == "web/1"
+}
+
 test "the parent is the span that it's a child of, or else one that it follows from" {
   (follows, child_of) = (reference("FOLLOWS_FROM", "t", "f"), reference("CHILD_OF", "t", "c"))
   expect with_references([follows, child_of])

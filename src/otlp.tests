@@ -60,6 +60,28 @@ test "two services that each call themselves instance 1 don't share a clock" {
     != read_one(times, attribute("service.name", "db") + "," + first).host
 }
 
+// A name that can stand for a host, and all that it's unique within.
+table Naming | keys: Str {
+  machine    | "host.name"
+  machine_id | "host.id"
+  node       | "k8s.node.name"
+  pod        | "k8s.pod.name k8s.namespace.name"
+  instance   | "service.instance.id service.name service.namespace"
+}
+
+test "two processes share a clock just when they have the same name in the same scope" {
+  keys = each(Naming.all).keys.words().list()
+  scopes = ["service.name", "service.namespace", "k8s.namespace.name"]
+  all = keys[..1] + scopes
+  changed = each(all)
+  [first, second] = ["a", "b"].map(value => {
+    attributes = all.map(key => attribute(key, if key == changed { value } else { "x" }))
+    read_one(times, attributes.join(",")).host
+  }) else panic("there are two")
+
+  expect (first != second) == keys.has(changed)
+}
+
 test "a span with no usable end is kept, with no length" {
   unfinished = read_one(`"startTimeUnixNano":"5"` + each("", `,"endTimeUnixNano":"4"`))
   expect unfinished.has_bad_end and unfinished.time == Interval { start: 5, end: 5 }
