@@ -32,7 +32,7 @@ There are none.
 - A server span that's longer than its client call is out of order at any shift. It agrees with every shift at which it doesn't start early.
 - The request's host is never moved. Each other host, in the order of the recorded rows, moves as little as it can. So a corrected clock may still be off by a call's network delay, and a correct one that it calls may be moved by that much.
 - A host has one shift for the whole trace. Drift, or a clock that's reset partway, leaves flagged spans.
-- A span's host is the first of `host.name`, `host.id`, `k8s.node.name`, `k8s.pod.name` and `service.instance.id`, then in Jaeger's format `hostname` and `ip`, and failing those its service.
+- A span's host is the first of `host.name`, `host.id`, `k8s.node.name`, `k8s.pod.name` and `service.instance.id`, then in Jaeger's format `hostname` and `ip`, and failing those its service. A pod's name goes with its namespace, and an instance's id with its service and that service's namespace, as in `web/1`.
 
 **Files and damaged traces**
 - The formats are OpenTelemetry's JSON and Jaeger's.

@@ -26,9 +26,11 @@ pub fn read_spans(document: Node) -> List<Span> {
 
 fn read_process(node: Node) -> Process {
   service = node.at("serviceName").text()
-  tags = read_tags(node.at("tags"))
+  var tags = read_tags(node.at("tags"))
 
-  // Jaeger passes OpenTelemetry's attributes on, and its own clients have other names for a host.
+  // Jaeger passes OpenTelemetry's attributes on, except for the service's name. Its own clients
+  // have other names for a host.
+  tags["service.name"] = service
   host = otlp.host_in(tags) else tags.get("hostname") else tags.get("ip") else service
   Process { service, host }
 }

@@ -2,8 +2,15 @@
 import json { Node }
 import ./span { Interval, Kind, Nanos, Span }
 
-// The attributes that can say whose clock timed a span, the best first.
-const host_keys = ["host.name", "host.id", "k8s.node.name", "k8s.pod.name", "service.instance.id"]
+// The attributes that can say whose clock timed a span, the best first. Some are only unique
+// together with the attributes in `scope`.
+table HostName | key: Str              | scope: Str {
+  machine      | "host.name"           | ""
+  machine_id   | "host.id"             | ""
+  node         | "k8s.node.name"       | ""
+  pod          | "k8s.pod.name"        | "k8s.namespace.name"
+  instance     | "service.instance.id" | "service.namespace service.name"
+}
 
 pub fn read_spans(document: Node) -> List<Span> {
   var spans = List<Span>()
@@ -20,7 +27,10 @@ pub fn read_spans(document: Node) -> List<Span> {
 }
 
 pub fn host_in(attributes: Map<Text, Text>) -> Text? {
-  host_keys.filter_map(key => attributes.get(key)).first()
+  best = try HostName.all.first_where(name => attributes.has(name.key))
+  var parts: List<Text> = best.scope.words().filter_map(key => attributes.get(key))
+  parts.push(attributes[best.key])
+  parts.join("/")
 }
 
 fn read_span(node: Node, service: Str, host: Str) -> Span {
