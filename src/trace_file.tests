@@ -42,6 +42,13 @@ test "a trace isn't split by exporters that write its id in different cases" {
   expect ids_in(contents, each(none, "5b8e", "5B8E")) == "1 2"
 }
 
+test "the first line may have a byte-order mark or half of a character, like any other" {
+  line = batch("t", "a", 9)
+  first = each("\u{FEFF}" + line, line.replace(`"spanId"`, `"name":"cut \ud83d","spanId"`))
+  expect ids_in(first) == "a" and ids_in(batch("t", "b", 5) + first) == "b a"
+  expect ids_in(first + batch("t", "b", 5)) == "a b"
+}
+
 test "a damaged line is refused by its number" {
   expect ids_in(batch("t", "a", 5) + `{"resourceSpans":[`) fails BadLine { number: 2, .. }
 }
