@@ -43,7 +43,7 @@ fn request_length(spans: [Span]) -> span.Nanos { spans[Tree.of(spans).request()]
 // OpenTelemetry's collector writes each batch of spans as a document on a line of its own.
 fn read_spans(contents: [u8]) -> List<Span> {
   (first_line, rest) = contents.trim().cut('\n')
-  if rest is none or json.parse_object(first_line) is none {
+  if rest is none or not is_document(first_line) {
     return read_document(json.parse(contents).root())
   }
 
@@ -58,6 +58,11 @@ fn read_spans(contents: [u8]) -> List<Span> {
   }
 
   spans
+}
+
+fn is_document(line: [u8]) -> Bool {
+  _ = json.parse(line) catch _ { return false }
+  true
 }
 
 fn read_document(document: Node) -> List<Span> {
