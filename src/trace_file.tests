@@ -53,6 +53,10 @@ test "a damaged line is refused by its number" {
   expect ids_in(batch("t", "a", 5) + `{"resourceSpans":[`) fails BadLine { number: 2, .. }
 }
 
+test "the metrics that a collector wrote to the same file are passed over" {
+  expect ids_in(batch("t", "a", 9) + `{"resourceMetrics":[]}` + "\n" + batch("t", "b", 5)) == "a b"
+}
+
 test "a file with nothing to show is refused" {
   expect ids_in(each(`{"resourceSpans":[]}`, `{"data":[]}`)) fails Unusable.no_spans
   expect ids_in(each("\{}", "[]", "7")) fails Unusable.unknown_format
