@@ -57,6 +57,30 @@ test "the metrics that a collector wrote to the same file are passed over" {
   expect ids_in(batch("t", "a", 9) + `{"resourceMetrics":[]}` + "\n" + batch("t", "b", 5)) == "a b"
 }
 
+table Line   | text: Str                  | is_sound: Bool {
+  blank      | " "                        | true
+  no_spans   | `{"resourceSpans":[]}`     | true
+  metrics    | `{"resourceMetrics":[{}]}` | true
+  logs       | `{"resourceLogs":[{}]}`    | true
+  cut_short  | `{"resourceSpans":[`       | false
+  bad_spans  | `{"resourceSpans":7}`      | false
+  foreign    | `{"spans":[]}`             | false
+  not_object | "7"                        | false
+}
+
+test "among any lines, every span is read, or else the first bad line is named" (
+  lines: List<Line>,
+) {
+  var contents = batch("t", "first", 9)
+  for line in lines { contents.add(line.text + "\n" + batch("t", "more", 5)) }
+
+  if lines.find_where(line => not line.is_sound) is some(at) {
+    expect ids_in(contents) fails BadLine { number, .. } and number == 2 * at + 2
+  } else {
+    expect ids_in(contents) == "first" + " more".repeat(lines.size)
+  }
+}
+
 test "a file with nothing to show is refused" {
   expect ids_in(each(`{"resourceSpans":[]}`, `{"data":[]}`)) fails Unusable.no_spans
   expect ids_in(each("\{}", "[]", "7")) fails Unusable.unknown_format
