@@ -35,7 +35,7 @@ There are none.
 - A span's host is the first of `host.name`, `host.id`, `k8s.node.name`, `k8s.pod.name` and `service.instance.id`, then in Jaeger's format `hostname` and `ip`, and failing those its service. A pod's name goes with its namespace, and an instance's id with its service and that service's namespace, as in `web/1`.
 
 **Files and damaged traces**
-- The formats are OpenTelemetry's JSON and Jaeger's.
+- The formats are OpenTelemetry's JSON and Jaeger's. A collector's lines of metrics or logs are passed over, and a line of anything else is refused by its number.
 - Hexadecimal ids are the same in either case, in a file and after `--trace`, and are shown in lower case.
 - A loop of parents is cut at its longest span, which is flagged.
 - If spans share an id, the first in the file gets the children, and the others are flagged.

@@ -44,15 +44,13 @@ fn request_length(spans: [Span]) -> span.Nanos { spans[Tree.of(spans).request()]
 fn read_spans(contents: [u8]) -> List<Span> {
   (first_line, rest) = contents.trim().cut('\n')
   if rest is none or not is_document(first_line) {
-    return read_document(json.parse(contents).root())
+    return read_document(json.parse(contents).root()) else fail Unusable.unknown_format
   }
 
   var spans = List<Span>()
   for index, line in contents.split('\n').list() {
     if line.trim().is_empty() { continue }
-    batch = read_document(json.parse(line).root()) catch json.Error(cause) {
-      fail BadLine { number: index + 1, cause }
-    }
+    batch = read_line(line) catch json.Error(cause) { fail BadLine { number: index + 1, cause } }
 
     spans.append(batch)
   }
@@ -65,8 +63,21 @@ fn is_document(line: [u8]) -> Bool {
   true
 }
 
-fn read_document(document: Node) -> List<Span> {
+fn read_line(line: [u8]) -> List<Span> {
+  document = json.parse(line)
+  read_document(document.root())
+    else fail document.root().error("must be OpenTelemetry's JSON or Jaeger's")
+}
+
+// Returns none if the document is in neither format.
+fn read_document(document: Node) -> List<Span>? {
   if document.at("resourceSpans").has_value() { return otlp.read_spans(document) }
   if document.at("data").has_value() { return jaeger.read_spans(document) }
-  fail Unusable.unknown_format
+
+  // The collector may write its metrics and logs to the same file.
+  if document.at("resourceMetrics").has_value() or document.at("resourceLogs").has_value() {
+    return List<Span>()
+  }
+
+  none
 }
