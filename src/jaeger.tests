@@ -90,6 +90,11 @@ test "a span with a negative duration is kept, with no length" {
   expect backward.has_bad_end and backward.time.length() == 0 and backward.host == "web"
 }
 
+test "so is one whose negative duration was written as an unsigned number" {
+  backward = read_one(`"processID":"p1","startTime":5,"duration":18446744073709551612`)
+  expect backward.has_bad_end and backward.time.length() == 0
+}
+
 test "a span of an unknown process is refused" {
   expect read_one(`"processID":"p2","startTime":5,"duration":4`) fails json.Error { .. }
 }
