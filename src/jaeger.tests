@@ -95,6 +95,23 @@ test "so is one whose negative duration was written as an unsigned number" {
   expect backward.has_bad_end and backward.time.length() == 0
 }
 
+test "any duration is read exactly or is a bad end, however its sign was written" (micros: Int) {
+  unsigned = u64.wrap(micros)
+  var spellings: List<Text> = ["{micros}", "{unsigned}"]
+
+  // A download from the web page has been through JavaScript's floats.
+  if micros < 0 { spellings.push(F64(unsigned).to_fixed(0)) }
+  for spelling in spellings {
+    read = read_one(`"processID":"p1","startTime":5,"duration":` + spelling)
+    expect read.has_bad_end == (micros < 0) and read.time.length() == Nanos(max(micros, 0)) * 1000
+  }
+}
+
+test "a duration that's no 64-bit number is refused" {
+  duration = each("1.5", "null", `"4"`, "28446744073709551616")
+  expect read_one(`"processID":"p1","startTime":5,"duration":` + duration) fails json.Error { .. }
+}
+
 test "a span of an unknown process is refused" {
   expect read_one(`"processID":"p2","startTime":5,"duration":4`) fails json.Error { .. }
 }
