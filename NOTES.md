@@ -40,7 +40,7 @@ There are none.
 - A loop of parents is cut at its longest span, which is flagged.
 - If spans share an id, the first in the file gets the children, and the others are flagged.
 - An exact copy equals an earlier span of its trace in id, parent, whether it follows from it, name, service, host, kind, status and times. It has its own row and flags, but is never on the critical path and has no say in the clocks. Spans are compared as they're read, so a status is only failed or not, and all bad ends are alike.
-- A span that ends before it starts, or in OpenTelemetry's format has no end, is shown with no length and flagged.
+- A span that ends before it starts, or in OpenTelemetry's format has no end, is shown with no length and flagged. In Jaeger's format, a duration from 2^63 to 2^64 is a negative one.
 - A file with a span that can't be read is refused whole, with where and why, and exit code 1.
 
 **The screen**

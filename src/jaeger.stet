@@ -43,7 +43,7 @@ fn read_span(node: Node, processes: Map<Text, Process>) -> Span {
   parent = read_parent(node.at("references"), trace_id)
   tags = read_tags(node.at("tags"))
   start = Nanos(node.at("startTime").int(min: 0)) * nanos_per_microsecond
-  duration = Nanos(node.at("duration").int()) * nanos_per_microsecond
+  duration = read_duration(node.at("duration"))
   Span {
     trace_id,
     id: otlp.read_id(node.at("spanID")),
@@ -51,12 +51,22 @@ fn read_span(node: Node, processes: Map<Text, Process>) -> Span {
     name: node.at("operationName").text(),
     service: process.service,
     host: process.host,
-    time: Interval { start, end: start + max(duration, 0) },
+    time: Interval { start, end: start + (duration else 0) },
     kind: Kind.from_name(tags.get("span.kind") else "") else Kind.internal,
     only_follows: parent?.is_awaited == false,
     has_failed: tags.get("error") == "true",
-    has_bad_end: duration < 0,
+    has_bad_end: duration is none,
   }
+}
+
+// Returns none if it's negative. Jaeger writes that as an unsigned 64-bit number, which its web
+// page may round up to 2^64.
+fn read_duration(node: Node) -> Nanos? {
+  is_huge =
+    node.as_float() is some(number) and F64(Int.max_value()) <= number <= F64(u64.max_value())
+  if is_huge and node.as_int() is none { return none }
+  microseconds = node.int()
+  if microseconds < 0 { none } else { Nanos(microseconds) * nanos_per_microsecond }
 }
 
 // A span may refer to several others. Links to other traces aren't parents.
