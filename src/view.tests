@@ -208,6 +208,11 @@ test "the dialogs list the keys, every share and every clock" {
   expect has_words(clocks, "auth-1 +245 ms") and has_words(clocks, "db-1 not moved")
 }
 
+test "the list of all shares keeps the services that are out of view" {
+  screen = screen_after("bbs")
+  expect has_words(screen, "web 288 ms 100.0% 34.4%") and has_words(screen, "users 0 ns 0.0% 48.9%")
+}
+
 test "a dialog closes with Esc, q or its own key" {
   expect screen_after(each("?\x1b", "oq", "ss")) == screen_after("")
 }
