@@ -1,5 +1,6 @@
 // A Session runs the view with no terminal.
 import ./analysis { Analysis }
+import ./readable
 import ./samples { Flaw, Sketch, from_flawed_sketches, from_sketches, in_ms, sample }
 import ./span { Span }
 import ./trace_file
@@ -211,6 +212,24 @@ test "the dialogs list the keys, every share and every clock" {
 test "the list of all shares keeps the services that are out of view" {
   screen = screen_after("bbs")
   expect has_words(screen, "web 288 ms 100.0% 34.4%") and has_words(screen, "users 0 ns 0.0% 48.9%")
+}
+
+test "after any keys, that list has each service once, with its share of the request" (
+  choices: List<u8>,
+) {
+  moves = "+-bnphljkGzfc0"
+  keys = choices.first_items(8).map(choice => "{Char(moves[Int(choice) % moves.size])}").join("")
+  spans = eight_services() + [sample("lost", "gone", 500, 600)]
+  timeline = Analysis.of(spans).corrected
+
+  // The screen is too short for the panel of shares, so only the dialog can have them.
+  lines = frame_of(spans, keys + "s", (80, 17)).text().lines()
+  for share in timeline.shares {
+    overall = readable.percent(share.time, timeline.time.length())
+    expect lines.count(
+      line => line.contains("│ {share.service} ") and line.contains(" {overall} │")
+    ) == 1
+  }
 }
 
 test "a dialog closes with Esc, q or its own key" {
