@@ -30,7 +30,7 @@ pub fn show(edit app: App, dialog: Dialog) {
   ui.dialog(dialog.name, "{dialog.title} (Esc closes)", width: :fixed(width), () => {
     match dialog {
       :help => help()
-      :shares => panels.share_table(app, app.timeline().shares.size)
+      :shares => panels.all_shares(app)
       :clocks => clock_table(app)
     }
 

@@ -38,7 +38,7 @@ pub fn summary(app: App) {
 // takes at most `max_rows` below its heading, by adding the smallest shares together.
 pub fn share_table(app: App, max_rows: Size) {
   timeline = app.timeline()
-  in_view = shares.by_service(timeline.spans, critical.within(timeline.path, app.viewport.window))
+  in_view = shares_in_view(app)
   if in_view.is_empty() {
     return ui.text("None of the path is in view.", style: palette.muted)
   }
@@ -46,7 +46,7 @@ pub fn share_table(app: App, max_rows: Size) {
   total = in_view.sum(share => share.time)
   overall = Map.of(timeline.shares, share => (share.service, share.time))
   listed = if in_view.size <= max_rows { in_view.size } else { max(max_rows - 1, 0) }
-  table_row("service", ["time", "of view", "overall"], palette.muted)
+  share_heading()
   for share in in_view[..listed] {
     style = Style { color: palette.color_of(app.analysis.value, share.service) }
     share_row(app, share, total, overall[share.service], style)
@@ -59,10 +59,30 @@ pub fn share_table(app: App, max_rows: Size) {
   }
 }
 
+// Lists every service on the path, even those that are out of view, by its share of the request.
+pub fn all_shares(app: App) {
+  in_view = Map.of(shares_in_view(app), share => (share.service, share.time))
+  total = in_view.values().sum()
+  share_heading()
+  for Share { service, time } in app.timeline().shares {
+    style = Style { color: palette.color_of(app.analysis.value, service) }
+    share_row(app, Share { service, time: in_view.get(service) else 0 }, total, time, style)
+  }
+}
+
+fn shares_in_view(app: App) -> List<Share> {
+  timeline = app.timeline()
+  shares.by_service(timeline.spans, critical.within(timeline.path, app.viewport.window))
+}
+
+fn share_heading() {
+  table_row("service", ["time", "of view", "overall"], palette.muted)
+}
+
 fn share_row(app: App, share: Share, total_in_view: Nanos, overall: Nanos, style: Style) {
   numbers = [
     readable.duration(share.time),
-    readable.percent(share.time, total_in_view),
+    if total_in_view == 0 { "-" } else { readable.percent(share.time, total_in_view) },
     readable.percent(overall, app.timeline().time.length()),
   ]
   table_row(share.service, numbers, style)
