@@ -55,6 +55,13 @@ test "the longest pieces are visited in order, and from the top after a change o
   expect app.selected_id() == "b" and app.viewport.window == Interval { start: 479, end: 961 }
 }
 
+test "the longest piece isn't skipped when it fills nearly all of the view" {
+  var app = open([sample("r", "", 0, 9000), sample("query", "r", 20, 8880)])
+  app.zoom_out()
+  app.visit_longest(:forward)
+  expect app.selected_id() == "query"
+}
+
 fn App.listed_ids(self) -> Text { @rows.map(row => @timeline().spans[row.span].id).join(" ") }
 
 test "folding hides a span's descendants, and the path then selects the fold" {
