@@ -62,6 +62,33 @@ test "the longest piece isn't skipped when it fills nearly all of the view" {
   expect app.selected_id() == "query"
 }
 
+type ViewChange = inward | outward | selection | request | clocks
+
+fn App.change_view(edit self, change: ViewChange) {
+  match change {
+    :inward => @zoom_in()
+    :outward => @zoom_out()
+    :selection => @zoom_to_selection()
+    :request => @zoom_to_request()
+    :clocks => @toggle_clocks()
+  }
+}
+
+test "after any other zoom or a switch of clocks, the pieces are visited from the longest down" (
+  sketches: List<Sketch>,
+  changes: List<ViewChange>,
+) {
+  var app = open(from_sketches(sketches))
+  for round, change in changes {
+    app.change_view(change)
+    lengths = app.timeline().path.map(piece => piece.time.length()).sorted().reversed()
+    for length in lengths.first_items(1 + round % 3) {
+      app.visit_longest(:forward)
+      expect app.current_piece() is some(at) and app.timeline().path[at].time.length() == length
+    }
+  }
+}
+
 fn App.listed_ids(self) -> Text { @rows.map(row => @timeline().spans[row.span].id).join(" ") }
 
 test "folding hides a span's descendants, and the path then selects the fold" {
