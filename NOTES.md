@@ -46,4 +46,5 @@ There are none.
 **The screen**
 - The shares and the selected span's details are left out on a screen of fewer than 18 rows.
 - The panel of shares has the services that are in view. The list of all shares has every service on the path, the largest overall first. In both, `time` is the time that's in view.
+- `b` starts again from the biggest piece after any other zoom, a switch of clocks or a move away from its piece.
 - Moving along the path into a folded span selects the fold. Going to a flagged span undoes whatever hides it.

@@ -31,8 +31,9 @@ pub type App {
   pub readonly selected: Size = 0,
   pub readonly viewport: Viewport,
   pub dialog: Dialog? = none,
-  // The rank by length of the piece that `visit_longest` last went to.
-  longest_rank: Size = 0,
+  // The rank by length of the piece that `visit_longest` last went to. Any other zoom clears it,
+  // even if it gives the same view, and so does a switch of clocks.
+  longest_rank: Size? = none,
 }
 
 pub fn App.new(take analysis: Analysis, trace_count: Size) -> App {
@@ -57,13 +58,23 @@ pub fn App.move_selection(edit self, rows: Int) {
 
 fn App.selected_time(self) -> Interval { @timeline().spans[@selected_span()].time }
 
-pub fn App.zoom_in(edit self) { @viewport.zoom_in() }
+pub fn App.zoom_in(edit self) {
+  @longest_rank = none
+  @viewport.zoom_in()
+}
 
-pub fn App.zoom_out(edit self) { @viewport.zoom_out() }
+pub fn App.zoom_out(edit self) {
+  @longest_rank = none
+  @viewport.zoom_out()
+}
 
-pub fn App.zoom_to_selection(edit self) { @viewport.fit(@selected_time()) }
+pub fn App.zoom_to_selection(edit self) {
+  @longest_rank = none
+  @viewport.fit(@selected_time())
+}
 
 pub fn App.zoom_to_request(edit self) {
+  @longest_rank = none
   cursor = @viewport.cursor
   @viewport = Viewport.new(@analysis.extent(), @timeline().time)
   if @viewport.window.has(cursor) { @viewport.move_to(cursor) }
@@ -96,8 +107,11 @@ pub fn App.visit_next_piece(edit self, direction: Direction) {
 // goes on to a shorter one, or back to a longer one.
 pub fn App.visit_longest(edit self, direction: Direction) {
   times = @timeline().path.map(piece => piece.time).sorted_by(time => -time.length())
-  is_continuing = times.get(@longest_rank) is some(last) and @viewport.is_fitted_to(last)
-  rank = if is_continuing { @longest_rank + direction.sign } else { 0 }
+  rank = match @longest_rank {
+    some(last) if @viewport.is_fitted_to(times[last]) => last + direction.sign
+    else => 0
+  }
+
   @viewport.fit(times.get(rank) else return)
   @longest_rank = rank
   @select_current_piece()
@@ -133,6 +147,7 @@ pub fn App.toggle_only_path(edit self) {
 // The window stays where it is, so that the bars can be seen to move.
 pub fn App.toggle_clocks(edit self) {
   @uses_recorded_clocks = not @uses_recorded_clocks
+  @longest_rank = none
   @refresh_rows(@selected_span())
 }
 
