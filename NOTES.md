@@ -1,7 +1,10 @@
 # Notes
 
 ## Open questions about the spec
-There are none.
+1. **Should a child that overlaps the next one still get its time?** Today it's off the path if more than 1% of it is left when the next starts. In a 9 s request, a query from 0.01 s to 8.5 s followed by work from 8.4 s gets nothing, and the caller gets 100%. It could be blamed until 8.4 s instead, but then so would background work that nobody waited for.
+2. **Should a child on another host that outlives its parent be flagged?** Today only a server under a client span is. If the caller records no client span and the callee's clock is 200 ms ahead, an 8.96 s call in a 9 s request is off the path, the caller gets 100%, and nothing is flagged. A flag would warn of that, but would also mark work that was rightly left running.
+3. **Should the cautious correction apply only to the hosts that conflict?** Today it applies to the whole trace. So a clock that three of its four calls would move by 45 ms stays put when other hosts conflict, and those three are flagged. Deciding for each set of hosts would fix more, with a more complicated rule.
+4. **Do traces with over 5,000 hosts matter?** The spec only speaks of thousands of spans. Opening one can take time that grows with the square of its hosts, and README.md has the figures.
 
 ## Rules that must always hold
 1. The pieces of the critical path add up to the request's duration exactly, with no gap or overlap, and so do the services' shares.
@@ -44,7 +47,7 @@ There are none.
 - A file with a span that can't be read is refused whole, with where and why, and exit code 1.
 
 **The screen**
-- The shares and the selected span's details are left out on a screen of fewer than 18 rows.
+- The shares and the selected span's details are left out on a screen of fewer than 18 rows. At about 60 columns the panel has no room for the services' names, but `s` still shows them.
 - The panel of shares has the services that are in view. The list of all shares has every service on the path, the largest overall first. In both, `time` is the time that's in view.
 - `b` starts again from the biggest piece after any other zoom, a switch of clocks or a move away from its piece.
 - Moving along the path into a folded span selects the fold. Going to a flagged span undoes whatever hides it.

@@ -51,7 +51,6 @@ fn read_spans(contents: [u8]) -> List<Span> {
   for index, line in contents.split('\n').list() {
     if line.trim().is_empty() { continue }
     batch = read_line(line) catch json.Error(cause) { fail BadLine { number: index + 1, cause } }
-
     spans.append(batch)
   }
 
