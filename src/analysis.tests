@@ -30,6 +30,34 @@ test "a span that only waits for its child is still on the path" {
   expect timeline.is_on_path(1) and not timeline.is_on_path(3)
 }
 
+// A span's service, start and end.
+type Work = (Str, Duration, Duration)
+
+// Returns each service's share of a request to web, whose children all ran on its host.
+fn shares_of(length: Duration, children: [Work]) -> List<(Text, Duration)> {
+  var spans: List<Span> = [sample("r", "", 0, length.micros() * 1000, "web", :server)]
+  for (service, start, end) in children {
+    child = sample("s{spans.size}", "r", start.micros() * 1000, end.micros() * 1000, "web")
+    spans.push(Span { ..child, service })
+  }
+
+  shares = Analysis.of(spans).corrected.shares
+  shares.map(share => (share.service, 1us * Int(share.time / 1000)))
+}
+
+test "an upload that runs beside a loop of queries doesn't take their time" {
+  var children: List<Work> = [("store", 0ms, 6010ms)]
+  for number in 0..300 { children.push(("db", 30ms * number, 30ms * number + 29ms)) }
+  expect shares_of(9s, children) == [("db", 8700ms), ("web", 300ms)]
+}
+
+test "the child that ends nearest to the next one's start was waited for, in a tie the earlier" {
+  expect shares_of(2s, [("db", 0ms, 990ms), ("cache", 0ms, 1010ms), ("web", 1s, 2s)])
+    == [("web", 1010ms), ("db", 990ms)]
+  expect shares_of(2s, [("db", 0ms, 990ms), ("cache", 0ms, 1009ms), ("web", 1s, 2s)])
+    == [("cache", 1s), ("web", 1s)]
+}
+
 test "a correction changes neither the request nor any span's parent" (sketches: List<Sketch>) {
   // Without the root, the request has to be chosen among the others.
   spans = from_sketches(sketches)
