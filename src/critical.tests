@@ -1,4 +1,4 @@
-import ./samples { Flaw, Sketch, from_flawed_sketches, from_sketches, sample }
+import ./samples { Flaw, Sketch, Tick, from_flawed_sketches, from_sketches, sample }
 
 fn path_of(spans: [Span]) -> Text {
   family = Tree.of(spans)
@@ -65,30 +65,27 @@ test "spans with no length don't break up the path" {
 fn waited_for(spans: [Span], parent: Size, tick: Nanos) -> Size {
   if spans[..parent].any(earlier => earlier.id == spans[parent].id) { return parent }
 
-  var deadline = spans[parent].time.end
-  var accepts_unfinished = spans[parent].kind is :client or spans[parent].has_failed
+  var moment = spans[parent].time.end
+  var waits_for_last = spans[parent].kind is :client or spans[parent].has_failed
   loop {
-    var last: Size? = none
+    var ranked = List<(Nanos, Nanos, Nanos, Int)>()
     for index, child in spans {
       if child.parent_id != spans[parent].id or child.kind is :consumer { continue }
       if child.only_follows or spans[..index].has(child) { continue }
       (start, end) = (child.time.start, child.time.end)
-      is_unfinished = (end - deadline) * 100 > end - start
-      if start == end or start >= deadline or (is_unfinished and not accepts_unfinished) {
-        continue
+      if start == end or start >= moment { continue }
+      if waits_for_last {
+        ranked.push((-end, end, start, -index))
+      } else if (end - moment) * 100 <= end - start {
+        ranked.push(((end - moment).abs(), end, start, -index))
       }
-
-      if last is some(best) and (end, -start) < (spans[best].time.end, -spans[best].time.start) {
-        continue
-      }
-
-      last = index
     }
 
-    found = last else return parent
+    best = ranked.min() else return parent
+    found = Size(-best.3)
     if tick >= spans[found].time.end { return parent }
     if tick >= spans[found].time.start { return waited_for(spans, found, tick) }
-    (deadline, accepts_unfinished) = (spans[found].time.start, false)
+    (moment, waits_for_last) = (spans[found].time.start, false)
   }
 }
 
@@ -140,4 +137,34 @@ test "overruns near 1% are blamed as a plain search blames them" {
       }
     }
   }
+}
+
+// Many children end just before or just after another starts, so the choice is often close or tied.
+test "so are children that crowd around the same moments" (
+  drawn: List<(Tick, Tick, Tick)>,
+  request_kind: span.Kind,
+) {
+  var spans: List<Span> = [sample("r", "", 0, 4000, kind: request_kind)]
+  for (from, length, miss) in drawn {
+    start = from % 4 * 1000
+    spans.push(sample("s{spans.size}", "r", start, start + length % 3 * 1000 + 995 + miss % 11))
+  }
+
+  expect_plain_blame(spans)
+}
+
+test "background work takes nothing from a loop, unless it ends as near to a query as the loop's" (
+  uploads: List<(u16, Tick, Tick)>,
+) {
+  // Each query ends 1 before the next starts.
+  var spans: List<Span> = [sample("r", "", 0, 1200)]
+  for at in 0..40 { spans.push(sample("query {at}", "r", 30 * at, 30 * at + 29)) }
+
+  alone = path_of(spans)
+  for (start, query, into_query) in uploads {
+    end = 30 * query + 2 + into_query % 27
+    spans.push(sample("upload {spans.size}", "r", Int(start) % end, end))
+  }
+
+  expect path_of(spans) == alone
 }
