@@ -21,9 +21,9 @@
 - Other spans without a known parent are listed after it, with their descendants. They move with their hosts' clocks, and are never on the critical path.
 
 **The critical path**
-- Going backward from a span's end, the child that was waited for is the last to finish. Before that, it's the last to finish before that child started. Of two that finish together, it's the longer.
+- Going backward from a moment (a span's end, or the start of the child that came next), the child that was waited for is the one whose end is nearest to that moment, before or after it. Only children that started before that moment and count as finished can be chosen. A tie goes to the earlier end, then to the longer child, and then to the later in the file.
 - A child still counts as finished if at most 1% of it is left, since tracers often end a span just after its caller has gone on.
-- A child that outlives its parent was waited for only if the parent is a client call or failed, as after a timeout.
+- At its own end, a client call or a failed span waits for its last child to finish, even one that outlives it, as after a timeout.
 - A consumer span, or one that Jaeger says follows from its parent, is never waited for. One that follows keeps its kind, so if it's a client call, its server is checked like any other.
 - Time that no such child covers is the span's own. So a call's time on the network is in the caller's share.
 

@@ -75,27 +75,59 @@ pub fn within(path: [Piece], window: Interval) -> List<Piece> {
   })
 }
 
-// Returns the children that held this span up, the earliest first. The last is the last to finish,
-// and each other is the last to finish before the next one started.
+// Returns the children that held this span up, the earliest first. Going backward from its end,
+// each is the finished child whose end is nearest to the moment at which the span resumed.
 fn awaited_children(spans: [Span], family: Tree, parent: Size) -> List<Size> {
   claim every child in result { is_original(family, child) }
 
   var awaited = List<Size>(), resumed = spans[parent].time.end
-  for child in reverse family.children[parent].sorted_by(index => finish_order(spans[index])) {
-    time = spans[child].time
-    if family.is_copy[child] or not can_hold_up(spans[child]) or time.start >= resumed { continue }
-    was_given_up_on = awaited.is_empty() and may_give_up(spans[parent])
-    if has_finished_by(time, resumed) or was_given_up_on {
-      awaited.push(child)
-      resumed = time.start
-    }
+
+  // The children that end by `resumed`, and those that end after it. In each, the nearest is last.
+  var before = candidates(spans, family, parent), after = List<Size>()
+  if may_give_up(spans[parent]) and before.last() is some(child) {
+    awaited.push(child)
+    resumed = spans[child].time.start
   }
 
-  awaited.reversed()
+  loop {
+    while before.last() is some(child) and spans[child].time.end > resumed {
+      after.push(child)
+      _ = before.pop()
+    }
+
+    // `resumed` only gets earlier, so a child that's unfinished stays so, and is passed just once.
+    while after.last() is some(child) and not has_finished_by(spans[child].time, resumed) {
+      _ = after.pop()
+    }
+
+    child = nearer(spans, before.last(), after.last(), resumed) else return awaited.reversed()
+    awaited.push(child)
+    resumed = spans[child].time.start
+  }
 }
 
-// Of two children that finish together, the one that started first was waited for longer.
-fn finish_order(span: Span) -> (Nanos, Nanos) { (span.time.end, span.time.length()) }
+// Returns the children that a span could have waited for, by their ends. Of those that end
+// together it keeps only the longest, which counts as finished whenever the others do.
+fn candidates(spans: [Span], family: Tree, parent: Size) -> List<Size> {
+  claim every child in result { is_original(family, child) }
+
+  var children = family.children[parent].filter(child => {
+    not family.is_copy[child]
+      and can_hold_up(spans[child])
+      and spans[child].time.start < spans[parent].time.end
+  })
+
+  children.sort_by(child => (spans[child].time.end, spans[child].time.length()))
+  children.reverse()
+  children.dedup_by(child => spans[child].time.end)
+  children.reversed()
+}
+
+// Returns the child whose end is nearer to `moment`, or in a tie the one that ends before it.
+fn nearer(spans: [Span], before: Size?, after: Size?, moment: Nanos) -> Size? {
+  (some(early), some(late)) = (before, after) else return before else after
+  if moment - spans[early].time.end <= spans[late].time.end - moment { early } else { late }
+}
 
 fn can_hold_up(child: Span) -> Bool {
   child.kind is not :consumer and not child.only_follows and child.time.length() > 0
