@@ -58,6 +58,22 @@ test "the child that ends nearest to the next one's start was waited for, in a t
     == [("cache", 1s), ("web", 1s)]
 }
 
+test "a query that overlaps the next child a little is blamed until that starts" {
+  expect shares_of(9s, [("db", 10ms, 8500ms), ("web", 8400ms, 8990ms)])
+    == [("db", 8390ms), ("web", 610ms)]
+}
+
+test "a child counts as finished if a tenth of it is left, and no more" {
+  expect shares_of(2s, [("db", 0ms, 1s), ("web", 900ms, 2s)]) == [("web", 1100ms), ("db", 900ms)]
+  expect shares_of(2s, [("db", 0ms, 1s), ("web", 899ms, 2s)]) == [("web", 2s)]
+}
+
+test "so does one with up to a millisecond left, unless that's most of it" {
+  expect shares_of(8ms, [("db", 0ms, 2.4ms), ("db", 2ms, 4.4ms), ("db", 4ms, 6.4ms)])
+    == [("db", 6.4ms), ("web", 1.6ms)]
+  expect shares_of(8ms, [("db", 0ms, 1.5ms), ("web", 0.7ms, 8ms)]) == [("web", 8ms)]
+}
+
 test "a correction changes neither the request nor any span's parent" (sketches: List<Sketch>) {
   // Without the root, the request has to be chosen among the others.
   spans = from_sketches(sketches)
