@@ -1,4 +1,4 @@
-import ./samples { Flaw, Sketch, Tick, from_flawed_sketches, from_sketches, sample }
+import ./samples { Flaw, Sketch, Tick, from_flawed_sketches, from_sketches, in_ms, sample, scaled }
 
 fn path_of(spans: [Span]) -> Text {
   family = Tree.of(spans)
@@ -45,11 +45,29 @@ test "a call that timed out is followed into what the server was doing until the
   expect path_of(spans) == "r 0-10, server 10-20, query 20-100"
 }
 
-test "a call may overrun the next by a hundredth of its length, and no more" {
-  root = sample("r", "", 0, 200)
-  next = sample("b", "r", 100, 200)
-  expect path_of([root, sample("a", "r", 1, 101), next]) == "r 0-1, a 1-100, b 100-200"
-  expect path_of([root, sample("a", "r", 2, 101), next]) == "r 0-100, b 100-200"
+test "a call may overrun by a tenth, or by a millisecond if that's at most half, and no more" {
+  (length, allowed) = each(
+    (1, 0),
+    (1_500_001, 750_000),
+    (2_000_000, 1_000_000),
+    (2_000_002, 1_000_000),
+    (10_000_009, 1_000_000),
+    (10_000_010, 1_000_001),
+  )
+
+  // The moment is the start of the next call, or the end of the request.
+  has_next = each(true, false)
+  for left in [allowed, allowed + 1] {
+    moment = length - left
+    var spans: List<Span> = [sample("r", "", -1, moment), sample("a", "r", 0, length)]
+    if has_next {
+      spans[0].time.end = 2 * length
+      spans.push(sample("b", "r", moment, 2 * length))
+    }
+
+    blame = if left == allowed { "r -1-0, a 0-{moment}" } else { "r -1-{moment}" }
+    expect path_of(spans) == blame + if has_next { ", b {moment}-{2 * length}" } else { "" }
+  }
 }
 
 test "a child that starts before the request counts only from the request's start" {
@@ -74,10 +92,11 @@ fn waited_for(spans: [Span], parent: Size, tick: Nanos) -> Size {
       if child.only_follows or spans[..index].has(child) { continue }
       (start, end) = (child.time.start, child.time.end)
       if start == end or start >= moment { continue }
+      (left, length) = (end - moment, end - start)
       if waits_for_last {
         ranked.push((-end, end, start, -index))
-      } else if (end - moment) * 100 <= end - start {
-        ranked.push(((end - moment).abs(), end, start, -index))
+      } else if left * 10 <= length or (left <= 1_000_000 and left * 2 <= length) {
+        ranked.push((left.abs(), end, start, -index))
       }
     }
 
@@ -117,26 +136,40 @@ test "so is each moment of a trace with overruns, bad ends, shared ids and copie
 ) {
   var spans = from_flawed_sketches(drawn)
   spans[0].kind = request_kind
-  expect_plain_blame(spans)
+
+  // At each of these scales, a different limit on overruns decides.
+  for unit in [1, 20_000, 1_000_000] { expect_plain_blame(scaled(spans, unit)) }
 }
 
-// A generated trace seldom has an overrun of just 1%, so this tries those on both sides of it: past
-// the next call, past the parent's end, and inside a call that itself overruns.
-test "overruns near 1% are blamed as a plain search blames them" {
-  for outer in 0..=5 {
-    for inner in 0..=8 {
-      for last in 0..=3 {
-        expect_plain_blame([
+// A generated trace seldom overruns by just a tenth, so this tries both sides of that: past the
+// next call, past the parent's end, and inside a call that itself overruns.
+test "overruns near a tenth are blamed as a plain search blames them" {
+  for outer in 41..=46 {
+    for inner in 19..=27 {
+      for last in 21..=24 {
+        expect_plain_blame(in_ms([
           sample("r", "", 0, 600),
           sample("outer", "r", 4, 400 + outer),
-          sample("quick", "r", 50, 390),
+          sample("quick", "r", 50, 350),
           sample("inner", "outer", 203, 400 + inner),
           sample("brief", "outer", 401, 402),
           sample("last", "r", 400, 600 + last),
-        ])
+        ]))
       }
     }
   }
+}
+
+test "so are children that overlap in any way, at any scale" (
+  drawn: List<(Tick, Tick)>,
+  has_failed: Bool,
+) {
+  var spans: List<Span> = [Span { ..sample("r", "", 2, 45), has_failed }]
+  for (start, length) in drawn {
+    spans.push(sample("s{spans.size}", "r", start, start + length))
+  }
+
+  for unit in [1, 250_000, 1_000_000] { expect_plain_blame(scaled(spans, unit)) }
 }
 
 // Many children end just before or just after another starts, so the choice is often close or tied.
@@ -167,4 +200,24 @@ test "background work takes nothing from a loop, unless it ends as near to a que
   }
 
   expect path_of(spans) == alone
+}
+
+test "rounding a loop's starts down to milliseconds costs each query under a millisecond" (
+  queries: List<(u16, u8)>,
+) {
+  // Times are in microseconds. Each query takes at least 2 ms, and starts after the last has ended.
+  var spans: List<Span> = [sample("r", "", 0, 0)], now = 0
+  for (extra, pause) in queries {
+    (start, length) = (now / 1000 * 1000, 2000 + Int(extra) % 9000)
+    spans.push(sample("s{spans.size}", "r", start, start + length))
+    now += length + pause
+  }
+
+  spans[0].time.end = now
+  spans = scaled(spans, 1000)
+  path = find_path(spans, Tree.of(spans), 0)
+  for query in 1..spans.size {
+    blamed = path.filter(piece => piece.span == query).sum(piece => piece.time.length())
+    expect spans[query].time.length() - blamed < 1_000_000
+  }
 }

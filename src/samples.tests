@@ -52,10 +52,10 @@ pub fn from_sketches(sketches: [Sketch]) -> List<Span> {
 
 // `same_id` and `copy_of` choose one of the earlier spans.
 pub type Flaw = sound | overruns(Overrun) | bad_end | only_follows | same_id(u8) | copy_of(u8)
-pub type Overrun = Int where 1 <= it <= 8
+pub type Overrun = Int where 1 <= it <= 80
 
 // Like `from_sketches`, but with the flaws of a real file. Times are rounded to hundreds, so a span
-// often ends just where another starts, and an overrun may be more or less than 1% of its span.
+// often ends just where another starts, and an overrun may be over or under a tenth of its span.
 pub fn from_flawed_sketches(drawn: [(Sketch, Flaw)]) -> List<Span> {
   var spans = from_sketches(drawn.map(((sketch, _)) => sketch))
   spans[0].time = Interval { start: 100, end: 900 }
@@ -78,10 +78,12 @@ pub fn from_flawed_sketches(drawn: [(Sketch, Flaw)]) -> List<Span> {
   spans
 }
 
-// Takes the spans' times to be milliseconds, for tests that read figures off the screen.
-pub fn in_ms(spans: [Span]) -> List<Span> {
+// Takes the spans' times to be in units of this many nanoseconds.
+pub fn scaled(spans: [Span], unit: Int) -> List<Span> {
   spans.map(span => Span {
     ..span,
-    time: Interval { start: span.time.start * 1_000_000, end: span.time.end * 1_000_000 },
+    time: Interval { start: span.time.start * unit, end: span.time.end * unit },
   })
 }
+
+pub fn in_ms(spans: [Span]) -> List<Span> { scaled(spans, 1_000_000) }
