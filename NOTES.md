@@ -1,10 +1,9 @@
 # Notes
 
 ## Open questions about the spec
-1. **Should a child that overlaps the next one still get its time?** Today it's off the path if more than 1% of it is left when the next starts. In a 9 s request, a query from 0.01 s to 8.5 s followed by work from 8.4 s gets nothing, and the caller gets 100%. It could be blamed until 8.4 s instead, but then so would background work that nobody waited for.
-2. **Should a child on another host that outlives its parent be flagged?** Today only a server under a client span is. If the caller records no client span and the callee's clock is 200 ms ahead, an 8.96 s call in a 9 s request is off the path, the caller gets 100%, and nothing is flagged. A flag would warn of that, but would also mark work that was rightly left running.
-3. **Should the cautious correction apply only to the hosts that conflict?** Today it applies to the whole trace. So a clock that three of its four calls would move by 45 ms stays put when other hosts conflict, and those three are flagged. Deciding for each set of hosts would fix more, with a more complicated rule.
-4. **Do traces with over 5,000 hosts matter?** The spec only speaks of thousands of spans. Opening one can take time that grows with the square of its hosts, and README.md has the figures.
+1. **Should a child on another host that outlives its parent be flagged?** Today only a server under a client span is. If the caller records no client span and the callee's clock is 200 ms ahead, an 8.96 s call in a 9 s request is off the path, the caller gets 100%, and nothing is flagged. A flag would warn of that, but would also mark work that was rightly left running.
+2. **Should the cautious correction apply only to the hosts that conflict?** Today it applies to the whole trace. So a clock that three of its four calls would move by 45 ms stays put when other hosts conflict, and those three are flagged. Deciding for each set of hosts would fix more, with a more complicated rule.
+3. **Do traces with over 5,000 hosts matter?** The spec only speaks of thousands of spans. Opening one can take time that grows with the square of its hosts, and README.md has the figures.
 
 ## Rules that must always hold
 1. The pieces of the critical path add up to the request's duration exactly, with no gap or overlap, and so do the services' shares.
@@ -21,9 +20,7 @@
 - Other spans without a known parent are listed after it, with their descendants. They move with their hosts' clocks, and are never on the critical path.
 
 **The critical path**
-- Going backward from a moment (a span's end, or the start of the child that came next), the child that was waited for is the one whose end is nearest to that moment, before or after it. Only children that started before that moment and count as finished can be chosen. A tie goes to the earlier end, then to the longer child, and then to the later in the file.
-- A child still counts as finished if at most 1% of it is left, since tracers often end a span just after its caller has gone on.
-- At its own end, a client call or a failed span waits for its last child to finish, even one that outlives it, as after a timeout.
+- README.md says which child was waited for. Of two with the same start and end, it's the later in the file.
 - A consumer span, or one that Jaeger says follows from its parent, is never waited for. One that follows keeps its kind, so if it's a client call, its server is checked like any other.
 - Time that no such child covers is the span's own. So a call's time on the network is in the caller's share.
 

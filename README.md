@@ -53,6 +53,14 @@ In the demo, press `b` a few times to see what took longest, `r` to see the cloc
 
 In a bar, `█` is the span's own work on the critical path, `━` is waiting for a child that's on it, and `┄` is work that wasn't being waited for. `!` marks a flagged span and `✗` a failed one. The second line is the whole request, with the part that's in view raised.
 
+## Which child was waited for
+
+The path is found by going backward from a moment, which is a span's end or the start of the child that came next. The child that was waited for is the one whose end is nearest to that moment, before or after it. A tie goes to the earlier end, and then to the longer child.
+
+Only children that started before that moment and count as finished can be chosen. A child counts as finished if at most a tenth of it is left, or if what's left is at most 1 ms and at most half of it. It's blamed only up to that moment. The exception is a client call or a failed span, which waits at its own end for its last child to finish, even one that outlives it, as after a timeout.
+
+The limit is that times alone can't tell a span that closed late from background work. Background work that happens to end nearest to such a moment is blamed, and a child that was waited for gets nothing if it closed later than the rule allows.
+
 ## Which calls are believed
 
 Between two hosts, the shift that most of their calls agree on wins, unless it would make a child start before its parent or leave more spans out of order. Exact copies of spans, as an exporter writes when it retries, are shown and flagged but count for nothing.
@@ -61,7 +69,7 @@ Where calls among three or more hosts conflict, the larger group of calls wins, 
 
 The limit is that groups are weighed one against one, so the result isn't always the fewest flags, and one group can overrule several smaller ones. If that would leave more spans out of order than there were, then throughout the trace no call that was in order is overruled, even by its own two hosts' majority.
 
-[NOTES.md](NOTES.md) has the other rules for moving a clock, and those for what counts as waiting.
+[NOTES.md](NOTES.md) has the other rules for moving a clock, and for what counts as waiting.
 
 ## What's proved
 
@@ -88,7 +96,7 @@ These hold for every trace that opens, both as recorded and as corrected. The pr
 
 ## What's only tested
 
-- Which span each moment is blamed on, against a plain search. The generated traces have shared ids, copies, bad ends, spans that only follow from their parents, and overruns on both sides of 1%. Each span's time on the path is compared with the pieces.
+- Which span each moment is blamed on, against a plain search. The generated traces have shared ids, copies, bad ends, spans that only follow from their parents, ties, and overruns on both sides of each limit. Each span's time on the path is compared with the pieces.
 - That exact copies change neither the request, the shifts, the rest of the path nor the shares, on generated traces.
 - That a correction does any good, since moving nothing would meet all that's proved. The vote between two hosts is compared with a search of every shift, and the solver with a plain one on up to twelve hosts. Generated traces of up to forty hosts check that every call is put right when only the clocks are wrong, and that the cautious correction still moves a host that nothing holds back. Which group wins among three or more hosts is tested on examples.
 - That every loop of parents is cut, at its longest span, and which span is the request. Both are compared with a plain search, and neither is changed by a correction of a generated trace.

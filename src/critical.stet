@@ -5,9 +5,8 @@ import ./tree { Tree }
 // A stretch of time during which the request was waiting for one span's own work.
 pub data Piece { span: Size, time: Interval }
 
-// Tracers often end a span just after its caller has gone on, so a child still counts as finished
-// if no more than one part in this many of it is left.
-const overrun_tolerance = 100
+// Some tracers record starts in whole milliseconds, so spans may seem to overlap by this much.
+const rounding_error: Nanos = 1_000_000
 
 // A span that the walk is inside. The walk leaves it at `floor`, and has yet to visit `waits`.
 data Visit { span: Size, floor: Nanos, waits: List<Size> }
@@ -136,8 +135,10 @@ fn can_hold_up(child: Span) -> Bool {
 // Returns whether a span may have been waiting for a child that outlived it, as at a timeout.
 fn may_give_up(parent: Span) -> Bool { parent.kind is :client or parent.has_failed }
 
+// Tracers often end a span just after its caller has gone on, so a little of it may be left.
 fn has_finished_by(time: Interval, moment: Nanos) -> Bool {
-  time.end - moment <= time.length() / overrun_tolerance
+  left = time.end - moment
+  left <= time.length() / 10 or left <= min(rounding_error, time.length() / 2)
 }
 
 // The pieces run from `start` to `end`, each beginning just where the one before it ends.
