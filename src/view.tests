@@ -202,6 +202,43 @@ test "no majority makes a child start before its parent" {
   expect leads_to(spans, "ff", "answer 300", "Ends 35.0 ms after its caller")
 }
 
+// A request to a proxy, which records no client span. The app's span starts at 220 ms by its clock.
+fn behind_proxy(app_end: Int) -> List<Span> {
+  in_ms([
+    sample("request", "", 0, 9000, "proxy", :server),
+    sample("handle", "request", 220, app_end, "app", :server),
+  ])
+}
+
+test "the clock of a service behind a proxy is corrected" {
+  spans = behind_proxy(9180)
+  screen = frame_of(spans, "").text()
+  expect screen.contains(" 0 flagged · 1 clock corrected")
+  expect has_words(screen, "app 8.96 s 99.6%") and has_words(screen, "proxy 40.0 ms 0.4%")
+  expect has_words(frame_of(spans, "o").text(), "app -180 ms")
+  expect leads_to(spans, "rf", "handle", "Ends 180 ms after its caller")
+}
+
+test "a service that's longer than its proxy is flagged" {
+  spans = behind_proxy(9230)
+  screen = frame_of(spans, "").text()
+  expect screen.contains(" 1 flagged · 0 clocks corrected")
+  expect has_words(screen, "app 8.78 s 97.6%") and has_words(screen, "proxy 220 ms 2.4%")
+  expect leads_to(spans, "f", "handle", "Ends 230 ms after its caller")
+}
+
+test "a server may outlive a producer, a failure or a parent on its own host" {
+  spans = behind_proxy(9180)
+  parent = each(
+    Span { ..spans[0], kind: :producer },
+    Span { ..spans[0], has_failed: true },
+    Span { ..spans[0], host: "app" },
+  )
+  screen = frame_of([parent, spans[1]], "").text()
+  expect screen.contains(" 0 flagged · 0 clocks corrected")
+  expect has_words(screen, "app 8.78 s 97.6%") and has_words(screen, "proxy 220 ms 2.4%")
+}
+
 test "the dialogs list the keys, every share and every clock" {
   expect has_words(screen_after("?"), "n p go to its next or previous piece")
   expect has_words(frame_of(eight_services(), "s").text(), "host0 1 ns 1.0% 1.0%")
