@@ -37,6 +37,14 @@ test "a child that may outlive its parent isn't taken for a wrong clock" {
   expect shifts_of([client, Span { ..server, kind: :consumer }]) == "a 0, b 0"
 }
 
+test "a server on another host answers any parent but a producer, with the same exceptions" {
+  kind: span.Kind = each(:client, :server, :internal, :consumer)
+  (parent, server) = (sample("r", "", 0, 100, "a", kind), sample("s", "r", 50, 140, "b", :server))
+  expect shifts_of([parent, server]) == "a 0, b -40"
+  expect shifts_of([Span { ..parent, has_failed: true }, server]) == "a 0, b 0"
+  expect shifts_of([parent, Span { ..server, only_follows: true }]) == "a 0, b 0"
+}
+
 test "a server that's longer than its client still starts after it" {
   expect shifts_of(under_root(call("x", 100, 200, 40, 190))) == "a 0, b 60"
 }
@@ -117,7 +125,14 @@ test "a span whose parent is missing moves with its host" {
 
 fn is_in_order(spans: [Span], child: Size, parent: Size) -> Bool {
   (inner, outer) = (spans[child], spans[parent])
-  is_answer = inner.kind is :server and outer.kind is :client and not outer.has_failed
+  is_call = if inner.host == outer.host {
+    outer.kind is :client
+  } else {
+    outer.kind is not :producer
+  }
+
+  is_excused = outer.has_failed or outer.has_bad_end or inner.only_follows
+  is_answer = inner.kind is :server and is_call and not is_excused
   inner.time.start >= outer.time.start and (inner.time.end <= outer.time.end or not is_answer)
 }
 
@@ -130,7 +145,8 @@ fn well_nested(sketches: [Sketch]) -> List<Span> {
     ]
     start = min(Int(parent.time.start) + sketch.start / 8, Int(parent.time.end))
     end = max(Int(parent.time.end) - sketch.length / 8, start)
-    kind: span.Kind = if parent.kind is :client { :server } else { :client }
+    is_server = parent.kind is :client or sketch.kind is :server
+    kind: span.Kind = if is_server { :server } else { :client }
     made = sample("s{spans.size}", parent.id, start, end, "h{sketch.host}", kind)
     spans.push(made)
   }
@@ -159,10 +175,11 @@ test "if only the clocks are wrong, every call is put right" (
 type Offset = Int where -15 <= it <= 15
 type Slack = Int where -2 <= it <= 12
 
-// A generated call. Its server span starts `offset` after its client span, and is `slack` shorter.
+// A generated call. Its server span starts `offset` after its parent, and is `slack` shorter.
 data Exchange {
   caller: HostNumber,
   callee: HostNumber,
+  parent_kind: span.Kind,
   offset: Offset,
   slack: Slack,
   ending: Ending,
@@ -170,17 +187,17 @@ data Exchange {
 
 type Ending = answered | answered_twice | timed_out
 
-// Returns a request on h0, and the calls' spans. The client spans have no parent, so that these are
-// the only calls between hosts.
+// Returns a request on h0, and the calls' spans. The callers' spans have no parent, so that these
+// are the only calls between hosts.
 fn from_exchanges(exchanges: [Exchange]) -> List<Span> {
   var spans: List<Span> = [sample("root", "", 0, 1000, "h0")]
-  for Exchange { caller, callee, offset, slack, ending } in exchanges {
-    client = sample("s{spans.size}", "", 100, 120, "h{caller}", :client)
-    spans.push(Span { ..client, has_failed: ending is :timed_out })
+  for Exchange { caller, callee, parent_kind, offset, slack, ending } in exchanges {
+    parent = sample("s{spans.size}", "", 100, 120, "h{caller}", parent_kind)
+    spans.push(Span { ..parent, has_failed: ending is :timed_out })
     for _ in 0..if ending is :answered_twice { 2 } else { 1 } {
       start = 100 + offset
       spans.push(
-        sample("s{spans.size}", client.id, start, start + 20 - slack, "h{callee}", :server)
+        sample("s{spans.size}", parent.id, start, start + 20 - slack, "h{callee}", :server)
       )
     }
   }
@@ -193,7 +210,7 @@ data Effect {
   made_early: Int = 0,
   broken: Int = 0,
   mended: Int = 0,
-  // A server span that's longer than its client can't be in order, so only its start has a say.
+  // A server span that's longer than its parent can't be in order, so only its start has a say.
   disagreeing: Int = 0,
 }
 

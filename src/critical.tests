@@ -45,6 +45,14 @@ test "a call that timed out is followed into what the server was doing until the
   expect path_of(spans) == "r 0-10, server 10-20, query 20-100"
 }
 
+test "a proxy that succeeded doesn't wait for a server that outlives it" {
+  spans = [
+    sample("r", "", 0, 100, "proxy", :server),
+    sample("server", "r", 10, 500, "app", :server),
+  ]
+  expect path_of(spans) == "r 0-100"
+}
+
 test "a call may overrun by a tenth, or by a millisecond if that's at most half, and no more" {
   (length, allowed) = each(
     (1, 0),

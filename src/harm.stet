@@ -33,7 +33,7 @@ pub spec fn is_late(shifts: Shifts?, spans: [Span], family: Tree, index: Int) ->
   (child, parent) = with_parent(spans, family, index) else return false
   child.kind is :server
     and not child.only_follows
-    and parent.kind is :client
+    and (parent.kind is :client or (child.host != parent.host and parent.kind is not :producer))
     and not parent.has_failed
     and not parent.has_bad_end
     and child.time.end + shift_of(shifts, child) > parent.time.end + shift_of(shifts, parent)

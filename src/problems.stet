@@ -67,7 +67,7 @@ pub spec fn flags_truly(flags: [Problem], spans: [Span], family: Tree, index: In
     parent = spans[parent_index]
     is_answer = child.kind is :server
       and not child.only_follows
-      and parent.kind is :client
+      and (parent.kind is :client or (child.host != parent.host and parent.kind is not :producer))
       and not parent.has_failed
       and not parent.has_bad_end
     early_by = parent.time.start - child.time.start
