@@ -1,9 +1,8 @@
 # Notes
 
 ## Open questions about the spec
-1. **Should a child on another host that outlives its parent be flagged?** Today only a server under a client span is. If the caller records no client span and the callee's clock is 200 ms ahead, an 8.96 s call in a 9 s request is off the path, the caller gets 100%, and nothing is flagged. A flag would warn of that, but would also mark work that was rightly left running.
-2. **Should the cautious correction apply only to the hosts that conflict?** Today it applies to the whole trace. So a clock that three of its four calls would move by 45 ms stays put when other hosts conflict, and those three are flagged. Deciding for each set of hosts would fix more, with a more complicated rule.
-3. **Do traces with over 5,000 hosts matter?** The spec only speaks of thousands of spans. Opening one can take time that grows with the square of its hosts, and README.md has the figures.
+1. **Should the cautious correction apply only to the hosts that conflict?** Today it applies to the whole trace. So a clock that three of its four calls would move by 45 ms stays put when other hosts conflict, and those three are flagged. Deciding for each set of hosts would fix more, with a more complicated rule.
+2. **Do traces with over 5,000 hosts matter?** The spec only speaks of thousands of spans. Opening one can take time that grows with the square of its hosts, and README.md has the figures.
 
 ## Rules that must always hold
 1. The pieces of the critical path add up to the request's duration exactly, with no gap or overlap, and so do the services' shares.
@@ -25,11 +24,12 @@
 - Time that no such child covers is the span's own. So a call's time on the network is in the caller's share.
 
 **Clocks**
-- A span is out of order if it starts before its parent, or if it's a server span that ends after the successful client call that it answers. So a clock that runs ahead is corrected, as well as one that's behind. Any other child may outlive its parent.
+- A span is out of order if it starts before its parent, or if it's a server span that ends after the parent that it answers, as README.md defines that. So a clock that runs ahead is corrected, as well as one that's behind. Any other child may outlive its parent.
+- Answering a parent doesn't make that parent wait. One that succeeded and isn't a client call waits only for children that count as finished.
 - Between two hosts, the shift that most of their calls agree on wins, whichever host made them. A server span that was in order may then end after its caller, and is flagged.
 - Only shifts that keep rule 4 for those two hosts' own calls can win. If the majority's doesn't, the best one that does is taken.
 - In a tie, what was in order as recorded stays so, as far as it can. After that, the smaller difference between the two clocks wins.
-- A server span that's longer than its client call is out of order at any shift. It agrees with every shift at which it doesn't start early.
+- A server span that's longer than the parent that it answers is out of order at any shift. It agrees with every shift at which it doesn't start early.
 - The request's host is never moved. Each other host, in the order of the recorded rows, moves as little as it can. So a corrected clock may still be off by a call's network delay, and a correct one that it calls may be moved by that much.
 - A host has one shift for the whole trace. Drift, or a clock that's reset partway, leaves flagged spans.
 - A span's host is the first of `host.name`, `host.id`, `k8s.node.name`, `k8s.pod.name` and `service.instance.id`, then in Jaeger's format `hostname` and `ip`, and failing those its service. A pod's name goes with its namespace, and an instance's id with its service and that service's namespace, as in `web/1`.

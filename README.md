@@ -63,6 +63,8 @@ The limit is that times alone can't tell a span that closed late from background
 
 ## Which calls are believed
 
+A span is out of order if it starts before its parent, or if it's a server span that ends after a parent that it answers. It answers a client call on any host. It also answers any other parent on a different host, such as a proxy's own span, unless that's a producer. It never answers a parent that failed or has a bad end, or one that it only follows from. So a call that nobody waited for, and that has no client span, can be mistaken for a wrong clock.
+
 Between two hosts, the shift that most of their calls agree on wins, unless it would make a child start before its parent or leave more spans out of order. Exact copies of spans, as an exporter writes when it retries, are shown and flagged but count for nothing.
 
 Where calls among three or more hosts conflict, the larger group of calls wins, and in a tie the one that's in order. A group is the calls between two hosts that their vote leaves in order, or those that it puts right, or those that it overrules. Calls that stay out of order by their own vote come last.
@@ -82,7 +84,7 @@ These hold for every trace that opens, both as recorded and as corrected. The pr
 
 **Parents and flags**
 - A span's parent is the first span in the file with the id that it names. It has none only if it names none, if no span has that id, or if it's its own ancestor and the loop was cut there.
-- A span is flagged as starting before that parent, or as ending after the call that it answers, exactly when it does, and by the exact amount. A span where a loop was cut is flagged for that instead.
+- A span is flagged as starting before that parent, or as ending after a parent that it answers, exactly when it does, and by the exact amount. A span where a loop was cut is flagged for that instead.
 - A span is flagged for a missing parent, a repeated id or a bad end exactly when it has one.
 
 **Clocks**

@@ -10,14 +10,23 @@ part proofs/clocks
 // How far each host's clock is moved. A positive shift makes its spans later.
 pub type Shifts = Map<Text, Nanos>
 
-// Returns whether a child has to end before its parent does. Most children needn't, but a client
+// Returns whether a child has to end before its parent does. Most children needn't, but a call
 // that succeeded has had its server's answer.
 pub fn must_end_first(child: Span, parent: Span) -> Bool {
   child.kind is :server
     and not child.only_follows
-    and parent.kind is :client
+    and is_call(parent, to: child.host)
     and not parent.has_failed
     and not parent.has_bad_end
+}
+
+// A proxy records no client span, so its own span stands for its call to another host.
+fn is_call(parent: Span, to: Str) -> Bool {
+  match parent.kind {
+    :client => true
+    :producer => false
+    :internal | :server | :consumer => parent.host != to
+  }
 }
 
 // Returns a shift for every host. The request's host comes first and isn't moved.

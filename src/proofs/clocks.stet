@@ -31,7 +31,7 @@ spec fn comes_first(limits: [solver.Limit], leader: Int, follower: Int, gap: Int
 spec fn stands_for(call: Call, numbers: Map<Text, Size>, child: Span, parent: Span) -> Bool {
   is_answer = child.kind is :server
     and not child.only_follows
-    and parent.kind is :client
+    and (parent.kind is :client or (child.host != parent.host and parent.kind is not :producer))
     and not parent.has_failed
     and not parent.has_bad_end
   spare = parent.time.end - child.time.end
