@@ -1,5 +1,6 @@
 // A Session runs the view with no terminal.
 import ./analysis { Analysis }
+import ./demo
 import ./readable
 import ./samples { Flaw, Sketch, from_flawed_sketches, from_sketches, in_ms, sample }
 import ./span { Span }
@@ -72,6 +73,24 @@ fn eight_services() -> List<Span> {
 
 test "shares that don't fit are added together, and not dropped" {
   expect has_words(frame_of(eight_services(), "").text(), "4 others 10 ns 10.0% 10.0%")
+}
+
+// Returns the words in each row of the panel of shares, on a screen of 24 rows.
+fn panel_rows(spans: [Span], columns: Int) -> List<Text> {
+  frame_of(spans, "", (columns, 24)).text().lines()[16..22].map(line => {
+    line.cut_text("││").1?.trim_suffix("│").words().list().join(" ") else ""
+  })
+}
+
+test "a narrow panel of shares leaves out figures, and keeps the names" {
+  (columns, heading, figures) = each(
+    (80, "service time of view overall", "4.17 s 46.3% 46.3%"),
+    (60, "service of view overall", "46.3% 46.3%"),
+    (50, "service of view", "46.3%"),
+  )
+  rows = panel_rows(demo.spans(), columns)
+  expect rows[0] == heading and rows.has("postgres {figures}")
+  expect not rows.any(row => row.contains("…"))
 }
 
 test "there are no shares outside the request" {
