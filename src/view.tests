@@ -93,6 +93,26 @@ test "a narrow panel of shares leaves out figures, and keeps the names" {
   expect not rows.any(row => row.contains("…"))
 }
 
+test "at any width, shares have ten columns for a name, and as many whole figures as then fit" {
+  spans = in_ms([sample("r", "", 0, 1000), sample("query", "r", 0, 600, "tenletters")])
+
+  // Each begins at the narrowest screen with room for a name and one figure. The dialog is padded.
+  (keys, narrowest, padding) = each(("+", 42, 0), ("+s", 23, 1))
+  for columns in narrowest..=130 {
+    lines = frame_of(spans, keys, (columns, if keys == "+" { 24 } else { 17 })).text().lines()
+    at = lines.find_where(line => line.contains("service")) else panic("no heading at {columns}")
+    heading = "service" + (lines[at].cut_text("service").1?.cut_text("│").0 else "")
+    (titles, figures) = match heading.char_count() - padding {
+      ..28 => ("of view", "70.0%")
+      28..37 => ("of view overall", "70.0% 60.0%")
+      else => ("time of view overall", "350 ms 70.0% 60.0%")
+    }
+
+    expect heading.words().list().join(" ") == "service {titles}"
+    expect has_words(lines[at + 1].replace("│", " │ "), "│ tenletters {figures} │")
+  }
+}
+
 test "there are no shares outside the request" {
   spans = [sample("r", "", 0, 100), sample("lost", "gone", 500, 600)]
   expect frame_of(spans, "jz").text().contains("None of the path is in view.")
