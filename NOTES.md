@@ -44,7 +44,8 @@
 - A file with a span that can't be read is refused whole, with where and why, and exit code 1.
 
 **The screen**
-- The shares and the selected span's details are left out on a screen of fewer than 18 rows. At about 60 columns the panel has no room for the services' names, but `s` still shows them.
+- The shares and the selected span's details are left out on a screen of fewer than 18 rows.
+- Where a name would have fewer than 10 columns, the panel of shares leaves out `time`, and then, if that isn't enough, `overall`. So does the list of all shares, which has all three figures down to a screen of 41 columns.
 - The panel of shares has the services that are in view. The list of all shares has every service on the path, the largest overall first. In both, `time` is the time that's in view.
 - `b` starts again from the biggest piece after any other zoom, a switch of clocks or a move away from its piece.
 - Moving along the path into a folded span selects the fold. Going to a flagged span undoes whatever hides it.

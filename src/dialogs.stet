@@ -7,6 +7,7 @@ import ./panels
 import ./readable
 
 const width = 64
+const border_columns = 4
 const term_columns = 16
 const shift_columns = 12
 
@@ -26,11 +27,12 @@ const key_guide: List<(Str, Str)> = [
   ("q", "quit"),
 ]
 
-pub fn show(edit app: App, dialog: Dialog) {
+// It's told the screen's width, since a dialog doesn't scroll what's inside a `ui.with_size`.
+pub fn show(edit app: App, dialog: Dialog, screen_columns: Size) {
   ui.dialog(dialog.name, "{dialog.title} (Esc closes)", width: :fixed(width), () => {
     match dialog {
       :help => help()
-      :shares => panels.all_shares(app)
+      :shares => panels.all_shares(app, min(width, screen_columns) - border_columns)
       :clocks => clock_table(app)
     }
 

@@ -10,6 +10,21 @@ import ./shares { Share }
 import ./span { Nanos, Span }
 
 const number_columns = 9
+const min_name_columns = 10
+
+// The figures that a table of shares can have beside each name.
+table Figure | title: Str {
+  time       | "time"
+  of_view    | "of view"
+  overall    | "overall"
+}
+
+// Returns the figures for a table that's this wide, leaving room for the names.
+fn figures_for(columns: Int) -> List<Figure> {
+  room = (columns - min_name_columns) / number_columns
+  if room >= 3 { return [:time, :of_view, :overall] }
+  if room == 2 { [:of_view, :overall] } else { [:of_view] }
+}
 
 // The most useful facts come first, since a narrow screen cuts off the end.
 pub fn summary(app: App) {
@@ -36,7 +51,7 @@ pub fn summary(app: App) {
 
 // Lists each service's share of the part of the path that's in view, and of the whole request. It
 // takes at most `max_rows` below its heading, by adding the smallest shares together.
-pub fn share_table(app: App, max_rows: Size) {
+pub fn share_table(app: App, columns: Int, max_rows: Size) {
   timeline = app.timeline()
   in_view = shares_in_view(app)
   if in_view.is_empty() {
@@ -46,27 +61,30 @@ pub fn share_table(app: App, max_rows: Size) {
   total = in_view.sum(share => share.time)
   overall = Map.of(timeline.shares, share => (share.service, share.time))
   listed = if in_view.size <= max_rows { in_view.size } else { max(max_rows - 1, 0) }
-  share_heading()
+  figures = figures_for(columns)
+  share_heading(figures)
   for share in in_view[..listed] {
     style = Style { color: palette.color_of(app.analysis.value, share.service) }
-    share_row(app, share, total, overall[share.service], style)
+    share_row(app, figures, share, total, overall[share.service], style)
   }
 
   if listed < in_view.size {
     rest = in_view[listed..]
     others = Share { service: "{rest.size} others", time: rest.sum(share => share.time) }
-    share_row(app, others, total, rest.sum(share => overall[share.service]), palette.muted)
+    share_row(app, figures, others, total, rest.sum(share => overall[share.service]), palette.muted)
   }
 }
 
 // Lists every service on the path, even those that are out of view, by its share of the request.
-pub fn all_shares(app: App) {
+pub fn all_shares(app: App, columns: Int) {
   in_view = Map.of(shares_in_view(app), share => (share.service, share.time))
   total = in_view.values().sum()
-  share_heading()
+  figures = figures_for(columns)
+  share_heading(figures)
   for Share { service, time } in app.timeline().shares {
     style = Style { color: palette.color_of(app.analysis.value, service) }
-    share_row(app, Share { service, time: in_view.get(service) else 0 }, total, time, style)
+    share = Share { service, time: in_view.get(service) else 0 }
+    share_row(app, figures, share, total, time, style)
   }
 }
 
@@ -75,16 +93,24 @@ fn shares_in_view(app: App) -> List<Share> {
   shares.by_service(timeline.spans, critical.within(timeline.path, app.viewport.window))
 }
 
-fn share_heading() {
-  table_row("service", ["time", "of view", "overall"], palette.muted)
+fn share_heading(figures: [Figure]) {
+  table_row("service", figures.map(figure => "{figure.title}"), palette.muted)
 }
 
-fn share_row(app: App, share: Share, total_in_view: Nanos, overall: Nanos, style: Style) {
-  numbers = [
-    readable.duration(share.time),
-    if total_in_view == 0 { "-" } else { readable.percent(share.time, total_in_view) },
-    readable.percent(overall, app.timeline().time.length()),
-  ]
+fn share_row(
+  app: App,
+  figures: [Figure],
+  share: Share,
+  total_in_view: Nanos,
+  overall: Nanos,
+  style: Style,
+) {
+  numbers = figures.map(figure => match figure {
+    :time => readable.duration(share.time)
+    :of_view => if total_in_view == 0 { "-" } else { readable.percent(share.time, total_in_view) }
+    :overall => readable.percent(overall, app.timeline().time.length())
+  })
+
   table_row(share.service, numbers, style)
 }
 

@@ -16,7 +16,9 @@ const hints = " ? keys  ←→ along path  b biggest  +- zoom  0 all  c path onl
 
 // This runs again after every key, so change the state only inside a handler.
 pub fn show(edit app: App) {
-  ui.with_size((_, rows) => {
+  var screen_columns = 0
+  ui.with_size((columns, rows) => {
+    screen_columns = columns
     panels.summary(app)
     ui.canvas(height: :fixed(1), (edit frame) => bars.draw_overview(edit frame, app))
     ui.with_size((_, waterfall_rows) => {
@@ -34,7 +36,7 @@ pub fn show(edit app: App) {
   }
 
   if is_typed('q') { ui.quit() }
-  if app.dialog is some(dialog) { dialogs.show(edit app, dialog) }
+  if app.dialog is some(dialog) { dialogs.show(edit app, dialog, screen_columns) }
 }
 
 fn show_panels(app: App, rows: Size) {
@@ -42,7 +44,7 @@ fn show_panels(app: App, rows: Size) {
   ui.row(height: :fixed(rows), () => {
     ui.panel("Span {id}", width: :fill, border_style: palette.muted, () => panels.details(app))
     ui.panel("Shares of the critical path", width: :fill, border_style: palette.muted, () => {
-      panels.share_table(app, rows - panel_border_rows - 1)
+      ui.with_size((columns, _) => panels.share_table(app, columns, rows - panel_border_rows - 1))
     })
   })
 }
