@@ -87,12 +87,32 @@ fn deep_trace() -> Text {
   lines
 }
 
+// All on one host. A third of the children are a loop at the request's end. At each of its calls,
+// another third count as finished but end further away, and the rest are far from finished.
+fn overlapping_trace() -> Text {
+  end = 30 * large_count
+  var lines = span_line(1, 0, 0, 0, end)
+  for number in 1..=large_count {
+    (from, to) = match number % 3 {
+      0 => (end - number, end - number + 2)
+      1 => (number, end + number)
+      else => (end - 2 * large_count, end + large_count + number)
+    }
+
+    lines.add(span_line(number + 1, 1, 0, from, to))
+  }
+
+  lines
+}
+
 fn main() {
   play(example, "1 clock corrected", [("b", "Path piece 4/9: 440 ms"), ("f", "Missing parent")])
 
   play(wide_trace(), "100,000 spans · 0 flagged", [("G", "step-100000"), ("r", "as recorded")])
 
   play(wide_trace().repeat(2), "200,000 spans · 100000 flagged", [("f", "Has another span's id")])
+
+  play(overlapping_trace(), "100,001 spans · 0 flagged", [("b", "Path piece 2/66668: 48.3 min")])
 
   play(deep_trace(), "0 flagged · 49 clocks corrected", [("Gz", "Span 100000"), ("c", "path only")])
 }
