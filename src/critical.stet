@@ -117,9 +117,7 @@ fn candidates(spans: [Span], family: Tree, parent: Size) -> List<Size> {
   })
 
   children.sort_by(child => (spans[child].time.end, spans[child].time.length()))
-  children.reverse()
-  children.dedup_by(child => spans[child].time.end)
-  children.reversed()
+  children.chunks_by(child => spans[child].time.end).map(tied => tied[tied.size - 1])
 }
 
 // Returns the child whose end is nearer to `moment`, or in a tie the one that ends before it.
