@@ -1,8 +1,7 @@
 # Notes
 
 ## Open questions about the spec
-1. **Should the cautious correction apply only to the hosts that conflict?** Today it applies to the whole trace. So a clock that three of its four calls would move by 45 ms stays put when other hosts conflict, and those three are flagged. Deciding for each set of hosts would fix more, with a more complicated rule.
-2. **Do traces with over 5,000 hosts matter?** The spec only speaks of thousands of spans. Opening one can take time that grows with the square of its hosts, and README.md has the figures.
+None.
 
 ## Rules that must always hold
 1. The pieces of the critical path add up to the request's duration exactly, with no gap or overlap, and so do the services' shares.
@@ -19,7 +18,9 @@
 - Other spans without a known parent are listed after it, with their descendants. They move with their hosts' clocks, and are never on the critical path.
 
 **The critical path**
+- A request with 100,000 children on one host opens in about a second, however they overlap.
 - README.md says which child was waited for. Of two with the same start and end, it's the later in the file.
+- If a child is blamed only up to some moment, its own children are still chosen by going backward from its own end.
 - A consumer span, or one that Jaeger says follows from its parent, is never waited for. One that follows keeps its kind, so if it's a client call, its server is checked like any other.
 - Time that no such child covers is the span's own. So a call's time on the network is in the caller's share.
 
@@ -31,6 +32,7 @@
 - In a tie, what was in order as recorded stays so, as far as it can. After that, the smaller difference between the two clocks wins.
 - A server span that's longer than the parent that it answers is out of order at any shift. It agrees with every shift at which it doesn't start early.
 - The request's host is never moved. Each other host, in the order of the recorded rows, moves as little as it can. So a corrected clock may still be off by a call's network delay, and a correct one that it calls may be moved by that much.
+- A trace with over 5,000 hosts may be slow to open.
 - A host has one shift for the whole trace. Drift, or a clock that's reset partway, leaves flagged spans.
 - A span's host is the first of `host.name`, `host.id`, `k8s.node.name`, `k8s.pod.name` and `service.instance.id`, then in Jaeger's format `hostname` and `ip`, and failing those its service. A pod's name goes with its namespace, and an instance's id with its service and that service's namespace, as in `web/1`.
 
@@ -41,7 +43,7 @@
 - If spans share an id, the first in the file gets the children, and the others are flagged.
 - An exact copy equals an earlier span of its trace in id, parent, whether it follows from it, name, service, host, kind, status and times. It has its own row and flags, but is never on the critical path and has no say in the clocks. Spans are compared as they're read, so a status is only failed or not, and all bad ends are alike.
 - A span that ends before it starts, or in OpenTelemetry's format has no end, is shown with no length and flagged. In Jaeger's format, a duration from 2^63 to 2^64 is a negative one.
-- A file with a span that can't be read is refused whole, with where and why, and exit code 1.
+- A file with a span that can't be read, or whose last line is cut short, is refused whole, with where and why, and exit code 1.
 
 **The screen**
 - The shares and the selected span's details are left out on a screen of fewer than 18 rows.

@@ -98,10 +98,10 @@ These hold for every trace that opens, both as recorded and as corrected. The pr
 
 ## What's only tested
 
-- Which span each moment is blamed on, against a plain search. The generated traces have shared ids, copies, bad ends, spans that only follow from their parents, ties, and overruns on both sides of each limit. Each span's time on the path is compared with the pieces.
+- Which span each moment is blamed on, against a plain search. The generated traces have shared ids, copies, bad ends, spans that only follow from their parents, ties, and overruns on both sides of each limit. Each span's time on the path is compared with the pieces. Generated loops of queries check that they keep their time beside background work that ends further away, and when their starts are rounded.
 - That exact copies change neither the request, the shifts, the rest of the path nor the shares, on generated traces.
 - That a correction does any good, since moving nothing would meet all that's proved. The vote between two hosts is compared with a search of every shift, and the solver with a plain one on up to twelve hosts. Generated traces of up to forty hosts check that every call is put right when only the clocks are wrong, and that the cautious correction still moves a host that nothing holds back. Which group wins among three or more hosts is tested on examples.
 - That every loop of parents is cut, at its longest span, and which span is the request. Both are compared with a plain search, and neither is changed by a correction of a generated trace.
 - Reading files, which includes deciding which ids are the same, a span's host and kind, and whether its end is bad. Generated traces are written in both formats and read back.
-- The order and nesting of the rows, which rows are left after folding or switching clocks, the shares of a zoomed view, the keys and all that's drawn. Figures on the screen are rounded, so they may not add up as the exact ones do.
+- The order and nesting of the rows, which rows are left after folding or switching clocks, the shares of a zoomed view, which figures fit beside the names, the keys and all that's drawn. Figures on the screen are rounded, so they may not add up as the exact ones do.
 - That opening a trace finishes, with no overflow or other panic. Generated traces try times as far apart as a file can give. test/run.stet opens traces of 100,000 spans, one wide, one deep and one whose children overlap, which take under a second each, and the wide one sent twice. Contradictions cost more: 100,000 spans with random errors across 1,000 hosts took from 2 to 9 seconds. So do many hosts: when one service with a wrong clock was called once for each of 2,000 hosts and called each in turn, opening took 0.2 seconds, but 2 with 5,000 hosts and 34 with 20,000.
