@@ -11,6 +11,7 @@ None.
 5. Every contradiction that's left is flagged.
 6. Every span has exactly one row, even if its parent is missing.
 7. Exact copies of spans never change the request, a clock's shift, the critical path or a share.
+8. A request with 100,000 children on one host opens in about a second, however they overlap.
 
 ## Other rules
 **The request**
@@ -18,11 +19,10 @@ None.
 - Other spans without a known parent are listed after it, with their descendants. They move with their hosts' clocks, and are never on the critical path.
 
 **The critical path**
-- A request with 100,000 children on one host opens in about a second, however they overlap.
 - README.md says which child was waited for. Of two with the same start and end, it's the later in the file.
 - If a child is blamed only up to some moment, its own children are still chosen by going backward from its own end.
 - A consumer span, or one that Jaeger says follows from its parent, is never waited for. One that follows keeps its kind, so if it's a client call, its server is checked like any other.
-- Time that no such child covers is the span's own. So a call's time on the network is in the caller's share.
+- Time that no awaited child covers is the span's own. So a call's time on the network is in the caller's share.
 
 **Clocks**
 - A span is out of order if it starts before its parent, or if it's a server span that ends after the parent that it answers, as README.md defines that. So a clock that runs ahead is corrected, as well as one that's behind. Any other child may outlive its parent.
