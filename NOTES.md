@@ -12,6 +12,9 @@ None.
 6. Every span has exactly one row, even if its parent is missing.
 7. Exact copies of spans never change the request, a clock's shift, the critical path or a share.
 8. A request with 100,000 children on one host opens in about a second, however they overlap.
+9. A service's operations add up exactly to its share, in view and overall, with either clocks. Exact copies change nothing in the list of operations.
+10. A focus begins with one row for each of its spans, and never changes a shift, a flag, the path or an overall share.
+11. A trace of 100,000 spans, in one operation or all different, opens in about a second. So does its list of operations, and moving in that feels immediate.
 
 ## Other rules
 **The request**
@@ -51,3 +54,12 @@ None.
 - The panel of shares has the services that are in view. The list of all shares has every service on the path, the largest overall first. In both, `time` is the time that's in view.
 - `b` starts again from the biggest piece after any other zoom, a switch of clocks or a move away from its piece.
 - Moving along the path into a folded span selects the fold. Going to a flagged span undoes whatever hides it.
+
+**Operations and focus**
+- A UUID is five whole words of 8, 4, 4, 4 and 12 hexadecimal digits, joined by hyphens. A `*` that was already in a name is the same as one that stands for an id.
+- Tied services and names are ordered by their bytes, so capitals come first.
+- No time is written as `0 ns`. `of view` is `-` if none of the path is in view, and `overall` is `-` if the request has no length.
+- The list's 20 columns are for the service, a space and the name together. If all of those are shorter, a figure is left out only where it would cut one. `of view` is left out only where it can't be whole.
+- While the list is open, the waterfall's other keys do nothing.
+- A focus opens only the folds above its spans. Ending it doesn't bring back those folds or `c`.
+- The bottom line cuts the operation's name before it cuts the words about Esc.
