@@ -53,6 +53,12 @@ In the demo, press `b` a few times to see what took longest, `r` to see the cloc
 
 In a bar, `█` is the span's own work on the critical path, `━` is waiting for a child that's on it, and `┄` is work that wasn't being waited for. `!` marks a flagged span and `✗` a failed one. The second line is the whole request, with the part that's in view raised.
 
+## Operations
+
+Spans are one operation if they have the same service and the same name, once each id in the name is replaced by `*`. An id is a UUID, a word of digits alone, or a word of 16 or more hexadecimal digits, in either case. A word is a whole run of ASCII letters and digits. So `GET /users/17` is `GET /users/*` and `shard_07` is `shard_*`, but `item7` stays as it is.
+
+The limit is that a number isn't always an id: `HTTP 200` and `HTTP 500` are counted together.
+
 ## Which child was waited for
 
 The path is found by going backward from a moment, which is a span's end or the start of the child that came next. The child that was waited for is the one whose end is nearest to that moment, before or after it. A tie goes to the earlier end, and then to the longer child.

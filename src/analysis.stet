@@ -2,6 +2,7 @@
 import ./clocks { Shifts }
 import ./critical { Piece }
 import ./harm
+import ./operations { Catalog }
 import ./problems { Problem }
 import ./shares { Share }
 import ./span { Interval, Nanos, Span }
@@ -109,6 +110,7 @@ pub type Analysis {
   pub readonly shifts: Shifts,
   // Numbers every service from 0, beginning with the largest share of the corrected path.
   pub readonly service_ranks: Map<Text, Size>,
+  pub readonly operations: Catalog,
 }
   claim clocks.is_same_but_for_clocks(@corrected.spans, @recorded.spans)
   claim clocks.is_moved_by(@shifts, @corrected.spans, @recorded.spans)
@@ -127,7 +129,8 @@ pub fn Analysis.of(take spans: List<Span>) -> Analysis {
   recorded = Timeline.of(spans)
   shifts = clocks.find_shifts(recorded.spans, recorded.family)
   corrected = Timeline.of(clocks.shifted(recorded.spans, shifts))
-  Analysis { service_ranks: rank_services(corrected), recorded, corrected, shifts }
+  operations = Catalog.of(recorded.spans)
+  Analysis { service_ranks: rank_services(corrected), recorded, corrected, shifts, operations }
 }
 
 // The time that the spans cover by either set of clocks.

@@ -35,10 +35,12 @@ pub type Kind = internal | server | client | producer | consumer
 
 const hex_digits = ascii_set("0123456789abcdefABCDEF")
 
+pub fn is_hexadecimal(text: [u8]) -> Bool { text.trim_chars(hex_digits).is_empty() }
+
 // Returns the one spelling by which a span's or a trace's id is compared. Hexadecimal means the
 // same in either case, but other ids, such as those in base 64, may not.
 pub fn normal_id(id: Str) -> Text {
-  if id.trim_chars(hex_digits).is_empty() { id.lower_ascii() } else { id }
+  if is_hexadecimal(id) { id.lower_ascii() } else { id }
 }
 
 pub data Span {
