@@ -87,3 +87,35 @@ pub fn scaled(spans: [Span], unit: Int) -> List<Span> {
 }
 
 pub fn in_ms(spans: [Span]) -> List<Span> { scaled(spans, 1_000_000) }
+
+// A span of the cart trace, which is all on one host. Its times are in milliseconds.
+pub fn cart_span(service: Str, name: Str, start: Int, end: Int, parent: Str = "GET /cart") -> Span {
+  Span { ..sample(name, parent, start * 1_000_000, end * 1_000_000), service }
+}
+
+// Three of its four queries are on the path. The last one and the cache's call run beside the bank.
+pub fn cart() -> List<Span> {
+  [
+    cart_span("web", "GET /cart", 0, 1000, parent: ""),
+    cart_span("db", "SELECT item 1", 100, 200),
+    cart_span("db", "SELECT item 2", 200, 350),
+    cart_span("db", "SELECT item 3", 400, 500),
+    cart_span("bank", "charge", 600, 900),
+    cart_span("cache", "GET 7", 610, 650),
+    cart_span("db", "SELECT item 4", 620, 700),
+  ]
+}
+
+// The cart trace, with an exact copy and two spans whose parents are missing.
+pub fn damaged_cart() -> List<Span> {
+  cart() + [
+    cart()[1],
+    cart_span("db", "SELECT item 5", 700, 800, parent: "gone"),
+    cart_span("mailer", "send", 900, 950, parent: "gone"),
+  ]
+}
+
+// Like `from_flawed_sketches`, but the spans of one service and kind are one operation.
+pub fn with_operations(drawn: [(Sketch, Flaw)]) -> List<Span> {
+  from_flawed_sketches(drawn).map(span => Span { ..span, name: "{span.kind} {span.name[1..]}" })
+}
