@@ -24,7 +24,7 @@ A zoomable waterfall of one slow request, in the terminal. It corrects the hosts
 │Its own work: 140 ms (15.6%)          ││                                      │
 │                                      ││                                      │
 ╰──────────────────────────────────────╯╰──────────────────────────────────────╯
- ? keys  ←→ along path  b biggest  +- zoom  0 all  c path only  f flags  q quit
+ ? keys  ←→ move  b biggest  t totals  +- zoom  0 all  c path  f flags  q quit
 ```
 
 ## Running it
@@ -48,6 +48,7 @@ In the demo, press `b` a few times to see what took longest, `r` to see the cloc
 | Space, `c` | Fold the selected span, or show only the spans on the path |
 | `f` `F` | Go to the next or previous flagged span |
 | `r` | Switch between the corrected and the recorded clocks |
+| `t` | List the operations, with their totals. The keys that select a span move its mark, and Esc, `t` or `q` closes it |
 | `s`, `o`, `?` | List all of the shares, the clocks' offsets or the keys. PgUp and PgDn scroll a long list |
 | `q` | Quit |
 
@@ -58,6 +59,8 @@ In a bar, `█` is the span's own work on the critical path, `━` is waiting fo
 Spans are one operation if they have the same service and the same name, once each id in the name is replaced by `*`. An id is a UUID, a word of digits alone, or a word of 16 or more hexadecimal digits, in either case. A word is a whole run of ASCII letters and digits. So `GET /users/17` is `GET /users/*` and `shard_07` is `shard_*`, but `item7` stays as it is.
 
 The limit is that a number isn't always an id: `HTTP 200` and `HTTP 500` are counted together.
+
+`t` lists every operation, the largest `time` first. That's its spans' own time on the part of the path that's in view. `calls`, such as `3/4`, is how many of its spans have some of that time, out of all that the trace has, not counting exact copies. A narrow list leaves out `time`, then `overall`, then `calls`.
 
 ## Which child was waited for
 

@@ -1,7 +1,9 @@
 // What the user is looking at, and what they can do to it. This module knows nothing about the
 // screen.
 import ./analysis { Analysis, Timeline }
-import ./span { Interval }
+import ./operations { Operation }
+import ./span { Interval, Nanos }
+import ./totals { Total }
 import ./tree { Row }
 import ./viewport { Viewport }
 
@@ -14,6 +16,17 @@ pub table Dialog | key: Char | title: Str {
   help           | '?'       | "Keys"
   shares         | 's'       | "Shares of the critical path"
   clocks         | 'o'       | "Clock offsets"
+}
+
+// The list of operations. It may be long, so all but the mark is worked out once, as it opens.
+pub data OperationList {
+  totals: Frozen<List<Total>>,
+  time_in_view: Nanos,
+  // The widths of its widest service and name, and of its widest count of calls.
+  label_columns: Size = 0,
+  calls_columns: Size = 0,
+  // A position in `totals`.
+  marked: Size = 0,
 }
 
 // The state is copied for each key, so its large parts are frozen.
@@ -31,6 +44,7 @@ pub type App {
   pub readonly selected: Size = 0,
   pub readonly viewport: Viewport,
   pub dialog: Dialog? = none,
+  pub readonly list: OperationList? = none,
   // The rank by length of the piece that `visit_longest` last went to. Any other zoom clears it,
   // even if it gives the same view, and so does a switch of clocks.
   longest_rank: Size? = none,
@@ -174,6 +188,26 @@ fn App.next_flagged(self, direction: Direction) -> Size? {
   }
 
   none
+}
+
+// `measure` gives the widths of a row's service and name, and of its calls.
+pub fn App.open_list(edit self, measure: fn(Operation, Total) -> (Size, Size)) {
+  all = totals.by_operation(@analysis.operations, @timeline(), @viewport.window)
+  var list = OperationList { time_in_view: all.sum(total => total.time), totals: Frozen.of(all) }
+  for total in list.totals.value {
+    (label, calls) = measure(@analysis.operations.all[total.operation], total)
+    list.label_columns = max(list.label_columns, label)
+    list.calls_columns = max(list.calls_columns, calls)
+  }
+
+  @list = list
+}
+
+pub fn App.close_list(edit self) { @list = none }
+
+pub fn App.move_mark(edit self, rows: Int) {
+  edit list = @list else return
+  list.marked = (list.marked + rows).clamp(0, list.totals.size - 1)
 }
 
 fn App.refresh_rows(edit self, selected_span: Size) {

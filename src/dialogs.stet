@@ -23,6 +23,7 @@ const key_guide: List<(Str, Str)> = [
   ("c", "show only the critical path, or everything"),
   ("f F", "go to the next or previous flagged span"),
   ("r", "switch between corrected and recorded clocks"),
+  ("t", "list the operations, with their totals"),
   ("s o", "list all shares, or the clocks' offsets"),
   ("q", "quit"),
 ]

@@ -107,7 +107,7 @@ fn share_row(
 ) {
   numbers = figures.map(figure => match figure {
     :time => readable.duration(share.time)
-    :of_view => if total_in_view == 0 { "-" } else { readable.percent(share.time, total_in_view) }
+    :of_view => readable.share(share.time, total_in_view)
     :overall => readable.percent(overall, app.timeline().time.length())
   })
 

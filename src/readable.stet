@@ -42,6 +42,11 @@ pub fn percent(part: Nanos, whole: Nanos) -> Text {
   if 0 < part * 2000 < whole { "<0.1%" } else { quotient(part * 100, whole, 1) + "%" }
 }
 
+// Like `percent`, but there may be nothing to take a share of.
+pub fn share(part: Nanos, whole: Nanos) -> Text {
+  if whole == 0 { "-" } else { percent(part, whole) }
+}
+
 fn quotient(dividend: Nanos, divisor: Nanos, places: Int) -> Text {
   scale = 10.pow(places)
   scaled = (dividend.abs() * scale + divisor / 2) / divisor

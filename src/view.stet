@@ -1,9 +1,10 @@
 // How the screen is laid out, and what each key does.
 import extra/term_ui as ui
 import extra/tui
-import ./app { App, Dialog }
+import ./app { App, Dialog, OperationList }
 import ./bars
 import ./dialogs
+import ./operation_list
 import ./palette
 import ./panels
 import ./waterfall
@@ -12,13 +13,13 @@ import ./waterfall
 const min_rows_for_panels = 18
 const panel_border_rows = 2
 
-const hints = " ? keys  ←→ along path  b biggest  +- zoom  0 all  c path only  f flags  q quit"
+const hints = " ? keys  ←→ move  b biggest  t totals  +- zoom  0 all  c path  f flags  q quit"
 
 // This runs again after every key, so change the state only inside a handler.
 pub fn show(edit app: App) {
-  var screen_columns = 0
+  var screen_columns = 0, screen_rows = 0
   ui.with_size((columns, rows) => {
-    screen_columns = columns
+    (screen_columns, screen_rows) = (columns, rows)
     panels.summary(app)
     ui.canvas(height: :fixed(1), (edit frame) => bars.draw_overview(edit frame, app))
     ui.with_size((_, waterfall_rows) => {
@@ -35,8 +36,20 @@ pub fn show(edit app: App) {
     if is_typed(dialog.key) { app.dialog = dialog }
   }
 
+  if is_typed('t') { app.open_list(operation_list.measure) }
   if is_typed('q') { ui.quit() }
   if app.dialog is some(dialog) { dialogs.show(edit app, dialog, screen_columns) }
+  if app.list is some(list) { show_list(edit app, list, screen_columns, screen_rows) }
+}
+
+fn show_list(edit app: App, list: OperationList, screen_columns: Size, screen_rows: Size) {
+  width = operation_list.width(list, screen_columns)
+  ui.dialog("operations", "Operations (Esc closes)", width: :fixed(width), () => {
+    operation_list.show(app, list, screen_columns, screen_rows)
+    page_rows = operation_list.page_rows(screen_rows)
+    if rows_to_move(page_rows, list.totals.size) is some(rows) { app.move_mark(rows) }
+    if is_either(:escape, 'q') or is_typed('t') { app.close_list() }
+  })
 }
 
 fn show_panels(app: App, rows: Size) {
@@ -53,13 +66,19 @@ fn is_typed(char: Char) -> Bool { ui.is_pressed(:char(char)) }
 
 fn is_either(key: tui.Key, char: Char) -> Bool { ui.is_pressed(key) or is_typed(char) }
 
+// If a key that moves up or down was pressed, returns how far down it goes.
+fn rows_to_move(page_rows: Size, all_rows: Size) -> Int? {
+  if is_either(:down, 'j') { return 1 }
+  if is_either(:up, 'k') { return -1 }
+  if ui.is_pressed(:page_down) { return page_rows }
+  if ui.is_pressed(:page_up) { return -page_rows }
+  if is_either(:end, 'G') { return all_rows }
+  if is_either(:home, 'g') { return -all_rows }
+  none
+}
+
 fn handle_row_keys(edit app: App, page_rows: Size) {
-  if is_either(:down, 'j') { app.move_selection(1) }
-  if is_either(:up, 'k') { app.move_selection(-1) }
-  if ui.is_pressed(:page_down) { app.move_selection(page_rows) }
-  if ui.is_pressed(:page_up) { app.move_selection(-page_rows) }
-  if is_either(:end, 'G') { app.move_selection(app.rows.size) }
-  if is_either(:home, 'g') { app.move_selection(-app.rows.size) }
+  if rows_to_move(page_rows, app.rows.size) is some(rows) { app.move_selection(rows) }
   if is_typed('f') { app.visit_flagged(:forward) }
   if is_typed('F') { app.visit_flagged(:backward) }
   if is_typed(' ') { app.toggle_fold() }

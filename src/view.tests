@@ -2,7 +2,7 @@
 import ./analysis { Analysis }
 import ./demo
 import ./readable
-import ./samples { Flaw, Sketch, from_flawed_sketches, from_sketches, in_ms, sample }
+import ./samples { Flaw, Sketch, cart, from_flawed_sketches, from_sketches, in_ms, sample, scaled }
 import ./span { Span }
 import ./trace_file
 
@@ -51,7 +51,7 @@ test "the example's whole screen" {
     "│Its own work: 140 ms (15.6%)          ││                                      │",
     "│                                      ││                                      │",
     "╰──────────────────────────────────────╯╰──────────────────────────────────────╯",
-    " ? keys  ←→ along path  b biggest  +- zoom  0 all  c path only  f flags  q quit",
+    " ? keys  ←→ move  b biggest  t totals  +- zoom  0 all  c path  f flags  q quit",
   ]
 }
 
@@ -315,6 +315,135 @@ test "a dialog closes with Esc, q or its own key" {
 test "a dialog that's too long for the screen scrolls" {
   expect not frame_of(eight_services(), "s", (80, 8)).text().contains("host0 ")
   expect has_words(frame_of(eight_services(), "s\x1b[6~\x1b[6~", (80, 8)).text(), "host0 1 ns")
+}
+
+// Returns the words in each row of the list of operations, beginning with its heading.
+fn list_rows(frame: tui.Frame) -> List<Text> {
+  lines = frame.text().lines()
+  top = lines.find_where(line => line.contains("╭ Oper")) else panic("no list in {frame.text()}")
+  (before, after) = lines[top].cut_text("╭ Oper")
+  left = before.char_count()
+  right = left + "╭ Oper".char_count() + (after?.cut_text("╮").0.char_count() else 0)
+  var rows = List<Text>()
+  for line in lines[top + 1..] {
+    cells = line.char_list()
+    if cells[left] == '╰' { break }
+    rows.push(cells[left + 1..right].map(cell => "{cell}").join("").words().list().join(" "))
+  }
+
+  rows
+}
+
+test "t lists the operations, with the first one marked" {
+  frame = frame_of(cart(), "t")
+  expect list_rows(frame) == [
+    "operation time of view overall calls",
+    "db SELECT item * 350 ms 35.0% 35.0% 3/4",
+    "web GET /cart 350 ms 35.0% 35.0% 1/1",
+    "bank charge 300 ms 30.0% 30.0% 1/1",
+    "cache GET * 0 ns 0.0% 0.0% 0/1",
+  ]
+  expect marked_row(frame) == list_rows(frame)[1]
+}
+
+fn marked_row(frame: tui.Frame) -> Text {
+  marked = list_rows(frame).filter(row => has_words(ui.highlighted_text(frame), row))
+  [only] = marked else panic("there isn't one mark in {frame.text()}")
+  only
+}
+
+test "the list follows the zoom" {
+  expect list_rows(frame_of(cart(), each("jjzt", "ttjjzt")))[1..] == [
+    "db SELECT item * 165 ms 91.7% 35.0% 2/4",
+    "web GET /cart 15.0 ms 8.3% 35.0% 1/1",
+    "bank charge 0 ns 0.0% 30.0% 0/1",
+    "cache GET * 0 ns 0.0% 0.0% 0/1",
+  ]
+}
+
+test "the list has no share of a view or a request that has no time" {
+  lost = sample("lost", "gone", 500, 600)
+  expect list_rows(frame_of([sample("r", "", 0, 9), lost], "jzt"))[1] == "a r 0 ns - 100.0% 0/1"
+  expect list_rows(frame_of([sample("r", "", 5, 5)], "t"))[1] == "a r 0 ns - - 0/1"
+}
+
+test "the list closes with Esc, t or q, and the keys typed in it change nothing" {
+  keys = "jjz" + "tjG +cr0nbzf?" + each("\x1b", "t", "q")
+  expect frame_of(cart(), keys).text() == frame_of(cart(), "jjz").text()
+  expect marked_row(frame_of(cart(), "tGtt")).starts_with("db ")
+}
+
+test "the demo's list begins with its loop of queries" {
+  rows = list_rows(frame_of(demo.spans(), "t", (100, 60)))
+  expect rows[1] == "postgres SELECT item 3.77 s 41.9% 41.9% 400/400"
+  expect rows[2] == "bank authorize 2.47 s 27.5% 27.5% 2/2"
+  expect rows.has("postgres UPDATE stock #* 0 ns 0.0% 0.0% 0/160")
+}
+
+test "the demo's list can be read on a small screen" {
+  expect list_rows(frame_of(demo.spans(), "t", (50, 16)))[1].starts_with("postgres SELECT item 4")
+  at_end = frame_of(demo.spans(), "t\x1b[F", (50, 16))
+  rows = list_rows(at_end)
+  expect rows[0] == "operation of view calls" and rows.last() == "suggest rank 0.0% 0/1"
+  expect marked_row(at_end) == rows.last()
+}
+
+test "the keys that select a span move the mark, which stays in sight under the heading" (
+  choices: List<u8>,
+  height: u8,
+) {
+  page = 1 + Int(height) % 20
+  moves = [
+    ("j", 1),
+    ("\x1b[B", 1),
+    ("k", -1),
+    ("\x1b[A", -1),
+    ("\x1b[6~", page),
+    ("\x1b[5~", -page),
+    ("G", 99),
+    ("\x1b[F", 99),
+    ("g", -99),
+    ("\x1b[H", -99),
+  ]
+  all = list_rows(frame_of(eight_services(), "t"))
+  var keys = "t", position = 1
+  for choice in choices.first_items(8) {
+    (key, rows) = moves[Int(choice) % moves.size]
+    keys.add(key)
+    position = (position + rows).clamp(1, 8)
+  }
+
+  frame = frame_of(eight_services(), keys, (80, page + 3))
+  expect list_rows(frame)[0] == all[0] and marked_row(frame) == all[position]
+}
+
+test "at any width, the list keeps 20 columns for a name, and as many whole figures as then fit" {
+  // Each call takes a second, and the request waits for it.
+  (name, count, time) = each(
+    ("ping", 2, "2.00 s"),
+    ("SELECT name, price FROM items WHERE shop = ? AND stock > ?", 120, "2.00 min"),
+  )
+  spans = List.filled_by(count, n => Span { ..sample("{n}", "r", n, n + 1, "db"), name })
+  var app = App.new(Analysis.of(scaled(spans + [sample("r", "", 0, count)], 1_000_000_000)), 1)
+  var session = ui.Session.new((80, 8))
+  session.send_keys("t")
+
+  (label, calls) = ("db {name}", "{count}/{count}")
+  layouts = [
+    (30 + max(calls.size, 5), "{time} 100.0% 100.0% {calls}"),
+    (20 + max(calls.size, 5), "100.0% 100.0% {calls}"),
+    (11 + max(calls.size, 5), "100.0% {calls}"),
+    (9, "100.0%"),
+  ]
+  for columns in 11..=130 {
+    session.resize((columns, 8))
+    row = list_rows(render(edit session, edit app))[1]
+    (used, figures) =
+      layouts.first_where(layout => columns - 4 - layout.0 >= min(label.size, 20)) else layouts[3]
+    room = columns - 4 - used
+    expect row.ends_with(figures)
+    if room >= 4 { expect row == "{tui.truncate(label, room)} {figures}" }
+  }
 }
 
 test "the arrows select a span, and stop at the ends" {

@@ -62,23 +62,26 @@ fn label(app: App, row: Row, indent: Size, columns: Size) -> Frame {
   }
 
   marker = fold_marker(not timeline.family.children[row.span].is_empty(), app.folded.has(row.span))
-  color = if style.reverse { :usual } else { palette.color_of(app.analysis.value, span.service) }
   var runs: List<Run> = [Run { text: " ".repeat(indent) + marker + " ", style: text_style }]
   if span.has_failed {
     runs.push(Run { text: "✗ ", style: Style { ..style, color: :red } })
   }
 
-  // A long service name mustn't crowd out the span's own.
   room = max(columns - 1 - duration_columns - tui.row_width(runs), 0)
-  service = tui.truncate(span.service, max(room / 2, room - tui.display_width(span.name) - 1))
-  name = tui.truncate(" " + span.name, max(room - tui.display_width(service), 0))
-  runs.push(Run { text: service, style: Style { ..style, color } })
-  runs.push(Run { text: name, style: text_style })
+  runs.append(name_runs(app, span.service, span.name, room, text_style))
   frame.put_row(1, 0, runs)
 
   duration = readable.duration(span.time.length())
   frame.put(columns - tui.display_width(duration), 0, duration, text_style)
   frame
+}
+
+// Fits a service and a name into `room` columns. A long service mustn't crowd out the name.
+pub fn name_runs(app: App, service: Str, name: Str, room: Size, style: Style) -> List<Run> {
+  color = if style.reverse { :usual } else { palette.color_of(app.analysis.value, service) }
+  first = tui.truncate(service, max(room / 2, room - tui.display_width(name) - 1))
+  second = tui.truncate(" " + name, max(room - tui.display_width(first), 0))
+  [Run { text: first, style: Style { ..style, color, dim: false } }, Run { text: second, style }]
 }
 
 table fold_marker(has_children: Bool, is_folded: Bool) -> Str {

@@ -1,0 +1,104 @@
+// Draws the list of operations, which opens over the waterfall.
+import extra/term_ui as ui
+import extra/tui { Run, Style }
+import ./app { App, OperationList }
+import ./operations { Operation }
+import ./palette
+import ./readable
+import ./totals { Total }
+import ./waterfall
+
+const min_width = 64
+const border_columns = 4
+const border_and_heading_rows = 3
+const min_label_columns = 20
+const figure_gap = 2
+
+// A narrow list leaves out the figures that matter least. Only `calls` may need more columns.
+table Figure | title: Str | min_columns: Size | importance: Int {
+  time       | "time"     | 8                 | 0
+  of_view    | "of view"  | 7                 | 3
+  overall    | "overall"  | 7                 | 1
+  calls      | "calls"    | 5                 | 2
+}
+
+fn Figure.columns(self, list: OperationList) -> Size {
+  if self is :calls { max(@min_columns, list.calls_columns) } else { @min_columns }
+}
+
+fn Figure.text(self, app: App, list: OperationList, total: Total) -> Text {
+  match self {
+    :time => readable.duration(total.time)
+    :of_view => readable.share(total.time, list.time_in_view)
+    :overall => readable.share(total.overall, app.timeline().time.length())
+    :calls => calls_text(total)
+  }
+}
+
+fn calls_text(total: Total) -> Text { "{total.calls_in_view}/{total.calls}" }
+
+// Returns the columns that a row needs for its service and name, and for its calls.
+pub fn measure(operation: Operation, total: Total) -> (Size, Size) {
+  (
+    tui.display_width(operation.service) + tui.display_width(" " + operation.name),
+    calls_text(total).size,
+  )
+}
+
+// Returns the figures for a list that's this wide, and the columns that they leave for the labels.
+fn lay_out(list: OperationList, columns: Int) -> (List<Figure>, Size) {
+  for least in 0..Figure.all.size {
+    figures = Figure.all.filter(figure => figure.importance >= least)
+    room = columns - room_for(figures, list)
+    if room >= min(list.label_columns, min_label_columns) { return (figures, room) }
+
+    // The last figure stays for as long as it's whole.
+    if figures.size == 1 and room >= -figure_gap { return (figures, max(room, 0)) }
+  }
+
+  ([], max(columns, 0))
+}
+
+fn room_for(figures: [Figure], list: OperationList) -> Int {
+  figures.sum(figure => figure_gap + figure.columns(list))
+}
+
+// Returns how many operations a screen this tall can show.
+pub fn page_rows(screen_rows: Size) -> Size { max(screen_rows - border_and_heading_rows, 1) }
+
+pub fn show(app: App, list: OperationList, screen_columns: Size, screen_rows: Size) {
+  (figures, label_columns) = lay_out(list, width(list, screen_columns) - border_columns)
+  heading = [Run { text: tui.truncate("operation", label_columns), style: palette.muted }]
+  show_row(list, heading, label_columns, figures, palette.muted, figure => "{figure.title}")
+
+  count = min(page_rows(screen_rows), list.totals.size)
+  first = (list.marked - count / 2).clamp(0, list.totals.size - count)
+  for position in first..first + count {
+    total = list.totals[position]
+    Operation { service, name } = app.analysis.operations.all[total.operation]
+    style = Style { reverse: position == list.marked }
+    label = waterfall.name_runs(app, service, name, label_columns, style)
+    show_row(list, label, label_columns, figures, style, figure => figure.text(app, list, total))
+  }
+}
+
+pub fn width(list: OperationList, screen_columns: Size) -> Size {
+  needed = border_columns + list.label_columns + room_for(Figure.all, list)
+  min(max(needed, min_width), screen_columns)
+}
+
+fn show_row(
+  list: OperationList,
+  label: [Run],
+  label_columns: Size,
+  figures: [Figure],
+  style: Style,
+  text_of: fn(Figure) -> Text,
+) {
+  padding = Run { text: " ".repeat(max(label_columns - tui.row_width(label), 0)), style }
+  texts = figures.map(figure => text_of(figure).pad_start(figure.columns(list)))
+  ui.row(() => {
+    ui.styled_text(label + [padding], wraps: false, width: :fixed(label_columns))
+    ui.label(texts.join(" ".repeat(figure_gap)), style: style, align: :right, width: :fill)
+  })
+}
