@@ -35,7 +35,7 @@ A zoomable waterfall of one slow request, in the terminal. It corrects the hosts
 
 The file may be OpenTelemetry's JSON (one document, or one on each line as its collector writes them) or Jaeger's JSON download. If it holds several traces, the slowest is shown, and `--trace ID` picks another.
 
-In the demo, press `b` a few times to see what took longest, `r` to see the clocks as they were recorded, and `f` for what couldn't be fixed.
+In the demo, press `b` a few times to see what took longest, `t` for the small query that adds up to more, `r` to see the clocks as they were recorded, and `f` for what couldn't be fixed.
 
 | Keys | What they do |
 |-|-|
@@ -49,6 +49,7 @@ In the demo, press `b` a few times to see what took longest, `r` to see the cloc
 | `f` `F` | Go to the next or previous flagged span |
 | `r` | Switch between the corrected and the recorded clocks |
 | `t` | List the operations, with their totals. The keys that select a span move its mark, and Esc, `t` or `q` closes it |
+| Enter in that list, Esc | Focus on the marked operation, or end the focus |
 | `s`, `o`, `?` | List all of the shares, the clocks' offsets or the keys. PgUp and PgDn scroll a long list |
 | `q` | Quit |
 
@@ -61,6 +62,8 @@ Spans are one operation if they have the same service and the same name, once ea
 The limit is that a number isn't always an id: `HTTP 200` and `HTTP 500` are counted together.
 
 `t` lists every operation, the largest `time` first. That's its spans' own time on the part of the path that's in view. `calls`, such as `3/4`, is how many of its spans have some of that time, out of all that the trace has, not counting exact copies. A narrow list leaves out `time`, then `overall`, then `calls`.
+
+Enter focuses on the marked operation. The waterfall then shows only the request, that operation's spans and their ancestors, with the span that has the most own time on the path selected. Esc ends the focus, and so does going to a flagged span that it hides.
 
 ## Which child was waited for
 

@@ -36,6 +36,8 @@ pub type App {
   pub readonly trace_count: Size,
   pub readonly uses_recorded_clocks: Bool = false,
   pub readonly shows_only_path: Bool = false,
+  // The operation that's in focus.
+  pub readonly focus: Size? = none,
   // The spans whose descendants are hidden.
   pub readonly folded: Set<Size> = Set(),
   // The rows that aren't hidden. The request's is always the first.
@@ -168,6 +170,7 @@ pub fn App.toggle_clocks(edit self) {
 // Goes to the next flagged span, even if it's hidden. After the last one comes the first.
 pub fn App.visit_flagged(edit self, direction: Direction) {
   span = @next_flagged(direction) else return
+  if not @rows_in_focus().any(row => row.span == span) { @end_focus() }
   if not @timeline().is_on_path(span) { @shows_only_path = false }
   var inner = span
   while @timeline().family.parent_of(inner) is some(parent) {
@@ -210,19 +213,81 @@ pub fn App.move_mark(edit self, rows: Int) {
   list.marked = (list.marked + rows).clamp(0, list.totals.size - 1)
 }
 
+// Closes the list, and focuses on its marked operation.
+pub fn App.focus_on_mark(edit self) {
+  list = @list.take() else return
+  @begin_focus(list.totals[list.marked].operation)
+}
+
+fn App.begin_focus(edit self, operation: Size) {
+  @focus = operation
+  @longest_rank = none
+  @shows_only_path = false
+  rows = @rows_in_focus()
+  open_folds_over(edit @folded, rows)
+
+  calls = rows.filter(row => @is_in_focus(row.span))
+  slowest = calls.min_by(row => -@timeline().involvement[row.span].own_time())
+    else panic("every operation has a span")
+  @refresh_rows(slowest.span)
+  @viewport.reveal_part_of(@selected_time().or_instant())
+}
+
+pub fn App.end_focus(edit self) {
+  if @focus is none { return }
+  @focus = none
+  @longest_rank = none
+  @refresh_rows(@selected_span())
+}
+
+// With no focus, every span is in it.
+fn App.is_in_focus(self, span: Size) -> Bool {
+  @focus is none or @focus == @analysis.operations.of_span[span]
+}
+
+// Returns the rows that the focus leaves, before folds or showing only the path hide any more.
+fn App.rows_in_focus(self) -> List<Row> {
+  all = @timeline().family.rows
+  rows_leading_to(@focus else return all, @analysis.operations.of_span, all)
+}
+
+// Returns the rows of the request, of one operation's spans and of their ancestors.
+fn rows_leading_to(operation: Size, of_span: [Size], all: [Row]) -> List<Row> {
+  var rows = List<Row>()
+  for position, row in reverse all {
+    // A span's parent is the nearest row above it that's less deep.
+    is_ancestor = rows.last() is some(below) and row.depth < below.depth
+    if position == 0 or is_ancestor or of_span[row.span] == operation { rows.push(row) }
+  }
+
+  rows.reversed()
+}
+
+// Opens just the folds that would hide one of these rows.
+fn open_folds_over(edit folded: Set<Size>, rows: [Row]) {
+  for below in 1..rows.size {
+    if rows[below].depth > rows[below - 1].depth { _ = folded.swap_remove(rows[below - 1].span) }
+  }
+}
+
 fn App.refresh_rows(edit self, selected_span: Size) {
-  @rows = Frozen.of(visible_rows(@timeline(), @folded, @shows_only_path))
+  @rows = Frozen.of(visible_rows(@rows_in_focus(), @timeline(), @folded, @shows_only_path))
   @select(selected_span)
 }
 
-fn visible_rows(timeline: Timeline, folded: Set<Size>, shows_only_path: Bool) -> List<Row> {
+fn visible_rows(
+  all: [Row],
+  timeline: Timeline,
+  folded: Set<Size>,
+  shows_only_path: Bool,
+) -> List<Row> {
   // Nothing is hidden unless the user has asked for that.
-  claim if folded.is_empty() and not shows_only_path { result == timeline.family.rows }
+  claim if folded.is_empty() and not shows_only_path { result == all }
 
   var rows = List<Row>(), fold_depth: Size? = none
-  for position, row in timeline.family.rows {
+  for position, row in all {
     invariant if folded.is_empty() and not shows_only_path {
-      fold_depth is none and rows == timeline.family.rows[..position]
+      fold_depth is none and rows == all[..position]
     }
 
     if fold_depth is some(depth) and row.depth > depth { continue }

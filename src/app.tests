@@ -1,4 +1,4 @@
-import ./samples { Flaw, Sketch, from_flawed_sketches, from_sketches, sample }
+import ./samples { Flaw, Sketch, cart, damaged_cart, from_sketches, sample, with_operations }
 import ./span { Span }
 
 fn open(spans: [Span]) -> App { App.new(Analysis.of(spans), 1) }
@@ -145,32 +145,70 @@ test "switching clocks keeps the selected span, even if the rows change places" 
   expect app.timeline().is_flagged(2)
 }
 
-type Action = select(i8) | fold | only_path | clocks | flagged(Direction) | piece(Direction)
+type Action =
+  | select(i8)
+  | fold
+  | only_path
+  | clocks
+  | flagged(Direction)
+  | piece(Direction)
+  | focus(u8)
+  | end_focus
+
+// Focuses on the operation at this position in the list, counting on from the first after the last.
+fn App.focus_on(edit self, position: Int) {
+  @open_list((_, _) => (0, 0))
+  @move_mark(position % @analysis.operations.all.size)
+  @focus_on_mark()
+}
+
+fn App.perform(edit self, action: Action) {
+  match action {
+    :select(rows) => @move_selection(rows)
+    :fold => @toggle_fold()
+    :only_path => @toggle_only_path()
+    :clocks => @toggle_clocks()
+    :flagged(direction) => @visit_flagged(direction)
+    :piece(direction) => @visit_next_piece(direction)
+    :focus(position) => @focus_on(position)
+    :end_focus => @end_focus()
+  }
+}
+
+fn App.is_call_of(self, span: Size, operation: Size) -> Bool {
+  @analysis.operations.of_span[span] == operation
+}
+
+fn App.is_above_call_of(self, span: Size, operation: Size) -> Bool {
+  @timeline().family.children[span].any(child => {
+    @is_call_of(child, operation) or @is_above_call_of(child, operation)
+  })
+}
+
+fn App.is_hidden_by_focus(self, span: Size) -> Bool {
+  operation = @focus else return false
+  span != @timeline().family.request()
+    and not @is_call_of(span, operation)
+    and not @is_above_call_of(span, operation)
+}
 
 fn App.is_folded_away(self, span: Size) -> Bool {
   parent = @timeline().family.parent_of(span) else return false
   @folded.has(parent) or @is_folded_away(parent)
 }
 
-test "after any actions, a span is hidden only by a fold above it or by showing only the path" (
+test "after any actions, a span is hidden only by a fold, a focus or showing only the path" (
   drawn: List<(Sketch, Flaw)>,
   actions: List<Action>,
 ) {
-  var app = open(from_flawed_sketches(drawn))
+  var app = open(with_operations(drawn))
   for action in actions {
-    match action {
-      :select(rows) => app.move_selection(rows)
-      :fold => app.toggle_fold()
-      :only_path => app.toggle_only_path()
-      :clocks => app.toggle_clocks()
-      :flagged(direction) => app.visit_flagged(direction)
-      :piece(direction) => app.visit_next_piece(direction)
-    }
-
+    app.perform(action)
     timeline = app.timeline()
     expect app.rows.value == timeline.family.rows.filter(row => {
       row.span == timeline.family.request()
         or (not app.is_folded_away(row.span)
+          and not app.is_hidden_by_focus(row.span)
           and (timeline.is_on_path(row.span) or not app.shows_only_path))
     })
   }
@@ -180,8 +218,10 @@ test "going from flag to flag visits every flagged span, whatever was hidden" (
   drawn: List<(Sketch, Flaw)>,
   folds: List<i8>,
   direction: Direction,
+  focus: u8?,
 ) {
-  var app = open(from_flawed_sketches(drawn)), visited = List<Size>()
+  var app = open(with_operations(drawn)), visited = List<Size>()
+  if focus is some(position) { app.focus_on(position) }
   for rows in folds {
     app.move_selection(rows)
     app.toggle_fold()
@@ -196,4 +236,75 @@ test "going from flag to flag visits every flagged span, whatever was hidden" (
   }
 
   expect visited.sorted() == flagged
+}
+
+test "a focus undoes what hid its spans" {
+  var app = open(cart())
+  app.toggle_only_path()
+  app.toggle_fold()
+  app.focus_on(3)
+  expect app.listed_ids() == "GET /cart GET 7" and app.selected_id() == "GET 7"
+}
+
+test "a focus has its copies and lost spans, and lasts until a flag that it hides" {
+  var app = open(damaged_cart())
+  app.focus_on(0)
+  expect app.rows.size == 7 and app.selected_id() == "SELECT item 2"
+  app.visit_flagged(:forward)
+  expect app.rows.size == 7 and app.selected_id() == "SELECT item 5"
+  app.visit_flagged(:forward)
+  expect app.rows.size == 10 and app.selected_id() == "send" and app.focus is none
+}
+
+test "a focus opens just the folds over its spans, and selects the slowest at the same zoom" (
+  drawn: List<(Sketch, Flaw)>,
+  folds: List<Bool>,
+  actions: List<Action>,
+  choice: u8,
+) {
+  var app = open(with_operations(drawn))
+  app.zoom_in()
+  for span, is_folded in folds.first_items(drawn.size + 1) {
+    if is_folded { app.folded.add(span) }
+  }
+
+  app.refresh_rows(app.selected_span())
+  for action in actions { app.perform(action) }
+  before = app
+  app.focus_on(choice)
+  operation = app.focus else panic("it has no focus")
+
+  timeline = app.timeline()
+  calls = timeline.family.rows.filter(row => app.is_call_of(row.span, operation))
+  expect app.rows.filter(row => app.is_call_of(row.span, operation)) == calls
+  expect app.folded
+    == Set.of(before.folded.keys().filter(span => not app.is_above_call_of(span, operation)))
+  expect not app.shows_only_path and app.list is none
+
+  slowest = calls.sorted_by(row => -timeline.involvement[row.span].own_time())[0].span
+  expect app.selected_span() == slowest
+  expect timeline.spans[slowest].time.or_instant().has(app.viewport.cursor)
+  expect app.viewport.window.length() == before.viewport.window.length()
+}
+
+test "a focus ends only when it's asked to, or at a flagged span that it hides" (
+  drawn: List<(Sketch, Flaw)>,
+  choice: u8,
+  actions: List<Action>,
+) {
+  var app = open(with_operations(drawn))
+  app.focus_on(choice)
+  for action in actions {
+    before = app
+    app.perform(action)
+    match action {
+      :focus(_) => expect app.focus is not none
+      :end_focus => {
+        expect app.focus is none and app.viewport == before.viewport
+        expect app.selected_span() == before.selected_span()
+      }
+      :flagged(_) if before.is_hidden_by_focus(app.selected_span()) => expect app.focus is none
+      else => expect app.focus == before.focus
+    }
+  }
 }

@@ -24,6 +24,8 @@ const key_guide: List<(Str, Str)> = [
   ("f F", "go to the next or previous flagged span"),
   ("r", "switch between corrected and recorded clocks"),
   ("t", "list the operations, with their totals"),
+  ("Enter in it", "focus on the marked operation"),
+  ("Esc", "close a list, or else end the focus"),
   ("s o", "list all shares, or the clocks' offsets"),
   ("q", "quit"),
 ]

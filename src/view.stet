@@ -14,6 +14,7 @@ const min_rows_for_panels = 18
 const panel_border_rows = 2
 
 const hints = " ? keys  ←→ move  b biggest  t totals  +- zoom  0 all  c path  f flags  q quit"
+const focus_hint = "  Esc ends the focus"
 
 // This runs again after every key, so change the state only inside a handler.
 pub fn show(edit app: App) {
@@ -28,7 +29,7 @@ pub fn show(edit app: App) {
     })
 
     if rows >= min_rows_for_panels { show_panels(app, (rows / 3).clamp(8, 12)) }
-    ui.label(hints, style: palette.muted)
+    show_bottom_line(app, columns)
   })
 
   handle_time_keys(edit app)
@@ -37,6 +38,7 @@ pub fn show(edit app: App) {
   }
 
   if is_typed('t') { app.open_list(operation_list.measure) }
+  if ui.is_pressed(:escape) { app.end_focus() }
   if is_typed('q') { ui.quit() }
   if app.dialog is some(dialog) { dialogs.show(edit app, dialog, screen_columns) }
   if app.list is some(list) { show_list(edit app, list, screen_columns, screen_rows) }
@@ -44,10 +46,11 @@ pub fn show(edit app: App) {
 
 fn show_list(edit app: App, list: OperationList, screen_columns: Size, screen_rows: Size) {
   width = operation_list.width(list, screen_columns)
-  ui.dialog("operations", "Operations (Esc closes)", width: :fixed(width), () => {
+  ui.dialog("operations", "Operations (Enter focuses, Esc closes)", width: :fixed(width), () => {
     operation_list.show(app, list, screen_columns, screen_rows)
     page_rows = operation_list.page_rows(screen_rows)
     if rows_to_move(page_rows, list.totals.size) is some(rows) { app.move_mark(rows) }
+    if ui.is_pressed(:enter) { app.focus_on_mark() }
     if is_either(:escape, 'q') or is_typed('t') { app.close_list() }
   })
 }
@@ -60,6 +63,16 @@ fn show_panels(app: App, rows: Size) {
       ui.with_size((columns, _) => panels.share_table(app, columns, rows - panel_border_rows - 1))
     })
   })
+}
+
+fn show_bottom_line(app: App, columns: Size) {
+  focus = app.focus else return ui.label(hints, style: palette.muted)
+  operation = app.analysis.operations.all[focus]
+  room = max(columns - 1 - focus_hint.size, 0)
+  var runs: List<tui.Run> = [tui.Run { text: " " }]
+  runs.append(waterfall.name_runs(app, operation.service, operation.name, room, palette.strong))
+  runs.push(tui.Run { text: focus_hint, style: palette.muted })
+  ui.styled_text(runs, wraps: false)
 }
 
 fn is_typed(char: Char) -> Bool { ui.is_pressed(:char(char)) }

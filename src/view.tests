@@ -446,6 +446,55 @@ test "at any width, the list keeps 20 columns for a name, and as many whole figu
   }
 }
 
+test "Enter focuses on the marked operation, and the bottom line says so" {
+  lines = frame_of(cart(), each("t\r", "tj\rt\r")).text().lines()
+  expect lines[4..10].map(line => line.first_bytes(22).trim()) == [
+    "▾ web GET /cart", "db SELECT item 1", "db SELECT item 2", "db SELECT item 3",
+    "db SELECT item 4", "",
+  ]
+  expect lines[15].contains("Span SELECT item 2 ")
+  expect lines[23] == " db SELECT item *  Esc ends the focus"
+}
+
+test "a long name leaves room to say how the focus ends" {
+  spans = [sample(each("long ", "長い", "a\tb").repeat(30), "", 0, 9)]
+  line = frame_of(spans, "t\r", (each(50, 61, 80), 16)).text().lines()[15]
+  expect line.starts_with(" a ") and has_words(line, "… Esc ends the focus")
+}
+
+test "Esc ends the focus, unless it closes a list" {
+  focused = frame_of(cart(), "t\r").text()
+  expect frame_of(cart(), "t\r" + each("t", "s", "o", "?") + "\x1b").text() == focused
+  expect frame_of(cart(), "t\r\x1b").text() == frame_of(cart(), "jj").text()
+}
+
+test "a focus leaves the shares as they were" {
+  screen = frame_of(cart(), "c tG\r").text()
+  expect screen.contains("Span GET 7 ")
+  for share in ["db 350 ms", "web 350 ms", "bank 300 ms"] { expect has_words(screen, share) }
+}
+
+test "a switch of clocks keeps the focus, and changes the list" {
+  spans = in_ms([
+    sample("GET /", "", 0, 1000, "web"),
+    sample("call db", "GET /", 100, 900, "web", :client),
+    sample("query", "call db", 50, 750, "db", :server),
+  ])
+  expect list_rows(frame_of(spans, "t"))[1..].map(row => "{row.cut_text(" ms").0}")
+    == ["db query 700", "web GET / 200", "web call db 100"]
+  expect list_rows(frame_of(spans, "tG\rrt"))[1..].map(row => "{row.cut_text(" ms").0}")
+    == ["db query 650", "web GET / 200", "web call db 150"]
+  lines = frame_of(spans, "tG\rr").text().lines()
+  expect lines[4].contains("GET /") and lines[5].contains("call db") and lines[6] == ""
+}
+
+test "the list of keys has those for operations" {
+  screen = screen_after("?")
+  for words in ["t list the operations", "focus on the marked operation", "end the focus"] {
+    expect has_words(screen, words)
+  }
+}
+
 test "the arrows select a span, and stop at the ends" {
   expect selection_after(each("", "k", "Gg", "\x1b[6~\x1b[5~")).contains("POST /login")
   expect selection_after(each("jj", "\x1b[B\x1b[B\x1b[B\x1b[A")).contains("verify password")
