@@ -63,7 +63,7 @@ The limit is that a number isn't always an id: `HTTP 200` and `HTTP 500` are cou
 
 `t` lists every operation, the largest `time` first. That's its spans' own time on the part of the path that's in view. `calls`, such as `3/4`, is how many of its spans have some of that time, out of all that the trace has, not counting exact copies. A narrow list leaves out `time`, then `overall`, then `calls`.
 
-Enter focuses on the marked operation. The waterfall then shows only the request, that operation's spans and their ancestors, with the span that has the most own time on the path selected. Esc ends the focus, and so does going to a flagged span that it hides.
+Enter focuses on the marked operation. The waterfall then shows only the request, that operation's spans and their ancestors, with the span that has the most own time on the path selected. `n`, `p`, `b` and `B` visit only its pieces of the path. Esc ends the focus, and so does going to a flagged span that it hides.
 
 ## Which child was waited for
 

@@ -112,17 +112,26 @@ pub fn App.move_cursor(edit self, direction: Direction) {
 }
 
 pub fn App.visit_next_piece(edit self, direction: Direction) {
-  is_before_request = @viewport.cursor < @timeline().time.start
-  position = if is_before_request { -1 } else { @pieces_before_cursor() }
-  time = (@timeline().path.get(position + direction.sign) else return).time
+  time = @next_piece_in_focus(direction) else return
   @viewport.move_to(time.middle())
   @select_current_piece()
 }
 
-// Zooms to the path's longest piece. If the view is still on the piece that it last zoomed to, it
+fn App.next_piece_in_focus(self, direction: Direction) -> Interval? {
+  is_before_request = @viewport.cursor < @timeline().time.start
+  var position = if is_before_request { -1 } else { @pieces_before_cursor() }
+  loop {
+    position += direction.sign
+    piece = try @timeline().path.get(position)
+    if @is_in_focus(piece.span) { return piece.time }
+  }
+}
+
+// Zooms to the longest piece in focus. If the view is still on the piece that it last zoomed to, it
 // goes on to a shorter one, or back to a longer one.
 pub fn App.visit_longest(edit self, direction: Direction) {
-  times = @timeline().path.map(piece => piece.time).sorted_by(time => -time.length())
+  pieces = @timeline().path.filter(piece => @is_in_focus(piece.span))
+  times = pieces.map(piece => piece.time).sorted_by(time => -time.length())
   rank = match @longest_rank {
     some(last) if @viewport.is_fitted_to(times[last]) => last + direction.sign
     else => 0

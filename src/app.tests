@@ -308,3 +308,84 @@ test "a focus ends only when it's asked to, or at a flagged span that it hides" 
     }
   }
 }
+
+test "in a focus, the steps and the longest pieces are those of its operation" {
+  var app = open(cart())
+  app.focus_on(0)
+  for _ in 0..2 {
+    app.visit_next_piece(:forward)
+    expect app.selected_id() == "SELECT item 3"
+  }
+
+  for item in [2, 1, 3, 3] {
+    app.visit_longest(:forward)
+    expect app.selected_id() == "SELECT item {item}"
+  }
+
+  view = app.viewport
+  app.end_focus()
+  expect app.rows.size == 7 and app.selected_id() == "SELECT item 3" and app.viewport == view
+}
+
+test "an operation that's off the path has no piece to go to" (direction: Direction) {
+  var app = open(cart())
+  app.focus_on(3)
+  view = app.viewport
+  app.visit_next_piece(direction)
+  app.visit_longest(direction)
+  expect app.selected_id() == "GET 7" and app.viewport == view
+}
+
+test "the longest pieces start again when a focus begins or ends, even in the same view" {
+  var app = open([sample("r", "", 0, 1000), sample("1", "r", 0, 300), sample("2", "r", 400, 900)])
+  app.visit_longest(:forward)
+  for action in [Action.focus(0), Action.focus(0), Action.end_focus] {
+    app.perform(action)
+    app.visit_longest(:forward)
+    expect app.selected_id() == "2"
+  }
+
+  // There's no focus to end this time.
+  app.end_focus()
+  app.visit_longest(:forward)
+  expect app.selected_id() == "1"
+}
+
+test "a focus visits each of its pieces, in turn or by length, with either clocks" (
+  drawn: List<(Sketch, Flaw)>,
+  choice: u8,
+  switches_clocks: Bool,
+) {
+  var app = open(with_operations(drawn))
+  app.focus_on(choice % 3)
+  if switches_clocks { app.toggle_clocks() }
+  operation = app.focus else panic("it has no focus")
+  pieces = app.timeline().path.filter(piece => app.is_call_of(piece.span, operation))
+
+  // This reaches the last piece from either side.
+  app.visit_next_piece(:backward)
+  for _ in pieces { app.visit_next_piece(:forward) }
+  for piece in reverse pieces {
+    expect piece.time.has(app.viewport.cursor)
+    app.visit_next_piece(:backward)
+  }
+
+  for piece in pieces {
+    expect piece.time.has(app.viewport.cursor)
+    app.visit_next_piece(:forward)
+  }
+
+  for piece in pieces.sorted_by(each => -each.time.length()) {
+    app.visit_longest(:forward)
+    expect piece.time.has(app.viewport.cursor) and app.selected_span() == piece.span
+  }
+}
+
+test "the cursor crosses a span that a focus hides, and selects its nearest ancestor" {
+  var app = small_app()
+  app.focus_on(3)
+  expect app.listed_ids() == "r a" and app.viewport.cursor == 300
+  app.move_selection(-1)
+  app.move_cursor(:forward)
+  expect app.viewport.cursor == 325 and app.current_piece() == 2 and app.selected_id() == "a"
+}
