@@ -60,6 +60,6 @@ None.
 - Tied services and names are ordered by their bytes, so capitals come first.
 - No time is written as `0 ns`. `of view` is `-` if none of the path is in view, and `overall` is `-` if the request has no length.
 - The list's 20 columns are for the service, a space and the name together. If all of those are shorter, a figure is left out only where it would cut one. `of view` is left out only where it can't be whole.
-- While the list is open, the waterfall's other keys do nothing.
+- While the list is open, the waterfall's other keys do nothing. If the path has over 10,000 pieces, the waterfall and the panels aren't drawn behind the list, so that rule 11 holds.
 - A focus opens only the folds above its spans. Ending it doesn't bring back those folds or `c`.
 - The bottom line cuts the operation's name before it cuts the words about Esc.

@@ -13,6 +13,10 @@ import ./waterfall
 const min_rows_for_panels = 18
 const panel_border_rows = 2
 
+// Each key redraws the screen, which adds up the whole path. For a longer one, that would slow the
+// mark in the list of operations, so the waterfall and the panels aren't drawn behind it.
+const max_pieces_behind_list = 10_000
+
 const hints = " ? keys  ←→ move  b biggest  t totals  +- zoom  0 all  c path  f flags  q quit"
 const focus_hint = "  Esc ends the focus"
 
@@ -22,13 +26,12 @@ pub fn show(edit app: App) {
   ui.with_size((columns, rows) => {
     (screen_columns, screen_rows) = (columns, rows)
     panels.summary(app)
-    ui.canvas(height: :fixed(1), (edit frame) => bars.draw_overview(edit frame, app))
-    ui.with_size((_, waterfall_rows) => {
-      handle_row_keys(edit app, max(waterfall_rows - waterfall.heading_rows, 1))
-      ui.canvas((edit frame) => waterfall.draw(edit frame, app))
-    })
+    if app.list is none or app.timeline().path.size <= max_pieces_behind_list {
+      show_trace(edit app, rows)
+    } else {
+      ui.spacer()
+    }
 
-    if rows >= min_rows_for_panels { show_panels(app, (rows / 3).clamp(8, 12)) }
     show_bottom_line(app, columns)
   })
 
@@ -42,6 +45,16 @@ pub fn show(edit app: App) {
   if is_typed('q') { ui.quit() }
   if app.dialog is some(dialog) { dialogs.show(edit app, dialog, screen_columns) }
   if app.list is some(list) { show_list(edit app, list, screen_columns, screen_rows) }
+}
+
+fn show_trace(edit app: App, screen_rows: Size) {
+  ui.canvas(height: :fixed(1), (edit frame) => bars.draw_overview(edit frame, app))
+  ui.with_size((_, waterfall_rows) => {
+    handle_row_keys(edit app, max(waterfall_rows - waterfall.heading_rows, 1))
+    ui.canvas((edit frame) => waterfall.draw(edit frame, app))
+  })
+
+  if screen_rows >= min_rows_for_panels { show_panels(app, (screen_rows / 3).clamp(8, 12)) }
 }
 
 fn show_list(edit app: App, list: OperationList, screen_columns: Size, screen_rows: Size) {

@@ -446,6 +446,17 @@ test "at any width, the list keeps 20 columns for a name, and as many whole figu
   }
 }
 
+test "a very long path isn't drawn behind the list, and comes back as it was" {
+  expect frame_of(cart(), "t").text().contains("Path piece")
+
+  calls = List.filled_by(5000, n => sample("{n}", "r", 2 * n + 1, 2 * n + 2))
+  spans = calls + [sample("r", "", 0, 10_001)]
+  frame = frame_of(spans, "t")
+  expect not frame.text().contains("Path piece") and frame.text().lines()[23] == hints
+  expect list_rows(frame)[2] == "a * 5.00 µs 50.0% 50.0% 5000/5000"
+  expect frame_of(spans, "tt\x1b[6~").text() == frame_of(spans, "\x1b[6~").text()
+}
+
 test "Enter focuses on the marked operation, and the bottom line says so" {
   lines = frame_of(cart(), each("t\r", "tj\rt\r")).text().lines()
   expect lines[4..10].map(line => line.first_bytes(22).trim()) == [
