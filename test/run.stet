@@ -115,4 +115,17 @@ fn main() {
   play(overlapping_trace(), "100,001 spans · 0 flagged", [("b", "Path piece 2/66668: 48.3 min")])
 
   play(deep_trace(), "0 flagged · 49 clocks corrected", [("Gz", "Span 100000"), ("c", "path only")])
+
+  // Every span is in one operation.
+  play(overlapping_trace(), "100,001 spans", [
+    ("t", "/100001 "),
+    ("\r", "h0 step-*  Esc ends"),
+    ("\x1b", "t totals"),
+  ])
+
+  // Every span is an operation of its own, and the mark keeps up with a key that's held.
+  play(wide_trace().replace("step-", "step"), "100,000 spans", [
+    ("t", "Operations"),
+    ("j".repeat(2000) + "G\r", "h999 step9999  Esc ends"),
+  ])
 }
