@@ -94,6 +94,11 @@ These hold for every trace that opens, both as recorded and as corrected. The pr
 - Each service on the path has one share, which is exactly the time of its pieces, and the shares add up to the request's duration.
 - A span that equals an earlier one is never the request, and is never on the path.
 
+**Operations**
+- Every span is in one operation, which is in the span's own service.
+- A service's operations add up exactly to the time of its pieces, both overall and in view. Finding the pieces that are in view is only tested.
+- A focus begins with exactly one row for each of its spans, whatever was hidden before. Beginning or ending one changes no shift, flag, path or overall share, and doesn't switch the clocks.
+
 **Parents and flags**
 - A span's parent is the first span in the file with the id that it names. It has none only if it names none, if no span has that id, or if it's its own ancestor and the loop was cut there.
 - A span is flagged as starting before that parent, or as ending after a parent that it answers, exactly when it does, and by the exact amount. A span where a loop was cut is flagged for that instead.
@@ -115,5 +120,8 @@ These hold for every trace that opens, both as recorded and as corrected. The pr
 - That a correction does any good, since moving nothing would meet all that's proved. The vote between two hosts is compared with a search of every shift, and the solver with a plain one on up to twelve hosts. Generated traces of up to forty hosts check that every call is put right when only the clocks are wrong, and that the cautious correction still moves a host that nothing holds back. Which group wins among three or more hosts is tested on examples.
 - That every loop of parents is cut, at its longest span, and which span is the request. Both are compared with a plain search, and neither is changed by a correction of a generated trace.
 - Reading files, which includes deciding which ids are the same, a span's host and kind, and whether its end is bad. Generated traces are written in both formats and read back.
+- Which words are ids, and so which spans are one operation. Each operation's own figures, and the list's order, are compared with a count of every tick, with either clocks. Generated traces check that exact copies change nothing in the list.
+- Which other rows a focus shows, which folds it opens, which span it selects, which pieces it visits and when it ends, on generated traces and actions.
 - The order and nesting of the rows, which rows are left after folding or switching clocks, the shares of a zoomed view, which figures fit beside the names, the keys and all that's drawn. Figures on the screen are rounded, so they may not add up as the exact ones do.
 - That opening a trace finishes, with no overflow or other panic. Generated traces try times as far apart as a file can give. test/run.stet opens traces of 100,000 spans, one wide, one deep and one whose children overlap, which take under a second each, and the wide one sent twice. Contradictions cost more: 100,000 spans with random errors across 1,000 hosts took from 2 to 9 seconds. So do many hosts: when one service with a wrong clock was called once for each of 2,000 hosts and called each in turn, opening took 0.2 seconds, but 2 with 5,000 hosts and 34 with 20,000.
+- That the list of operations is quick. The script lists and focuses 100,000 spans, in one operation and all different, but allows each step 30 seconds. Timed by hand, such traces opened in about 0.5 seconds and their lists in 0.3 or less, and the mark moved in 2 ms.

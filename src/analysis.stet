@@ -121,6 +121,8 @@ pub type Analysis {
     @corrected.spans == @recorded.spans
   }
   claim @shifts.get(@recorded.spans[@recorded.family.rows[0].span].host) == 0
+  claim operations.keeps_services(@operations, @recorded.spans)
+  claim operations.keeps_services(@operations, @corrected.spans)
 
 pub fn Analysis.of(take spans: List<Span>) -> Analysis {
   require not spans.is_empty()

@@ -229,6 +229,13 @@ pub fn App.focus_on_mark(edit self) {
 }
 
 fn App.begin_focus(edit self, operation: Size) {
+  // Rule 10 in NOTES.md.
+  claim every span, its_operation in @analysis.operations.of_span {
+    if its_operation == operation { @rows.count(row => row.span == span) == 1 }
+  }
+
+  claim identical(@analysis, old @analysis) and @uses_recorded_clocks == old @uses_recorded_clocks
+
   @focus = operation
   @longest_rank = none
   @shows_only_path = false
@@ -243,6 +250,8 @@ fn App.begin_focus(edit self, operation: Size) {
 }
 
 pub fn App.end_focus(edit self) {
+  claim identical(@analysis, old @analysis) and @uses_recorded_clocks == old @uses_recorded_clocks
+
   if @focus is none { return }
   @focus = none
   @longest_rank = none
@@ -262,8 +271,20 @@ fn App.rows_in_focus(self) -> List<Row> {
 
 // Returns the rows of the request, of one operation's spans and of their ancestors.
 fn rows_leading_to(operation: Size, of_span: [Size], all: [Row]) -> List<Row> {
+  claim every span in 0..of_span.size {
+    if of_span[span] == operation {
+      result.count(row => row.span == span) == all.count(row => row.span == span)
+    }
+  }
+
   var rows = List<Row>()
   for position, row in reverse all {
+    invariant every span in 0..of_span.size {
+      if of_span[span] == operation {
+        rows.count(each => each.span == span) == all[position..].count(each => each.span == span)
+      }
+    }
+
     // A span's parent is the nearest row above it that's less deep.
     is_ancestor = rows.last() is some(below) and row.depth < below.depth
     if position == 0 or is_ancestor or of_span[row.span] == operation { rows.push(row) }
@@ -274,6 +295,8 @@ fn rows_leading_to(operation: Size, of_span: [Size], all: [Row]) -> List<Row> {
 
 // Opens just the folds that would hide one of these rows.
 fn open_folds_over(edit folded: Set<Size>, rows: [Row]) {
+  claim hides_none(folded, rows)
+
   for below in 1..rows.size {
     if rows[below].depth > rows[below - 1].depth { _ = folded.swap_remove(rows[below - 1].span) }
   }
@@ -291,12 +314,13 @@ fn visible_rows(
   shows_only_path: Bool,
 ) -> List<Row> {
   // Nothing is hidden unless the user has asked for that.
-  claim if folded.is_empty() and not shows_only_path { result == all }
+  claim if hides_none(folded, all) and not shows_only_path { result == all }
 
   var rows = List<Row>(), fold_depth: Size? = none
   for position, row in all {
-    invariant if folded.is_empty() and not shows_only_path {
-      fold_depth is none and rows == all[..position]
+    invariant if hides_none(folded, all) and not shows_only_path {
+      rows == all[..position]
+        and if fold_depth is some(depth) and position < all.size { all[position].depth <= depth }
     }
 
     if fold_depth is some(depth) and row.depth > depth { continue }
@@ -305,4 +329,11 @@ fn visible_rows(
   }
 
   rows
+}
+
+// No folded row has a descendant among these rows.
+spec fn hides_none(folded: Set<Size>, rows: [Row]) -> Bool {
+  every below in 1..rows.size {
+    if rows[below].depth > rows[below - 1].depth { not folded.has(rows[below - 1].span) }
+  }
 }

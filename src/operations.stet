@@ -15,8 +15,15 @@ const min_hexadecimal_id_size = 16
 const uuid_word_sizes = [8, 4, 4, 4, 12]
 
 pub fn Catalog.of(spans: [Span]) -> Catalog {
+  claim keeps_services(result, spans)
+
   var all = List<Operation>(), of_span = List<Size>(), indexes = Map<Operation, Size>()
-  for span in spans {
+  for done, span in spans {
+    invariant every known, at in indexes { at < all.size and all[at] == known }
+    invariant of_span.size == done and every at in 0..done {
+      of_span[at] < all.size and all[of_span[at]].service == spans[at].service
+    }
+
     operation = Operation { service: span.service, name: without_ids(span.name) }
     index = indexes.get_or_insert(operation, all.size)
     if index == all.size { all.push(operation) }
@@ -69,3 +76,14 @@ fn uuid_end(name: [u8], start: Size) -> Size? {
 }
 
 fn word_at(name: [u8], start: Size) -> [u8] { name[start..name.skip(start, word_bytes)] }
+
+// Every span has an operation, which is in the span's own service.
+pub spec fn keeps_services(catalog: Catalog, spans: [Span]) -> Bool {
+  catalog.of_span.size == spans.size and every index in 0..spans.size {
+    is_in_service(catalog, catalog.of_span[index], spans[index].service)
+  }
+}
+
+pub spec fn is_in_service(catalog: Catalog, operation: Int, service: Str) -> Bool {
+  0 <= operation < catalog.all.size and catalog.all[operation].service == service
+}

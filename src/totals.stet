@@ -2,6 +2,7 @@
 import ./analysis { Timeline }
 import ./critical { Piece }
 import ./operations { Catalog }
+import ./shares
 import ./span { Interval, Nanos }
 
 pub data Total {
@@ -16,14 +17,38 @@ pub data Total {
 
 // Returns a total for every operation, even those that are off the path, the largest first.
 pub fn by_operation(catalog: Catalog, timeline: Timeline, window: Interval) -> List<Total> {
+  proved require operations.keeps_services(catalog, timeline.spans)
+
+  // A service's operations add up to its share, in view and overall.
+  claim every service: Text {
+    time_in(service, catalog, result)
+      == shares.time_of(service, timeline.spans, critical.within(timeline.path, window))
+  }
+
+  claim every service: Text {
+    overall_in(service, catalog, result) == shares.time_of(service, timeline.spans, timeline.path)
+  }
+
   var totals = List.filled_by(catalog.all.size, operation => Total { operation })
   var is_in_view = List.filled(timeline.spans.size, false)
-  for piece in critical.within(timeline.path, window) {
+  in_view = critical.within(timeline.path, window)
+  for done, piece in in_view {
+    invariant every at, total in totals { total.operation == at and total.overall == 0 }
+    invariant every service: Text {
+      time_in(service, catalog, totals) == shares.time_of(service, timeline.spans, in_view[..done])
+    }
+
     totals[catalog.of_span[piece.span]].time += piece.time.length()
     is_in_view[piece.span] = true
   }
 
-  for piece in timeline.path {
+  for done, piece in timeline.path {
+    invariant every at, total in totals { total.operation == at }
+    invariant every service: Text {
+      overall_in(service, catalog, totals)
+        == shares.time_of(service, timeline.spans, timeline.path[..done])
+    }
+
     totals[catalog.of_span[piece.span]].overall += piece.time.length()
   }
 
@@ -35,5 +60,21 @@ pub fn by_operation(catalog: Catalog, timeline: Timeline, window: Interval) -> L
   totals.sorted_by(total => {
     operation = catalog.all[total.operation]
     (-total.time, -total.overall, operation.service[..], operation.name[..])
+  })
+}
+
+spec fn time_in(service: Str, catalog: Catalog, totals: [Total]) -> Int {
+  totals.sum(total => if operations.is_in_service(catalog, total.operation, service) {
+    total.time
+  } else {
+    0
+  })
+}
+
+spec fn overall_in(service: Str, catalog: Catalog, totals: [Total]) -> Int {
+  totals.sum(total => if operations.is_in_service(catalog, total.operation, service) {
+    total.overall
+  } else {
+    0
   })
 }
