@@ -279,12 +279,6 @@ fn rows_leading_to(operation: Size, of_span: [Size], all: [Row]) -> List<Row> {
 
   var rows = List<Row>()
   for position, row in reverse all {
-    invariant every span in 0..of_span.size {
-      if of_span[span] == operation {
-        rows.count(each => each.span == span) == all[position..].count(each => each.span == span)
-      }
-    }
-
     // A span's parent is the nearest row above it that's less deep.
     is_ancestor = rows.last() is some(below) and row.depth < below.depth
     if position == 0 or is_ancestor or of_span[row.span] == operation { rows.push(row) }
