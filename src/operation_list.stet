@@ -14,7 +14,8 @@ const border_and_heading_rows = 3
 const min_label_columns = 20
 const figure_gap = 2
 
-// A narrow list leaves out the figures that matter least. Only `calls` may need more columns.
+// A narrow list leaves out the figures that matter least. The column of calls grows to fit, and a
+// time that's rounded up to "10.00 min" takes one column of the gap before it.
 table Figure | title: Str | min_columns: Size | importance: Int {
   time       | "time"     | 8                 | 0
   of_view    | "of view"  | 7                 | 3

@@ -446,6 +446,11 @@ test "at any width, the list keeps 20 columns for a name, and as many whole figu
   }
 }
 
+test "the longest time isn't cut, even beside a name that is" {
+  spans = in_ms([sample("long ".repeat(30), "", 0, 599_999)])
+  expect list_rows(frame_of(spans, "t"))[1].ends_with("… 10.00 min 100.0% 100.0% 1/1")
+}
+
 test "a very long path isn't drawn behind the list, and comes back as it was" {
   expect frame_of(cart(), "t").text().contains("Path piece")
 
