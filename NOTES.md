@@ -1,7 +1,7 @@
 # Notes
 
 ## Open questions about the spec
-None.
+- Should a focus turn `x` off? The ticket for `x` says that it stays on as the other keys are used, but rule 10 says that a focus begins with a row for each of its spans. They clash where `x` hides one of those spans, so just there the focus turns `x` off. The other way would be to leave it on and exempt the focused spans, but then `long only` would show short spans.
 
 ## Rules that must always hold
 1. The pieces of the critical path add up to the request's duration exactly, with no gap or overlap, and so do the services' shares.
@@ -15,6 +15,9 @@ None.
 9. A service's operations add up exactly to its share, in view and overall, with either clocks. Exact copies change nothing in the list of operations.
 10. A focus begins with one row for each of its spans, and never changes a shift, a flag, the path or an overall share.
 11. A trace of 100,000 spans, in one operation or all different, opens in about a second. So does its list of operations, and moving in that feels immediate.
+12. `x` changes no figure: the path, the shares, the operations' totals and the counts of spans and flags are the same with it on or off.
+13. `x` never hides a span that failed or isn't short, or any ancestor of one.
+14. With 100,000 spans, however deeply they nest, `x` takes under a second.
 
 ## Other rules
 **The request**
@@ -61,5 +64,11 @@ None.
 - No time is written as `0 ns`. `of view` is `-` if none of the path is in view, and `overall` is `-` if the request has no length.
 - The list's 20 columns are for the service, a space and the name together. If all of those are shorter, a figure is left out only where it would cut one. `of view` is left out only where it can't be whole.
 - While the list is open, the waterfall's other keys do nothing. If the path has over 10,000 pieces, the waterfall and the panels aren't drawn behind the list, so that rule 11 holds.
-- A focus opens only the folds above its spans. Ending it doesn't bring back those folds or `c`.
+- A focus opens only the folds above its spans. Ending it doesn't bring back those folds, `c` or `x`.
 - The bottom line cuts the operation's name before it cuts the words about Esc.
+
+**Short spans**
+- A flag doesn't keep a short span's row, even if it's for a missing parent. `f` and `F` still reach it.
+- If `x` hides the selected span and all of its ancestors, the request is selected.
+- In a request with no length, no span is short.
+- Pressed during a focus, `x` hides the operation's short spans too, and the focus goes on.
