@@ -3,6 +3,7 @@ import ./clocks { Shifts }
 import ./critical { Piece }
 import ./harm
 import ./operations { Catalog }
+import ./outline
 import ./problems { Problem }
 import ./shares { Share }
 import ./span { Interval, Nanos, Span }
@@ -30,6 +31,8 @@ pub type Timeline {
   pub readonly shares: List<Share>,
   pub readonly involvement: List<Involvement>,
   pub readonly problems: List<List<Problem>>,
+  // Whether each span keeps its row when the short spans are hidden.
+  pub readonly is_in_outline: List<Bool>,
 }
   claim @family.rows.size > 0
     and @family.rows[0].span < @spans.size
@@ -67,6 +70,7 @@ fn Timeline.of(take spans: List<Span>) -> Timeline {
     shares: shares.by_service(spans, path),
     involvement: find_involvement(family, path),
     problems: problems.find_all(spans, family),
+    is_in_outline: outline.find(spans, family, time.length()),
     spans,
     family,
     path,

@@ -119,3 +119,25 @@ pub fn damaged_cart() -> List<Span> {
 pub fn with_operations(drawn: [(Sketch, Flaw)]) -> List<Span> {
   from_flawed_sketches(drawn).map(span => Span { ..span, name: "{span.kind} {span.name[1..]}" })
 }
+
+// Like `with_operations`, but about half of the spans last under 1% of the first, and few fail.
+pub fn with_short_spans(drawn: [(Sketch, Flaw)]) -> List<Span> {
+  var spans = with_operations(drawn)
+  spans[0].time = Interval { start: 100, end: 30_100 }
+  for edit span in spans { span.has_failed = span.has_failed and span.kind is :client }
+  spans
+}
+
+// `GET key`, `escape`, `SET key` and `publish` are short, and `SELECT user` lasts exactly 1%.
+pub fn page() -> List<Span> {
+  [
+    cart_span("web", "GET /page", 0, 1000, parent: ""),
+    cart_span("cache", "GET key", 100, 109, "GET /page"),
+    cart_span("db", "SELECT user", 200, 210, "GET /page"),
+    cart_span("web", "render", 300, 700, "GET /page"),
+    cart_span("web", "escape", 400, 405, "render"),
+    Span { ..cart_span("cache", "SET key", 800, 802, "GET /page"), has_failed: true },
+    Span { ..cart_span("web", "publish", 900, 904, "GET /page"), kind: :producer },
+    Span { ..cart_span("mailer", "send", 910, 990, "publish"), kind: :consumer },
+  ]
+}
