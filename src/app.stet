@@ -36,6 +36,7 @@ pub type App {
   pub readonly trace_count: Size,
   pub readonly uses_recorded_clocks: Bool = false,
   pub readonly shows_only_path: Bool = false,
+  pub readonly shows_only_long: Bool = false,
   // The operation that's in focus.
   pub readonly focus: Size? = none,
   // The spans whose descendants are hidden.
@@ -169,6 +170,11 @@ pub fn App.toggle_only_path(edit self) {
   @refresh_rows(@selected_span())
 }
 
+pub fn App.toggle_only_long(edit self) {
+  @shows_only_long = not @shows_only_long
+  @refresh_rows(@selected_span())
+}
+
 // The window stays where it is, so that the bars can be seen to move.
 pub fn App.toggle_clocks(edit self) {
   @uses_recorded_clocks = not @uses_recorded_clocks
@@ -181,6 +187,7 @@ pub fn App.visit_flagged(edit self, direction: Direction) {
   span = @next_flagged(direction) else return
   if not @rows_in_focus().any(row => row.span == span) { @end_focus() }
   if not @timeline().is_on_path(span) { @shows_only_path = false }
+  if not @timeline().is_in_outline[span] { @shows_only_long = false }
   var inner = span
   while @timeline().family.parent_of(inner) is some(parent) {
     _ = @folded.swap_remove(parent)
@@ -263,7 +270,7 @@ fn App.is_in_focus(self, span: Size) -> Bool {
   @focus is none or @focus == @analysis.operations.of_span[span]
 }
 
-// Returns the rows that the focus leaves, before folds or showing only the path hide any more.
+// Returns the rows that the focus leaves, before anything else hides more of them.
 fn App.rows_in_focus(self) -> List<Row> {
   all = @timeline().family.rows
   rows_leading_to(@focus else return all, @analysis.operations.of_span, all)
@@ -297,7 +304,9 @@ fn open_folds_over(edit folded: Set<Size>, rows: [Row]) {
 }
 
 fn App.refresh_rows(edit self, selected_span: Size) {
-  @rows = Frozen.of(visible_rows(@rows_in_focus(), @timeline(), @folded, @shows_only_path))
+  var rows = visible_rows(@rows_in_focus(), @timeline(), @folded, @shows_only_path)
+  if @shows_only_long { rows.retain(row => @timeline().is_in_outline[row.span]) }
+  @rows = Frozen.of(rows)
   @select(selected_span)
 }
 

@@ -1,4 +1,4 @@
-import ./samples { Flaw, Sketch, cart, damaged_cart, from_sketches, sample, with_operations }
+import ./samples { Flaw, Sketch, cart, damaged_cart, from_sketches, page, sample, with_operations }
 import ./span { Span }
 
 fn open(spans: [Span]) -> App { App.new(Analysis.of(spans), 1) }
@@ -388,4 +388,62 @@ test "the cursor crosses a span that a focus hides, and selects its nearest ance
   app.move_selection(-1)
   app.move_cursor(:forward)
   expect app.viewport.cursor == 325 and app.current_piece() == 2 and app.selected_id() == "a"
+}
+
+const page_outline = "GET /page SELECT user render SET key publish send"
+
+test "the short spans are hidden at any zoom, and shown again" {
+  var app = open(page())
+  app.toggle_only_long()
+  expect app.listed_ids() == page_outline
+  app.move_selection(1)
+  app.zoom_to_selection()
+  expect app.selected_id() == "SELECT user" and app.listed_ids() == page_outline
+  app.toggle_only_long()
+  expect app.rows.size == 8
+}
+
+test "hiding the selected short span selects its ancestor, with the same cursor and zoom" {
+  var app = open(page())
+  app.move_selection(4)
+  app.zoom_in()
+  expect app.selected_id() == "escape"
+  view = app.viewport
+  for _ in 0..2 {
+    app.toggle_only_long()
+    expect app.selected_id() == "render" and app.viewport == view
+  }
+}
+
+test "hiding a short span that has no ancestor selects the request" {
+  var app = open([sample("r", "", 0, 1000), sample("a", "r", 0, 50), sample("lost", "gone", 0, 9)])
+  app.move_selection(2)
+  app.toggle_only_long()
+  expect app.listed_ids() == "r a" and app.selected_id() == "r"
+}
+
+test "a short span keeps its row for a long descendant that's off the path or folded away" (
+  folds: Bool,
+) {
+  var app = open(page())
+  app.toggle_only_long()
+  app.move_selection(4)
+  if folds { app.toggle_fold() } else { app.toggle_only_path() }
+  expect app.listed_ids() == "GET /page SELECT user render SET key publish"
+  app.toggle_only_long()
+  expect app.listed_ids() == "GET /page GET key SELECT user render escape SET key publish"
+}
+
+test "going to a flagged span shows the short spans only if it's hidden as one" {
+  var app = open([
+    sample("r", "", 100, 1100),
+    sample("short but above", "r", 99, 101),
+    sample("long", "short but above", 100, 200),
+    sample("short", "long", 99, 101),
+  ])
+  app.toggle_only_long()
+  app.visit_flagged(:forward)
+  expect app.selected_id() == "short but above" and app.shows_only_long and app.rows.size == 3
+  app.visit_flagged(:forward)
+  expect app.selected_id() == "short" and not app.shows_only_long and app.rows.size == 4
 }
