@@ -250,6 +250,7 @@ fn App.begin_focus(edit self, operation: Size) {
   open_folds_over(edit @folded, rows)
 
   calls = rows.filter(row => @is_in_focus(row.span))
+  if calls.any(row => not @timeline().is_in_outline[row.span]) { @shows_only_long = false }
   slowest = calls.min_by(row => -@timeline().involvement[row.span].own_time())
     else panic("every operation has a span")
   @refresh_rows(slowest.span)

@@ -1,4 +1,6 @@
-import ./samples { Flaw, Sketch, cart, damaged_cart, from_sketches, page, sample, with_operations }
+import ./samples {
+  Flaw, Sketch, cart, damaged_cart, from_sketches, page, sample, with_operations, with_short_spans,
+}
 import ./span { Span }
 
 fn open(spans: [Span]) -> App { App.new(Analysis.of(spans), 1) }
@@ -149,6 +151,7 @@ type Action =
   | select(i8)
   | fold
   | only_path
+  | only_long
   | clocks
   | flagged(Direction)
   | piece(Direction)
@@ -167,6 +170,7 @@ fn App.perform(edit self, action: Action) {
     :select(rows) => @move_selection(rows)
     :fold => @toggle_fold()
     :only_path => @toggle_only_path()
+    :only_long => @toggle_only_long()
     :clocks => @toggle_clocks()
     :flagged(direction) => @visit_flagged(direction)
     :piece(direction) => @visit_next_piece(direction)
@@ -197,11 +201,24 @@ fn App.is_folded_away(self, span: Size) -> Bool {
   @folded.has(parent) or @is_folded_away(parent)
 }
 
-test "after any actions, a span is hidden only by a fold, a focus or showing only the path" (
+fn App.is_hidden_as_short(self, span: Size) -> Bool {
+  timeline = @timeline()
+  @shows_only_long
+    and not timeline.spans[span].has_failed
+    and 100 * timeline.spans[span].time.length() < timeline.request().time.length()
+    and timeline.family.children[span].all(child => @is_hidden_as_short(child))
+}
+
+fn open_drawn(drawn: [(Sketch, Flaw)], has_many_short: Bool) -> App {
+  open(if has_many_short { with_short_spans(drawn) } else { with_operations(drawn) })
+}
+
+test "after any actions, a span is hidden only by a fold, a focus, or being short or off the path" (
   drawn: List<(Sketch, Flaw)>,
+  has_many_short: Bool,
   actions: List<Action>,
 ) {
-  var app = open(with_operations(drawn))
+  var app = open_drawn(drawn, has_many_short)
   for action in actions {
     app.perform(action)
     timeline = app.timeline()
@@ -209,6 +226,7 @@ test "after any actions, a span is hidden only by a fold, a focus or showing onl
       row.span == timeline.family.request()
         or (not app.is_folded_away(row.span)
           and not app.is_hidden_by_focus(row.span)
+          and not app.is_hidden_as_short(row.span)
           and (timeline.is_on_path(row.span) or not app.shows_only_path))
     })
   }
@@ -219,8 +237,9 @@ test "going from flag to flag visits every flagged span, whatever was hidden" (
   folds: List<i8>,
   direction: Direction,
   focus: u8?,
+  hides_short: Bool,
 ) {
-  var app = open(with_operations(drawn)), visited = List<Size>()
+  var app = open_drawn(drawn, has_many_short: hides_short), visited = List<Size>()
   if focus is some(position) { app.focus_on(position) }
   for rows in folds {
     app.move_selection(rows)
@@ -228,6 +247,7 @@ test "going from flag to flag visits every flagged span, whatever was hidden" (
   }
 
   app.toggle_only_path()
+  if hides_short { app.toggle_only_long() }
   indexes: List<Size> = List.filled_by(drawn.size + 1, index => index)
   flagged = indexes.filter(index => not app.timeline().problems[index].is_empty())
   for _ in flagged {
@@ -258,11 +278,12 @@ test "a focus has its copies and lost spans, and lasts until a flag that it hide
 
 test "a focus opens just the folds over its spans, and selects the slowest at the same zoom" (
   drawn: List<(Sketch, Flaw)>,
+  has_many_short: Bool,
   folds: List<Bool>,
   actions: List<Action>,
   choice: u8,
 ) {
-  var app = open(with_operations(drawn))
+  var app = open_drawn(drawn, has_many_short)
   app.zoom_in()
   for span, is_folded in folds.first_items(drawn.size + 1) {
     if is_folded { app.folded.add(span) }
@@ -446,4 +467,76 @@ test "going to a flagged span shows the short spans only if it's hidden as one" 
   expect app.selected_id() == "short but above" and app.shows_only_long and app.rows.size == 3
   app.visit_flagged(:forward)
   expect app.selected_id() == "short" and not app.shows_only_long and app.rows.size == 4
+}
+
+test "a focus shows the short spans only if one of its own is hidden as one" {
+  var app = open(page())
+  app.toggle_only_long()
+  app.focus_on(7)
+  expect app.listed_ids() == "GET /page publish send" and app.shows_only_long
+  app.focus_on(4)
+  expect app.listed_ids() == "GET /page render escape" and not app.shows_only_long
+  app.toggle_only_long()
+  expect app.listed_ids() == "GET /page render" and app.focus is not none
+  app.end_focus()
+  expect app.listed_ids() == page_outline
+}
+
+test "the short spans stay hidden, unless a flag or a focus needs one of them" (
+  drawn: List<(Sketch, Flaw)>,
+  actions: List<Action>,
+) {
+  var app = open(with_short_spans(drawn))
+  app.toggle_only_long()
+  for action in actions {
+    before = app
+    app.perform(action)
+    is_needed = match action {
+      :flagged(_) => before.is_hidden_as_short(app.selected_span())
+      :focus(_) =>
+        app.rows.any(row => app.is_in_focus(row.span) and before.is_hidden_as_short(row.span))
+      :only_long => true
+      else => false
+    }
+
+    expect app.shows_only_long == not is_needed
+    if is_needed { app.toggle_only_long() }
+  }
+}
+
+fn App.nearest_shown(self, span: Size) -> Size {
+  if @rows.any(row => row.span == span) { return span }
+  @nearest_shown(@timeline().family.parent_of(span) else return @timeline().family.request())
+}
+
+type Move = cursor | piece | longest
+
+fn App.move_along_path(edit self, move: Move, direction: Direction) {
+  match move {
+    :cursor => @move_cursor(direction)
+    :piece => @visit_next_piece(direction)
+    :longest => @visit_longest(direction)
+  }
+}
+
+test "hiding the short spans leaves the same pieces to visit, and selects the nearest row" (
+  drawn: List<(Sketch, Flaw)>,
+  actions: List<Action>,
+  moves_before: List<(Move, Direction)>,
+  moves_after: List<(Move, Direction)>,
+) {
+  var app = open(with_short_spans(drawn))
+  for action in actions { app.perform(action) }
+  if app.shows_only_long { app.toggle_only_long() }
+  for (move, direction) in moves_before { app.move_along_path(move, direction) }
+
+  var hiding = copy app
+  hiding.toggle_only_long()
+  expect hiding.selected_span() == hiding.nearest_shown(app.selected_span())
+  for (move, direction) in moves_after {
+    app.move_along_path(move, direction)
+    hiding.move_along_path(move, direction)
+    expect hiding.viewport == app.viewport
+    expect hiding.selected_span() == hiding.nearest_shown(app.selected_span())
+  }
 }
