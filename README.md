@@ -35,7 +35,7 @@ A zoomable waterfall of one slow request, in the terminal. It corrects the hosts
 
 The file may be OpenTelemetry's JSON (one document, or one on each line as its collector writes them) or Jaeger's JSON download. If it holds several traces, the slowest is shown, and `--trace ID` picks another.
 
-In the demo, press `b` a few times to see what took longest, `t` for the small query that adds up to more, `r` to see the clocks as they were recorded, and `f` for what couldn't be fixed.
+In the demo, press `x` for the request's outline, `b` a few times to see what took longest, `t` for the small query that adds up to more, `r` to see the clocks as they were recorded, and `f` for what couldn't be fixed.
 
 | Keys | What they do |
 |-|-|
@@ -46,6 +46,7 @@ In the demo, press `b` a few times to see what took longest, `t` for the small q
 | Enter or `z`, `0` | Zoom to the selected span, or to the whole request |
 | `↑` `↓` or `k` `j`, PgUp, PgDn, Home, End | Select a span |
 | Space, `c` | Fold the selected span, or show only the spans on the path |
+| `x` | Hide the short spans, or show them again |
 | `f` `F` | Go to the next or previous flagged span |
 | `r` | Switch between the corrected and the recorded clocks |
 | `t` | List the operations, with their totals. The keys that select a span move its mark, and Esc, `t` or `q` closes it |
@@ -54,6 +55,12 @@ In the demo, press `b` a few times to see what took longest, `t` for the small q
 | `q` | Quit |
 
 In a bar, `█` is the span's own work on the critical path, `━` is waiting for a child that's on it, and `┄` is work that wasn't being waited for. `!` marks a flagged span and `✗` a failed one. The second line is the whole request, with the part that's in view raised.
+
+## Short spans
+
+A span is short if it lasts less than 1% of the request, whatever the zoom or the clocks. `x` hides the short spans, and the top line then says `long only`. A short span keeps its row if it failed, or if it has a descendant that failed or isn't short, even one that's hidden for another reason. Space and `c` hide more rows as usual.
+
+No figure changes, and the keys that move along the path visit the same pieces. In place of a hidden span, its nearest ancestor that's shown is selected. `x` stays on until you press it again, go to a flagged span that it hides, or focus on an operation that has a span that it hides.
 
 ## Operations
 

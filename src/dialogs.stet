@@ -21,6 +21,7 @@ const key_guide: List<(Str, Str)> = [
   ("↑ ↓ or k j", "select a span (also PgUp, PgDn, Home, End)"),
   ("Space", "fold or unfold it"),
   ("c", "show only the critical path, or everything"),
+  ("x", "hide or show the short spans (under 1%)"),
   ("f F", "go to the next or previous flagged span"),
   ("r", "switch between corrected and recorded clocks"),
   ("t", "list the operations, with their totals"),

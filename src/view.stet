@@ -109,6 +109,7 @@ fn handle_row_keys(edit app: App, page_rows: Size) {
   if is_typed('F') { app.visit_flagged(:backward) }
   if is_typed(' ') { app.toggle_fold() }
   if is_typed('c') { app.toggle_only_path() }
+  if is_typed('x') { app.toggle_only_long() }
 }
 
 fn handle_time_keys(edit app: App) {
