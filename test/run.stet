@@ -116,6 +116,14 @@ fn main() {
 
   play(deep_trace(), "0 flagged · 49 clocks corrected", [("Gz", "Span 100000"), ("c", "path only")])
 
+  // x hides all but the request, or the innermost thousand of a chain whose last span is selected.
+  play(wide_trace(), "100,000 spans", [
+    ("Gx", "long only"),
+    ("G", "Span 1 "),
+    ("xG", "Span 100000"),
+  ])
+  play(deep_trace(), "100,000 spans", [("G", "Span 100000"), ("x", "Span 99000 ")])
+
   // Every span is in one operation.
   play(overlapping_trace(), "100,001 spans", [
     ("t", "/100001 "),
