@@ -106,6 +106,11 @@ These hold for every trace that opens, both as recorded and as corrected. The pr
 - A service's operations add up exactly to the time of its pieces, both overall and in view. Finding the pieces that are in view is only tested.
 - A focus begins with exactly one row for each of its spans, whatever was hidden before. Beginning or ending one changes no shift, flag, path or overall share, and doesn't switch the clocks.
 
+**Short spans**
+- A span is in the outline exactly when it failed, isn't short, or has a child in the outline. So every ancestor of a failed or long span is in it.
+- `x` never hides a span that's in the outline, and whenever the rows are worked out with it on, it hides every other.
+- Turning `x` on or off changes nothing but the rows and the selection. The path, the shares, the flags, the folds, the focus, the cursor and the zoom stay as they were.
+
 **Parents and flags**
 - A span's parent is the first span in the file with the id that it names. It has none only if it names none, if no span has that id, or if it's its own ancestor and the loop was cut there.
 - A span is flagged as starting before that parent, or as ending after a parent that it answers, exactly when it does, and by the exact amount. A span where a loop was cut is flagged for that instead.
@@ -129,6 +134,8 @@ These hold for every trace that opens, both as recorded and as corrected. The pr
 - Reading files, which includes deciding which ids are the same, a span's host and kind, and whether its end is bad. Generated traces are written in both formats and read back.
 - Which words are ids, and so which spans are one operation. Each operation's own figures, and the list's order, are compared with a count of every tick, with either clocks. Generated traces check that exact copies change nothing in the list.
 - Which other rows a focus shows, which folds it opens, which span it selects, which pieces it visits and when it ends, on generated traces and actions.
+- That the rows follow `x` after each key, which span it selects, that the same pieces are visited, and when a flag or a focus turns it off, on generated traces and actions.
 - The order and nesting of the rows, which rows are left after folding or switching clocks, the shares of a zoomed view, which figures fit beside the names, the keys and all that's drawn. Figures on the screen are rounded, so they may not add up as the exact ones do.
 - That opening a trace finishes, with no overflow or other panic. Generated traces try times as far apart as a file can give. test/run.stet opens traces of 100,000 spans, one wide, one deep and one whose children overlap, which take under a second each, and the wide one sent twice. Contradictions cost more: 100,000 spans with random errors across 1,000 hosts took from 2 to 9 seconds. So do many hosts: when one service with a wrong clock was called once for each of 2,000 hosts and called each in turn, opening took 0.2 seconds, but 2 with 5,000 hosts and 34 with 20,000.
 - That the list of operations is quick. The script lists and focuses 100,000 spans, in one operation and all different, but allows each step 30 seconds. Timed by hand, such traces opened in about 0.5 seconds and their lists in 0.3 or less, and the mark moved in 2 ms.
+- That `x` is quick. The script presses it on 100,000 spans, wide and deep, with the same 30 seconds. Timed by hand, it took from 25 to 55 ms, even in a chain of short spans that ends in a failed one.

@@ -55,6 +55,7 @@ pub type Timeline {
   claim @problems.size == @spans.size and every index in 0..@spans.size {
     problems.flags_truly(@problems[index], @spans, @family, index)
   }
+  claim outline.is_true_outline(@is_in_outline, @spans, @family.parents, @time.end - @time.start)
 
 fn Timeline.of(take spans: List<Span>) -> Timeline {
   claim result.spans == old spans

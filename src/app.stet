@@ -171,6 +171,14 @@ pub fn App.toggle_only_path(edit self) {
 }
 
 pub fn App.toggle_only_long(edit self) {
+  // Rule 12 in NOTES.md. Only the rows and the selection change, and no figure comes from those.
+  claim identical(self, App {
+    ..old self,
+    shows_only_long: not old @shows_only_long,
+    rows: @rows,
+    selected: @selected,
+  })
+
   @shows_only_long = not @shows_only_long
   @refresh_rows(@selected_span())
 }
@@ -248,12 +256,13 @@ fn App.begin_focus(edit self, operation: Size) {
   @shows_only_path = false
   rows = @rows_in_focus()
   open_folds_over(edit @folded, rows)
+  if rows.any(row => not @timeline().is_in_outline[row.span]) { @shows_only_long = false }
 
   calls = rows.filter(row => @is_in_focus(row.span))
-  if calls.any(row => not @timeline().is_in_outline[row.span]) { @shows_only_long = false }
   slowest = calls.min_by(row => -@timeline().involvement[row.span].own_time())
     else panic("every operation has a span")
   @refresh_rows(slowest.span)
+  prove @rows.value == rows
   @viewport.reveal_part_of(@selected_time().or_instant())
 }
 
@@ -305,10 +314,21 @@ fn open_folds_over(edit folded: Set<Size>, rows: [Row]) {
 }
 
 fn App.refresh_rows(edit self, selected_span: Size) {
+  // Of the rows that nothing else hides, hiding the short spans leaves just those in the outline.
+  claim every row in visible_rows(@rows_in_focus(), @timeline(), @folded, @shows_only_path) {
+    @rows.has(row) == (not @shows_only_long or @timeline().is_in_outline[row.span])
+  }
+
   var rows = visible_rows(@rows_in_focus(), @timeline(), @folded, @shows_only_path)
-  if @shows_only_long { rows.retain(row => @timeline().is_in_outline[row.span]) }
+  if @shows_only_long { rows = rows_in_outline(rows, @timeline().is_in_outline) }
   @rows = Frozen.of(rows)
   @select(selected_span)
+}
+
+fn rows_in_outline(all: [Row], is_in_outline: [Bool]) -> List<Row> {
+  claim if all.all(row => is_in_outline[row.span]) { result == all }
+
+  all.filter(row => is_in_outline[row.span])
 }
 
 fn visible_rows(
