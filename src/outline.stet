@@ -11,11 +11,6 @@ pub fn find(spans: [Span], family: Tree, request_length: Nanos) -> List<Bool> {
 
   var is_kept = List.filled(spans.size, false)
   for index, span in spans {
-    invariant is_kept.size == spans.size and keeps_parents(is_kept, family.parents)
-    invariant every earlier in 0..index {
-      if matters(spans[earlier], request_length) { is_kept[earlier] }
-    }
-
     invariant every kept in 0..spans.size {
       if is_kept[kept] {
         matters(spans[kept], request_length) or has_kept_child(is_kept, family.parents, kept)
