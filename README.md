@@ -138,4 +138,4 @@ These hold for every trace that opens, both as recorded and as corrected. The pr
 - The order and nesting of the rows, which rows are left after folding or switching clocks, the shares of a zoomed view, which figures fit beside the names, the keys and all that's drawn. Figures on the screen are rounded, so they may not add up as the exact ones do.
 - That opening a trace finishes, with no overflow or other panic. Generated traces try times as far apart as a file can give. test/run.stet opens traces of 100,000 spans, one wide, one deep and one whose children overlap, which take under a second each, and the wide one sent twice. Contradictions cost more: 100,000 spans with random errors across 1,000 hosts took from 2 to 9 seconds. So do many hosts: when one service with a wrong clock was called once for each of 2,000 hosts and called each in turn, opening took 0.2 seconds, but 2 with 5,000 hosts and 34 with 20,000.
 - That the list of operations is quick. The script lists and focuses 100,000 spans, in one operation and all different, but allows each step 30 seconds. Timed by hand, such traces opened in about 0.5 seconds and their lists in 0.3 or less, and the mark moved in 2 ms.
-- That `x` is quick. The script presses it on 100,000 spans, wide and deep, with the same 30 seconds. Timed by hand, it took from 25 to 55 ms, even in a chain of short spans that ends in a failed one.
+- That `x` is quick. The script presses it on 100,000 spans, wide and deep, with the same 30 seconds. Timed by hand, it took from 25 to 60 ms, even in a chain of short spans that ends in a failed one.
