@@ -94,12 +94,12 @@ The limit is that groups are weighed one against one, so the result isn't always
 
 ## What's proved
 
-These hold for every trace that opens, both as recorded and as corrected. The proofs start from the spans as they were read, and stop before anything is drawn.
+These hold for every trace that opens, both as recorded and as corrected. They start from the spans as they were read, so they don't show that all of a file's spans were read, or that each got the right host. Reading and drawing are only tested.
 
 **The path**
-- The pieces of the critical path follow one another from the request's start to its end, and add up to its duration exactly. Each lies within the span that it's blamed on.
+- The pieces of the critical path follow one another from the request's start to its end, and add up to its duration exactly. Each lies within the span that it's blamed on. That this is the span that was waited for is only tested.
 - Each service on the path has one share, which is exactly the time of its pieces, and the shares add up to the request's duration.
-- A span that equals an earlier one is never the request, and is never on the path.
+- An exact copy of an earlier span is never the request, and is never on the path.
 
 **Operations**
 - Every span is in one operation, which is in the span's own service.
@@ -107,8 +107,8 @@ These hold for every trace that opens, both as recorded and as corrected. The pr
 - A focus begins with exactly one row for each of its spans, whatever was hidden before. Beginning or ending one changes no shift, flag, path or overall share, and doesn't switch the clocks.
 
 **Short spans**
-- A span is in the outline exactly when it failed, isn't short, or has a child in the outline. So every ancestor of a failed or long span is in it.
-- `x` never hides a span that's in the outline, and whenever the rows are worked out with it on, it hides every other.
+- `x` never hides a span that failed or isn't short, or any ancestor of one.
+- It hides all other spans. That the rows are kept up to date after each key, `x` included, is only tested.
 - Turning `x` on or off changes nothing but the rows and the selection. The path, the shares, the flags, the folds, the focus, the cursor and the zoom stay as they were.
 
 **Parents and flags**
@@ -118,7 +118,7 @@ These hold for every trace that opens, both as recorded and as corrected. The pr
 
 **Clocks**
 - A correction moves all of a host's spans equally, and changes no duration or anything else about them. The request's host isn't moved.
-- Not counting copies, a correction makes no child start before its parent, and leaves no more spans out of order. The vote's correction is checked for this on every trace, by a check that's proved right. If it fails, the cautious one that's used instead is proved to pass, so no trace is refused for want of a correction.
+- Not counting copies, a child starts before its parent after a correction only if it did as recorded, and no more spans are out of order than were. That doesn't make the correction right: one bad timestamp can still move a correct clock, and so change the shares.
 - A trace that has no contradictions, not counting copies, isn't moved.
 
 **The viewer**
@@ -129,7 +129,7 @@ These hold for every trace that opens, both as recorded and as corrected. The pr
 
 - Which span each moment is blamed on, against a plain search. The generated traces have shared ids, copies, bad ends, spans that only follow from their parents, ties, and overruns on both sides of each limit. Each span's time on the path is compared with the pieces. Generated loops of queries check that they keep their time beside background work that ends further away, and when their starts are rounded.
 - That exact copies change neither the request, the shifts, the rest of the path nor the shares, on generated traces.
-- That a correction does any good, since moving nothing would meet all that's proved. The vote between two hosts is compared with a search of every shift, and the solver with a plain one on up to twelve hosts. Generated traces of up to forty hosts check that every call is put right when only the clocks are wrong, and that the cautious correction still moves a host that nothing holds back. Which group wins among three or more hosts is tested on examples.
+- That a correction does any good, since moving nothing would meet all that's proved. The vote between two hosts is compared with a search of every shift, and the solver with a plain one on up to twelve hosts. Generated traces of up to forty hosts check that every call is put right when only the clocks are wrong, and that a host that nothing holds back is still moved when no call may be overruled. Which group wins among three or more hosts is tested on examples.
 - That every loop of parents is cut, at its longest span, and which span is the request. Both are compared with a plain search, and neither is changed by a correction of a generated trace.
 - Reading files, which includes deciding which ids are the same, a span's host and kind, and whether its end is bad. Generated traces are written in both formats and read back.
 - Which words are ids, and so which spans are one operation. Each operation's own figures, and the list's order, are compared with a count of every tick, with either clocks. Generated traces check that exact copies change nothing in the list.
