@@ -31,3 +31,21 @@ test "the shares are within a hundredth of what perfect clocks would give" {
     expect (corrected[at].time - share.time).abs() <= share.time / 100
   }
 }
+
+test "the shifts, the flags and the shares are these, to the nanosecond" {
+  analysis = Analysis.of(spans())
+  expect analysis.shifts.filter((_, shift) => shift != 0) == Map.of_pairs([
+    ("app-1", 339_826_000),
+    ("app-2", -124_974_000),
+    ("app-3", 47_840_000),
+    ("bank-gw", -254_000),
+    ("db-1", -610_014_000),
+    ("pay-1", 1_199_572_000),
+  ])
+  expect analysis.corrected.problems.filter(found => not found.is_empty())
+    == [[:starts_early(2_499_766_800)], [:missing_parent]]
+  expect analysis.corrected.shares.map(share => share.time) == [
+    4_168_144_000, 2_474_029_000, 552_239_600, 483_937_000, 436_804_400, 421_950_600, 322_211_800,
+    132_636_600, 8_047_000,
+  ]
+}
