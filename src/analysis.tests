@@ -1,4 +1,9 @@
-import ./samples { Flaw, Sketch, from_flawed_sketches, from_sketches, sample }
+import ./exports { as_jaeger }
+import ./samples {
+  Flaw, Sketch, answered_call, from_flawed_sketches, from_sketches, in_ms, sample, web_request,
+}
+import ./trace_file
+import ./verdicts { verdict_on }
 
 test "correcting a clock gives its service its real share" {
   analysis = Analysis.of([
@@ -11,6 +16,42 @@ test "correcting a clock gives its service its real share" {
     == [Share { service: "db", time: 90 }, Share { service: "web", time: 10 }]
   expect analysis.recorded.is_flagged(1) and not analysis.corrected.is_flagged(1)
   expect analysis.recorded.extent == Interval { start: 20, end: 200 }
+}
+
+// A job on a worker whose clock is 5 s ahead. It calls db, whose clock is `db_error` ahead.
+fn background_job(db_error: Int) -> List<Span> {
+  answered_call("write", "job", ("worker", 5040, 5080), ("db", 45 + db_error, 75 + db_error)) + [
+    sample("publish", "request", 10, 20, "web", :producer),
+    sample("job", "publish", 5030, 5090, "worker", :consumer),
+  ]
+}
+
+fn timeout_beside_a_job(db_error: Int) -> List<Span> {
+  answer = ("db", 110 + db_error, 4000 + db_error)
+  query = answered_call("query", "request", ("web", 100, 2100), answer, has_failed: true)
+  in_ms(web_request(2200) + query + background_job(db_error))
+}
+
+test "a worker's wrong clock doesn't move that of a database which the request waited for" {
+  verdict = "moves [worker -4995], flags 0, shares [db 1990, web 210]"
+  spans = timeout_beside_a_job(0)
+  expect verdict_on(spans) == verdict
+
+  following = spans.map(span => {
+    if span.id == "job" { Span { ..span, kind: :internal, only_follows: true } } else { span }
+  })
+
+  expect verdict_on(trace_file.read(as_jaeger(following), none).spans) == verdict
+}
+
+test "if the database's clock is wrong too, it moves first, and the worker's follows it" {
+  expect verdict_on(timeout_beside_a_job(-1000))
+    == "moves [db 990, worker -5005], flags 0, shares [db 2000, web 200]"
+}
+
+test "of two hosts that only background work reaches, the later is the one that moves" {
+  expect verdict_on(in_ms(web_request(2200) + background_job(0)))
+    == "moves [db 4995], flags 0, shares [web 2200]"
 }
 
 test "a contradiction on one host can't be corrected, so it stays flagged" {

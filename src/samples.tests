@@ -141,3 +141,21 @@ pub fn page() -> List<Span> {
     Span { ..cart_span("mailer", "send", 910, 990, "publish"), kind: :consumer },
   ]
 }
+
+// A request to web, which is a server span.
+pub fn web_request(end: Int) -> List<Span> { [sample("request", "", 0, end, "web", :server)] }
+
+// A client span named `id` under `parent`, and its answer, which is named "`id` answer". Each side
+// is a host, a start and an end.
+pub fn answered_call(
+  id: Str,
+  parent: Str,
+  client: (Str, Int, Int),
+  server: (Str, Int, Int),
+  has_failed: Bool = false,
+) -> List<Span> {
+  [
+    Span { ..sample(id, parent, client.1, client.2, client.0, :client), has_failed },
+    sample("{id} answer", id, server.1, server.2, server.0, :server),
+  ]
+}
