@@ -1,5 +1,5 @@
 import random
-import ./samples { HostNumber, Sketch, from_sketches, sample }
+import ./samples { HostNumber, Sketch, answered_call, from_sketches, sample }
 
 fn shifts_of(spans: [Span]) -> Text {
   find_shifts(spans, Tree.of(spans)).map((host, shift) => "{host} {shift}").join(", ")
@@ -364,3 +364,83 @@ test "among many hosts, if the vote would do harm, no call that was in order is 
 }
 
 test "nor if the vote would mend every other call" { expect_caution(28854581541159, 5) }
+
+// How a generated span's work is passed on to another.
+type Handoff = call | failed_call | message | follows
+
+// Returns a request on h0 and the work that it leads to on six hosts, by true clocks. The request
+// itself may be of any kind.
+fn with_background_work(seed: u64) -> List<Span> {
+  var rng = random.new(seed)
+  var spans: List<Span> = [sample("root", "", 0, 10_000, "h0", span.Kind.all[rng.below(5)])]
+  for number in 0..3 + rng.below(8) {
+    parent = copy spans[rng.below(spans.size)]
+    start = Int(parent.time.start) + rng.below(1000)
+    (end, host) = (start + 100, "h{rng.below(6)}")
+    served = (host[..], start + rng.below(9), end - rng.below(9))
+    var pair = answered_call("s{number}", parent.id, (parent.host, start, end), served)
+    match Handoff.all[rng.below(4)] {
+      :call => {}
+      :failed_call => pair[0].has_failed = true
+      :message => (pair[0].kind, pair[1].kind) = (:producer, :consumer)
+      :follows => pair[rng.below(2)].only_follows = true
+    }
+
+    spans.append(pair)
+  }
+
+  spans + answered_call("stray", "gone", ("h{rng.below(6)}", 0, 100), ("h{rng.below(6)}", 5, 95))
+}
+
+fn could_be_awaited(spans: [Span], family: Tree, index: Size) -> Bool {
+  if index == family.request() { return true }
+  parent = family.parent_of(index) else return false
+  spans[index].kind is not :consumer
+    and not spans[index].only_follows
+    and could_be_awaited(spans, family, parent)
+}
+
+fn awaited_hosts(spans: [Span]) -> List<Text> {
+  family = Tree.of(spans)
+  family.rows
+    .filter(row => could_be_awaited(spans, family, row.span))
+    .map(row => { spans[row.span].host })
+}
+
+// Makes each host's clock wrong by up to `most`, unless it's one of `right`.
+fn with_wrong_clocks(spans: [Span], seed: u64, most: Size, right: [Text] = []) -> List<Span> {
+  var rng = random.new(seed), errors = Shifts()
+  for each in spans {
+    errors[each.host] = if right.has(each.host) { 0 } else { rng.between(-most, most) }
+  }
+
+  shifted(spans, errors)
+}
+
+test "wrong clocks that the request couldn't wait for never move one that it could" (
+  seed: u64,
+  clock_seed: u64,
+) {
+  awaited = awaited_hosts(with_background_work(seed))
+  spans = with_wrong_clocks(with_background_work(seed), clock_seed, 5000, right: awaited)
+  family = Tree.of(spans)
+  shifts = find_shifts(spans, family)
+  expect awaited.all(host => shifts[host] == 0)
+  expect effect_of(shifts, spans, family).disagreeing == 0
+}
+
+test "the hosts that could be waited for take their turns first, and then the rest, by their rows" (
+  seed: u64,
+  clock_seed: u64,
+) {
+  spans = with_wrong_clocks(with_background_work(seed), clock_seed, 5000)
+  family = Tree.of(spans)
+  var turns = Map<Text, Size>()
+  for host in awaited_hosts(spans) + family.rows.map(row => spans[row.span].host) {
+    _ = turns.get_or_insert(host, turns.size)
+  }
+
+  expected =
+    solver.solve(turns.size, find_calls(spans, family, turns).flat_map(each => each.limits()))
+  expect find_shifts(spans, family) == by_host(turns, expected)
+}
