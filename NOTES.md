@@ -18,6 +18,7 @@
 12. `x` changes no figure: the path, the shares, the operations' totals and the counts of spans and flags are the same with it on or off.
 13. `x` never hides a span that failed or isn't short, or any ancestor of one.
 14. With 100,000 spans, however deeply they nest, `x` takes under a second.
+15. If the calls can all be put in order by moving only hosts that the request couldn't wait for, no other host moves.
 
 ## Other rules
 **The request**
@@ -37,7 +38,7 @@
 - Only shifts that keep rule 4 for those two hosts' own calls can win. If the majority's doesn't, the best one that does is taken.
 - In a tie, what was in order as recorded stays so, as far as it can. After that, the smaller difference between the two clocks wins.
 - A server span that's longer than the parent that it answers is out of order at any shift. It agrees with every shift at which it doesn't start early.
-- The request's host is never moved. Each other host, in the order of the recorded rows, moves as little as it can. So a corrected clock may still be off by a call's network delay, and a correct one that it calls may be moved by that much.
+- Each host moves as little as it can, in the order that README.md gives. So a corrected clock may still be off by a call's network delay, and a correct one that it calls may be moved by that much.
 - A trace with over 5,000 hosts may be slow to open.
 - A host has one shift for the whole trace. Drift, or a clock that's reset partway, leaves flagged spans.
 - A span's host is the first of `host.name`, `host.id`, `k8s.node.name`, `k8s.pod.name` and `service.instance.id`, then in Jaeger's format `hostname` and `ip`, and failing those its service. A pod's name goes with its namespace, and an instance's id with its service and that service's namespace, as in `web/1`.

@@ -90,6 +90,12 @@ Where calls among three or more hosts conflict, the larger group of calls wins, 
 
 The limit is that groups are weighed one against one, so the result isn't always the fewest flags, and one group can overrule several smaller ones. If that would leave more spans out of order than there were, then throughout the trace no call that was in order is overruled, even by its own two hosts' majority.
 
+## Which clock moves
+
+The request's host is never moved. The others move in turn, each as little as it can. Those with a span that the request could wait for go first, in the order of those spans' recorded rows. That's a descendant of the request with no consumer or follows-from span on the way down, counting itself. The other hosts follow, in the order of their first recorded rows.
+
+The limit is that a clock that only background work or a failed call reaches can still be mistaken for the right one.
+
 [NOTES.md](NOTES.md) has the other rules for moving a clock, and for what counts as waiting.
 
 ## What's proved
@@ -130,6 +136,7 @@ These hold for every trace that opens, both as recorded and as corrected. They s
 - Which span each moment is blamed on, against a plain search. The generated traces have shared ids, copies, bad ends, spans that only follow from their parents, ties, and overruns on both sides of each limit. Each span's time on the path is compared with the pieces. Generated loops of queries check that they keep their time beside background work that ends further away, and when their starts are rounded.
 - That exact copies change neither the request, the shifts, the rest of the path nor the shares, on generated traces.
 - That a correction does any good, since moving nothing would meet all that's proved. The vote between two hosts is compared with a search of every shift, and the solver with a plain one on up to twelve hosts. Generated traces of up to forty hosts check that every call is put right when only the clocks are wrong, and that a host that nothing holds back is still moved when no call may be overruled. Which group wins among three or more hosts is tested on examples.
+- The order in which hosts move, and that wrong clocks which the request couldn't wait for move no others, on generated traces with background work.
 - That every loop of parents is cut, at its longest span, and which span is the request. Both are compared with a plain search, and neither is changed by a correction of a generated trace.
 - Reading files, which includes deciding which ids are the same, a span's host and kind, and whether its end is bad. Generated traces are written in both formats and read back.
 - Which words are ids, and so which spans are one operation. Each operation's own figures, and the list's order, are compared with a count of every tick, with either clocks. Generated traces check that exact copies change nothing in the list.

@@ -64,21 +64,32 @@ pub fn find_shifts(spans: [Span], family: Tree) -> Shifts {
   cautious
 }
 
-// Numbers the hosts from 0, in the order of their first rows.
+// Gives each host its turn to move, from 0. A clock is trusted more if the request could wait for
+// it, so those hosts go first, and then the rest. The map itself is in the order of the rows.
 fn number_hosts(spans: [Span], family: Tree) -> Map<Text, Size> {
   claim if family.rows.first() is some(request) {
     request.span < spans.size and result.get(spans[request.span].host) == 0
   }
 
-  var numbers = Map<Text, Size>()
-  for done, row in family.rows {
-    invariant if done == 0 {
-      numbers.is_empty()
-    } else {
-      family.rows[0].span < spans.size and numbers.get(spans[family.rows[0].span].host) == 0
-    }
+  request = family.rows.first() else return Map()
+  first_host = spans[request.span].host
+  var turns = Map<Text, Size>(), numbers = Map<Text, Size>()
+  turns[first_host] = 0
+  numbers[first_host] = 0
 
-    _ = numbers.get_or_insert(spans[row.span].host, numbers.size)
+  var is_awaitable = List.filled(spans.size, false)
+  is_awaitable[request.span] = true
+  for row in family.rows {
+    parent = family.parent_of(row.span) else continue
+    if is_awaitable[parent] and not spans[row.span].is_background() {
+      is_awaitable[row.span] = true
+      _ = turns.get_or_insert(spans[row.span].host, turns.size)
+    }
+  }
+
+  for row in family.rows {
+    host = spans[row.span].host
+    _ = numbers.get_or_insert(host, turns.get_or_insert(host, turns.size))
   }
 
   numbers

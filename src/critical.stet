@@ -126,9 +126,7 @@ fn nearer(spans: [Span], before: Size?, after: Size?, moment: Nanos) -> Size? {
   if moment - spans[early].time.end <= spans[late].time.end - moment { early } else { late }
 }
 
-fn can_hold_up(child: Span) -> Bool {
-  child.kind is not :consumer and not child.only_follows and child.time.length() > 0
-}
+fn can_hold_up(child: Span) -> Bool { not child.is_background() and child.time.length() > 0 }
 
 // Returns whether a span may have been waiting for a child that outlived it, as at a timeout.
 fn may_give_up(parent: Span) -> Bool { parent.kind is :client or parent.has_failed }

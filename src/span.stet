@@ -58,3 +58,6 @@ pub data Span {
   // The recorded end was missing or before the start, so `time` has no length.
   has_bad_end: Bool = false,
 }
+
+// Returns whether the span's parent never waits for it, whatever their times.
+pub fn Span.is_background(self) -> Bool { @kind is :consumer or @only_follows }
