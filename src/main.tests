@@ -56,6 +56,13 @@ test "it says what's wrong with a file, without taking over the screen" {
   expect Log.lines.any(line => line.contains("spans[0].startTimeUnixNano"))
 }
 
+test "it names the line and the list of a batch that it can't read" {
+  lines = `{"resourceSpans":[]}` + "\n" + `{"resourceSpans":[{"scope_spans":[{}]}]}`
+  Fs.files["trace.json"] = copy lines.bytes
+  expect main() == 1
+  expect Log.lines.any(line => line.contains("line 2") and line.contains("scope_spans"))
+}
+
 test "it says so if the file doesn't have the trace that was asked for" {
   Env.arguments = ["trace.json", "--trace", "1234"]
   expect main() == 1 and Log.lines.any(line => line.contains("no trace with that id"))

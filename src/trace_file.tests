@@ -1,6 +1,7 @@
 import random
 import ./exports { as_jaeger, as_otlp }
-import ./samples { Sketch, from_sketches, in_ms }
+import ./samples { Sketch, answered_call, from_sketches, in_ms, web_request }
+import ./verdicts { verdict_on }
 
 const example: [u8] = embed "../examples/login.json"
 
@@ -79,6 +80,27 @@ test "among any lines, every span is read, or else the first bad line is named" 
   } else {
     expect ids_in(contents) == "first" + " more".repeat(lines.size)
   }
+}
+
+// Returns web's batch and db's, with their spans under these names.
+fn two_batches(web_list: Str, db_list: Str) -> Text {
+  call = answered_call("query", "request", ("web", 100, 900), ("db", 110, 890))
+  spans = in_ms(web_request(1000) + call)
+  web = as_otlp(spans[..2]).replace(`]}` + "\n" + `{"resourceSpans":[`, ",")
+  db = as_otlp(spans[2..])
+  web.replace("scopeSpans", web_list) + "\n" + db.replace("scopeSpans", db_list) + "\n"
+}
+
+test "a batch in the older spelling is read, and one with no spans changes nothing" {
+  older = "instrumentationLibrarySpans"
+  empty = each("", `{"resourceSpans":[{"resource":{}}]}`, `{"resourceSpans":[{"scopeSpans":[]}]}`)
+  spans = read(two_batches(each("scopeSpans", older), older) + empty, none).spans
+  expect spans.size == 3 and verdict_on(spans) == "moves [], flags 0, shares [db 780, web 220]"
+}
+
+test "a batch in an unknown spelling is refused, with its line and that spelling" {
+  expect read(two_batches("scopeSpans", "scope_spans"), none) fails BadLine { number: 2, cause }
+    and cause.path == "resourceSpans[0].scope_spans"
 }
 
 test "a file with nothing to show is refused" {
