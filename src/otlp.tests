@@ -92,3 +92,47 @@ test "a start that isn't a time is refused" {
   start = each(`"soon"`, `"-1"`, "-1", "1.5", "null", `"18446744073709551616"`)
   expect read_one(`"startTimeUnixNano":` + start) fails json.Error { .. }
 }
+
+// A member of a resource's entry, beside its `resource`.
+table Holder | key: Str                      | is_known: Bool {
+  older      | "instrumentationLibrarySpans" | true
+  current    | "scopeSpans"                  | true
+  snake_case | "scope_spans"                 | false
+  capital    | "ScopeSpans"                  | false
+  bare       | "spans"                       | false
+}
+
+type Contents = absent | null | empty_list | empty_scope | one_span
+
+fn written(holder: Holder, contents: Contents) -> Text? {
+  one = `{"traceId":"t","spanId":"` + holder.key + `",` + times + "}"
+  `"` + holder.key + `":` + match contents {
+    :absent => return none
+    :null => "null"
+    :empty_list => "[]"
+    :empty_scope => `[{"spans":[]}]`
+    :one_span => `[{"spans":[` + one + "]}]"
+  }
+}
+
+test "whatever lists a resource has, it gives the spans of the known ones or is refused" (
+  drawn: [Contents; 5],
+) {
+  members = Holder.all.filter_map(holder => written(holder, drawn[Int(holder)]))
+  other = `{"scopeSpans":[{"spans":[{"traceId":"t","spanId":"other",` + times + "}]}]}"
+  entry = "\{" + (members + [`"schemaUrl":"x"`]).join(",") + "}"
+  document = json.parse(`{"resourceSpans":[` + other + "," + entry + "]}")
+  ids = [Holder.current, Holder.older]
+    .filter(holder => drawn[Int(holder)] is :one_span)
+    .map(holder => "{holder.key}")
+  unknown = Holder.all.first_where(holder => {
+    not holder.is_known and drawn[Int(holder)] is :empty_scope | :one_span
+  })
+
+  if ids.is_empty() and unknown is some(holder) {
+    expect read_spans(document.root()) fails json.Error { path, .. }
+      and path == "resourceSpans[1].{holder.key}"
+  } else {
+    expect read_spans(document.root())[1..].map(read => read.id) == ids
+  }
+}
