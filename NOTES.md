@@ -45,6 +45,7 @@
 
 **Files and damaged traces**
 - The formats are OpenTelemetry's JSON and Jaeger's. A collector's lines of metrics or logs are passed over, and a line of anything else is refused by its number.
+- A resource's spans are those under `scopeSpans`, and then those under its older name, `instrumentationLibrarySpans`. If it has none, but has some other list that isn't empty, the file is refused with where and why.
 - Hexadecimal ids are the same in either case, in a file and after `--trace`, and are shown in lower case.
 - A loop of parents is cut at its longest span, which is flagged.
 - If spans share an id, the first in the file gets the children, and the others are flagged.

@@ -12,18 +12,38 @@ table HostName | key: Str              | scope: Str {
   instance     | "service.instance.id" | "service.namespace service.name"
 }
 
+// The lists that hold a resource's spans. The second is the older name of the first.
+const scope_lists: List<Text> = ["scopeSpans", "instrumentationLibrarySpans"]
+
 pub fn read_spans(document: Node) -> List<Span> {
   var spans = List<Span>()
   for group in document.at("resourceSpans").items() {
     attributes = text_attributes(group.at("resource").at("attributes"))
     service = attributes.get("service.name") else "unknown"
     host = host_in(attributes) else service
-    for scope in items_if_any(group.at("scopeSpans")) {
-      for node in items_if_any(scope.at("spans")) { spans.push(read_span(node, service, host)) }
+    count_before = spans.size
+    for name in scope_lists {
+      for scope in items_if_any(group.at(name)) {
+        for node in items_if_any(scope.at("spans")) { spans.push(read_span(node, service, host)) }
+      }
     }
+
+    if spans.size == count_before { refuse_other_lists(group) }
   }
 
   spans
+}
+
+// If a resource seems to have no spans, any other list may be holding them under an unknown name.
+fn refuse_other_lists(group: Node) {
+  for member in group.as_object() else json.no_members {
+    is_filled = member.value.as_list() is some(items) and items.count() > 0
+    if is_filled and not scope_lists.has(member.name) {
+      // A message leaves out the name of a member that wasn't reached by `at`.
+      list = group.at(member.name)
+      fail list.error("can't be read, since a resource's spans must be under scopeSpans")
+    }
+  }
 }
 
 pub fn host_in(attributes: Map<Text, Text>) -> Text? {
