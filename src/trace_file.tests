@@ -1,6 +1,6 @@
 import random
 import ./exports { as_jaeger, as_otlp }
-import ./samples { Sketch, answered_call, from_sketches, in_ms, web_request }
+import ./samples { Sketch, answered_call, from_sketches, in_ms, sample, web_request }
 import ./verdicts { verdict_on }
 
 const example: [u8] = embed "../examples/login.json"
@@ -101,6 +101,32 @@ test "a batch in the older spelling is read, and one with no spans changes nothi
 test "a batch in an unknown spelling is refused, with its line and that spelling" {
   expect read(two_batches("scopeSpans", "scope_spans"), none) fails BadLine { number: 2, cause }
     and cause.path == "resourceSpans[0].scope_spans"
+}
+
+// The api's two instances are on the hosts "first" and "second". The first's clock is 1 s behind.
+fn two_instances() -> List<Span> {
+  spans = answered_call("a", "request", ("web", 1100, 1700), ("first", 110, 690))
+    + answered_call("b", "request", ("web", 1800, 1900), ("second", 1810, 1890))
+  in_ms([sample("request", "", 1000, 2000, "web", :server)] + spans).map(each => {
+    if each.host == "web" { each } else { Span { ..each, service: "api" } }
+  })
+}
+
+test "instances that are named by numbers have clocks of their own" {
+  contents = as_otlp(two_instances())
+    .replace(`"host.name","value":{"stringValue":"first"}`, `"ID","value":{"intValue":"1"}`)
+    .replace(`"host.name","value":{"stringValue":"second"}`, `"ID","value":{"intValue":2}`)
+    .replace("ID", "service.instance.id")
+  expect verdict_on(read(contents, none).spans)
+    == "moves [api/1 990], flags 0, shares [api 660, web 340]"
+}
+
+test "so do Jaeger's processes whose addresses are numbers" {
+  contents = as_jaeger(two_instances())
+    .replace(`"hostname","value":"first"`, `"ip","value":167772161`)
+    .replace(`"hostname","value":"second"`, `"ip","value":167772162`)
+  expect verdict_on(read(contents, none).spans)
+    == "moves [10.0.0.1 990], flags 0, shares [api 660, web 340]"
 }
 
 test "a file with nothing to show is refused" {
