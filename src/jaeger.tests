@@ -40,6 +40,40 @@ test "an instance's id names a host only together with its service" {
   expect read_one(`"processID":"p1","startTime":5,"duration":4`, tags).host == "web/1"
 }
 
+// Returns the host of a process with this tag, and with any of `others` as text.
+fn host_with(key: Str, value: Str, others: Str = "") -> Text {
+  tags = others.words().map(other => json.object().text("key", other).text("value", "x").finish())
+    + [`{"key":"` + key + `","value":` + value + "}"]
+  read_one(`"processID":"p1","startTime":5,"duration":4`, "[" + tags.join(",") + "]").host
+}
+
+test "in any tag but ip that names a host, a whole number is its digits" (number: Int) {
+  (key, others) = each(
+    ("host.name", ""),
+    ("host.id", ""),
+    ("k8s.node.name", ""),
+    ("k8s.pod.name", ""),
+    ("k8s.namespace.name", "k8s.pod.name"),
+    ("service.instance.id", ""),
+    ("service.namespace", "service.instance.id"),
+    ("hostname", ""),
+  )
+  host = host_with(key, "{number}", others)
+  expect host == host_with(key, json.quote("{number}"), others) and host.contains("{number}")
+}
+
+test "an ip that's a number is that IPv4 address, if it can be one" (bytes: [u8; 4], beyond: u32) {
+  var number = 0
+  for byte in bytes { number = number * 256 + byte }
+  (value, host) = each(
+    (number, bytes.map(byte => "{byte}").join(".")),
+    (4_294_967_295, "255.255.255.255"),
+    (4_294_967_296 + Int(beyond), "{4_294_967_296 + Int(beyond)}"),
+    (-1 - Int(beyond), "{-1 - Int(beyond)}"),
+  )
+  expect host_with("ip", "{value}") == host and host_with("ip", json.quote("{value}")) == host
+}
+
 test "the parent is the span that it's a child of, or else one that it follows from" {
   (follows, child_of) = (reference("FOLLOWS_FROM", "t", "f"), reference("CHILD_OF", "t", "c"))
   expect with_references([follows, child_of])

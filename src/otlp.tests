@@ -82,6 +82,45 @@ test "two processes share a clock just when they have the same name in the same 
   expect (first != second) == keys.has(changed)
 }
 
+// Reads a resource that has all of `keys`, where `chosen` has this value and the others are text.
+fn read_with(keys: [Str], chosen: Str, value: Str) -> Span {
+  read_one(
+    times,
+    keys
+      .map(key => {
+        if key == chosen {
+          `{"key":"` + key + `","value":` + value + "}"
+        } else {
+          attribute(key, "x")
+        }
+      })
+      .join(","),
+  )
+}
+
+test "in any attribute that names a host or a service, a whole number is its digits" (number: Int) {
+  keys = each(Naming.all).keys.words().list()
+  for key in keys {
+    expected = read_with(keys, key, `{"stringValue":"` + "{number}" + `"}`)
+    spellings = [`"intValue":N`, `"intValue":"N"`, `"doubleValue":N`]
+    for spelling in spellings {
+      expect read_with(keys, key, "\{" + spelling.replace("N", "{number}") + "}") == expected
+    }
+  }
+}
+
+test "a number may be of any length, but one that isn't whole names nothing" {
+  (value, host) = each(
+    (`{"intValue":18446744073709551616}`, "18446744073709551616"),
+    (`{"doubleValue":7.0}`, "7"),
+    (`{"doubleValue":1e3}`, "1000"),
+    (`{"doubleValue":1.5}`, "unknown"),
+    (`{"intValue":"many"}`, "unknown"),
+    (`{"intValue":""}`, "unknown"),
+  )
+  expect read_with(["host.id"], "host.id", value).host == host
+}
+
 test "a span with no usable end is kept, with no length" {
   unfinished = read_one(`"startTimeUnixNano":"5"` + each("", `,"endTimeUnixNano":"4"`))
   expect unfinished.has_bad_end and unfinished.time == Interval { start: 5, end: 5 }
