@@ -42,6 +42,7 @@
 - A trace with over 5,000 hosts may be slow to open.
 - A host has one shift for the whole trace. Drift, or a clock that's reset partway, leaves flagged spans.
 - A span's host is the first of `host.name`, `host.id`, `k8s.node.name`, `k8s.pod.name` and `service.instance.id`, then in Jaeger's format `hostname` and `ip`, and failing those its service. A pod's name goes with its namespace, and an instance's id with its service and that service's namespace, as in `web/1`.
+- In an attribute or tag that names a host or a service, a whole number counts as its decimal digits, with or without quotes. So does a float that's whole, such as `7.0`. In Jaeger's `ip`, a number from 0 to 2^32 − 1 is that IPv4 address, also with or without quotes.
 
 **Files and damaged traces**
 - The formats are OpenTelemetry's JSON and Jaeger's. A collector's lines of metrics or logs are passed over, and a line of anything else is refused by its number.

@@ -26,13 +26,21 @@ pub fn read_spans(document: Node) -> List<Span> {
 
 fn read_process(node: Node) -> Process {
   service = node.at("serviceName").text()
-  var tags = read_tags(node.at("tags"))
+  var tags = read_tags(node.at("tags"), value => text_of(value) else otlp.whole_number(value))
 
   // Jaeger passes OpenTelemetry's attributes on, except for the service's name. Its own clients
   // have other names for a host.
   tags["service.name"] = service
-  host = otlp.host_in(tags) else tags.get("hostname") else tags.get("ip") else service
+  address = tags.get("ip").map(ip => as_address(ip))
+  host = otlp.host_in(tags) else tags.get("hostname") else address else service
   Process { service, host }
+}
+
+// Some of Jaeger's clients write an IPv4 address as one number.
+fn as_address(ip: Str) -> Text {
+  number = ip.to_u64() else return ip
+  packed = u32.of(number) else return ip
+  packed.be_bytes().map(byte => "{byte}").join(".")
 }
 
 fn read_span(node: Node, processes: Map<Text, Process>) -> Span {
@@ -41,7 +49,7 @@ fn read_span(node: Node, processes: Map<Text, Process>) -> Span {
     else fail process_id.error("must name one of the trace's processes")
   trace_id = otlp.read_id(node.at("traceID"))
   parent = read_parent(node.at("references"), trace_id)
-  tags = read_tags(node.at("tags"))
+  tags = read_tags(node.at("tags"), text_of)
   start = Nanos(node.at("startTime").int(min: 0)) * nanos_per_microsecond
   duration = read_duration(node.at("duration"))
   Span {
@@ -81,14 +89,21 @@ fn read_parent(list: Node, trace_id: Str) -> Reference? {
   references.first_where(reference => reference.is_awaited) else references.first()
 }
 
-// Returns the tags whose values are texts or Bools.
-fn read_tags(list: Node) -> Map<Text, Text> {
+// Returns the tags whose values `read_value` can read.
+fn read_tags(list: Node, read_value: fn(Node) -> Text?) -> Map<Text, Text> {
   var tags = Map<Text, Text>()
   for tag in otlp.items_if_any(list) {
-    (key, value) = (tag.at("key").text(), tag.at("value"))
-    if value.as_text() is some(text) and not text.is_empty() { tags[key] = text }
-    if value.as_bool() is some(flag) { tags[key] = "{flag}" }
+    key = tag.at("key").text()
+    if read_value(tag.at("value")) is some(value) { tags[key] = value }
   }
 
   tags
+}
+
+fn text_of(value: Node) -> Text? {
+  match value.value() {
+    :text(text) if not text.is_empty() => text
+    :bool(flag) => "{flag}"
+    else => none
+  }
 }

@@ -18,7 +18,7 @@ const scope_lists: List<Text> = ["scopeSpans", "instrumentationLibrarySpans"]
 pub fn read_spans(document: Node) -> List<Span> {
   var spans = List<Span>()
   for group in document.at("resourceSpans").items() {
-    attributes = text_attributes(group.at("resource").at("attributes"))
+    attributes = read_attributes(group.at("resource").at("attributes"))
     service = attributes.get("service.name") else "unknown"
     host = host_in(attributes) else service
     count_before = spans.size
@@ -77,15 +77,30 @@ pub fn items_if_any(list: Node) -> json.Items {
   if list.has_value() { list.items() } else { json.no_items }
 }
 
-fn text_attributes(list: Node) -> Map<Text, Text> {
+// Returns the attributes that could be names, which are texts and whole numbers.
+fn read_attributes(list: Node) -> Map<Text, Text> {
   var attributes = Map<Text, Text>()
   for attribute in items_if_any(list) {
-    if attribute.at("value").at("stringValue").opt_text() is some(value) and not value.is_empty() {
-      attributes[attribute.at("key").text()] = value
+    (key, value) = (attribute.at("key"), attribute.at("value"))
+    number = whole_number(value.at("intValue")) else whole_number(value.at("doubleValue"))
+    if value.at("stringValue").opt_text() is some(text) and not text.is_empty() {
+      attributes[key.text()] = text
+    } else if number is some(digits) and key.as_text() is some(name) {
+      attributes[name] = digits
     }
   }
 
   attributes
+}
+
+// Returns the decimal digits of a whole number of any size, with or without quotes.
+pub fn whole_number(node: Node) -> Text? {
+  :number(written) | :text(written) = node.value() else return none
+  if written.to_int() is some(number) { return "{number}" }
+  digits = written.trim_prefix("-")
+  if not digits.is_empty() and digits.bytes.all(byte => byte.is_digit()) { return written }
+  float = try node.as_float()
+  if float == float.floor() { float.to_fixed(0) } else { none }
 }
 
 // A 64-bit number may be written with or without quotes.
