@@ -54,6 +54,42 @@ test "of two hosts that only background work reaches, the later is the one that 
     == "moves [db 4995], flags 0, shares [web 2200]"
 }
 
+// A call of 47 ms, whose answer lasts 50 ms.
+fn closing_late(answer_start: Int, has_failed: Bool = false) -> List<Span> {
+  answer = ("db", answer_start, answer_start + 50)
+  in_ms(web_request(253) + answered_call("query", "request", ("web", 35, 82), answer, has_failed))
+}
+
+test "an answer that's too long for its call, and starts after it, is moved to start with it" {
+  (start, shift) = each((215, -180), (82, -47))
+  expect verdict_on(closing_late(start)) == "moves [db {shift}], flags 1, shares [web 206, db 47]"
+  expect Analysis.of(closing_late(start)).corrected.problems[2] == [:ends_late(3_000_000)]
+}
+
+test "it isn't moved if it starts during its call, or if that failed" {
+  expect verdict_on(closing_late(81)) == "moves [], flags 1, shares [web 252, db 1]"
+  expect verdict_on(closing_late(215, has_failed: true)) == "moves [], flags 0, shares [web 253]"
+}
+
+test "it follows a caller whose own clock is corrected" {
+  spans = web_request(1000)
+    + answered_call("get", "request", ("web", 100, 900), ("api", 610, 1390))
+    + answered_call("query", "get answer", ("api", 700, 800), ("db", 705, 810))
+  expect verdict_on(in_ms(spans))
+    == "moves [api -490, db -495], flags 1, shares [api 680, web 220, db 100]"
+}
+
+test "it moves as far as another call allows, but only if it can then start during its own" {
+  (start, end, verdict) = each(
+    (790, 850, "moves [db -490], flags 1, shares [web 860, db 140]"),
+    (350, 390, "moves [], flags 1, shares [web 960, db 40]"),
+  )
+  spans = web_request(1000)
+    + answered_call("query", "request", ("web", 100, 200), ("db", 610, 720))
+    + answered_call("other", "request", ("web", 300, 400), ("db", start, end), has_failed: true)
+  expect verdict_on(in_ms(spans)) == verdict
+}
+
 test "a contradiction on one host can't be corrected, so it stays flagged" {
   analysis = Analysis.of([sample("r", "", 100, 200), sample("early", "r", 90, 150)])
   expect analysis.corrected.problems == [[], [:starts_early(10)]]
