@@ -234,34 +234,94 @@ fn effect_of(shifts: Shifts, spans: [Span], family: Tree) -> Effect {
 
 fn Effect.is_allowed(self) -> Bool { @made_early == 0 and @broken <= @mended }
 
-// Tries every shift of one host that could matter. Returns the least that any which is allowed
-// leaves disagreeing, then the fewest calls that it breaks, and then its size.
-fn best_by_search(spans: [Span], host: Str) -> (Int, Int, Int) {
+const searched_shifts = 60
+
+fn moving(spans: [Span], host: Str, shift: Int) -> Shifts {
+  Map.of(spans, span => (span.host, if span.host == host { Nanos(shift) } else { 0 }))
+}
+
+// Tries every shift of one host that could matter. Of those that are allowed, it returns the ones
+// that leave the least disagreeing, then break the fewest calls, and then are smallest.
+fn best_by_search(spans: [Span], host: Str) -> List<(Int, Effect)> {
   family = Tree.of(spans)
-  var shifts: Shifts = Map.of(spans, span => (span.host, Nanos(0)))
-  var scores = List<(Int, Int, Int)>()
-  for shift in -30..=30 {
-    shifts[host] = shift
-    effect = effect_of(shifts, spans, family)
-    if effect.is_allowed() {
-      scores.push((effect.disagreeing, effect.broken, shift.abs()))
-    }
+  var scored = List<((Int, Int, Int), Int, Effect)>()
+  for shift in -searched_shifts..=searched_shifts {
+    effect = effect_of(moving(spans, host, shift), spans, family)
+    score = (effect.disagreeing, effect.broken, shift.abs())
+    if effect.is_allowed() { scored.push((score, shift, effect)) }
   }
 
-  scores.min() else panic("it's always allowed to move nothing")
+  best = scored.map(each => each.0).min() else panic("it's always allowed to move nothing")
+  scored.filter(each => each.0 == best).map(each => (each.1, each.2))
+}
+
+// Returns each server span that's longer than a client call which it answers on another host, with
+// that call, in the order of the rows.
+fn overlong_answers(spans: [Span], family: Tree) -> List<(Size, Size)> {
+  family.rows.filter_map(row => {
+    parent = try family.parent_of(row.span)
+    (answer, client) = (spans[row.span], spans[parent])
+    is_answer = answer.kind is :server and client.kind is :client and not answer.only_follows
+    is_overlong = answer.time.length() > client.time.length() and not client.has_failed
+    if is_answer and is_overlong and answer.host != client.host { (row.span, parent) } else { none }
+  })
+}
+
+fn starts_during(spans: [Span], answer: Size, client: Size) -> Bool {
+  spans[client].time.has(spans[answer].time.start)
+}
+
+// Returns where a host ends up after `voted`. The first overlong answer that this leaves after its
+// call, and that has room, starts as near to the call's start as it can.
+fn after_overlong_answers(spans: [Span], host: Str, voted: Int) -> Int {
+  family = Tree.of(spans)
+  before = shifted(spans, moving(spans, host, voted))
+  overlong = overlong_answers(spans, family)
+  for (answer, client) in overlong {
+    if before[answer].time.start < before[client].time.end { continue }
+    var options = List<(Nanos, Int)>()
+    for shift in -searched_shifts..=searched_shifts {
+      further = moving(spans, host, shift - voted)
+      (after, effect) = (shifted(before, further), effect_of(further, before, family))
+      keeps_others = effect.made_early == 0 and effect.broken == 0 and overlong.all(((a, b)) => {
+        starts_during(after, a, b) or not starts_during(before, a, b)
+      })
+
+      delay = after[answer].time.start - after[client].time.start
+      if keeps_others and starts_during(after, answer, client) { options.push((delay, shift)) }
+    }
+
+    if options.min() is some((_, shift)) { return shift }
+  }
+
+  voted
+}
+
+fn between_two(drawn: [Exchange]) -> List<Span> {
+  from_exchanges(drawn.map(each => {
+    Exchange { ..each, caller: each.caller % 2, callee: 1 - each.caller % 2 }
+  }))
+}
+
+fn expect_best_shift(spans: [Span]) {
+  shifts = find_shifts(spans, Tree.of(spans))
+  best = best_by_search(spans, "h1").map(((shift, _)) => after_overlong_answers(spans, "h1", shift))
+  expect shifts["h0"] == 0 and best.has(Int(shifts.get("h1") else 0))
 }
 
 test "between two hosts, the shift is the best that a plain search finds" (drawn: List<Exchange>) {
-  spans = from_exchanges(drawn.map(each => {
-    Exchange { ..each, caller: each.caller % 2, callee: 1 - each.caller % 2 }
+  expect_best_shift(between_two(drawn))
+}
+
+test "so it is if most answers are longer than their calls, and a clock is far out" (
+  drawn: List<Exchange>,
+  error: Offset,
+) {
+  spans = between_two(drawn.first_items(4).map(each => {
+    Exchange { ..each, parent_kind: :client, slack: if each.slack < 10 { -2 } else { each.slack } }
   }))
 
-  family = Tree.of(spans)
-  shifts = find_shifts(spans, family)
-  effect = effect_of(shifts, spans, family)
-  expect effect.is_allowed() and shifts["h0"] == 0
-  expect (effect.disagreeing, effect.broken, Int(shifts.get("h1") else 0).abs())
-    == best_by_search(spans, "h1")
+  expect_best_shift(shifted(spans, moving(spans, "h1", 2 * error)))
 }
 
 test "along a chain of hosts, each two get the best that they could alone" (drawn: List<Exchange>) {
@@ -271,8 +331,9 @@ test "along a chain of hosts, each two get the best that they could alone" (draw
   for host, calls in chain.group_by(each => max(each.caller, each.callee)) {
     spans = from_exchanges(calls)
     effect = effect_of(shifts, spans, Tree.of(spans))
-    (disagreeing, broken, _) = best_by_search(spans, "h{host}")
-    expect effect.is_allowed() and (effect.disagreeing, effect.broken) == (disagreeing, broken)
+    (_, best) = best_by_search(spans, "h{host}")[0]
+    expect effect.is_allowed()
+    expect (effect.disagreeing, effect.broken) == (best.disagreeing, best.broken)
   }
 }
 
@@ -443,4 +504,23 @@ test "the hosts that could be waited for take their turns first, and then the re
   expected =
     solver.solve(turns.size, find_calls(spans, family, turns).flat_map(each => each.limits()))
   expect find_shifts(spans, family) == by_host(turns, expected)
+}
+
+test "if only the clocks are wrong, an answer starts during its call, however late it closes" (
+  seed: u64,
+  clock_seed: u64,
+) {
+  var truth = with_background_work(seed), rng = random.new(seed +% clock_seed)
+  for edit each in truth {
+    if each.kind is :server and rng.below(3) > 0 { each.time.end += rng.between(20, 200) }
+  }
+
+  spans = with_wrong_clocks(truth, clock_seed, 5000)
+  family = Tree.of(spans)
+  shifts = find_shifts(spans, family)
+  corrected = shifted(spans, shifts)
+  expect effect_of(shifts, spans, family).disagreeing == 0
+  for (answer, client) in overlong_answers(spans, family) {
+    expect starts_during(corrected, answer, client)
+  }
 }
