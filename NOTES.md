@@ -18,7 +18,7 @@
 12. `x` changes no figure: the path, the shares, the operations' totals and the counts of spans and flags are the same with it on or off.
 13. `x` never hides a span that failed or isn't short, or any ancestor of one.
 14. With 100,000 spans, however deeply they nest, `x` takes under a second.
-15. If the calls can all be put in order by moving only hosts that the request couldn't wait for, no other host moves.
+15. If the calls can all be put in order by moving only hosts that the request couldn't wait for, no other host moves, except for an answer that's longer than its client call.
 
 ## Other rules
 **The request**
@@ -37,7 +37,8 @@
 - Between two hosts, the shift that most of their calls agree on wins, whichever host made them. A server span that was in order may then end after its caller, and is flagged.
 - Only shifts that keep rule 4 for those two hosts' own calls can win. If the majority's doesn't, the best one that does is taken.
 - In a tie, what was in order as recorded stays so, as far as it can. After that, the smaller difference between the two clocks wins.
-- A server span that's longer than the parent that it answers is out of order at any shift. It agrees with every shift at which it doesn't start early.
+- A server span that's longer than the parent that it answers is out of order at any shift. In the vote, it agrees with every shift at which it doesn't start early.
+- Only a client call draws such a span back to its start, as README.md says, and a proxy's own span doesn't. A call of no length has room for it just at its start.
 - Each host moves as little as it can, in the order that README.md gives. So a corrected clock may still be off by a call's network delay, and a correct one that it calls may be moved by that much.
 - A trace with over 5,000 hosts may be slow to open.
 - A host has one shift for the whole trace. Drift, or a clock that's reset partway, leaves flagged spans.

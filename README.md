@@ -96,6 +96,14 @@ The request's host is never moved. The others move in turn, each as little as it
 
 The limit is that a clock that only background work or a failed call reaches can still be mistaken for the right one.
 
+## Answers that close late
+
+A server span that's longer than the client call that it answers is flagged at any shift. If it's on another host, and the correction would leave it starting at or after that call's end, the clocks move until the two start together, or as nearly as the other calls allow. It overrules no other call, and if they leave it no room to start during its own, it moves nothing. An answer that such a move would leave behind is treated the same way.
+
+Where these answers conflict, any that already start during their calls stay so, and the rest go in the order of their recorded rows. In that order each gets room to start during its call, and then in that order each gets as near to its call's start as it can.
+
+The limit is that they aren't counted, so one answer with a bad timestamp can move a correct clock, and shut out many later ones. A later one may also be left starting in its call's last nanosecond.
+
 [NOTES.md](NOTES.md) has the other rules for moving a clock, and for what counts as waiting.
 
 ## What's proved
@@ -136,6 +144,7 @@ These hold for every trace that opens, both as recorded and as corrected. They s
 - Which span each moment is blamed on, against a plain search. The generated traces have shared ids, copies, bad ends, spans that only follow from their parents, ties, and overruns on both sides of each limit. Each span's time on the path is compared with the pieces. Generated loops of queries check that they keep their time beside background work that ends further away, and when their starts are rounded.
 - That exact copies change neither the request, the shifts, the rest of the path nor the shares, on generated traces.
 - That a correction does any good, since moving nothing would meet all that's proved. The vote between two hosts is compared with a search of every shift, and the solver with a plain one on up to twelve hosts. Generated traces of up to forty hosts check that every call is put right when only the clocks are wrong, and that a host that nothing holds back is still moved when no call may be overruled. Which group wins among three or more hosts is tested on examples.
+- That an answer which closes late is moved to its call, against a plain search between two hosts and a plain solver among five. Generated traces check that if only the clocks are wrong, every such answer starts during its call.
 - The order in which hosts move, and that wrong clocks which the request couldn't wait for move no others, on generated traces with background work.
 - That every loop of parents is cut, at its longest span, and which span is the request. Both are compared with a plain search, and neither is changed by a correction of a generated trace.
 - Reading files, which includes deciding which ids are the same, a span's host and kind, and whether its end is bad. Generated traces are written in both formats and read back.

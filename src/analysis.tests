@@ -90,6 +90,55 @@ test "it moves as far as another call allows, but only if it can then start duri
   expect verdict_on(in_ms(spans)) == verdict
 }
 
+test "an answer that such a move would leave behind is moved to start with its call too" {
+  spans = web_request(1000)
+    + answered_call("get", "request", ("web", 100, 200), ("api", 610, 720))
+    + answered_call("query", "get answer", ("api", 620, 660), ("db", 625, 670))
+  expect verdict_on(in_ms(spans))
+    == "moves [api -510, db -515], flags 2, shares [web 900, api 60, db 40]"
+}
+
+test "if a worker made the call, it's the worker's clock that moves" {
+  spans = web_request(1000)
+    + [sample("job", "request", 20, 200, "worker", :consumer)]
+    + answered_call("write", "job", ("worker", 30, 70), ("db", 535, 580))
+    + answered_call("query", "request", ("web", 100, 900), ("db", 110, 400))
+  expect verdict_on(in_ms(spans)) == "moves [worker 505], flags 1, shares [web 710, db 290]"
+}
+
+// Web's call and db's call back would move db's clock opposite ways.
+fn opposite_answers(query_start: Int, report_answer_start: Int) -> List<Span> {
+  in_ms(
+    web_request(2000)
+      + answered_call(
+        "query",
+        "request",
+        ("web", query_start, query_start + 100),
+        ("db", 1600, 1710),
+      )
+      + [sample("job", "request", 1000, 1900, "db", :consumer)]
+      + answered_call("report", "job", ("db", 1300, 1310), ("web", report_answer_start, 1900))
+  )
+}
+
+test "of two such answers that conflict, the one in the earlier row wins" {
+  expect verdict_on(opposite_answers(900, 1800))
+    == "moves [db -700], flags 2, shares [web 1900, db 100]"
+  expect verdict_on(opposite_answers(1100, 1800)) == "moves [db 500], flags 2, shares [web 2000]"
+}
+
+test "one that already starts during its call isn't put out of it for another" {
+  expect verdict_on(opposite_answers(900, 1305)) == "moves [], flags 2, shares [web 2000]"
+}
+
+test "an answer is moved to a call of no length, but not to a proxy's own span" {
+  instant = answered_call("query", "request", ("web", 35, 35), ("db", 215, 216))
+  expect verdict_on(in_ms(web_request(253) + instant))
+    == "moves [db -180], flags 1, shares [web 253]"
+  expect verdict_on(in_ms(web_request(100) + [sample("r", "request", 200, 310, "app", :server)]))
+    == "moves [], flags 1, shares [web 100]"
+}
+
 test "a contradiction on one host can't be corrected, so it stays flagged" {
   analysis = Analysis.of([sample("r", "", 100, 200), sample("early", "r", 90, 150)])
   expect analysis.corrected.problems == [[], [:starts_early(10)]]

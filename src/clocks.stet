@@ -44,13 +44,14 @@ pub fn find_shifts(spans: [Span], family: Tree) -> Shifts {
   numbers = number_hosts(spans, family)
   calls = find_calls(spans, family, numbers)
   ranked = voting.by_priority(calls)
-  voted = by_host(numbers, solve(numbers.size, ranked))
+  wishes = calls.filter_map(call => call.wish())
+  voted = by_host(numbers, solve(numbers.size, ranked, wishes))
   if does_no_harm(voted, spans, family) { return voted }
 
   // Among three or more hosts, one group of calls may have overruled several smaller ones. So this
   // time, all that are in order go first. The solver can't break those, so this needs no check.
   in_order_first = ranked.sorted_by(call => not call.agrees_as_recorded())
-  solved = solve(numbers.size, in_order_first)
+  solved = solve(numbers.size, in_order_first, wishes)
   prove every at, call in in_order_first {
     if call.agrees_with(0) { all_agree(in_order_first[..at + 1]) }
   }
@@ -114,6 +115,11 @@ fn find_calls(spans: [Span], family: Tree, numbers: Map<Text, Size>) -> List<Cal
       least: parent.time.start - child.time.start,
       most: if is_answer and not is_too_long { parent.time.end - child.time.end } else { none },
       is_too_long,
+      latest: if is_too_long and parent.kind is :client {
+        parent.time.or_instant().end - 1 - child.time.start
+      } else {
+        none
+      },
     })
   }
 
@@ -121,9 +127,10 @@ fn find_calls(spans: [Span], family: Tree, numbers: Map<Text, Size>) -> List<Cal
 }
 
 // Returns each host's shift, by its number. Where calls conflict, the solver favors the earlier.
-fn solve(host_count: Size, calls: [Call]) -> List<Nanos> {
+// The wishes come last, and overrule no call.
+fn solve(host_count: Size, calls: [Call], wishes: [solver.Wish]) -> List<Nanos> {
   claim result.size == host_count and (host_count == 0 or result[0] == 0)
-  claim if all_agree(calls) {
+  claim if all_agree(calls) and wishes.is_empty() {
     every shift in result { shift == 0 }
   }
 
@@ -149,7 +156,7 @@ fn solve(host_count: Size, calls: [Call]) -> List<Nanos> {
     limits.append(call.limits())
   }
 
-  solver.solve(host_count, limits)
+  solver.grant(solver.solve(host_count, limits), limits, wishes)
 }
 
 fn by_host(numbers: Map<Text, Size>, shifts: [Nanos]) -> Shifts {

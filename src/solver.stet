@@ -37,32 +37,81 @@ pub fn solve(host_count: Size, limits: [Limit]) -> List<Nanos> {
     if needs_no_shift(limits[..at + 1]) { meets(result, limit) }
   }
 
-  var solver = Solver {
-    shifts: List.filled(host_count, Nanos(0)),
-    followers: List.filled(host_count, Map<Size, Nanos>()),
-    leaders: List.filled(host_count, Map<Size, Nanos>()),
-  }
-
-  for done, limit in limits {
-    invariant if needs_no_shift(limits[..done]) {
-      every shift in solver.shifts { shift == 0 }
-    }
-
-    invariant every at in 0..done {
-      if needs_no_shift(limits[..at + 1]) { is_accepted(solver.followers, limits[at]) }
-    }
-
-    solver.accept_if_possible(limit)
-  }
-
-  for host in 0..host_count {
-    invariant if host > 0 { solver.shifts[0] == 0 }
-
-    solver.move(host, -solver.shifts[host], :as_far_as_possible, other => other < host)
-  }
-
+  var solver = Solver.new(List.filled(host_count, Nanos(0)))
+  solver.accept_in_turn(limits)
+  solver.settle()
   solver.shifts
 }
+
+// A limit that's wanted only if there's room for it. If it takes a move, its gap is then widened
+// toward `ideal_gap`.
+pub data Wish { limit: Limit, ideal_gap: Nanos }
+
+// Moves the hosts on from `shifts`, to meet the wishes that those don't. No limit or wish that was
+// met is broken. Where wishes conflict, the earlier gets room first, and is then widened first.
+pub fn grant(shifts: [Nanos], limits: [Limit], wishes: [Wish]) -> List<Nanos> {
+  claim result.size == shifts.size
+  claim if shifts.first() == 0 { result[0] == 0 }
+  claim if wishes.is_empty() { result == shifts }
+  claim every limit in limits {
+    if meets(shifts, limit) { meets(result, limit) }
+  }
+
+  var solver = Solver.new(shifts)
+  unmet = wishes.filter(wish => not solver.is_met(wish.limit))
+  if unmet.is_empty() { return shifts }
+
+  solver.accept_in_turn(
+    (limits + wishes.map(wish => wish.limit)).filter(each => solver.is_met(each))
+  )
+  solver.accept_in_turn(unmet.map(wish => wish.limit))
+  var due = unmet.filter(wish => solver.is_met(wish.limit)), widened = Set<(Size, Size)>()
+  loop {
+    for wish in due {
+      if widened.add(wish.limit.hosts()) { solver.widen(wish) }
+    }
+
+    solver.settle()
+
+    // A wish that was met may have had to drag a host along to stay so, which is a move too.
+    due = wishes.filter(wish => {
+      Limit { leader, follower, .. } = wish.limit
+      solver.shortfall(wish.limit) == 0
+        and (solver.shifts[leader], solver.shifts[follower]) != (shifts[leader], shifts[follower])
+        and not widened.has(wish.limit.hosts())
+    })
+
+    if due.is_empty() { return solver.shifts }
+  }
+}
+
+fn Limit.hosts(self) -> (Size, Size) { (@leader, @follower) }
+
+fn Solver.new(take shifts: List<Nanos>) -> Solver {
+  links = List.filled(shifts.size, Map<Size, Nanos>())
+  Solver { shifts, followers: links, leaders: links }
+}
+
+// Accepts each limit, unless it conflicts with those that were accepted before it.
+fn Solver.accept_in_turn(edit self, limits: [Limit]) {
+  for limit in limits { @accept_if_possible(limit) }
+}
+
+// Moves each host in turn as near to no shift as the hosts before it allow.
+fn Solver.settle(edit self) {
+  for host in 0..@shifts.size {
+    @move(host, -@shifts[host], :as_far_as_possible, other => other < host)
+  }
+}
+
+// Accepts as wide a gap as the accepted limits allow, up to the ideal one.
+fn Solver.widen(edit self, wish: Wish) {
+  ideal = Limit { ..wish.limit, gap: wish.ideal_gap }
+  @make_room(ideal, :as_far_as_possible)
+  @accept_if_possible(Limit { ..ideal, gap: ideal.gap - max(@shortfall(ideal), 0) })
+}
+
+fn Solver.is_met(self, limit: Limit) -> Bool { @shortfall(limit) <= 0 }
 
 fn Solver.shortfall(self, limit: Limit) -> Nanos {
   limit.gap - (@shifts[limit.follower] - @shifts[limit.leader])
@@ -75,22 +124,27 @@ fn Solver.accept_if_possible(edit self, limit: Limit) {
     if is_accepted(old @followers, earlier) { is_accepted(@followers, earlier) }
   }
 
+  @make_room(limit, :all_or_nothing)
+  if not @is_met(limit) { return }
+
   Limit { leader, follower, gap } = limit
-  shortfall = @shortfall(limit)
-  if shortfall > 0 {
-    // Moving either host gives the same answer, but the later one usually drags fewer along.
-    if follower > leader {
-      @move(follower, shortfall, :all_or_nothing, other => other == leader)
-    } else {
-      @move(leader, -shortfall, :all_or_nothing, other => other == follower)
-    }
-
-    if @shortfall(limit) > 0 { return }
-  }
-
   largest = max(gap, @followers[leader].get(follower) else gap)
   @followers[leader][follower] = largest
   @leaders[follower][leader] = largest
+}
+
+// Moves one of a limit's hosts toward meeting it, if it isn't met.
+fn Solver.make_room(edit self, limit: Limit, extent: Extent) {
+  Limit { leader, follower, .. } = limit
+  shortfall = @shortfall(limit)
+  if shortfall <= 0 { return }
+
+  // Moving either host gives the same answer, but the later one usually drags fewer along.
+  if follower > leader {
+    @move(follower, shortfall, extent, other => other == leader)
+  } else {
+    @move(leader, -shortfall, extent, other => other == follower)
+  }
 }
 
 // Giving up at the first sign of a pinned host is much quicker than finding how far a move can go.

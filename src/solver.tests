@@ -44,13 +44,18 @@ fn implied_gaps(host_count: Size, limits: [Limit]) -> List<List<Nanos?>> {
   gaps
 }
 
-fn plain_solve(host_count: Size, limits: [Limit]) -> List<Nanos> {
-  var accepted = List<Limit>(), shifts: List<Nanos> = [0]
+fn plain_accept(host_count: Size, limits: [Limit]) -> List<Limit> {
+  var accepted = List<Limit>()
   for next in limits {
     gaps = implied_gaps(host_count, accepted + [next])
     if (every host in 0..host_count { gaps[host][host] == 0 }) { accepted.push(next) }
   }
 
+  accepted
+}
+
+fn plain_solve(host_count: Size, limits: [Limit]) -> List<Nanos> {
+  var accepted = plain_accept(host_count, limits), shifts: List<Nanos> = [0]
   for host in 1..host_count {
     gaps = implied_gaps(host_count, accepted)
     var shift: Nanos = 0
@@ -78,4 +83,51 @@ test "so are those of a dozen hosts" (seed: u64) {
   }
 
   expect solve(12, limits) == plain_solve(12, limits)
+}
+
+fn spare(shifts: [Nanos], given: Limit) -> Nanos {
+  shifts[given.follower] - shifts[given.leader] - given.gap
+}
+
+// Each wish has a limit that keeps it from going beyond its ideal gap, as an answer's start does.
+test "a wish is refused only for lack of room, and is otherwise widened as far as it can be" (
+  seed: u64,
+) {
+  var rng = random.new(seed), limits = List<Limit>(), wishes = List<Wish>()
+  for _ in 0..8 {
+    leader = rng.below(model_hosts)
+    follower = (leader + 1 + rng.below(model_hosts - 1)) % model_hosts
+    gap = rng.between(-12, 4)
+    limits.push(limit(follower, leader, gap))
+    if rng.below(2) == 0 {
+      wishes.push(Wish { limit: limit(leader, follower, -gap - rng.below(6)), ideal_gap: -gap })
+    }
+  }
+
+  before = solve(model_hosts, limits)
+  after = grant(before, limits, wishes)
+  wanted = wishes.map(wish => wish.limit)
+  kept = (limits + wanted).filter(given => spare(before, given) >= 0)
+  var accepted = plain_accept(model_hosts, kept + wanted)
+  for given in limits + wanted { expect (spare(after, given) >= 0) == accepted.has(given) }
+
+  // First those that weren't met are widened, and then any that are dragged with nothing to spare.
+  var due = wanted.filter(given => accepted.has(given) and not kept.has(given))
+  var widened = List<Limit>(), expected = copy before
+  while not due.is_empty() {
+    for given in due {
+      gaps = implied_gaps(model_hosts, accepted)
+      back = gaps[given.follower][given.leader] else panic("each wish has a limit against it")
+      accepted.push(Limit { ..given, gap: -back })
+    }
+
+    widened.extend(due)
+    expected = plain_solve(model_hosts, accepted)
+    due = wanted.filter(given => {
+      has_moved = [given.leader, given.follower].any(host => expected[host] != before[host])
+      has_moved and spare(expected, given) == 0 and not widened.has(given)
+    })
+  }
+
+  expect after == expected
 }

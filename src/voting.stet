@@ -1,5 +1,5 @@
 // Decides which calls to believe, when no shift of the clocks can put them all in order.
-import ./solver { Limit }
+import ./solver { Limit, Wish }
 import ./span { Nanos }
 
 // A parent and a child on different hosts. The call agrees with moving the callee's clock by
@@ -11,6 +11,8 @@ pub data Call {
   most: Nanos?,
   // The child has to end first but is longer than its parent, so it's out of order at any shift.
   is_too_long: Bool,
+  // If it's too long for a client call, this is the largest shift at which it starts during that.
+  latest: Nanos?,
 } where least <= (most else least)
 
 pub spec fn Call.agrees_with(self, shift: Int) -> Bool { @least <= shift <= (@most else shift) }
@@ -25,6 +27,12 @@ fn Call.start_limit(self) -> Limit { Limit { leader: @caller, follower: @callee,
 pub fn Call.limits(self) -> List<Limit> {
   most = @most else return [@start_limit()]
   [@start_limit(), Limit { leader: @callee, follower: @caller, gap: -most }]
+}
+
+// An answer that's too long for its client call should start during it, and at best with it.
+pub fn Call.wish(self) -> Wish? {
+  limit = Limit { leader: @callee, follower: @caller, gap: -(try @latest) }
+  Wish { limit, ideal_gap: -@least }
 }
 
 // Returns the limits that no vote can overrule: a child that didn't start early mustn't be made to.
