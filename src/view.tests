@@ -3,7 +3,7 @@ import ./analysis { Analysis }
 import ./demo
 import ./readable
 import ./samples {
-  Flaw, Sketch, cart, from_flawed_sketches, from_sketches, in_ms, page, sample, scaled,
+  Flaw, Sketch, cart, cart_span, from_flawed_sketches, from_sketches, in_ms, page, sample, scaled,
 }
 import ./span { Span }
 import ./trace_file
@@ -446,6 +446,29 @@ test "at any width, the list keeps 20 columns for a name, and as many whole figu
     expect row.ends_with(figures)
     if room >= 4 { expect row == "{tui.truncate(label, room)} {figures}" }
   }
+}
+
+fn queries_on_two_lines() -> List<Span> {
+  [
+    cart_span("web", "GET /cart", 0, 1000, parent: ""),
+    cart_span("db", "SELECT price\n\tFROM books", 10, 400),
+    cart_span("db", "SELECT price\n\tFROM games", 400, 900),
+  ]
+}
+
+test "a name with a line feed and a tab is whole, in the waterfall and in the list" {
+  keys = each("", "t")
+  screen = frame_of(queries_on_two_lines(), keys, (120, 24)).text().lines()
+  for table_name in ["books", "games"] {
+    expect screen.any(line => {
+      line.contains("db SELECT price  FROM {table_name} ") and line.contains("1/1") == (keys == "t")
+    })
+  }
+}
+
+test "on a narrow screen, the list shows that it's cut" {
+  rows = list_rows(frame_of(queries_on_two_lines(), "t", (each(40, 45), 24)))
+  expect rows[1..3].all(row => row.starts_with("db SELECT price") and row.contains("… "))
 }
 
 test "the longest time isn't cut, even beside a name that is" {
