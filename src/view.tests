@@ -471,6 +471,37 @@ test "on a narrow screen, the list shows that it's cut" {
   expect rows[1..3].all(row => row.starts_with("db SELECT price") and row.contains("… "))
 }
 
+type Blank = tab | line_feed | carriage_return | space
+
+// Puts `gap` inside every name of a span, a service and a host.
+fn with_gaps(spans: [Span], gap: Str) -> List<Span> {
+  spans.map(span => Span {
+    ..span,
+    name: "{span.name}{gap}name",
+    service: "{span.service}{gap}s",
+    host: "{span.host}{gap}h",
+  })
+}
+
+test "on every screen, a tab, a line feed or a carriage return in a name is one space" (
+  sketches: List<Sketch>,
+  blanks: [Blank; 2],
+  columns: u8,
+) {
+  spans = from_sketches(sketches.first_items(4))
+  gap = blanks.map(blank => ["\t", "\n", "\r", " "][Int(blank)]).join("")
+  size = (160 - Int(columns) % 130, 24)
+  for keys in ["", "t", "t\r", "s", "o"] {
+    expect frame_of(with_gaps(spans, gap), keys, size).text()
+      == frame_of(with_gaps(spans, "  "), keys, size).text()
+  }
+}
+
+test "names that only look alike are still different operations" {
+  spans = [sample("r", "", 0, 9), sample("a b", "r", 0, 4), sample("a\tb", "r", 4, 8)]
+  expect list_rows(frame_of(spans, "t")).count(row => row == "a a b 4 ns 44.4% 44.4% 1/1") == 2
+}
+
 test "the longest time isn't cut, even beside a name that is" {
   spans = in_ms([sample("long ".repeat(30), "", 0, 599_999)])
   expect list_rows(frame_of(spans, "t"))[1].ends_with("… 10.00 min 100.0% 100.0% 1/1")
