@@ -56,6 +56,7 @@
 - A file with a span that can't be read, or whose last line is cut short, is refused whole, with where and why, and exit code 1.
 
 **The screen**
+- In a span's, a service's or a host's name, each tab, line feed or carriage return is shown as one space. Names that only look alike are still different.
 - The shares and the selected span's details are left out on a screen of fewer than 18 rows.
 - Where a name would have fewer than 10 columns, the panel of shares leaves out `time`, and then, if that isn't enough, `overall`. So does the list of all shares, which has all three figures down to a screen of 41 columns.
 - The panel of shares has the services that are in view. The list of all shares has every service on the path, the largest overall first. In both, `time` is the time that's in view.

@@ -69,8 +69,9 @@ pub fn draw_path(edit frame: Frame, left: Size, row: Size, app: App, cells: [Int
     if run[0] is some(service) {
       color = palette.color_of(app.analysis.value, service)
       frame.put(column, row, "█".repeat(run.size), Style { color })
-      if tui.display_width(service) + 2 <= run.size {
-        frame.put(column + 1, row, service, Style { color, reverse: true })
+      name = readable.name(service)
+      if tui.display_width(name) + 2 <= run.size {
+        frame.put(column + 1, row, name, Style { color, reverse: true })
       }
     }
 

@@ -63,13 +63,13 @@ fn definition(term: Str, meaning: Str) {
 // The largest corrections come first.
 fn clock_table(app: App) {
   ui.label(
-    "Each clock is corrected to agree with {app.timeline().request().host}.",
+    "Each clock is corrected to agree with {readable.name(app.timeline().request().host)}.",
     style: palette.muted,
   )
   for entry in app.analysis.shifts.entry_list().sorted_by(each => -each.value.abs()) {
     shift = if entry.value == 0 { "not moved" } else { readable.shift(entry.value) }
     ui.row(() => {
-      ui.label(entry.key, width: :fill)
+      ui.label(readable.name(entry.key), width: :fill)
       ui.label(shift, align: :right, width: :fixed(shift_columns))
     })
   }

@@ -40,10 +40,8 @@ fn calls_text(total: Total) -> Text { "{total.calls_in_view}/{total.calls}" }
 
 // Returns the columns that a row needs for its service and name, and for its calls.
 pub fn measure(operation: Operation, total: Total) -> (Size, Size) {
-  (
-    tui.display_width(operation.service) + tui.display_width(" " + operation.name),
-    calls_text(total).size,
-  )
+  (service, name) = (readable.name(operation.service), readable.name(operation.name))
+  (tui.display_width(service) + tui.display_width(" " + name), calls_text(total).size)
 }
 
 // Returns the figures for a list that's this wide, and the columns that they leave for the labels.

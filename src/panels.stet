@@ -112,7 +112,7 @@ fn share_row(
     :overall => readable.percent(overall, app.timeline().time.length())
   })
 
-  table_row(share.service, numbers, style)
+  table_row(readable.name(share.service), numbers, style)
 }
 
 fn table_row(name: Str, numbers: [Text], style: Style) {
@@ -127,7 +127,8 @@ fn table_row(name: Str, numbers: [Text], style: Style) {
 pub fn details(app: App) {
   (timeline, index) = (app.timeline(), app.selected_span())
   span = timeline.spans[index]
-  ui.label(span.name + if span.has_failed { " (failed)" } else { "" }, style: palette.strong)
+  status = if span.has_failed { " (failed)" } else { "" }
+  ui.label(readable.name(span.name) + status, style: palette.strong)
   for problem in timeline.problems[index] {
     ui.label("! " + describe(problem, span), style: palette.warning)
   }
@@ -139,7 +140,7 @@ pub fn details(app: App) {
     ", moved {readable.shift(shift)}"
   }
 
-  ui.label("{span.service} on {span.host}{correction}")
+  ui.label("{readable.name(span.service)} on {readable.name(span.host)}{correction}")
 
   (length, since_start) = (span.time.length(), span.time.start - timeline.time.start)
   start = readable.offset(since_start, since_start.abs() / 1000, since_start)

@@ -1,4 +1,4 @@
-// Writes times and percentages for people to read.
+// Writes names, times and percentages for people to read.
 import ./span { Nanos }
 
 table Unit    | symbol: Str | nanos: Int {
@@ -9,6 +9,12 @@ table Unit    | symbol: Str | nanos: Int {
   minute      | "min"       | 60_000_000_000
   hour        | "h"         | 3_600_000_000_000
   day         | "d"         | 86_400_000_000_000
+}
+
+// Puts a span's, a service's or a host's name on one line. Use it before a name is measured or
+// drawn, since a tab's width depends on where it is.
+pub fn name(recorded: Str) -> Text {
+  recorded.replace("\t", " ").replace("\n", " ").replace("\r", " ")
 }
 
 fn unit_for(time: Nanos) -> Unit {

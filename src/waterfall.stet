@@ -79,8 +79,10 @@ fn label(app: App, row: Row, indent: Size, columns: Size) -> Frame {
 // Fits a service and a name into `room` columns. A long service mustn't crowd out the name.
 pub fn name_runs(app: App, service: Str, name: Str, room: Size, style: Style) -> List<Run> {
   color = if style.reverse { :usual } else { palette.color_of(app.analysis.value, service) }
-  first = tui.truncate(service, max(room / 2, room - tui.display_width(name) - 1))
-  second = tui.truncate(" " + name, max(room - tui.display_width(first), 0))
+  shown_name = readable.name(name)
+  service_room = max(room / 2, room - tui.display_width(shown_name) - 1)
+  first = tui.truncate(readable.name(service), service_room)
+  second = tui.truncate(" " + shown_name, max(room - tui.display_width(first), 0))
   [Run { text: first, style: Style { ..style, color, dim: false } }, Run { text: second, style }]
 }
 
