@@ -5,6 +5,7 @@ import exec
 import io
 import json
 import net
+import random
 import settings
 import tasks
 import extra/tui
@@ -24,6 +25,11 @@ fn wait_for(terminal: net.Conn, edit screen: tui.Pane, text: Str) {
 
 // Opens a trace and waits for `opening`. It then types each step's keys and waits for its text.
 fn play(contents: [u8], opening: Str, steps: [(Str, Str)]) {
+  _ = time_to_open(contents, opening, steps)
+}
+
+// Plays a trace, and returns how long it took to show `opening`.
+fn time_to_open(contents: [u8], opening: Str, steps: [(Str, Str)]) -> Duration {
   program = settings.program("PROGRAM") else panic("PROGRAM isn't set")
   options = exec.Start {
     input: :terminal,
@@ -34,10 +40,12 @@ fn play(contents: [u8], opening: Str, steps: [(Str, Str)]) {
   }
 
   io.save("trace.json", contents)
+  started = Clock.monotonic()
   :started(child) = exec.start("{program} trace.json", options) else panic("it didn't start")
   terminal = Exec.stream(child, :input) else panic("it has no terminal")
   var screen = tui.Pane.new(100, 30, 0)
   wait_for(terminal, edit screen, opening)
+  taken = Clock.monotonic() - started
   for (keys, text) in steps {
     terminal.add(keys.bytes)
     wait_for(terminal, edit screen, text)
@@ -48,21 +56,42 @@ fn play(contents: [u8], opening: Str, steps: [(Str, Str)]) {
   // Read to the end, since it can't end while the terminal's buffer is full.
   while tasks.limit_waits(patience, () => terminal.next()) is not none {}
   if not exec.wait_for_end(child) is :exited(0) { panic("it didn't end cleanly") }
+  taken
 }
 
-// Writes a line of the collector's output. Each host's clock is a second behind the one before.
-fn span_line(number: Int, parent: Int, host: Int, start_ms: Int, end_ms: Int) -> Text {
-  epoch_ms = 1_799_215_200_000 - host * 1000
+const us = 1000
+const ms = 1000 * us
+const epoch = 1_799_215_200_000 * ms
+
+// Writes a line of the collector's output. The times are in nanoseconds, and a host's service is
+// the part of its name before any hyphen.
+fn line_of(number: Int, parent: Int, host: Str, kind: Int, start: Int, end: Int) -> Text {
   span = json.object()
     .text("traceId", "t")
     .text("spanId", "{number}")
     .text("parentSpanId", "{parent}")
     .text("name", "step-{number}")
-    .int("startTimeUnixNano", (epoch_ms + start_ms) * 1_000_000)
-    .int("endTimeUnixNano", (epoch_ms + end_ms) * 1_000_000)
+    .int("kind", kind)
+    .int("startTimeUnixNano", epoch + start)
+    .int("endTimeUnixNano", epoch + end)
     .finish()
-  resource = `{"attributes":[{"key":"service.name","value":{"stringValue":"h` + "{host}" + `"}}]}`
+  attributes = attribute("service.name", host.cut('-').0) + "," + attribute("host.name", host)
+  resource = `{"attributes":[` + attributes + "]}"
   `{"resourceSpans":[{"resource":` + resource + `,"scopeSpans":[{"spans":[` + span + "]}]}]}\n"
+}
+
+fn attribute(key: Str, value: Str) -> Text {
+  json.object().text("key", key).object("value", json.object().text("stringValue", value)).finish()
+}
+
+const internal_kind = 1
+const server_kind = 2
+const client_kind = 3
+
+// Each host's clock is a second behind the one before.
+fn span_line(number: Int, parent: Int, host: Int, start_ms: Int, end_ms: Int) -> Text {
+  (start, end) = ((start_ms - host * 1000) * ms, (end_ms - host * 1000) * ms)
+  line_of(number, parent, "h{host}", internal_kind, start, end)
 }
 
 // The request makes all of the calls itself, one after another, to a thousand hosts.
@@ -105,7 +134,63 @@ fn overlapping_trace() -> Text {
   lines
 }
 
+// Writes calls between hosts, one of whose clocks is wrong.
+type Writer { wrong_host: Text, error: Int, lines: Text = "", count: Int = 0 }
+
+// Returns the span's number.
+fn Writer.span(edit self, parent: Int, host: Str, kind: Int, start: Int, end: Int) -> Int {
+  error = if host == @wrong_host { @error } else { 0 }
+  @count += 1
+  @lines.add(line_of(@count, parent, host, kind, start + error, end + error))
+  @count
+}
+
+// Each side is a host, a start and an end. It returns the answer's number.
+fn Writer.call(edit self, parent: Int, client: (Str, Int, Int), server: (Str, Int, Int)) -> Int {
+  call = @span(parent, client.0, client_kind, client.1, client.2)
+  @span(call, server.0, server_kind, server.1, server.2)
+}
+
+// Web makes 24,999 calls to a gateway, which passes each to one of 4,900 hosts in turn.
+fn gateway_trace(wrong_host: Str, error_ms: Int) -> Text {
+  var writer = Writer { wrong_host, error: error_ms * ms }, rng = random.new(8)
+  request = writer.span(0, "web", server_kind, 0, 250_000 * ms)
+  for number in 0..24_999 {
+    (at, api) = (number * 10 * ms, "api-{number % 4900}")
+    start = at + rng.between(100 * us, 500 * us)
+    answer = writer.call(request, ("web", at, at + 9 * ms), ("gateway", start, at + 8500 * us))
+    _ = writer.call(answer, ("gateway", at + ms, at + 8 * ms), (api, at + 2 * ms, at + 7 * ms))
+  }
+
+  writer.lines
+}
+
+// The time is compared with that for right clocks, so that a slow machine passes too.
+fn expect_quick(what: Str, taken: Duration, with_right_clocks: Duration) {
+  if taken > with_right_clocks * 4 + 1s {
+    panic("{what} took {taken} to open, and {with_right_clocks} with right clocks")
+  }
+}
+
+fn check_one_wrong_clock() {
+  usual = time_to_open(gateway_trace("web", 0), "0 flagged · 0 clocks corrected", [])
+  for error_ms in [1000, -1000] {
+    taken = time_to_open(
+      gateway_trace("web", error_ms),
+      "99,997 spans · 0 flagged · 4,901 clocks corrected",
+      [
+        ("", "│api                   2.08 min    50.0%    50.0%│"),
+        ("", "│gateway               1.33 min    32.0%    32.0%│"),
+        ("", "│web                     45.0 s    18.0%    18.0%│"),
+      ],
+    )
+    expect_quick("a gateway with web's clock out by {error_ms} ms", taken, usual)
+  }
+}
+
 fn main() {
+  check_one_wrong_clock()
+
   play(example, "1 clock corrected", [("b", "Path piece 4/9: 440 ms"), ("f", "Missing parent")])
 
   play(wide_trace(), "100,000 spans · 0 flagged", [("G", "step-100000"), ("r", "as recorded")])
