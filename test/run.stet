@@ -151,45 +151,70 @@ fn Writer.call(edit self, parent: Int, client: (Str, Int, Int), server: (Str, In
   @span(call, server.0, server_kind, server.1, server.2)
 }
 
-// Web makes 24,999 calls to a gateway, which passes each to one of 4,900 hosts in turn.
-fn gateway_trace(wrong_host: Str, error_ms: Int) -> Text {
+// How web reaches a gateway, which passes each call to one of 4,900 hosts in turn.
+table Route | calls: Int | flagged: Int {
+  direct    | 24_999     | 0
+  // A balancer is between them, and web makes one call of its own that has a wild timestamp.
+  balanced  | 16_666     | 1
+  // The gateway closes each answer late, and starts each a little later than the one before.
+  lagging   | 24_999     | 24_999
+}
+
+fn gateway_trace(route: Route, wrong_host: Str, error_ms: Int) -> Text {
   var writer = Writer { wrong_host, error: error_ms * ms }, rng = random.new(8)
   request = writer.span(0, "web", server_kind, 0, 250_000 * ms)
-  for number in 0..24_999 {
+  for number in 0..route.calls {
     (at, api) = (number * 10 * ms, "api-{number % 4900}")
-    start = at + rng.between(100 * us, 500 * us)
-    answer = writer.call(request, ("web", at, at + 9 * ms), ("gateway", start, at + 8500 * us))
+    (start, end) = (at + rng.between(100 * us, 500 * us), at + 8500 * us)
+    client = ("web", at, at + 9 * ms)
+    answer = match route {
+      :direct => writer.call(request, client, ("gateway", start, end))
+      :balanced => {
+        passed = writer.call(request, client, ("balancer", start, end))
+        writer.call(passed, ("balancer", start, end), ("gateway", start + rng.below(100 * us), end))
+      }
+      :lagging => writer.call(request, client, ("gateway", at + 16 * number, at + 10 * ms))
+    }
+
     _ = writer.call(answer, ("gateway", at + ms, at + 8 * ms), (api, at + 2 * ms, at + 7 * ms))
+  }
+
+  if route is :balanced {
+    _ = writer.call(request, ("web", 9 * ms, 10 * ms), ("api-7", 5000 * ms, 5001 * ms))
   }
 
   writer.lines
 }
 
 // The time is compared with that for right clocks, so that a slow machine passes too.
-fn expect_quick(what: Str, taken: Duration, with_right_clocks: Duration) {
+fn expect_quick(route: Route, wrong_host: Str, error_ms: Int, with_right_clocks: Duration) {
+  trace = gateway_trace(route, wrong_host, error_ms)
+  taken = if route is :direct and wrong_host == "web" {
+    time_to_open(trace, "99,997 spans · 0 flagged · 4,901 clocks corrected", [
+      ("", "│api                   2.08 min    50.0%    50.0%│"),
+      ("", "│gateway               1.33 min    32.0%    32.0%│"),
+      ("", "│web                     45.0 s    18.0%    18.0%│"),
+    ])
+  } else {
+    time_to_open(trace, " {route.flagged} flagged", [])
+  }
+
   if taken > with_right_clocks * 4 + 1s {
-    panic("{what} took {taken} to open, and {with_right_clocks} with right clocks")
+    panic("{route}, {wrong_host} out by {error_ms} ms: {taken}, against {with_right_clocks}")
   }
 }
 
-fn check_one_wrong_clock() {
-  usual = time_to_open(gateway_trace("web", 0), "0 flagged · 0 clocks corrected", [])
-  for error_ms in [1000, -1000] {
-    taken = time_to_open(
-      gateway_trace("web", error_ms),
-      "99,997 spans · 0 flagged · 4,901 clocks corrected",
-      [
-        ("", "│api                   2.08 min    50.0%    50.0%│"),
-        ("", "│gateway               1.33 min    32.0%    32.0%│"),
-        ("", "│web                     45.0 s    18.0%    18.0%│"),
-      ],
-    )
-    expect_quick("a gateway with web's clock out by {error_ms} ms", taken, usual)
+fn try_each_wrong_clock() {
+  usual = time_to_open(gateway_trace(:direct, "web", 0), "0 flagged · 0 clocks corrected", [])
+  for route in Route.all {
+    for wrong_host in ["web", "gateway"] {
+      for error_ms in [1000, -1000] { expect_quick(route, wrong_host, error_ms, usual) }
+    }
   }
 }
 
 fn main() {
-  check_one_wrong_clock()
+  try_each_wrong_clock()
 
   play(example, "1 clock corrected", [("b", "Path piece 4/9: 440 ms"), ("f", "Missing parent")])
 
