@@ -21,6 +21,11 @@ type Solver {
   // The shifts always meet every limit that has been accepted.
   claim meets_all(@shifts, @followers)
 
+// How many limits are prepared for at once, and how many of a host's moves among them make it worth
+// trying one early. These were chosen by timing, and change no answer.
+const lookahead = 1024
+const moves_per_try = 8
+
 // Returns shifts that meet each limit, unless it conflicts with those that were accepted before it.
 // Each host in turn moves as little as the hosts before it allow, so host 0 never moves.
 pub fn solve(host_count: Size, limits: [Limit]) -> List<Nanos> {
@@ -94,7 +99,29 @@ fn Solver.new(take shifts: List<Nanos>) -> Solver {
 
 // Accepts each limit, unless it conflicts with those that were accepted before it.
 fn Solver.accept_in_turn(edit self, limits: [Limit]) {
-  for limit in limits { @accept_if_possible(limit) }
+  var prepared = 0
+  for done, limit in limits {
+    if done >= prepared and not @is_met(limit) {
+      prepared = min(done + lookahead, limits.size)
+      @prepare_for(limits[done..prepared])
+    }
+
+    @accept_if_possible(limit)
+  }
+}
+
+// Limits that each need a host to move a little more would drag the same hosts along again and
+// again. So where a host has many moves ahead, this makes the largest first. That one may be in
+// conflict, so it goes on to the 2nd, the 4th and so on. It accepts nothing, so no answer changes.
+fn Solver.prepare_for(edit self, limits: [Limit]) {
+  unmet = limits.filter(limit => not @is_met(limit)).sorted_by(limit => -@shortfall(limit))
+  for _, moves in unmet.group_by(limit => max(limit.leader, limit.follower)) {
+    var rank = 1
+    while rank <= moves.size / moves_per_try {
+      @make_room(moves[rank - 1], :all_or_nothing)
+      rank *= 2
+    }
+  }
 }
 
 // Moves each host in turn as near to no shift as the hosts before it allow.

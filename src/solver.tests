@@ -85,6 +85,12 @@ test "so are those of a dozen hosts" (seed: u64) {
   expect solve(12, limits) == plain_solve(12, limits)
 }
 
+test "and those of limits that are many enough to be prepared for" (seed: u64) {
+  var rng = random.new(seed)
+  limits = List.filled_by(120, _ => limit(rng.below(4), rng.below(4), rng.between(-40, 60)))
+  expect solve(4, limits) == plain_solve(4, limits)
+}
+
 fn spare(shifts: [Nanos], given: Limit) -> Nanos {
   shifts[given.follower] - shifts[given.leader] - given.gap
 }

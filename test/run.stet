@@ -154,6 +154,8 @@ fn Writer.call(edit self, parent: Int, client: (Str, Int, Int), server: (Str, In
 // How web reaches a gateway, which passes each call to one of 4,900 hosts in turn.
 table Route | calls: Int | flagged: Int {
   direct    | 24_999     | 0
+  // Eleven gateways share the calls.
+  spread    | 24_999     | 0
   // A balancer is between them, and web makes one call of its own that has a wild timestamp.
   balanced  | 16_666     | 1
   // The gateway closes each answer late, and starts each a little later than the one before.
@@ -167,16 +169,17 @@ fn gateway_trace(route: Route, wrong_host: Str, error_ms: Int) -> Text {
     (at, api) = (number * 10 * ms, "api-{number % 4900}")
     (start, end) = (at + rng.between(100 * us, 500 * us), at + 8500 * us)
     client = ("web", at, at + 9 * ms)
+    gateway = if route is :spread and number % 11 > 0 { "gateway-{number % 11}" } else { "gateway" }
     answer = match route {
-      :direct => writer.call(request, client, ("gateway", start, end))
+      :direct | :spread => writer.call(request, client, (gateway, start, end))
       :balanced => {
         passed = writer.call(request, client, ("balancer", start, end))
-        writer.call(passed, ("balancer", start, end), ("gateway", start + rng.below(100 * us), end))
+        writer.call(passed, ("balancer", start, end), (gateway, start + rng.below(100 * us), end))
       }
-      :lagging => writer.call(request, client, ("gateway", at + 16 * number, at + 10 * ms))
+      :lagging => writer.call(request, client, (gateway, at + 16 * number, at + 10 * ms))
     }
 
-    _ = writer.call(answer, ("gateway", at + ms, at + 8 * ms), (api, at + 2 * ms, at + 7 * ms))
+    _ = writer.call(answer, (gateway, at + ms, at + 8 * ms), (api, at + 2 * ms, at + 7 * ms))
   }
 
   if route is :balanced {
