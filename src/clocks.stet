@@ -45,6 +45,7 @@ pub fn find_shifts(spans: [Span], family: Tree) -> Shifts {
   calls = find_calls(spans, family, numbers)
   ranked = voting.by_priority(calls)
   wishes = calls.filter_map(call => call.wish())
+  prove if harm.is_consistent(spans, family) { wishes.is_empty() }
   voted = by_host(numbers, solve(numbers.size, ranked, wishes))
   if does_no_harm(voted, spans, family) { return voted }
 
@@ -98,7 +99,9 @@ fn number_hosts(spans: [Span], family: Tree) -> Map<Text, Size> {
 
 fn find_calls(spans: [Span], family: Tree, numbers: Map<Text, Size>) -> List<Call> {
   claim every row in family.rows { has_call_for(result, numbers, spans, family, row.span) }
-  claim if harm.is_consistent(spans, family) { all_agree(result) }
+  claim if harm.is_consistent(spans, family) {
+    all_agree(result) and every call in result { call.latest is none }
+  }
 
   var calls = List<Call>()
   for row in family.rows {

@@ -62,17 +62,34 @@ pub fn grant(shifts: [Nanos], limits: [Limit], wishes: [Wish]) -> List<Nanos> {
     if meets(shifts, limit) { meets(result, limit) }
   }
 
+  claim every wish in wishes {
+    if meets(shifts, wish.limit) { meets(result, wish.limit) }
+  }
+
   var solver = Solver.new(shifts)
   unmet = wishes.filter(wish => not solver.is_met(wish.limit))
   if unmet.is_empty() { return shifts }
 
-  solver.accept_in_turn(
-    (limits + wishes.map(wish => wish.limit)).filter(each => solver.is_met(each))
-  )
+  kept = (limits + wishes.map(wish => wish.limit)).filter(limit => solver.is_met(limit))
+  prove every limit in limits {
+    if meets(shifts, limit) { kept.has(limit) }
+  }
+
+  prove every wish in wishes {
+    if meets(shifts, wish.limit) { kept.has(wish.limit) }
+  }
+
+  prove need_no_move(shifts, kept)
+  solver.accept_in_turn(kept)
+  prove every limit in kept { is_accepted(solver.followers, limit) }
   solver.accept_in_turn(unmet.map(wish => wish.limit))
   var due = unmet.filter(wish => solver.is_met(wish.limit)), widened = Set<(Size, Size)>()
   loop {
+    invariant every limit in kept { is_accepted(solver.followers, limit) }
+
     for wish in due {
+      invariant every limit in kept { is_accepted(solver.followers, limit) }
+
       if widened.add(wish.limit.hosts()) { solver.widen(wish) }
     }
 
@@ -99,8 +116,20 @@ fn Solver.new(take shifts: List<Nanos>) -> Solver {
 
 // Accepts each limit, unless it conflicts with those that were accepted before it.
 fn Solver.accept_in_turn(edit self, limits: [Limit]) {
+  claim @shifts.size == old @shifts.size and keeps_accepted(old @followers, @followers)
+  claim if need_no_move(old @shifts, limits) { @shifts == old @shifts }
+  claim every at, limit in limits {
+    if need_no_move(old @shifts, limits[..at + 1]) { is_accepted(@followers, limit) }
+  }
+
   var prepared = 0
   for done, limit in limits {
+    invariant @shifts.size == old @shifts.size and keeps_accepted(old @followers, @followers)
+    invariant if need_no_move(old @shifts, limits[..done]) { @shifts == old @shifts }
+    invariant every at in 0..done {
+      if need_no_move(old @shifts, limits[..at + 1]) { is_accepted(@followers, limits[at]) }
+    }
+
     if done >= prepared and not @is_met(limit) {
       prepared = min(done + lookahead, limits.size)
       @prepare_for(limits[done..prepared])
@@ -114,6 +143,8 @@ fn Solver.accept_in_turn(edit self, limits: [Limit]) {
 // again. So where a host has many moves ahead, this makes the largest first. That one may be in
 // conflict, so it goes on to the 2nd, the 4th and so on. It accepts nothing, so no answer changes.
 fn Solver.prepare_for(edit self, limits: [Limit]) {
+  claim @shifts.size == old @shifts.size and identical(@followers, old @followers)
+
   unmet = limits.filter(limit => not @is_met(limit)).sorted_by(limit => -@shortfall(limit))
   for _, moves in unmet.group_by(limit => max(limit.leader, limit.follower)) {
     var rank = 1
@@ -126,13 +157,21 @@ fn Solver.prepare_for(edit self, limits: [Limit]) {
 
 // Moves each host in turn as near to no shift as the hosts before it allow.
 fn Solver.settle(edit self) {
+  claim @shifts.size == old @shifts.size and identical(@followers, old @followers)
+  claim if @shifts.size > 0 { @shifts[0] == 0 }
+  claim if (every shift in old @shifts { shift == 0 }) { @shifts == old @shifts }
+
   for host in 0..@shifts.size {
+    invariant if host > 0 { @shifts[0] == 0 }
+
     @move(host, -@shifts[host], :as_far_as_possible, other => other < host)
   }
 }
 
 // Accepts as wide a gap as the accepted limits allow, up to the ideal one.
 fn Solver.widen(edit self, wish: Wish) {
+  claim @shifts.size == old @shifts.size and keeps_accepted(old @followers, @followers)
+
   ideal = Limit { ..wish.limit, gap: wish.ideal_gap }
   @make_room(ideal, :as_far_as_possible)
   @accept_if_possible(Limit { ..ideal, gap: ideal.gap - max(@shortfall(ideal), 0) })
@@ -145,11 +184,8 @@ fn Solver.shortfall(self, limit: Limit) -> Nanos {
 }
 
 fn Solver.accept_if_possible(edit self, limit: Limit) {
-  claim @shifts.size == old @shifts.size
+  claim @shifts.size == old @shifts.size and keeps_accepted(old @followers, @followers)
   claim if meets(old @shifts, limit) { @shifts == old @shifts and is_accepted(@followers, limit) }
-  claim every earlier: Limit {
-    if is_accepted(old @followers, earlier) { is_accepted(@followers, earlier) }
-  }
 
   @make_room(limit, :all_or_nothing)
   if not @is_met(limit) { return }

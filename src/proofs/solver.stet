@@ -17,6 +17,18 @@ spec fn is_accepted(followers: [Map<Size, Nanos>], limit: Limit) -> Bool {
     and gap >= limit.gap
 }
 
+spec fn keeps_accepted(before: [Map<Size, Nanos>], after: [Map<Size, Nanos>]) -> Bool {
+  every limit: Limit {
+    if is_accepted(before, limit) { is_accepted(after, limit) }
+  }
+}
+
+spec fn need_no_move(shifts: [Nanos], limits: [Limit]) -> Bool {
+  every limit in limits {
+    slack_of(shifts, limit.leader, limit.follower, limit.gap, 1) >= 0
+  }
+}
+
 // How far `from` can move in `direction` before a limit makes `to` move too.
 spec fn slack_of(shifts: [Nanos], from: Int, to: Int, gap: Int, direction: Int) -> Int {
   ahead = (shifts.get(to) else 0) - (shifts.get(from) else 0)
