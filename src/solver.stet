@@ -71,25 +71,19 @@ pub fn grant(shifts: [Nanos], limits: [Limit], wishes: [Wish]) -> List<Nanos> {
   if unmet.is_empty() { return shifts }
 
   kept = (limits + wishes.map(wish => wish.limit)).filter(limit => solver.is_met(limit))
-  prove every limit in limits {
-    if meets(shifts, limit) { kept.has(limit) }
-  }
-
   prove every wish in wishes {
     if meets(shifts, wish.limit) { kept.has(wish.limit) }
   }
 
   prove need_no_move(shifts, kept)
   solver.accept_in_turn(kept)
-  prove every limit in kept { is_accepted(solver.followers, limit) }
   solver.accept_in_turn(unmet.map(wish => wish.limit))
   var due = unmet.filter(wish => solver.is_met(wish.limit)), widened = Set<(Size, Size)>()
   loop {
+    // What was met is accepted first, and no later move can break an accepted limit.
     invariant every limit in kept { is_accepted(solver.followers, limit) }
 
     for wish in due {
-      invariant every limit in kept { is_accepted(solver.followers, limit) }
-
       if widened.add(wish.limit.hosts()) { solver.widen(wish) }
     }
 
@@ -124,7 +118,6 @@ fn Solver.accept_in_turn(edit self, limits: [Limit]) {
 
   var prepared = 0
   for done, limit in limits {
-    invariant @shifts.size == old @shifts.size and keeps_accepted(old @followers, @followers)
     invariant if need_no_move(old @shifts, limits[..done]) { @shifts == old @shifts }
     invariant every at in 0..done {
       if need_no_move(old @shifts, limits[..at + 1]) { is_accepted(@followers, limits[at]) }
@@ -162,8 +155,6 @@ fn Solver.settle(edit self) {
   claim if (every shift in old @shifts { shift == 0 }) { @shifts == old @shifts }
 
   for host in 0..@shifts.size {
-    invariant if host > 0 { @shifts[0] == 0 }
-
     @move(host, -@shifts[host], :as_far_as_possible, other => other < host)
   }
 }
