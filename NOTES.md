@@ -1,7 +1,7 @@
 # Notes
 
 ## Open questions about the spec
-- Should a focus turn `x` off? The ticket for `x` says that it stays on as the other keys are used, but rule 10 says that a focus begins with a row for each of its spans. They clash where `x` hides one of those spans, so just there the focus turns `x` off. The other way would be to leave it on and exempt the focused spans, but then `long only` would show short spans.
+None.
 
 ## Rules that must always hold
 1. The pieces of the critical path add up to the request's duration exactly, with no gap or overlap, and so do the services' shares.
@@ -14,7 +14,7 @@
 8. A request with 100,000 children on one host opens in about a second, however they overlap.
 9. A service's operations add up exactly to its share, in view and overall, with either clocks. Exact copies change nothing in the list of operations.
 10. A focus begins with one row for each of its spans, and never changes a shift, a flag, the path or an overall share.
-11. A trace of 100,000 spans, in one operation or all different, opens in about a second. So does its list of operations, and moving in that feels immediate.
+11. A trace of 100,000 spans, in one operation or all different, opens in about a second, even if one clock is wrong either way. So does its list of operations, and moving in that feels immediate.
 12. `x` changes no figure: the path, the shares, the operations' totals and the counts of spans and flags are the same with it on or off.
 13. `x` never hides a span that failed or isn't short, or any ancestor of one.
 14. With 100,000 spans, however deeply they nest, `x` takes under a second.
@@ -38,7 +38,7 @@
 - Only shifts that keep rule 4 for those two hosts' own calls can win. If the majority's doesn't, the best one that does is taken.
 - In a tie, what was in order as recorded stays so, as far as it can. After that, the smaller difference between the two clocks wins.
 - A server span that's longer than the parent that it answers is out of order at any shift. In the vote, it agrees with every shift at which it doesn't start early.
-- Only a client call draws such a span back to its start, as README.md says, and a proxy's own span doesn't. A call of no length has room for it just at its start.
+- Only a client call draws such a span back to its start, as README.md says, and a proxy's own span doesn't. A call of no length has room for it just at its start. To start several such spans with their calls, their callers' correct clocks may each be moved by a network delay.
 - Each host moves as little as it can, in the order that README.md gives. So a corrected clock may still be off by a call's network delay, and a correct one that it calls may be moved by that much.
 - A trace with over 5,000 hosts may be slow to open.
 - A host has one shift for the whole trace. Drift, or a clock that's reset partway, leaves flagged spans.
@@ -76,4 +76,5 @@
 - A flag doesn't keep a short span's row, even if it's for a missing parent. `f` and `F` still reach it.
 - If `x` hides the selected span and all of its ancestors, the request is selected.
 - In a request with no length, no span is short.
+- A focus turns `x` off just where `x` hides one of that operation's spans.
 - Pressed during a focus, `x` hides the operation's short spans too, and the focus goes on.

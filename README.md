@@ -147,11 +147,12 @@ These hold for every trace that opens, both as recorded and as corrected. They s
 - That an answer which closes late is moved to its call, against a plain search between two hosts and a plain solver among five. Generated traces check that if only the clocks are wrong, every such answer starts during its call.
 - The order in which hosts move, and that wrong clocks which the request couldn't wait for move no others, on generated traces with background work.
 - That every loop of parents is cut, at its longest span, and which span is the request. Both are compared with a plain search, and neither is changed by a correction of a generated trace.
-- Reading files, which includes deciding which ids are the same, a span's host and kind, and whether its end is bad. Generated traces are written in both formats and read back.
+- Reading files, which includes deciding which ids are the same, a span's host and kind, and whether its end is bad. Generated traces are written in both formats and read back. So are resources with any mix of lists, and names that are numbers.
 - Which words are ids, and so which spans are one operation. Each operation's own figures, and the list's order, are compared with a count of every tick, with either clocks. Generated traces check that exact copies change nothing in the list.
 - Which other rows a focus shows, which folds it opens, which span it selects, which pieces it visits and when it ends, on generated traces and actions.
 - That the rows follow `x` after each key, which span it selects, that the same pieces are visited, and when a flag or a focus turns it off, on generated traces and actions.
 - The order and nesting of the rows, which rows are left after folding or switching clocks, the shares of a zoomed view, which figures fit beside the names, the keys and all that's drawn. Figures on the screen are rounded, so they may not add up as the exact ones do.
-- That opening a trace finishes, with no overflow or other panic. Generated traces try times as far apart as a file can give. test/run.stet opens traces of 100,000 spans, one wide, one deep and one whose children overlap, which take under a second each, and the wide one sent twice. Contradictions cost more: 100,000 spans with random errors across 1,000 hosts took from 2 to 9 seconds. So do many hosts: when one service with a wrong clock was called once for each of 2,000 hosts and called each in turn, opening took 0.2 seconds, but 2 with 5,000 hosts and 34 with 20,000.
+- That opening a trace finishes, with no overflow or other panic. Generated traces try times as far apart as a file can give. test/run.stet opens traces of 100,000 spans, one wide, one deep and one whose children overlap, which take under a second each, and the wide one sent twice. Contradictions cost more: 100,000 spans with random errors across 1,000 hosts took from 2 to 9 seconds.
+- That one wrong clock doesn't slow the opening. The script tries each of two clocks, both ways, on four kinds of trace with 100,000 spans and about 4,900 hosts. It allows four times as long as with right clocks, and a second more. Timed by hand, such traces took from 0.5 to 1.5 seconds.
 - That the list of operations is quick. The script lists and focuses 100,000 spans, in one operation and all different, but allows each step 30 seconds. Timed by hand, such traces opened in about 0.5 seconds and their lists in 0.3 or less, and the mark moved in 2 ms.
 - That `x` is quick. The script presses it on 100,000 spans, wide and deep, with the same 30 seconds. Timed by hand, it took from 25 to 60 ms, even in a chain of short spans that ends in a failed one.
