@@ -171,7 +171,7 @@ pub fn App.toggle_only_path(edit self) {
 }
 
 pub fn App.toggle_only_long(edit self) {
-  // Rule 12 in NOTES.md. Only the rows and the selection change, and no figure comes from those.
+  // Rule 10 in NOTES.md. Only the rows and the selection change, and no figure comes from those.
   claim identical(self, App {
     ..old self,
     shows_only_long: not old @shows_only_long,
@@ -244,7 +244,7 @@ pub fn App.focus_on_mark(edit self) {
 }
 
 fn App.begin_focus(edit self, operation: Size) {
-  // Rule 10 in NOTES.md.
+  // Rule 9 in NOTES.md.
   claim every span, its_operation in @analysis.operations.of_span {
     if its_operation == operation { @rows.count(row => row.span == span) == 1 }
   }

@@ -61,7 +61,7 @@ fn keep_with_ancestors(edit is_kept: List<Bool>, family: Tree, span: Size) {
   }
 }
 
-// Rule 13 in NOTES.md. And no span is kept but for its own sake or a kept child's.
+// Rule 11 in NOTES.md. And no span is kept but for its own sake or a kept child's.
 pub spec fn is_true_outline(
   is_kept: [Bool],
   spans: [Span],
