@@ -98,6 +98,16 @@ test "an answer that such a move would leave behind is moved to start with its c
     == "moves [api -510, db -515], flags 2, shares [web 900, api 60, db 40]"
 }
 
+test "where two answers that close late share a clock, a caller's correct clock moves too" {
+  spans = web_request(1000)
+    + answered_call("first", "request", ("web", 100, 400), ("pod1", 110, 390))
+    + answered_call("first query", "first answer", ("pod1", 200, 250), ("db", 702, 760))
+    + answered_call("second", "request", ("web", 500, 800), ("pod2", 510, 790))
+    + answered_call("second query", "second answer", ("pod2", 600, 650), ("db", 1105, 1160))
+  expect verdict_on(in_ms(spans))
+    == "moves [db -502, pod2 3], flags 2, shares [web 440, pod1 230, pod2 230, db 100]"
+}
+
 test "if a worker made the call, it's the worker's clock that moves" {
   spans = web_request(1000)
     + [sample("job", "request", 20, 200, "worker", :consumer)]

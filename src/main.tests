@@ -63,6 +63,12 @@ test "it names the line and the list of a batch that it can't read" {
   expect Log.lines.any(line => line.contains("line 2") and line.contains("scope_spans"))
 }
 
+test "a file whose first line is damaged is refused with where its JSON goes wrong" {
+  lines = `{"resourceSpans":[` + ("\n" + `{"resourceSpans":[]}`).repeat(2)
+  Fs.files["trace.json"] = copy lines.bytes
+  expect main() == 1 and Log.lines.any(line => line.contains("syntax error at line 3, column 1"))
+}
+
 test "it says so if the file doesn't have the trace that was asked for" {
   Env.arguments = ["trace.json", "--trace", "1234"]
   expect main() == 1 and Log.lines.any(line => line.contains("no trace with that id"))

@@ -54,6 +54,14 @@ test "a damaged line is refused by its number" {
   expect ids_in(batch("t", "a", 5) + `{"resourceSpans":[`) fails BadLine { number: 2, .. }
 }
 
+test "a file whose first line is damaged is read as one document, and a blank one is passed over" {
+  (damaged, first, second) = (`{"resourceSpans":[` + "\n", batch("t", "a", 9), batch("t", "b", 5))
+  expect ids_in(damaged + first + second) fails json.Error(cause)
+    and "{cause}".contains("syntax error at line 3, column 1")
+  expect ids_in(first + damaged + second) fails BadLine { number: 2, .. }
+  expect ids_in("\n" + first + second) == "a b"
+}
+
 test "the metrics that a collector wrote to the same file are passed over" {
   expect ids_in(batch("t", "a", 9) + `{"resourceMetrics":[]}` + "\n" + batch("t", "b", 5)) == "a b"
 }

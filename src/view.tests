@@ -1,9 +1,11 @@
 // A Session runs the view with no terminal.
 import ./analysis { Analysis }
 import ./demo
+import ./exports { as_jaeger, as_otlp }
 import ./readable
 import ./samples {
-  Flaw, Sketch, cart, cart_span, from_flawed_sketches, from_sketches, in_ms, page, sample, scaled,
+  Flaw, Sketch, answered_call, cart, cart_span, from_flawed_sketches, from_sketches, in_ms, page,
+  sample, scaled, web_request,
 }
 import ./span { Span }
 import ./trace_file
@@ -120,6 +122,12 @@ test "there are no shares outside the request" {
   expect frame_of(spans, "jz").text().contains("None of the path is in view.")
 }
 
+test "a request with no length has no shares, in the panel or in the list of all" {
+  spans = in_ms([sample("request", "", 5, 5, "web", :server)])
+  expect frame_of(spans, "").text().contains("None of the path is in view.")
+  expect has_words(frame_of(spans, "s", (64, 17)).text(), "│ service time of view overall │ ╰")
+}
+
 test "the selected span's flags are explained" {
   expect screen_after("f").contains("! Missing parent 0000000000000063")
   expect screen_after("rf").contains("! Starts 245 ms before its parent")
@@ -137,6 +145,47 @@ test "so are a damaged span's" {
   expect frame_of(spans, "f").text().contains("! Has no valid end time")
   expect frame_of(spans, "ff").text().contains("! Has another span's id")
   expect frame_of(spans, "fff").text().contains("! Is its own ancestor")
+}
+
+test "the details name a host by its numeric id if its name is empty, in either format" {
+  spans = in_ms(web_request(1000))
+  contents = each(
+    as_otlp(spans).replace(
+      `"host.name","value":{"stringValue":"web"}`,
+      `"host.name","value":{"stringValue":""}},{"key":"host.id","value":{"intValue":"7"}`,
+    ),
+    as_jaeger(spans).replace(
+      `"hostname","value":"web"`,
+      `"host.name","value":""},{"key":"host.id","value":7},{"key":"hostname","value":"old"`,
+    ),
+  )
+  expect frame_of(trace_file.read(contents, none).spans, "").text().contains("│web on 7 ")
+}
+
+test "a Jaeger span is shown as failed if its error tag is true, with or without quotes" {
+  (value, has_failed) = each(("true", true), (`"true"`, true), ("1", false))
+  contents = as_jaeger(in_ms(web_request(1000))).replace(`"false"`, value)
+  screen = frame_of(trace_file.read(contents, none).spans, "").text()
+  expect screen.contains("✗ web request") == has_failed
+  expect screen.contains("request (failed)") == has_failed
+}
+
+test "the top line says which of a file's traces is shown" {
+  slow = Span { ..web_request(1000)[0], trace_id: "slow" }
+  quick = Span { ..web_request(200)[0], trace_id: "quick" }
+  (asked, length, id) = each((none, "1.00 s", "slow"), (some("quick"), "200 ms", "quick"))
+  chosen = trace_file.read(as_otlp(in_ms([slow, quick])), asked)
+  var app = App.new(Analysis.of(chosen.spans), chosen.trace_count)
+  var session = ui.Session.new((120, 24))
+  line = render(edit session, edit app).text().lines()[0]
+  expect line.starts_with(" {length} · 1 span ") and line.ends_with("1 of 2 traces · trace {id}")
+}
+
+test "both panels are shown on 18 rows, and neither on 17" {
+  (rows, has_panels) = each((18, true), (17, false))
+  screen = frame_of(in_ms(web_request(1000)), "", (120, rows)).text()
+  expect screen.contains("Span request ") == has_panels
+  expect screen.contains("Shares of the critical path") == has_panels
 }
 
 type FewSketches = List<(Sketch, Flaw)> where it.size <= 12
@@ -285,6 +334,20 @@ test "the dialogs list the keys, every share and every clock" {
   expect has_words(frame_of(eight_services(), "s").text(), "host0 1 ns 1.0% 1.0%")
   clocks = screen_after("o")
   expect has_words(clocks, "auth-1 +245 ms") and has_words(clocks, "db-1 not moved")
+}
+
+test "the offsets are listed by size, and equal ones by their hosts' first rows" {
+  (start, offsets) = each(
+    (110, "web not moved │ │ worker not moved │ │ db not moved"),
+    (60, "db +40.0 ms │ │ web not moved │ │ worker not moved"),
+  )
+  spans = web_request(1000)
+    + answered_call("query", "request", ("web", 100, 900), ("db", start, start + 780))
+    + [
+      sample("publish", "request", 10, 20, "web", :producer),
+      sample("job", "publish", 30, 90, "worker", :consumer),
+    ]
+  expect has_words(frame_of(in_ms(spans), "o", (64, 17)).text(), offsets)
 }
 
 test "the list of all shares keeps the services that are out of view" {
@@ -534,6 +597,13 @@ test "a long name leaves room to say how the focus ends" {
   expect line.starts_with(" a ") and has_words(line, "… Esc ends the focus")
 }
 
+test "a long service is cut to keep the name whole, in the waterfall, the list and the bottom line" {
+  spans = in_ms(web_request(1000) + [sample("GET /", "request", 100, 900, "s".repeat(70))])
+  expect frame_of(spans, "").text().lines()[5].contains("s… GET / ")
+  expect list_rows(frame_of(spans, "t"))[1].contains("s… GET / ")
+  expect frame_of(spans, "t\r").text().lines()[23].ends_with("s… GET /  Esc ends the focus")
+}
+
 test "Esc ends the focus, unless it closes a list" {
   focused = frame_of(cart(), "t\r").text()
   expect frame_of(cart(), "t\r" + each("t", "s", "o", "?") + "\x1b").text() == focused
@@ -577,6 +647,18 @@ test "the keys move along the path, and select what was being waited for" {
   expect selection_after(each("l", "\x1b[D", "np", "b", "bbB")).contains("SELECT user")
   expect selection_after(each("n", "llll", "bbb")).contains("verify password")
   expect screen_after("bb").contains("Path piece 8/9: 240 ms")
+}
+
+test "b goes on after the cursor has left its piece and come back, unless the view moved" {
+  spans = in_ms(
+    web_request(1000) + [
+      sample("load", "request", 0, 500, "web"),
+      sample("query", "request", 500, 800, "web"),
+      sample("render", "request", 820, 1000, "web"),
+    ]
+  )
+  (keys, id) = each(("bb", "query"), ("bbnb", "load"), ("bbnpb", "render"), ("bbnnppb", "load"))
+  expect frame_of(spans, keys).text().contains("Span {id} ")
 }
 
 test "the keys zoom" {
