@@ -60,7 +60,7 @@ fn closing_late(answer_start: Int, has_failed: Bool = false) -> List<Span> {
   in_ms(web_request(253) + answered_call("query", "request", ("web", 35, 82), answer, has_failed))
 }
 
-test "an answer that's too long for its call, and starts after it, is moved to start with it" {
+test "an answer that closes late, and starts after its call, is moved to start with it" {
   (start, shift) = each((215, -180), (82, -47))
   expect verdict_on(closing_late(start)) == "moves [db {shift}], flags 1, shares [web 206, db 47]"
   expect Analysis.of(closing_late(start)).corrected.problems[2] == [:ends_late(3_000_000)]

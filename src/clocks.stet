@@ -3,7 +3,7 @@ import ./harm
 import ./solver
 import ./span { Interval, Nanos, Span }
 import ./tree { Tree }
-import ./voting { Call }
+import ./voting { Call, End }
 
 part proofs/clocks
 
@@ -100,7 +100,7 @@ fn number_hosts(spans: [Span], family: Tree) -> Map<Text, Size> {
 fn find_calls(spans: [Span], family: Tree, numbers: Map<Text, Size>) -> List<Call> {
   claim every row in family.rows { has_call_for(result, numbers, spans, family, row.span) }
   claim if harm.is_consistent(spans, family) {
-    all_agree(result) and every call in result { call.latest is none }
+    all_agree(result) and every call in result { call.end is not :closes_late(_) }
   }
 
   var calls = List<Call>()
@@ -109,24 +109,22 @@ fn find_calls(spans: [Span], family: Tree, numbers: Map<Text, Size>) -> List<Cal
     parent = spans[family.parent_of(row.span) else continue]
     if child.host == parent.host or family.is_copy[row.span] { continue }
 
-    // No shift can fit a child into a parent that's shorter, so then only its start counts.
-    is_answer = must_end_first(child, parent)
-    is_too_long = is_answer and child.time.length() > parent.time.length()
     calls.push(Call {
       caller: numbers[parent.host],
       callee: numbers[child.host],
       least: parent.time.start - child.time.start,
-      most: if is_answer and not is_too_long { parent.time.end - child.time.end } else { none },
-      is_too_long,
-      latest: if is_too_long and parent.kind is :client {
-        parent.time.or_instant().end - 1 - child.time.start
-      } else {
-        none
-      },
+      end: end_of(child, parent),
     })
   }
 
   calls
+}
+
+fn end_of(child: Span, parent: Span) -> End {
+  if not must_end_first(child, parent) { return :free }
+  if child.time.length() <= parent.time.length() { return :fits(parent.time.end - child.time.end) }
+  if parent.kind is not :client { return :closes_late_for_proxy }
+  :closes_late(parent.time.last_moment() - child.time.start)
 }
 
 // Returns each host's shift, by its number. Where calls conflict, the solver favors the earlier.
@@ -151,7 +149,7 @@ fn solve(host_count: Size, calls: [Call], wishes: [solver.Wish]) -> List<Nanos> 
     invariant if all_agree(calls[..done]) { solver.needs_no_shift(limits) }
 
     invariant every at in 0..done {
-      if all_agree(calls[..at + 1]) and calls[at].most is some(most) {
+      if all_agree(calls[..at + 1]) and calls[at].end is :fits(most) {
         comes_first(limits, calls[at].callee, calls[at].caller, -most)
       }
     }

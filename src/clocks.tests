@@ -45,7 +45,7 @@ test "a server on another host answers any parent but a producer, with the same 
   expect shifts_of([parent, Span { ..server, only_follows: true }]) == "a 0, b 0"
 }
 
-test "a server that's longer than its client still starts after it" {
+test "an answer that closes late is still moved until it doesn't start early" {
   expect shifts_of(under_root(call("x", 100, 200, 40, 190))) == "a 0, b 60"
 }
 
@@ -75,9 +75,9 @@ test "a call that's in order is outvoted by two that aren't" {
   expect shifts_of(under_root(behind + call("z", 500, 600, 505, 595))) == "a 0, b 45"
 }
 
-test "servers that are too long to be put in order can't outvote one that is" {
-  too_long = call("x", 100, 200, 40, 190) + call("y", 300, 400, 240, 390)
-  expect shifts_of(under_root(too_long + call("z", 500, 600, 505, 595))) == "a 0, b 0"
+test "answers that close late can't outvote one that's in order" {
+  closing_late = call("x", 100, 200, 40, 190) + call("y", 300, 400, 240, 390)
+  expect shifts_of(under_root(closing_late + call("z", 500, 600, 505, 595))) == "a 0, b 0"
 }
 
 // Returns `count` calls that are in order if the callee is moved `middle` more, give or take 5.
@@ -210,7 +210,7 @@ data Effect {
   made_early: Int = 0,
   broken: Int = 0,
   mended: Int = 0,
-  // A server span that's longer than its parent can't be in order, so only its start has a say.
+  // An answer that closes late can't be in order, so only its start has a say.
   disagreeing: Int = 0,
 }
 
@@ -222,11 +222,11 @@ fn effect_of(shifts: Shifts, spans: [Span], family: Tree) -> Effect {
     was_early = spans[child].time.start < spans[parent].time.start
     is_early = moved[child].time.start < moved[parent].time.start
     (was_right, is_right) = (is_in_order(spans, child, parent), is_in_order(moved, child, parent))
-    is_too_long = spans[child].time.length() > spans[parent].time.length()
+    closes_late = spans[child].time.length() > spans[parent].time.length()
     if is_early and not was_early { effect.made_early += 1 }
     if was_right and not is_right { effect.broken += 1 }
     if is_right and not was_right { effect.mended += 1 }
-    if is_early or not (is_right or is_too_long) { effect.disagreeing += 1 }
+    if is_early or not (is_right or closes_late) { effect.disagreeing += 1 }
   }
 
   effect
@@ -257,13 +257,13 @@ fn best_by_search(spans: [Span], host: Str) -> List<(Int, Effect)> {
 
 // Returns each server span that's longer than a client call which it answers on another host, with
 // that call, in the order of the rows.
-fn overlong_answers(spans: [Span], family: Tree) -> List<(Size, Size)> {
+fn answers_closing_late(spans: [Span], family: Tree) -> List<(Size, Size)> {
   family.rows.filter_map(row => {
     parent = try family.parent_of(row.span)
     (answer, client) = (spans[row.span], spans[parent])
     is_answer = answer.kind is :server and client.kind is :client and not answer.only_follows
-    is_overlong = answer.time.length() > client.time.length() and not client.has_failed
-    if is_answer and is_overlong and answer.host != client.host { (row.span, parent) } else { none }
+    closes_late = answer.time.length() > client.time.length() and not client.has_failed
+    if is_answer and closes_late and answer.host != client.host { (row.span, parent) } else { none }
   })
 }
 
@@ -271,21 +271,23 @@ fn starts_during(spans: [Span], answer: Size, client: Size) -> Bool {
   spans[client].time.has(spans[answer].time.start)
 }
 
-// Returns where a host ends up after `voted`. The first overlong answer that this leaves after its
-// call, and that has room, starts as near to the call's start as it can.
-fn after_overlong_answers(spans: [Span], host: Str, voted: Int) -> Int {
+// Returns where a host ends up after `voted`. Of the answers that close late, the first that this
+// leaves after its call, and that has room, starts as near to the call's start as it can.
+fn after_answers_closing_late(spans: [Span], host: Str, voted: Int) -> Int {
   family = Tree.of(spans)
   before = shifted(spans, moving(spans, host, voted))
-  overlong = overlong_answers(spans, family)
-  for (answer, client) in overlong {
+  closing_late = answers_closing_late(spans, family)
+  for (answer, client) in closing_late {
     if before[answer].time.start < before[client].time.end { continue }
     var options = List<(Nanos, Int)>()
     for shift in -searched_shifts..=searched_shifts {
       further = moving(spans, host, shift - voted)
       (after, effect) = (shifted(before, further), effect_of(further, before, family))
-      keeps_others = effect.made_early == 0 and effect.broken == 0 and overlong.all(((a, b)) => {
-        starts_during(after, a, b) or not starts_during(before, a, b)
-      })
+      keeps_others = effect.made_early == 0
+        and effect.broken == 0
+        and closing_late.all(((a, b)) => {
+          starts_during(after, a, b) or not starts_during(before, a, b)
+        })
 
       delay = after[answer].time.start - after[client].time.start
       if keeps_others and starts_during(after, answer, client) { options.push((delay, shift)) }
@@ -305,7 +307,8 @@ fn between_two(drawn: [Exchange]) -> List<Span> {
 
 fn expect_best_shift(spans: [Span]) {
   shifts = find_shifts(spans, Tree.of(spans))
-  best = best_by_search(spans, "h1").map(((shift, _)) => after_overlong_answers(spans, "h1", shift))
+  best =
+    best_by_search(spans, "h1").map(((shift, _)) => after_answers_closing_late(spans, "h1", shift))
   expect shifts["h0"] == 0 and best.has(Int(shifts.get("h1") else 0))
 }
 
@@ -520,7 +523,7 @@ test "if only the clocks are wrong, an answer starts during its call, however la
   shifts = find_shifts(spans, family)
   corrected = shifted(spans, shifts)
   expect effect_of(shifts, spans, family).disagreeing == 0
-  for (answer, client) in overlong_answers(spans, family) {
+  for (answer, client) in answers_closing_late(spans, family) {
     expect starts_during(corrected, answer, client)
   }
 }

@@ -18,6 +18,9 @@ pub fn Interval.or_instant(self) -> Interval {
   Interval { start: @start, end: max(@end, @start + 1) }
 }
 
+// The last nanosecond that's in the interval. For one with no length, that's taken to be its start.
+pub fn Interval.last_moment(self) -> Nanos { max(@end - 1, @start) }
+
 // Returns the time that's in both intervals, if there is any.
 pub fn Interval.overlap(self, other: Interval) -> Interval? {
   (start, end) = (max(@start, other.start), min(@end, other.end))

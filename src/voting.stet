@@ -2,37 +2,50 @@
 import ./solver { Limit, Wish }
 import ./span { Nanos }
 
-// A parent and a child on different hosts. The call agrees with moving the callee's clock by
-// `least` to `most` more than the caller's. `most` is none if only the child's start counts.
-pub data Call {
-  caller: Size,
-  callee: Size,
-  least: Nanos,
-  most: Nanos?,
-  // The child has to end first but is longer than its parent, so it's out of order at any shift.
-  is_too_long: Bool,
-  // If it's too long for a client call, this is the largest shift at which it starts during that.
-  latest: Nanos?,
-} where least <= (most else least)
+// A parent and a child on different hosts. A call's shift is how much more the callee's clock is
+// moved than the caller's. The child starts before its parent at any shift below `least`.
+pub data Call { caller: Size, callee: Size, least: Nanos, end: End }
+  where least <= (end.most() else least)
 
-pub spec fn Call.agrees_with(self, shift: Int) -> Bool { @least <= shift <= (@most else shift) }
+// What a call asks of its child's end. An answer "closes late" if it's longer than the parent that
+// it answers. It's then out of order at any shift, so only its start has a say in the vote.
+pub type End =
+  // The child may outlive its parent.
+  | free
+  // It's an answer, which ends in time at any shift up to `most`.
+  | fits(most: Nanos)
+  // It closes late for a client call, and starts before that ends at any shift up to `latest`.
+  | closes_late(latest: Nanos)
+  // It closes late for any other parent, such as a proxy's own span, which doesn't draw it back.
+  | closes_late_for_proxy
+
+// The largest shift that the call agrees with, if there is one.
+pub fn End.most(self) -> Nanos? {
+  if self is :fits(most) { most } else { none }
+}
+
+fn Call.closes_late(self) -> Bool { @end is :closes_late(_) | :closes_late_for_proxy }
+
+pub spec fn Call.agrees_with(self, shift: Int) -> Bool {
+  @least <= shift <= (@end.most() else shift)
+}
 
 // The smallest shift that the call agrees with.
-fn Call.nearest(self) -> Nanos { max(@least, min(@most else 0, 0)) }
+fn Call.nearest(self) -> Nanos { max(@least, min(@end.most() else 0, 0)) }
 
 pub fn Call.agrees_as_recorded(self) -> Bool { @nearest() == 0 }
 
 fn Call.start_limit(self) -> Limit { Limit { leader: @caller, follower: @callee, gap: @least } }
 
 pub fn Call.limits(self) -> List<Limit> {
-  most = @most else return [@start_limit()]
+  :fits(most) = @end else return [@start_limit()]
   [@start_limit(), Limit { leader: @callee, follower: @caller, gap: -most }]
 }
 
-// An answer that's too long for its client call should start during it, and at best with it.
+// An answer that closes late should start during its client call, and at best with it.
 pub fn Call.wish(self) -> Wish? {
-  limit = Limit { leader: @callee, follower: @caller, gap: -(try @latest) }
-  Wish { limit, ideal_gap: -@least }
+  :closes_late(latest) = @end else return none
+  Wish { limit: Limit { leader: @callee, follower: @caller, gap: -latest }, ideal_gap: -@least }
 }
 
 // Returns the limits that no vote can overrule: a child that didn't start early mustn't be made to.
@@ -61,7 +74,7 @@ table verdict_of(agreed_before: Bool, agrees_now: Bool) -> Verdict {
 
 fn Call.verdict(self, shift: Nanos) -> Verdict {
   own = shift * @sign()
-  verdict_of(@agrees_as_recorded(), @least <= own <= (@most else own))
+  verdict_of(@agrees_as_recorded(), @least <= own <= (@end.most() else own))
 }
 
 // Returns the calls in the order in which to meet their limits. Calls between the same two hosts
@@ -115,7 +128,7 @@ fn weigh(peers: [Call]) -> List<(Call, Size)> {
 fn winning_shift(peers: [Call]) -> Nanos {
   starts = Tally.of(sound_starts(peers))
   all = tally_of(peers, _ => true)
-  fitting = tally_of(peers, call => not call.is_too_long)
+  fitting = tally_of(peers, call => not call.closes_late())
   in_order = tally_of(peers, call => call.agrees_as_recorded())
 
   // The winner is as small as the calls that agree with it allow, so it's 0 or one call's nearest.

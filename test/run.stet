@@ -152,14 +152,14 @@ fn Writer.call(edit self, parent: Int, client: (Str, Int, Int), server: (Str, In
 }
 
 // How web reaches a gateway, which passes each call to one of 4,900 hosts in turn.
-table Route | calls: Int | flagged: Int {
-  direct    | 24_999     | 0
+table Route    | calls: Int | flagged: Int {
+  direct       | 24_999     | 0
   // Eleven gateways share the calls.
-  spread    | 24_999     | 0
+  spread       | 24_999     | 0
   // A balancer is between them, and web makes one call of its own that has a wild timestamp.
-  balanced  | 16_666     | 1
+  balanced     | 16_666     | 1
   // The gateway closes each answer late, and starts each a little later than the one before.
-  lagging   | 24_999     | 24_999
+  closing_late | 24_999     | 24_999
 }
 
 fn gateway_trace(route: Route, wrong_host: Str, error_ms: Int) -> Text {
@@ -176,7 +176,7 @@ fn gateway_trace(route: Route, wrong_host: Str, error_ms: Int) -> Text {
         passed = writer.call(request, client, ("balancer", start, end))
         writer.call(passed, ("balancer", start, end), (gateway, start + rng.below(100 * us), end))
       }
-      :lagging => writer.call(request, client, (gateway, at + 16 * number, at + 10 * ms))
+      :closing_late => writer.call(request, client, (gateway, at + 16 * number, at + 10 * ms))
     }
 
     _ = writer.call(answer, (gateway, at + ms, at + 8 * ms), (api, at + 2 * ms, at + 7 * ms))

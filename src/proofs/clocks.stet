@@ -38,7 +38,11 @@ spec fn stands_for(call: Call, numbers: Map<Text, Size>, child: Span, parent: Sp
   numbers.get(parent.host) == call.caller
     and numbers.get(child.host) == call.callee
     and call.least == parent.time.start - child.time.start
-    and if is_answer and call.least <= spare { call.most == spare } else { call.most is none }
+    and if is_answer and call.least <= spare {
+      call.end is :fits(most) and most == spare
+    } else {
+      call.end is not :fits(_)
+    }
 }
 
 spec fn has_call_for(
