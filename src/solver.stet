@@ -49,7 +49,8 @@ pub fn solve(host_count: Size, limits: [Limit]) -> List<Nanos> {
 }
 
 // A limit that's wanted only if there's room for it. If it takes a move, its gap is then widened
-// toward `ideal_gap`.
+// toward `ideal_gap`. An answer that closes late makes one: with its limit met it starts before its
+// call ends, and at its ideal gap the two start together.
 pub data Wish { limit: Limit, ideal_gap: Nanos }
 
 // Moves the hosts on from `shifts`, to meet the wishes that those don't. No limit or wish that was
@@ -70,35 +71,55 @@ pub fn grant(shifts: [Nanos], limits: [Limit], wishes: [Wish]) -> List<Nanos> {
   unmet = wishes.filter(wish => not solver.is_met(wish.limit))
   if unmet.is_empty() { return shifts }
 
-  kept = (limits + wishes.map(wish => wish.limit)).filter(limit => solver.is_met(limit))
-  prove every wish in wishes {
-    if meets(shifts, wish.limit) { kept.has(wish.limit) }
+  // No call is overruled, and the answers that already start during their calls stay so.
+  solver.keep_those_met(limits + wishes.map(wish => wish.limit))
+
+  // The rest each get room to start during their calls, or move nothing if there's none.
+  solver.accept_in_turn(unmet.map(wish => wish.limit))
+  granted = unmet.filter(wish => solver.is_met(wish.limit))
+
+  // Then each gets as near to its call's start as it can, and so does any that this leaves behind.
+  solver.widen_in_rounds(granted, wishes, shifts)
+  solver.shifts
+}
+
+// Accepts the limits that are already met, so that no later move can break them.
+fn Solver.keep_those_met(edit self, limits: [Limit]) {
+  claim @shifts.size == old @shifts.size
+  claim every limit in limits {
+    if meets(old @shifts, limit) { is_accepted(@followers, limit) }
   }
 
-  prove need_no_move(shifts, kept)
-  solver.accept_in_turn(kept)
-  solver.accept_in_turn(unmet.map(wish => wish.limit))
-  var due = unmet.filter(wish => solver.is_met(wish.limit)), widened = Set<(Size, Size)>()
-  loop {
-    // What was met is accepted first, and no later move can break an accepted limit.
-    invariant every limit in kept { is_accepted(solver.followers, limit) }
+  met = limits.filter(limit => @is_met(limit))
+  prove need_no_move(@shifts, met)
+  @accept_in_turn(met)
+}
 
+// Widens the `granted` wishes in turn, and settles the hosts. It then does the same for any of
+// `wishes` that this has dragged along, until there are none. Between two hosts, only the first
+// wish in each direction is widened.
+fn Solver.widen_in_rounds(edit self, take granted: List<Wish>, wishes: [Wish], before: [Nanos]) {
+  claim @shifts.size == old @shifts.size and keeps_accepted(old @followers, @followers)
+  claim if @shifts.size > 0 { @shifts[0] == 0 }
+
+  var due = granted, widened = Set<(Size, Size)>()
+  loop {
     for wish in due {
-      if widened.add(wish.limit.hosts()) { solver.widen(wish) }
+      if widened.add(wish.limit.hosts()) { @widen(wish) }
     }
 
-    solver.settle()
-
-    // A wish that was met may have had to drag a host along to stay so, which is a move too.
-    due = wishes.filter(wish => {
-      Limit { leader, follower, .. } = wish.limit
-      solver.shortfall(wish.limit) == 0
-        and (solver.shifts[leader], solver.shifts[follower]) != (shifts[leader], shifts[follower])
-        and not widened.has(wish.limit.hosts())
-    })
-
-    if due.is_empty() { return solver.shifts }
+    @settle()
+    due = wishes.filter(wish => @is_dragged(wish, before) and not widened.has(wish.limit.hosts()))
+    if due.is_empty() { return }
   }
+}
+
+// Returns whether a wish is only just met, and one of its hosts has moved since `before`. Its
+// answer then starts in its call's last nanosecond, having been dragged along to stay in the call.
+fn Solver.is_dragged(self, wish: Wish, before: [Nanos]) -> Bool {
+  Limit { leader, follower, .. } = wish.limit
+  @shortfall(wish.limit) == 0
+    and (@shifts[leader] != before[leader] or @shifts[follower] != before[follower])
 }
 
 fn Limit.hosts(self) -> (Size, Size) { (@leader, @follower) }
