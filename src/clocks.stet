@@ -29,7 +29,7 @@ fn is_call(parent: Span, to: Str) -> Bool {
   }
 }
 
-// Returns a shift for every host. The request's host comes first and isn't moved.
+// Returns a shift for every host, in the order of their first rows. The request's host isn't moved.
 pub fn find_shifts(spans: [Span], family: Tree) -> Shifts {
   proved require every index in 0..spans.size { family.rows.any(row => row.span == index) }
   claim harm.is_harmless(result, spans, family)
@@ -46,7 +46,7 @@ pub fn find_shifts(spans: [Span], family: Tree) -> Shifts {
   ranked = voting.by_priority(calls)
   wishes = calls.filter_map(call => call.wish())
   prove if harm.is_consistent(spans, family) { wishes.is_empty() }
-  voted = by_host(numbers, solve(numbers.size, ranked, wishes))
+  voted = by_host(spans, family, numbers, solve(numbers.size, ranked, wishes))
   if does_no_harm(voted, spans, family) { return voted }
 
   // Among three or more hosts, one group of calls may have overruled several smaller ones. So this
@@ -61,23 +61,21 @@ pub fn find_shifts(spans: [Span], family: Tree) -> Shifts {
     keeps_start(solved, call) and (not call.agrees_with(0) or keeps_order(solved, call))
   }
 
-  cautious = by_host(numbers, solved)
+  cautious = by_host(spans, family, numbers, solved)
   proof keeping_order_is_harmless(spans, family, numbers, calls, solved, cautious)
   cautious
 }
 
 // Gives each host its turn to move, from 0. A clock is trusted more if the request could wait for
-// it, so those hosts go first, and then the rest. The map itself is in the order of the rows.
+// it, so those hosts go first, and then the rest.
 fn number_hosts(spans: [Span], family: Tree) -> Map<Text, Size> {
   claim if family.rows.first() is some(request) {
     request.span < spans.size and result.get(spans[request.span].host) == 0
   }
 
   request = family.rows.first() else return Map()
-  first_host = spans[request.span].host
-  var turns = Map<Text, Size>(), numbers = Map<Text, Size>()
-  turns[first_host] = 0
-  numbers[first_host] = 0
+  var numbers = Map<Text, Size>()
+  numbers[spans[request.span].host] = 0
 
   var is_awaitable = List.filled(spans.size, false)
   is_awaitable[request.span] = true
@@ -85,13 +83,12 @@ fn number_hosts(spans: [Span], family: Tree) -> Map<Text, Size> {
     parent = family.parent_of(row.span) else continue
     if is_awaitable[parent] and not spans[row.span].is_background() {
       is_awaitable[row.span] = true
-      _ = turns.get_or_insert(spans[row.span].host, turns.size)
+      _ = numbers.get_or_insert(spans[row.span].host, numbers.size)
     }
   }
 
   for row in family.rows {
-    host = spans[row.span].host
-    _ = numbers.get_or_insert(host, turns.get_or_insert(host, turns.size))
+    _ = numbers.get_or_insert(spans[row.span].host, numbers.size)
   }
 
   numbers
@@ -160,10 +157,19 @@ fn solve(host_count: Size, calls: [Call], wishes: [solver.Wish]) -> List<Nanos> 
   solver.grant(solver.solve(host_count, limits), limits, wishes)
 }
 
-fn by_host(numbers: Map<Text, Size>, shifts: [Nanos]) -> Shifts {
-  claim is_by_host(result, numbers, shifts)
+// Gives each host the shift that was solved for its number. They go in the order of their first
+// rows, and not of their numbers, since that's how the list of offsets shows equal shifts.
+fn by_host(spans: [Span], family: Tree, numbers: Map<Text, Size>, solved: [Nanos]) -> Shifts {
+  claim is_by_host(result, numbers, solved)
+  claim every row in family.rows { row.span < spans.size and result.has(spans[row.span].host) }
 
-  Map.of_pairs(numbers.map((host, number) => (host, shifts[number])))
+  var shifts = Shifts()
+  for row in family.rows {
+    host = spans[row.span].host
+    if not shifts.has(host) { shifts[host] = solved[numbers[host]] }
+  }
+
+  shifts
 }
 
 // Returns whether the shifts make no child start early, and leave no more spans out of order.

@@ -506,7 +506,8 @@ test "the hosts that could be waited for take their turns first, and then the re
 
   expected =
     solver.solve(turns.size, find_calls(spans, family, turns).flat_map(each => each.limits()))
-  expect find_shifts(spans, family) == by_host(turns, expected)
+  expect find_shifts(spans, family)
+    == Map.of(spans, span => (span.host, expected[turns[span.host]]))
 }
 
 test "if only the clocks are wrong, an answer starts during its call, however late it closes" (

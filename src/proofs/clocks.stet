@@ -57,8 +57,9 @@ spec fn has_call_for(
 }
 
 spec fn is_by_host(shifts: Shifts, numbers: Map<Text, Size>, solved: [Nanos]) -> Bool {
-  (every host, number in numbers { number < solved.size and shifts.get(host) == solved[number] })
-    and every host, _ in shifts { numbers.has(host) }
+  every host, shift in shifts {
+    numbers.get(host) is some(number) and solved.get(number) == shift
+  }
 }
 
 proof fn keeping_order_is_harmless(
@@ -69,7 +70,7 @@ proof fn keeping_order_is_harmless(
   solved: [Nanos],
   shifts: Shifts,
 ) {
-  require is_by_host(shifts, numbers, solved)
+  require is_by_host(shifts, numbers, solved), every span in spans { shifts.has(span.host) }
   require every index in 0..spans.size { has_call_for(calls, numbers, spans, family, index) }
   require every call in calls {
     keeps_start(solved, call) and (not call.agrees_with(0) or keeps_order(solved, call))
