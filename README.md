@@ -35,7 +35,7 @@ A zoomable waterfall of one slow request, in the terminal. It corrects the hosts
 
 The file may be OpenTelemetry's JSON (one document, or one on each line as its collector writes them) or Jaeger's JSON download. If it holds several traces, the slowest is shown, and `--trace ID` picks another.
 
-In the demo, press `x` for the request's outline, `b` a few times to see what took longest, `t` for the small query that adds up to more, `r` to see the clocks as they were recorded, and `f` for what couldn't be fixed.
+In the demo, press `x` to hide the short spans, `b` a few times to see what took longest, `t` for the small query that adds up to more, `r` to see the clocks as they were recorded, and `f` for what couldn't be fixed.
 
 | Keys | What they do |
 |-|-|

@@ -3,7 +3,7 @@ import ./clocks { Shifts }
 import ./critical { Piece }
 import ./harm
 import ./operations { Catalog }
-import ./outline
+import ./long_spans
 import ./problems { Problem }
 import ./shares { Share }
 import ./span { Interval, Nanos, Span }
@@ -32,7 +32,7 @@ pub type Timeline {
   pub readonly involvement: List<Involvement>,
   pub readonly problems: List<List<Problem>>,
   // Whether each span keeps its row when the short spans are hidden.
-  pub readonly is_in_outline: List<Bool>,
+  pub readonly counts_as_long: List<Bool>,
 }
   claim @family.rows.size > 0
     and @family.rows[0].span < @spans.size
@@ -55,7 +55,12 @@ pub type Timeline {
   claim @problems.size == @spans.size and every index in 0..@spans.size {
     problems.flags_truly(@problems[index], @spans, @family, index)
   }
-  claim outline.is_true_outline(@is_in_outline, @spans, @family.parents, @time.end - @time.start)
+  claim long_spans.marks_long_truly(
+    @counts_as_long,
+    @spans,
+    @family.parents,
+    @time.end - @time.start,
+  )
 
 fn Timeline.of(take spans: List<Span>) -> Timeline {
   claim result.spans == old spans
@@ -71,7 +76,7 @@ fn Timeline.of(take spans: List<Span>) -> Timeline {
     shares: shares.by_service(spans, path),
     involvement: find_involvement(family, path),
     problems: problems.find_all(spans, family),
-    is_in_outline: outline.find(spans, family, time.length()),
+    counts_as_long: long_spans.find(spans, family, time.length()),
     spans,
     family,
     path,

@@ -195,7 +195,7 @@ pub fn App.visit_flagged(edit self, direction: Direction) {
   span = @next_flagged(direction) else return
   if not @rows_in_focus().any(row => row.span == span) { @end_focus() }
   if not @timeline().is_on_path(span) { @shows_only_path = false }
-  if not @timeline().is_in_outline[span] { @shows_only_long = false }
+  if not @timeline().counts_as_long[span] { @shows_only_long = false }
   var inner = span
   while @timeline().family.parent_of(inner) is some(parent) {
     _ = @folded.swap_remove(parent)
@@ -256,7 +256,7 @@ fn App.begin_focus(edit self, operation: Size) {
   @shows_only_path = false
   rows = @rows_in_focus()
   open_folds_over(edit @folded, rows)
-  if rows.any(row => not @timeline().is_in_outline[row.span]) { @shows_only_long = false }
+  if rows.any(row => not @timeline().counts_as_long[row.span]) { @shows_only_long = false }
 
   calls = rows.filter(row => @is_in_focus(row.span))
   slowest = calls.min_by(row => -@timeline().involvement[row.span].own_time())
@@ -314,21 +314,22 @@ fn open_folds_over(edit folded: Set<Size>, rows: [Row]) {
 }
 
 fn App.refresh_rows(edit self, selected_span: Size) {
-  // Of the rows that nothing else hides, hiding the short spans leaves just those in the outline.
+  // Of the rows that nothing else hides, hiding the short spans leaves just those that count as
+  // long.
   claim every row in visible_rows(@rows_in_focus(), @timeline(), @folded, @shows_only_path) {
-    @rows.has(row) == (not @shows_only_long or @timeline().is_in_outline[row.span])
+    @rows.has(row) == (not @shows_only_long or @timeline().counts_as_long[row.span])
   }
 
   var rows = visible_rows(@rows_in_focus(), @timeline(), @folded, @shows_only_path)
-  if @shows_only_long { rows = rows_in_outline(rows, @timeline().is_in_outline) }
+  if @shows_only_long { rows = long_rows(rows, @timeline().counts_as_long) }
   @rows = Frozen.of(rows)
   @select(selected_span)
 }
 
-fn rows_in_outline(all: [Row], is_in_outline: [Bool]) -> List<Row> {
-  claim if all.all(row => is_in_outline[row.span]) { result == all }
+fn long_rows(all: [Row], counts_as_long: [Bool]) -> List<Row> {
+  claim if all.all(row => counts_as_long[row.span]) { result == all }
 
-  all.filter(row => is_in_outline[row.span])
+  all.filter(row => counts_as_long[row.span])
 }
 
 fn visible_rows(

@@ -411,15 +411,15 @@ test "the cursor crosses a span that a focus hides, and selects its nearest ance
   expect app.viewport.cursor == 325 and app.current_piece() == 2 and app.selected_id() == "a"
 }
 
-const page_outline = "GET /page SELECT user render SET key publish send"
+const long_ids = "GET /page SELECT user render SET key publish send"
 
 test "the short spans are hidden at any zoom, and shown again" {
   var app = open(page())
   app.toggle_only_long()
-  expect app.listed_ids() == page_outline
+  expect app.listed_ids() == long_ids
   app.move_selection(1)
   app.zoom_to_selection()
-  expect app.selected_id() == "SELECT user" and app.listed_ids() == page_outline
+  expect app.selected_id() == "SELECT user" and app.listed_ids() == long_ids
   app.toggle_only_long()
   expect app.rows.size == 8
 }
@@ -479,7 +479,7 @@ test "a focus shows the short spans only if one of its own is hidden as one" {
   app.toggle_only_long()
   expect app.listed_ids() == "GET /page render" and app.focus is not none
   app.end_focus()
-  expect app.listed_ids() == page_outline
+  expect app.listed_ids() == long_ids
 }
 
 test "the short spans stay hidden, unless a flag or a focus needs one of them" (

@@ -64,7 +64,7 @@ pub fn Tree.of(spans: [Span]) -> Tree {
 
   prove if not spans.is_empty() { not is_exact_copy(spans, tops[0]) }
   is_copy = find_copies(spans, first_with_id)
-  Tree { parents, children, rows: outline(children, tops), is_copy }
+  Tree { parents, children, rows: nest_rows(children, tops), is_copy }
 }
 
 // The span whose duration is to be explained.
@@ -157,7 +157,7 @@ fn is_on_loop(spans: [Span], parents: [Parent], index: Size, max_steps: Size) ->
 
 // Lists each of `tops` that has no row yet, followed by its descendants. It keeps its own stack,
 // since a trace can be nested to any depth.
-fn outline(children: [List<Size>], tops: [Size]) -> List<Row> {
+fn nest_rows(children: [List<Size>], tops: [Size]) -> List<Row> {
   claim every top in tops { result.count(row => row.span == top) == 1 }
   claim if not tops.is_empty() { result.size > 0 and result[0].span == tops[0] }
 

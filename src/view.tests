@@ -685,7 +685,7 @@ fn labels_after(spans: [Span], keys: Str) -> List<Text> {
 
 fn top_line_after(spans: [Span], keys: Str) -> Text { frame_of(spans, keys).text().lines()[0] }
 
-test "x leaves the outline at any zoom, and another x brings back the rest" {
+test "x leaves the long spans at any zoom, and another x brings back the rest" {
   keys = each("x", "xjz")
   expect labels_after(page(), keys) == [
     "▾ web GET /page 1.00 s",
@@ -733,7 +733,7 @@ test "c or a fold hides more than x, and stays when x is turned off" {
   expect rows_without_x.size == 7 and rows_without_x[6].contains("publish")
 }
 
-test "the demo's outline has 32 rows, with either clocks" {
+test "x leaves 32 of the demo's rows, with either clocks" {
   // As recorded, the database's clock is wrong, so its query is flagged.
   (keys, flag) = each(("x", ""), ("xr", "! "))
   rows = labels_after(demo.spans(), keys)

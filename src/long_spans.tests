@@ -3,11 +3,11 @@ import ./samples { Flaw, Sketch, page, sample, with_short_spans }
 
 fn kept_ids(spans: [Span]) -> List<Text> {
   timeline = Analysis.of(spans).corrected
-  kept = timeline.family.rows.filter(row => timeline.is_in_outline[row.span])
+  kept = timeline.family.rows.filter(row => timeline.counts_as_long[row.span])
   kept.map(row => spans[row.span].id)
 }
 
-test "the outline has the long spans, the failed ones and their ancestors" {
+test "failed spans count as long, and so do the ancestors of any that does" {
   expect kept_ids(page()) == ["GET /page", "SELECT user", "render", "SET key", "publish", "send"]
 }
 
@@ -37,10 +37,10 @@ fn deserves_row(timeline: Timeline, index: Size) -> Bool {
     or timeline.family.children[index].any(child => deserves_row(timeline, child))
 }
 
-test "the outline is what a search of each span's descendants finds, with either clocks" (
+test "the long spans are those that a search of their descendants finds, with either clocks" (
   drawn: List<(Sketch, Flaw)>,
 ) {
   opened = Analysis.of(with_short_spans(drawn))
   expected = List.filled_by(drawn.size + 1, index => deserves_row(opened.recorded, index))
-  expect opened.recorded.is_in_outline == expected and opened.corrected.is_in_outline == expected
+  expect opened.recorded.counts_as_long == expected and opened.corrected.counts_as_long == expected
 }

@@ -1,13 +1,14 @@
-// Finds the request's outline: the spans that keep their rows when the short ones are hidden.
+// Finds the spans that count as long, which keep their rows when the screen says "long only".
 import ./span { Nanos, Span }
 import ./tree { Parent, Tree }
 
 // A span is short if it lasts less than one part in this many of the request.
 const parts_per_request = 100
 
-// Returns whether each span is kept. Those are the failed and the long ones, and their ancestors.
+// Returns whether each span counts as long. It does if it isn't short, if it failed, or if it has a
+// descendant that counts as long.
 pub fn find(spans: [Span], family: Tree, request_length: Nanos) -> List<Bool> {
-  claim is_true_outline(result, spans, family.parents, request_length)
+  claim marks_long_truly(result, spans, family.parents, request_length)
 
   var is_kept = List.filled(spans.size, false)
   for index, span in spans {
@@ -62,7 +63,7 @@ fn keep_with_ancestors(edit is_kept: List<Bool>, family: Tree, span: Size) {
 }
 
 // Rule 11 in NOTES.md. And no span is kept but for its own sake or a kept child's.
-pub spec fn is_true_outline(
+pub spec fn marks_long_truly(
   is_kept: [Bool],
   spans: [Span],
   parents: [Parent],
