@@ -1,32 +1,13 @@
 // What the user is looking at, and what they can do to it. This module knows nothing about the
 // screen.
 import ./analysis { Analysis, Timeline }
-import ./operations { Operation }
-import ./span { Interval, Nanos }
-import ./totals { Total }
+import ./span { Interval }
 import ./tree { Row }
 import ./viewport { Viewport }
 
 pub table Direction | sign: Int {
   forward           | 1
   backward          | -1
-}
-
-pub table Dialog | key: Char | title: Str {
-  help           | '?'       | "Keys"
-  shares         | 's'       | "Shares of the critical path"
-  clocks         | 'o'       | "Clock offsets"
-}
-
-// The list of operations. It may be long, so all but the mark is worked out once, as it opens.
-pub data OperationList {
-  totals: Frozen<List<Total>>,
-  time_in_view: Nanos,
-  // The widths of its widest service and name, and of its widest count of calls.
-  label_columns: Size = 0,
-  calls_columns: Size = 0,
-  // A position in `totals`.
-  marked: Size = 0,
 }
 
 // The state is copied for each key, so its large parts are frozen.
@@ -46,8 +27,6 @@ pub type App {
   // A position in `rows`.
   pub readonly selected: Size = 0,
   pub readonly viewport: Viewport,
-  pub dialog: Dialog? = none,
-  pub readonly list: OperationList? = none,
   // The rank by length of the piece that `visit_longest` last went to. Any other zoom clears it,
   // even if it gives the same view, and so does a switch of clocks.
   longest_rank: Size? = none,
@@ -217,33 +196,7 @@ fn App.next_flagged(self, direction: Direction) -> Size? {
   none
 }
 
-// `measure` gives the widths of a row's service and name, and of its calls.
-pub fn App.open_list(edit self, measure: fn(Operation, Total) -> (Size, Size)) {
-  all = totals.by_operation(@analysis.operations, @timeline(), @viewport.window)
-  var list = OperationList { time_in_view: all.sum(total => total.time), totals: Frozen.of(all) }
-  for total in list.totals.value {
-    (label, calls) = measure(@analysis.operations.all[total.operation], total)
-    list.label_columns = max(list.label_columns, label)
-    list.calls_columns = max(list.calls_columns, calls)
-  }
-
-  @list = list
-}
-
-pub fn App.close_list(edit self) { @list = none }
-
-pub fn App.move_mark(edit self, rows: Int) {
-  edit list = @list else return
-  list.marked = (list.marked + rows).clamp(0, list.totals.size - 1)
-}
-
-// Closes the list, and focuses on its marked operation.
-pub fn App.focus_on_mark(edit self) {
-  list = @list.take() else return
-  @begin_focus(list.totals[list.marked].operation)
-}
-
-fn App.begin_focus(edit self, operation: Size) {
+pub fn App.begin_focus(edit self, operation: Size) {
   // Rule 9 in NOTES.md.
   claim every span, its_operation in @analysis.operations.of_span {
     if its_operation == operation { @rows.count(row => row.span == span) == 1 }

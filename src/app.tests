@@ -2,6 +2,7 @@ import ./samples {
   Flaw, Sketch, cart, damaged_cart, from_sketches, page, sample, with_operations, with_short_spans,
 }
 import ./span { Span }
+import ./totals
 
 fn open(spans: [Span]) -> App { App.new(Analysis.of(spans), 1) }
 
@@ -160,9 +161,8 @@ type Action =
 
 // Focuses on the operation at this position in the list, counting on from the first after the last.
 fn App.focus_on(edit self, position: Int) {
-  @open_list((_, _) => (0, 0))
-  @move_mark(position % @analysis.operations.all.size)
-  @focus_on_mark()
+  listed = totals.by_operation(@analysis.operations, @timeline(), @viewport.window)
+  @begin_focus(listed[position % listed.size].operation)
 }
 
 fn App.perform(edit self, action: Action) {
@@ -300,7 +300,7 @@ test "a focus opens just the folds over its spans, and selects the slowest at th
   expect app.rows.filter(row => app.is_call_of(row.span, operation)) == calls
   expect app.folded
     == Set.of(before.folded.keys().filter(span => not app.is_above_call_of(span, operation)))
-  expect not app.shows_only_path and app.list is none
+  expect not app.shows_only_path
 
   slowest = calls.sorted_by(row => -timeline.involvement[row.span].own_time())[0].span
   expect app.selected_span() == slowest

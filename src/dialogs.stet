@@ -1,12 +1,19 @@
 // The pages that open over the waterfall.
 import extra/term_ui as ui
-import ./app { App, Dialog }
+import ./app { App }
 import ./bars { Activity }
 import ./palette
 import ./panels
 import ./readable
 
-const width = 64
+// Each is opened and closed by its key.
+pub table Dialog | key: Char | title: Str {
+  help           | '?'       | "Keys"
+  shares         | 's'       | "Shares of the critical path"
+  clocks         | 'o'       | "Clock offsets"
+}
+
+pub const width = 64
 const border_columns = 4
 const term_columns = 16
 const shift_columns = 12
@@ -32,18 +39,12 @@ const key_guide: List<(Str, Str)> = [
 ]
 
 // It's told the screen's width, since a dialog doesn't scroll what's inside a `ui.with_size`.
-pub fn show(edit app: App, dialog: Dialog, screen_columns: Size) {
-  ui.dialog(dialog.name, "{dialog.title} (Esc closes)", width: :fixed(width), () => {
-    match dialog {
-      :help => help()
-      :shares => panels.all_shares(app, min(width, screen_columns) - border_columns)
-      :clocks => clock_table(app)
-    }
-
-    if ui.is_pressed(:escape) or ui.is_pressed(:char('q')) or ui.is_pressed(:char(dialog.key)) {
-      app.dialog = none
-    }
-  })
+pub fn show(app: App, dialog: Dialog, screen_columns: Size) {
+  match dialog {
+    :help => help()
+    :shares => panels.all_shares(app, min(width, screen_columns) - border_columns)
+    :clocks => clock_table(app)
+  }
 }
 
 fn help() {

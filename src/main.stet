@@ -10,7 +10,7 @@ import ./analysis { Analysis }
 import ./app { App }
 import ./demo
 import ./trace_file { Chosen }
-import ./view
+import ./view { Viewer }
 
 // Shows one request's trace as a waterfall.
 data Options {
@@ -32,10 +32,10 @@ fn load(options: Options) -> Chosen {
 }
 
 // Takes over the terminal, runs the view until it ends, and then puts the terminal back.
-fn run_on_screen(edit app: App) -> ui.Ending {
+fn run_on_screen(edit viewer: Viewer) -> ui.Ending {
   (ending, received) = terminal.full_screen(time_to_stop, screen => with ScreenIo = screen.io() {
     ui.run(
-      edit app,
+      edit viewer,
       ui.Options { uses_mouse: false },
       (edit draft, edit provider) => with ui.View = edit provider { view.show(edit draft) },
     )
@@ -50,8 +50,8 @@ fn main() -> u8 {
   options = cli.read<Options>("waterfall") catch e { return cli.report(e) }
   chosen = load(options) catch e { return io.report(1, "waterfall: can't read the trace: {e}") }
 
-  var app = App.new(Analysis.of(chosen.spans), chosen.trace_count)
-  ending = run_on_screen(edit app) catch e {
+  var viewer = Viewer { app: App.new(Analysis.of(chosen.spans), chosen.trace_count) }
+  ending = run_on_screen(edit viewer) catch e {
     return io.report(1, "waterfall: can't use the terminal: {e}")
   }
 

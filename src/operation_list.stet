@@ -1,10 +1,11 @@
-// Draws the list of operations, which opens over the waterfall.
+// The list of operations, which opens over the waterfall.
 import extra/term_ui as ui
 import extra/tui { Run, Style }
-import ./app { App, OperationList }
+import ./app { App }
 import ./operations { Operation }
 import ./palette
 import ./readable
+import ./span { Nanos }
 import ./totals { Total }
 import ./waterfall
 
@@ -13,6 +14,40 @@ const border_columns = 4
 const border_and_heading_rows = 3
 const min_label_columns = 20
 const figure_gap = 2
+
+// The list may be long, so all but the mark is worked out once, as it opens.
+pub type OperationList {
+  pub readonly totals: Frozen<List<Total>>,
+  time_in_view: Nanos,
+  // The widths of its widest service and name, and of its widest count of calls.
+  label_columns: Size = 0,
+  calls_columns: Size = 0,
+  // A position in `totals`.
+  marked: Size = 0,
+}
+
+pub fn OperationList.of(app: App) -> OperationList {
+  all = totals.by_operation(app.analysis.operations, app.timeline(), app.viewport.window)
+  var list = OperationList { time_in_view: all.sum(total => total.time), totals: Frozen.of(all) }
+  for total in list.totals.value {
+    operation = app.analysis.operations.all[total.operation]
+    list.label_columns = max(list.label_columns, label_width(operation))
+    list.calls_columns = max(list.calls_columns, calls_text(total).size)
+  }
+
+  list
+}
+
+fn label_width(operation: Operation) -> Size {
+  (service, name) = (readable.name(operation.service), readable.name(operation.name))
+  tui.display_width(service) + tui.display_width(" " + name)
+}
+
+pub fn OperationList.move_mark(edit self, rows: Int) {
+  @marked = (@marked + rows).clamp(0, @totals.size - 1)
+}
+
+pub fn OperationList.marked_operation(self) -> Size { @totals[@marked].operation }
 
 // A narrow list leaves out the figures that matter least. The column of calls grows to fit, and a
 // time that's rounded up to "10.00 min" takes one column of the gap before it.
@@ -37,12 +72,6 @@ fn Figure.text(self, app: App, list: OperationList, total: Total) -> Text {
 }
 
 fn calls_text(total: Total) -> Text { "{total.calls_in_view}/{total.calls}" }
-
-// Returns the columns that a row needs for its service and name, and for its calls.
-pub fn measure(operation: Operation, total: Total) -> (Size, Size) {
-  (service, name) = (readable.name(operation.service), readable.name(operation.name))
-  (tui.display_width(service) + tui.display_width(" " + name), calls_text(total).size)
-}
 
 // Returns the figures for a list that's this wide, and the columns that they leave for the labels.
 fn lay_out(list: OperationList, columns: Int) -> (List<Figure>, Size) {

@@ -1,10 +1,10 @@
 // How the screen is laid out, and what each key does.
 import extra/term_ui as ui
 import extra/tui
-import ./app { App, Dialog, OperationList }
+import ./app { App }
 import ./bars
-import ./dialogs
-import ./operation_list
+import ./dialogs { Dialog }
+import ./operation_list { OperationList }
 import ./palette
 import ./panels
 import ./waterfall
@@ -20,31 +20,34 @@ const max_pieces_behind_list = 10_000
 const hints = " ? keys  ←→ move  b biggest  t totals  +- zoom  0 all  c path  f flags  q quit"
 const focus_hint = "  Esc ends the focus"
 
+// The app, and whatever is open over its waterfall.
+pub data Viewer { app: App, dialog: Dialog? = none, list: OperationList? = none }
+
 // This runs again after every key, so change the state only inside a handler.
-pub fn show(edit app: App) {
+pub fn show(edit viewer: Viewer) {
   var screen_columns = 0, screen_rows = 0
   ui.with_size((columns, rows) => {
     (screen_columns, screen_rows) = (columns, rows)
-    panels.summary(app)
-    if app.list is none or app.timeline().path.size <= max_pieces_behind_list {
-      show_trace(edit app, rows)
+    panels.summary(viewer.app)
+    if viewer.list is none or viewer.app.timeline().path.size <= max_pieces_behind_list {
+      show_trace(edit viewer.app, rows)
     } else {
       ui.spacer()
     }
 
-    show_bottom_line(app, columns)
+    show_bottom_line(viewer.app, columns)
   })
 
-  handle_time_keys(edit app)
+  handle_time_keys(edit viewer.app)
   for dialog in Dialog.all {
-    if is_typed(dialog.key) { app.dialog = dialog }
+    if is_typed(dialog.key) { viewer.dialog = dialog }
   }
 
-  if is_typed('t') { app.open_list(operation_list.measure) }
-  if ui.is_pressed(:escape) { app.end_focus() }
+  if is_typed('t') { viewer.list = OperationList.of(viewer.app) }
+  if ui.is_pressed(:escape) { viewer.app.end_focus() }
   if is_typed('q') { ui.quit() }
-  if app.dialog is some(dialog) { dialogs.show(edit app, dialog, screen_columns) }
-  if app.list is some(list) { show_list(edit app, list, screen_columns, screen_rows) }
+  show_dialog(edit viewer, screen_columns)
+  show_list(edit viewer, screen_columns, screen_rows)
 }
 
 fn show_trace(edit app: App, screen_rows: Size) {
@@ -57,14 +60,30 @@ fn show_trace(edit app: App, screen_rows: Size) {
   if screen_rows >= min_rows_for_panels { show_panels(app, (screen_rows / 3).clamp(8, 12)) }
 }
 
-fn show_list(edit app: App, list: OperationList, screen_columns: Size, screen_rows: Size) {
+fn show_dialog(edit viewer: Viewer, screen_columns: Size) {
+  dialog = viewer.dialog else return
+  ui.dialog(dialog.name, "{dialog.title} (Esc closes)", width: :fixed(dialogs.width), () => {
+    dialogs.show(viewer.app, dialog, screen_columns)
+    if is_either(:escape, 'q') or is_typed(dialog.key) { viewer.dialog = none }
+  })
+}
+
+fn show_list(edit viewer: Viewer, screen_columns: Size, screen_rows: Size) {
+  var list = viewer.list else return
   width = operation_list.width(list, screen_columns)
   ui.dialog("operations", "Operations (Enter focuses, Esc closes)", width: :fixed(width), () => {
-    operation_list.show(app, list, screen_columns, screen_rows)
-    page_rows = operation_list.page_rows(screen_rows)
-    if rows_to_move(page_rows, list.totals.size) is some(rows) { app.move_mark(rows) }
-    if ui.is_pressed(:enter) { app.focus_on_mark() }
-    if is_either(:escape, 'q') or is_typed('t') { app.close_list() }
+    operation_list.show(viewer.app, list, screen_columns, screen_rows)
+    if rows_to_move(operation_list.page_rows(screen_rows), list.totals.size) is some(rows) {
+      list.move_mark(rows)
+      viewer.list = list
+    }
+
+    if ui.is_pressed(:enter) {
+      viewer.list = none
+      viewer.app.begin_focus(list.marked_operation())
+    }
+
+    if is_either(:escape, 'q') or is_typed('t') { viewer.list = none }
   })
 }
 

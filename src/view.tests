@@ -5,21 +5,26 @@ import ./exports { as_jaeger, as_otlp }
 import ./readable
 import ./samples {
   Flaw, Sketch, answered_call, cart, cart_span, from_flawed_sketches, from_sketches, in_ms, page,
-  sample, scaled, web_request,
+  sample, scaled, web_request, with_operations,
 }
 import ./span { Span }
+import ./totals
 import ./trace_file
 
 const example: [u8] = embed "../examples/login.json"
 
-fn render(edit session: ui.Session, edit app: App) -> tui.Frame {
-  session.render((edit provider) => with ui.View = edit provider { show(edit app) })
+fn viewer_of(spans: [Span], trace_count: Size = 1) -> Viewer {
+  Viewer { app: App.new(Analysis.of(spans), trace_count) }
+}
+
+fn render(edit session: ui.Session, edit viewer: Viewer) -> tui.Frame {
+  session.render((edit provider) => with ui.View = edit provider { show(edit viewer) })
 }
 
 fn frame_of(spans: [Span], keys: Str, size: (Int, Int) = (80, 24)) -> tui.Frame {
-  var app = App.new(Analysis.of(spans), 1), session = ui.Session.new(size)
+  var viewer = viewer_of(spans), session = ui.Session.new(size)
   session.send_keys(keys)
-  render(edit session, edit app)
+  render(edit session, edit viewer)
 }
 
 // Returns the screen after these keys are typed at the example.
@@ -175,9 +180,9 @@ test "the top line says which of a file's traces is shown" {
   quick = Span { ..web_request(200)[0], trace_id: "quick" }
   (asked, length, id) = each((none, "1.00 s", "slow"), (some("quick"), "200 ms", "quick"))
   chosen = trace_file.read(as_otlp(in_ms([slow, quick])), asked)
-  var app = App.new(Analysis.of(chosen.spans), chosen.trace_count)
+  var viewer = viewer_of(chosen.spans, chosen.trace_count)
   var session = ui.Session.new((120, 24))
-  line = render(edit session, edit app).text().lines()[0]
+  line = render(edit session, edit viewer).text().lines()[0]
   expect line.starts_with(" {length} · 1 span ") and line.ends_with("1 of 2 traces · trace {id}")
 }
 
@@ -489,7 +494,7 @@ test "at any width, the list keeps 20 columns for a name, and as many whole figu
     ("SELECT name, price FROM items WHERE shop = ? AND stock > ?", 120, "2.00 min"),
   )
   spans = List.filled_by(count, n => Span { ..sample("{n}", "r", n, n + 1, "db"), name })
-  var app = App.new(Analysis.of(scaled(spans + [sample("r", "", 0, count)], 1_000_000_000)), 1)
+  var viewer = viewer_of(scaled(spans + [sample("r", "", 0, count)], 1_000_000_000))
   var session = ui.Session.new((80, 8))
   session.send_keys("t")
 
@@ -502,7 +507,7 @@ test "at any width, the list keeps 20 columns for a name, and as many whole figu
   ]
   for columns in 11..=130 {
     session.resize((columns, 8))
-    row = list_rows(render(edit session, edit app))[1]
+    row = list_rows(render(edit session, edit viewer))[1]
     (used, figures) =
       layouts.first_where(layout => columns - 4 - layout.0 >= min(label.size, 20)) else layouts[3]
     room = columns - 4 - used
@@ -589,6 +594,19 @@ test "Enter focuses on the marked operation, and the bottom line says so" {
   ]
   expect lines[15].contains("Span SELECT item 2 ")
   expect lines[23] == " db SELECT item *  Esc ends the focus"
+}
+
+test "in any trace, Enter closes the list and focuses on the operation that the mark was moved to" (
+  drawn: List<(Sketch, Flaw)>,
+  choice: u8,
+) {
+  var viewer = viewer_of(with_operations(drawn)), session = ui.Session.new((80, 8))
+  app = viewer.app
+  listed = totals.by_operation(app.analysis.operations, app.timeline(), app.viewport.window)
+  position = Int(choice) % listed.size
+  session.send_keys("t" + "j".repeat(position) + "\r")
+  _ = render(edit session, edit viewer)
+  expect viewer.list is none and viewer.app.focus == listed[position].operation
 }
 
 test "a long name leaves room to say how the focus ends" {
@@ -742,10 +760,11 @@ test "x leaves 32 of the demo's rows, with either clocks" {
 }
 
 test "in the demo, x stays on at the flagged span that it shows, and not at the one it hides" {
-  var app = App.new(Analysis.of(demo.spans()), 1), session = ui.Session.new((80, 24))
+  var viewer = viewer_of(demo.spans()), session = ui.Session.new((80, 24))
   for (keys, name, rows) in [("xF", "SMTP send", 32), ("\x1b[Hf", "UPDATE stock #160", 3233)] {
     session.send_keys(keys)
-    screen = render(edit session, edit app).text()
+    screen = render(edit session, edit viewer).text()
+    app = viewer.app
     expect app.timeline().spans[app.selected_span()].name == name and app.rows.size == rows
     expect screen.contains("long only") == (rows == 32)
   }
@@ -796,13 +815,13 @@ test "any trace can be drawn at any size, after any keys" (
   rows: u8,
 ) {
   spans = from_sketches(sketches)
-  var app = App.new(Analysis.of(spans[min(sketches.size % 2, 1)..]), 1)
+  var viewer = viewer_of(spans[min(sketches.size % 2, 1)..])
   var session = ui.Session.new((Int(columns) % 130, Int(rows) % 32))
-  _ = render(edit session, edit app)
+  _ = render(edit session, edit viewer)
   for choice in choices.first_items(30) {
     events = session.active_events()
     session.send_event(events[Int(choice) % events.size])
-    _ = render(edit session, edit app)
-    expect app.selected < app.rows.size
+    _ = render(edit session, edit viewer)
+    expect viewer.app.selected < viewer.app.rows.size
   }
 }
