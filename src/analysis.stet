@@ -145,6 +145,10 @@ pub fn Analysis.of(take spans: List<Span>) -> Analysis {
   Analysis { service_ranks: rank_services(corrected), recorded, corrected, shifts, operations }
 }
 
+pub fn Analysis.timeline(self, uses_recorded_clocks: Bool) -> read Timeline {
+  if uses_recorded_clocks { @recorded } else { @corrected }
+}
+
 // The time that the spans cover by either set of clocks.
 pub fn Analysis.extent(self) -> Interval { @recorded.extent.joined(@corrected.extent) }
 

@@ -1,6 +1,7 @@
 // What the user is looking at, and what they can do to it. This module knows nothing about the
 // screen.
 import ./analysis { Analysis, Timeline }
+import ./hiding { Hiding }
 import ./span { Interval }
 import ./tree { Row }
 import ./viewport { Viewport }
@@ -16,12 +17,9 @@ pub type App {
   // How many traces the file has, counting this one.
   pub readonly trace_count: Size,
   pub readonly uses_recorded_clocks: Bool = false,
-  pub readonly shows_only_path: Bool = false,
-  pub readonly shows_only_long: Bool = false,
   // The operation that's in focus.
   pub readonly focus: Size? = none,
-  // The spans whose descendants are hidden.
-  pub readonly folded: Set<Size> = Set(),
+  pub readonly hiding: Hiding = Hiding {},
   // The rows that aren't hidden. The request's is always the first.
   pub readonly rows: Frozen<List<Row>>,
   // A position in `rows`.
@@ -41,9 +39,9 @@ pub fn App.new(take analysis: Analysis, trace_count: Size) -> App {
   App { analysis: Frozen.of(analysis), trace_count, rows, viewport }
 }
 
-pub fn App.timeline(self) -> read Timeline {
-  if @uses_recorded_clocks { @analysis.recorded } else { @analysis.corrected }
-}
+// This borrows the whole App. Beside a field that's being edited, ask the analysis instead, or the
+// timeline would be copied.
+pub fn App.timeline(self) -> read Timeline { @analysis.timeline(@uses_recorded_clocks) }
 
 pub fn App.selected_span(self) -> Size { @rows[@selected].span }
 
@@ -140,12 +138,12 @@ fn App.select(edit self, span: Size) {
 pub fn App.toggle_fold(edit self) {
   span = @selected_span()
   if @timeline().family.children[span].is_empty() { return }
-  if @folded.has(span) { _ = @folded.swap_remove(span) } else { @folded.add(span) }
+  @hiding.toggle_fold(span)
   @refresh_rows(span)
 }
 
 pub fn App.toggle_only_path(edit self) {
-  @shows_only_path = not @shows_only_path
+  @hiding.shows_only_path = not @hiding.shows_only_path
   @refresh_rows(@selected_span())
 }
 
@@ -153,12 +151,12 @@ pub fn App.toggle_only_long(edit self) {
   // Rule 10 in NOTES.md. Only the rows and the selection change, and no figure comes from those.
   claim identical(self, App {
     ..old self,
-    shows_only_long: not old @shows_only_long,
+    hiding: Hiding { ..old @hiding, shows_only_long: not old @hiding.shows_only_long },
     rows: @rows,
     selected: @selected,
   })
 
-  @shows_only_long = not @shows_only_long
+  @hiding.shows_only_long = not @hiding.shows_only_long
   @refresh_rows(@selected_span())
 }
 
@@ -173,14 +171,7 @@ pub fn App.toggle_clocks(edit self) {
 pub fn App.visit_flagged(edit self, direction: Direction) {
   span = @next_flagged(direction) else return
   if not @rows_in_focus().any(row => row.span == span) { @end_focus() }
-  if not @timeline().is_on_path(span) { @shows_only_path = false }
-  if not @timeline().counts_as_long[span] { @shows_only_long = false }
-  var inner = span
-  while @timeline().family.parent_of(inner) is some(parent) {
-    _ = @folded.swap_remove(parent)
-    inner = parent
-  }
-
+  @hiding.reveal_span(span, @analysis.timeline(@uses_recorded_clocks))
   @refresh_rows(span)
   @viewport.reveal_part_of(@selected_time().or_instant())
 }
@@ -206,10 +197,8 @@ pub fn App.begin_focus(edit self, operation: Size) {
 
   @focus = operation
   @longest_rank = none
-  @shows_only_path = false
   rows = @rows_in_focus()
-  open_folds_over(edit @folded, rows)
-  if rows.any(row => not @timeline().counts_as_long[row.span]) { @shows_only_long = false }
+  @hiding.reveal_focus(rows, @analysis.timeline(@uses_recorded_clocks))
 
   calls = rows.filter(row => @is_in_focus(row.span))
   slowest = calls.min_by(row => -@timeline().involvement[row.span].own_time())
@@ -233,85 +222,13 @@ fn App.is_in_focus(self, span: Size) -> Bool {
   @focus is none or @focus == @analysis.operations.of_span[span]
 }
 
-// Returns the rows that the focus leaves, before anything else hides more of them.
 fn App.rows_in_focus(self) -> List<Row> {
-  all = @timeline().family.rows
-  rows_leading_to(@focus else return all, @analysis.operations.of_span, all)
-}
-
-// Returns the rows of the request, of one operation's spans and of their ancestors.
-fn rows_leading_to(operation: Size, of_span: [Size], all: [Row]) -> List<Row> {
-  claim every span in 0..of_span.size {
-    if of_span[span] == operation {
-      result.count(row => row.span == span) == all.count(row => row.span == span)
-    }
-  }
-
-  var rows = List<Row>()
-  for position, row in reverse all {
-    // A span's parent is the nearest row above it that's less deep.
-    is_ancestor = rows.last() is some(below) and row.depth < below.depth
-    if position == 0 or is_ancestor or of_span[row.span] == operation { rows.push(row) }
-  }
-
-  rows.reversed()
-}
-
-// Opens just the folds that would hide one of these rows.
-fn open_folds_over(edit folded: Set<Size>, rows: [Row]) {
-  claim hides_none(folded, rows)
-
-  for below in 1..rows.size {
-    if rows[below].depth > rows[below - 1].depth { _ = folded.swap_remove(rows[below - 1].span) }
-  }
+  hiding.rows_in_focus(@focus, @analysis.operations, @timeline().family.rows)
 }
 
 fn App.refresh_rows(edit self, selected_span: Size) {
-  // Of the rows that nothing else hides, hiding the short spans leaves just those that count as
-  // long.
-  claim every row in visible_rows(@rows_in_focus(), @timeline(), @folded, @shows_only_path) {
-    @rows.has(row) == (not @shows_only_long or @timeline().counts_as_long[row.span])
-  }
+  claim @rows.value == @hiding.visible_rows(@rows_in_focus(), @timeline())
 
-  var rows = visible_rows(@rows_in_focus(), @timeline(), @folded, @shows_only_path)
-  if @shows_only_long { rows = long_rows(rows, @timeline().counts_as_long) }
-  @rows = Frozen.of(rows)
+  @rows = Frozen.of(@hiding.visible_rows(@rows_in_focus(), @timeline()))
   @select(selected_span)
-}
-
-fn long_rows(all: [Row], counts_as_long: [Bool]) -> List<Row> {
-  claim if all.all(row => counts_as_long[row.span]) { result == all }
-
-  all.filter(row => counts_as_long[row.span])
-}
-
-fn visible_rows(
-  all: [Row],
-  timeline: Timeline,
-  folded: Set<Size>,
-  shows_only_path: Bool,
-) -> List<Row> {
-  // Nothing is hidden unless the user has asked for that.
-  claim if hides_none(folded, all) and not shows_only_path { result == all }
-
-  var rows = List<Row>(), fold_depth: Size? = none
-  for position, row in all {
-    invariant if hides_none(folded, all) and not shows_only_path {
-      rows == all[..position]
-        and if fold_depth is some(depth) and position < all.size { all[position].depth <= depth }
-    }
-
-    if fold_depth is some(depth) and row.depth > depth { continue }
-    fold_depth = if folded.has(row.span) { row.depth } else { none }
-    if position == 0 or not shows_only_path or timeline.is_on_path(row.span) { rows.push(row) }
-  }
-
-  rows
-}
-
-// No folded row has a descendant among these rows.
-spec fn hides_none(folded: Set<Size>, rows: [Row]) -> Bool {
-  every below in 1..rows.size {
-    if rows[below].depth > rows[below - 1].depth { not folded.has(rows[below - 1].span) }
-  }
 }

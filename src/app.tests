@@ -129,7 +129,7 @@ test "every flagged span can be reached, however it's hidden" {
   app.toggle_fold()
   app.toggle_only_path()
   app.visit_flagged(:forward)
-  expect app.selected_id() == "early" and app.shows_only_path
+  expect app.selected_id() == "early" and app.hiding.shows_only_path
   app.visit_flagged(:forward)
   expect app.selected_id() == "lost" and app.viewport.cursor == 5050
   app.visit_flagged(:forward)
@@ -198,12 +198,12 @@ fn App.is_hidden_by_focus(self, span: Size) -> Bool {
 
 fn App.is_folded_away(self, span: Size) -> Bool {
   parent = @timeline().family.parent_of(span) else return false
-  @folded.has(parent) or @is_folded_away(parent)
+  @hiding.folded.has(parent) or @is_folded_away(parent)
 }
 
 fn App.is_hidden_as_short(self, span: Size) -> Bool {
   timeline = @timeline()
-  @shows_only_long
+  @hiding.shows_only_long
     and not timeline.spans[span].has_failed
     and 100 * timeline.spans[span].time.length() < timeline.request().time.length()
     and timeline.family.children[span].all(child => @is_hidden_as_short(child))
@@ -227,7 +227,7 @@ test "after any actions, a span is hidden only by a fold, a focus, or being shor
         or (not app.is_folded_away(row.span)
           and not app.is_hidden_by_focus(row.span)
           and not app.is_hidden_as_short(row.span)
-          and (timeline.is_on_path(row.span) or not app.shows_only_path))
+          and (timeline.is_on_path(row.span) or not app.hiding.shows_only_path))
     })
   }
 }
@@ -286,7 +286,7 @@ test "a focus opens just the folds over its spans, and selects the slowest at th
   var app = open_drawn(drawn, has_many_short)
   app.zoom_in()
   for span, is_folded in folds.first_items(drawn.size + 1) {
-    if is_folded { app.folded.add(span) }
+    if is_folded { app.hiding.folded.add(span) }
   }
 
   app.refresh_rows(app.selected_span())
@@ -298,9 +298,9 @@ test "a focus opens just the folds over its spans, and selects the slowest at th
   timeline = app.timeline()
   calls = timeline.family.rows.filter(row => app.is_call_of(row.span, operation))
   expect app.rows.filter(row => app.is_call_of(row.span, operation)) == calls
-  expect app.folded
-    == Set.of(before.folded.keys().filter(span => not app.is_above_call_of(span, operation)))
-  expect not app.shows_only_path
+  expect app.hiding.folded
+    == Set.of(before.hiding.folded.keys().filter(span => not app.is_above_call_of(span, operation)))
+  expect not app.hiding.shows_only_path
 
   slowest = calls.sorted_by(row => -timeline.involvement[row.span].own_time())[0].span
   expect app.selected_span() == slowest
@@ -464,18 +464,20 @@ test "going to a flagged span shows the short spans only if it's hidden as one" 
   ])
   app.toggle_only_long()
   app.visit_flagged(:forward)
-  expect app.selected_id() == "short but above" and app.shows_only_long and app.rows.size == 3
+  expect app.selected_id() == "short but above"
+    and app.hiding.shows_only_long
+    and app.rows.size == 3
   app.visit_flagged(:forward)
-  expect app.selected_id() == "short" and not app.shows_only_long and app.rows.size == 4
+  expect app.selected_id() == "short" and not app.hiding.shows_only_long and app.rows.size == 4
 }
 
 test "a focus shows the short spans only if one of its own is hidden as one" {
   var app = open(page())
   app.toggle_only_long()
   app.focus_on(7)
-  expect app.listed_ids() == "GET /page publish send" and app.shows_only_long
+  expect app.listed_ids() == "GET /page publish send" and app.hiding.shows_only_long
   app.focus_on(4)
-  expect app.listed_ids() == "GET /page render escape" and not app.shows_only_long
+  expect app.listed_ids() == "GET /page render escape" and not app.hiding.shows_only_long
   app.toggle_only_long()
   expect app.listed_ids() == "GET /page render" and app.focus is not none
   app.end_focus()
@@ -499,7 +501,7 @@ test "the short spans stay hidden, unless a flag or a focus needs one of them" (
       else => false
     }
 
-    expect app.shows_only_long == not is_needed
+    expect app.hiding.shows_only_long == not is_needed
     if is_needed { app.toggle_only_long() }
   }
 }
@@ -527,16 +529,16 @@ test "hiding the short spans leaves the same pieces to visit, and selects the ne
 ) {
   var app = open(with_short_spans(drawn))
   for action in actions { app.perform(action) }
-  if app.shows_only_long { app.toggle_only_long() }
+  if app.hiding.shows_only_long { app.toggle_only_long() }
   for (move, direction) in moves_before { app.move_along_path(move, direction) }
 
-  var hiding = copy app
-  hiding.toggle_only_long()
-  expect hiding.selected_span() == hiding.nearest_shown(app.selected_span())
+  var long_only = copy app
+  long_only.toggle_only_long()
+  expect long_only.selected_span() == long_only.nearest_shown(app.selected_span())
   for (move, direction) in moves_after {
     app.move_along_path(move, direction)
-    hiding.move_along_path(move, direction)
-    expect hiding.viewport == app.viewport
-    expect hiding.selected_span() == hiding.nearest_shown(app.selected_span())
+    long_only.move_along_path(move, direction)
+    expect long_only.viewport == app.viewport
+    expect long_only.selected_span() == long_only.nearest_shown(app.selected_span())
   }
 }

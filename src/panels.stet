@@ -42,8 +42,8 @@ pub fn summary(app: App) {
     },
   ]
 
-  if app.shows_only_path { facts.push(Run { text: "path only", style: palette.strong }) }
-  if app.shows_only_long { facts.push(Run { text: "long only", style: palette.strong }) }
+  if app.hiding.shows_only_path { facts.push(Run { text: "path only", style: palette.strong }) }
+  if app.hiding.shows_only_long { facts.push(Run { text: "long only", style: palette.strong }) }
   if app.trace_count > 1 { facts.push(Run { text: "1 of {app.trace_count} traces" }) }
   facts.push(Run { text: "trace {timeline.request().trace_id}", style: palette.muted })
   separator = Run { text: " · ", style: palette.muted }

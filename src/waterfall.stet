@@ -61,7 +61,8 @@ fn label(app: App, row: Row, indent: Size, columns: Size) -> Frame {
     frame.put(0, 0, "!", Style { ..palette.warning, reverse: style.reverse })
   }
 
-  marker = fold_marker(not timeline.family.children[row.span].is_empty(), app.folded.has(row.span))
+  marker =
+    fold_marker(not timeline.family.children[row.span].is_empty(), app.hiding.folded.has(row.span))
   var runs: List<Run> = [Run { text: " ".repeat(indent) + marker + " ", style: text_style }]
   if span.has_failed {
     runs.push(Run { text: "✗ ", style: Style { ..style, color: :red } })
