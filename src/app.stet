@@ -3,31 +3,24 @@
 import ./analysis { Analysis, Timeline }
 import ./hiding { Hiding }
 import ./span { Interval }
+import ./tour { Direction, Tour }
 import ./tree { Row }
 import ./viewport { Viewport }
 
-pub table Direction | sign: Int {
-  forward           | 1
-  backward          | -1
-}
+pub type Zoom = inward | outward | to_selection | to_request
 
 // The state is copied for each key, so its large parts are frozen.
 pub type App {
   pub readonly analysis: Frozen<Analysis>,
   // How many traces the file has, counting this one.
   pub readonly trace_count: Size,
-  pub readonly uses_recorded_clocks: Bool = false,
-  // The operation that's in focus.
-  pub readonly focus: Size? = none,
+  pub readonly tour: Tour,
   pub readonly hiding: Hiding = Hiding {},
   // The rows that aren't hidden. The request's is always the first.
   pub readonly rows: Frozen<List<Row>>,
   // A position in `rows`.
   pub readonly selected: Size = 0,
   pub readonly viewport: Viewport,
-  // The rank by length of the piece that `visit_longest` last went to. Any other zoom clears it,
-  // even if it gives the same view, and so does a switch of clocks.
-  longest_rank: Size? = none,
 }
 
 pub fn App.new(take analysis: Analysis, trace_count: Size) -> App {
@@ -36,12 +29,13 @@ pub fn App.new(take analysis: Analysis, trace_count: Size) -> App {
 
   viewport = Viewport.new(analysis.extent(), analysis.corrected.time)
   rows = Frozen.of(analysis.corrected.family.rows)
-  App { analysis: Frozen.of(analysis), trace_count, rows, viewport }
+  tour = Tour.new(uses_recorded_clocks: false, focus: none)
+  App { analysis: Frozen.of(analysis), trace_count, tour, rows, viewport }
 }
 
 // This borrows the whole App. Beside a field that's being edited, ask the analysis instead, or the
 // timeline would be copied.
-pub fn App.timeline(self) -> read Timeline { @analysis.timeline(@uses_recorded_clocks) }
+pub fn App.timeline(self) -> read Timeline { @analysis.timeline(@tour.uses_recorded_clocks) }
 
 pub fn App.selected_span(self) -> Size { @rows[@selected].span }
 
@@ -52,37 +46,25 @@ pub fn App.move_selection(edit self, rows: Int) {
 
 fn App.selected_time(self) -> Interval { @timeline().spans[@selected_span()].time }
 
-pub fn App.zoom_in(edit self) {
-  @longest_rank = none
-  @viewport.zoom_in()
+// Any zoom starts the longest pieces again, even if it gives the same view.
+pub fn App.zoom(edit self, zoom: Zoom) {
+  @tour.restart()
+  match zoom {
+    :inward => @viewport.zoom_in()
+    :outward => @viewport.zoom_out()
+    :to_selection => @viewport.fit(@selected_time())
+    :to_request => @show_whole_request()
+  }
 }
 
-pub fn App.zoom_out(edit self) {
-  @longest_rank = none
-  @viewport.zoom_out()
-}
-
-pub fn App.zoom_to_selection(edit self) {
-  @longest_rank = none
-  @viewport.fit(@selected_time())
-}
-
-pub fn App.zoom_to_request(edit self) {
-  @longest_rank = none
+fn App.show_whole_request(edit self) {
   cursor = @viewport.cursor
   @viewport = Viewport.new(@analysis.extent(), @timeline().time)
   if @viewport.window.has(cursor) { @viewport.move_to(cursor) }
 }
 
 // Returns the position in the path of the piece under the cursor. There's none outside the request.
-pub fn App.current_piece(self) -> Size? {
-  position = @pieces_before_cursor()
-  if (try @timeline().path.get(position)).time.has(@viewport.cursor) { position } else { none }
-}
-
-fn App.pieces_before_cursor(self) -> Size {
-  @timeline().path.partition_point(piece => piece.time.end <= @viewport.cursor)
-}
+pub fn App.current_piece(self) -> Size? { tour.piece_at(@timeline().path, @viewport.cursor) }
 
 pub fn App.move_cursor(edit self, direction: Direction) {
   @viewport.step(direction.sign)
@@ -90,34 +72,13 @@ pub fn App.move_cursor(edit self, direction: Direction) {
 }
 
 pub fn App.visit_next_piece(edit self, direction: Direction) {
-  time = @next_piece_in_focus(direction) else return
+  time = @tour.next_piece(@analysis.value, @viewport.cursor, direction) else return
   @viewport.move_to(time.middle())
   @select_current_piece()
 }
 
-fn App.next_piece_in_focus(self, direction: Direction) -> Interval? {
-  is_before_request = @viewport.cursor < @timeline().time.start
-  var position = if is_before_request { -1 } else { @pieces_before_cursor() }
-  loop {
-    position += direction.sign
-    piece = try @timeline().path.get(position)
-    if @is_in_focus(piece.span) { return piece.time }
-  }
-}
-
-// Zooms to the longest piece in focus. If the view is still on the piece that it last zoomed to, it
-// goes on to a shorter one, or back to a longer one.
 pub fn App.visit_longest(edit self, direction: Direction) {
-  pieces = @timeline().path.filter(piece => @is_in_focus(piece.span))
-  times = pieces.map(piece => piece.time).sorted_by(time => -time.length())
-  rank = match @longest_rank {
-    some(last) if @viewport.is_fitted_to(times[last]) => last + direction.sign
-    else => 0
-  }
-
-  @viewport.fit(times.get(rank) else return)
-  @longest_rank = rank
-  @select_current_piece()
+  if @tour.visit_longest(@analysis.value, edit @viewport, direction) { @select_current_piece() }
 }
 
 fn App.select_current_piece(edit self) {
@@ -162,8 +123,7 @@ pub fn App.toggle_only_long(edit self) {
 
 // The window stays where it is, so that the bars can be seen to move.
 pub fn App.toggle_clocks(edit self) {
-  @uses_recorded_clocks = not @uses_recorded_clocks
-  @longest_rank = none
+  @tour = Tour.new(not @tour.uses_recorded_clocks, @tour.focus)
   @refresh_rows(@selected_span())
 }
 
@@ -171,7 +131,7 @@ pub fn App.toggle_clocks(edit self) {
 pub fn App.visit_flagged(edit self, direction: Direction) {
   span = @next_flagged(direction) else return
   if not @rows_in_focus().any(row => row.span == span) { @end_focus() }
-  @hiding.reveal_span(span, @analysis.timeline(@uses_recorded_clocks))
+  @hiding.reveal_span(span, @analysis.timeline(@tour.uses_recorded_clocks))
   @refresh_rows(span)
   @viewport.reveal_part_of(@selected_time().or_instant())
 }
@@ -193,14 +153,14 @@ pub fn App.begin_focus(edit self, operation: Size) {
     if its_operation == operation { @rows.count(row => row.span == span) == 1 }
   }
 
-  claim identical(@analysis, old @analysis) and @uses_recorded_clocks == old @uses_recorded_clocks
+  claim identical(@analysis, old @analysis)
+    and @tour.uses_recorded_clocks == old @tour.uses_recorded_clocks
 
-  @focus = operation
-  @longest_rank = none
+  @tour = Tour.new(@tour.uses_recorded_clocks, focus: operation)
   rows = @rows_in_focus()
-  @hiding.reveal_focus(rows, @analysis.timeline(@uses_recorded_clocks))
+  @hiding.reveal_focus(rows, @analysis.timeline(@tour.uses_recorded_clocks))
 
-  calls = rows.filter(row => @is_in_focus(row.span))
+  calls = rows.filter(row => @tour.is_in_focus(@analysis.value, row.span))
   slowest = calls.min_by(row => -@timeline().involvement[row.span].own_time())
     else panic("every operation has a span")
   @refresh_rows(slowest.span)
@@ -209,21 +169,16 @@ pub fn App.begin_focus(edit self, operation: Size) {
 }
 
 pub fn App.end_focus(edit self) {
-  claim identical(@analysis, old @analysis) and @uses_recorded_clocks == old @uses_recorded_clocks
+  claim identical(@analysis, old @analysis)
+    and @tour.uses_recorded_clocks == old @tour.uses_recorded_clocks
 
-  if @focus is none { return }
-  @focus = none
-  @longest_rank = none
+  if @tour.focus is none { return }
+  @tour = Tour.new(@tour.uses_recorded_clocks, focus: none)
   @refresh_rows(@selected_span())
 }
 
-// With no focus, every span is in it.
-fn App.is_in_focus(self, span: Size) -> Bool {
-  @focus is none or @focus == @analysis.operations.of_span[span]
-}
-
 fn App.rows_in_focus(self) -> List<Row> {
-  hiding.rows_in_focus(@focus, @analysis.operations, @timeline().family.rows)
+  hiding.rows_in_focus(@tour.focus, @analysis.operations, @timeline().family.rows)
 }
 
 fn App.refresh_rows(edit self, selected_span: Size) {

@@ -26,7 +26,7 @@ test "stepping visits every piece of the path in turn, at any zoom" (
 ) {
   var app = open(from_sketches(sketches))
   path = copy app.timeline().path
-  for _ in 0..zooms % 8 { app.zoom_in() }
+  for _ in 0..zooms % 8 { app.zoom(:inward) }
   for _ in path { app.visit_next_piece(:backward) }
   for position, piece in path {
     expect app.current_piece() == position
@@ -53,26 +53,23 @@ test "the longest pieces are visited in order, and from the top after a change o
   }
 
   expect visited == ["b", "inner", "r"]
-  app.zoom_to_request()
+  app.zoom(:to_request)
   app.visit_longest(:forward)
   expect app.selected_id() == "b" and app.viewport.window == Interval { start: 479, end: 961 }
 }
 
 test "the longest piece isn't skipped when it fills nearly all of the view" {
   var app = open([sample("r", "", 0, 9000), sample("query", "r", 20, 8880)])
-  app.zoom_out()
+  app.zoom(:outward)
   app.visit_longest(:forward)
   expect app.selected_id() == "query"
 }
 
-type ViewChange = inward | outward | selection | request | clocks
+type ViewChange = zoom(Zoom) | clocks
 
 fn App.change_view(edit self, change: ViewChange) {
   match change {
-    :inward => @zoom_in()
-    :outward => @zoom_out()
-    :selection => @zoom_to_selection()
-    :request => @zoom_to_request()
+    :zoom(zoom) => @zoom(zoom)
     :clocks => @toggle_clocks()
   }
 }
@@ -190,7 +187,7 @@ fn App.is_above_call_of(self, span: Size, operation: Size) -> Bool {
 }
 
 fn App.is_hidden_by_focus(self, span: Size) -> Bool {
-  operation = @focus else return false
+  operation = @tour.focus else return false
   span != @timeline().family.request()
     and not @is_call_of(span, operation)
     and not @is_above_call_of(span, operation)
@@ -273,7 +270,7 @@ test "a focus has its copies and lost spans, and lasts until a flag that it hide
   app.visit_flagged(:forward)
   expect app.rows.size == 7 and app.selected_id() == "SELECT item 5"
   app.visit_flagged(:forward)
-  expect app.rows.size == 10 and app.selected_id() == "send" and app.focus is none
+  expect app.rows.size == 10 and app.selected_id() == "send" and app.tour.focus is none
 }
 
 test "a focus opens just the folds over its spans, and selects the slowest at the same zoom" (
@@ -284,7 +281,7 @@ test "a focus opens just the folds over its spans, and selects the slowest at th
   choice: u8,
 ) {
   var app = open_drawn(drawn, has_many_short)
-  app.zoom_in()
+  app.zoom(:inward)
   for span, is_folded in folds.first_items(drawn.size + 1) {
     if is_folded { app.hiding.folded.add(span) }
   }
@@ -293,7 +290,7 @@ test "a focus opens just the folds over its spans, and selects the slowest at th
   for action in actions { app.perform(action) }
   before = app
   app.focus_on(choice)
-  operation = app.focus else panic("it has no focus")
+  operation = app.tour.focus else panic("it has no focus")
 
   timeline = app.timeline()
   calls = timeline.family.rows.filter(row => app.is_call_of(row.span, operation))
@@ -319,13 +316,13 @@ test "a focus ends only when it's asked to, or at a flagged span that it hides" 
     before = app
     app.perform(action)
     match action {
-      :focus(_) => expect app.focus is not none
+      :focus(_) => expect app.tour.focus is not none
       :end_focus => {
-        expect app.focus is none and app.viewport == before.viewport
+        expect app.tour.focus is none and app.viewport == before.viewport
         expect app.selected_span() == before.selected_span()
       }
-      :flagged(_) if before.is_hidden_by_focus(app.selected_span()) => expect app.focus is none
-      else => expect app.focus == before.focus
+      :flagged(_) if before.is_hidden_by_focus(app.selected_span()) => expect app.tour.focus is none
+      else => expect app.tour.focus == before.tour.focus
     }
   }
 }
@@ -380,7 +377,7 @@ test "a focus visits each of its pieces, in turn or by length, with either clock
   var app = open(with_operations(drawn))
   app.focus_on(choice % 3)
   if switches_clocks { app.toggle_clocks() }
-  operation = app.focus else panic("it has no focus")
+  operation = app.tour.focus else panic("it has no focus")
   pieces = app.timeline().path.filter(piece => app.is_call_of(piece.span, operation))
 
   // This reaches the last piece from either side.
@@ -418,7 +415,7 @@ test "the short spans are hidden at any zoom, and shown again" {
   app.toggle_only_long()
   expect app.listed_ids() == long_ids
   app.move_selection(1)
-  app.zoom_to_selection()
+  app.zoom(:to_selection)
   expect app.selected_id() == "SELECT user" and app.listed_ids() == long_ids
   app.toggle_only_long()
   expect app.rows.size == 8
@@ -427,7 +424,7 @@ test "the short spans are hidden at any zoom, and shown again" {
 test "hiding the selected short span selects its ancestor, with the same cursor and zoom" {
   var app = open(page())
   app.move_selection(4)
-  app.zoom_in()
+  app.zoom(:inward)
   expect app.selected_id() == "escape"
   view = app.viewport
   for _ in 0..2 {
@@ -479,7 +476,7 @@ test "a focus shows the short spans only if one of its own is hidden as one" {
   app.focus_on(4)
   expect app.listed_ids() == "GET /page render escape" and not app.hiding.shows_only_long
   app.toggle_only_long()
-  expect app.listed_ids() == "GET /page render" and app.focus is not none
+  expect app.listed_ids() == "GET /page render" and app.tour.focus is not none
   app.end_focus()
   expect app.listed_ids() == long_ids
 }
@@ -495,8 +492,10 @@ test "the short spans stay hidden, unless a flag or a focus needs one of them" (
     app.perform(action)
     is_needed = match action {
       :flagged(_) => before.is_hidden_as_short(app.selected_span())
-      :focus(_) =>
-        app.rows.any(row => app.is_in_focus(row.span) and before.is_hidden_as_short(row.span))
+      :focus(_) => app.rows.any(
+        row => app.tour.is_in_focus(app.analysis.value, row.span)
+          and before.is_hidden_as_short(row.span)
+      )
       :only_long => true
       else => false
     }

@@ -35,7 +35,7 @@ pub fn summary(app: App) {
     Run { text: " " + readable.duration(timeline.time.length()), style: palette.strong },
     Run { text: timeline.spans.size.with_noun("span", "spans") },
     Run { text: "{flagged} flagged", style: if flagged > 0 { palette.warning } else { Style {} } },
-    if app.uses_recorded_clocks {
+    if app.tour.uses_recorded_clocks {
       Run { text: "clocks as recorded", style: palette.warning }
     } else {
       Run { text: moved.with_noun("clock", "clocks") + " corrected" }
@@ -134,7 +134,7 @@ pub fn details(app: App) {
   }
 
   shift = app.analysis.shifts[span.host]
-  correction = if shift == 0 or app.uses_recorded_clocks {
+  correction = if shift == 0 or app.tour.uses_recorded_clocks {
     ""
   } else {
     ", moved {readable.shift(shift)}"

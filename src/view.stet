@@ -98,7 +98,7 @@ fn show_panels(app: App, rows: Size) {
 }
 
 fn show_bottom_line(app: App, columns: Size) {
-  focus = app.focus else return ui.label(hints, style: palette.muted)
+  focus = app.tour.focus else return ui.label(hints, style: palette.muted)
   operation = app.analysis.operations.all[focus]
   room = max(columns - 1 - focus_hint.size, 0)
   var runs: List<tui.Run> = [tui.Run { text: " " }]
@@ -138,9 +138,9 @@ fn handle_time_keys(edit app: App) {
   if is_typed('p') { app.visit_next_piece(:backward) }
   if is_typed('b') { app.visit_longest(:forward) }
   if is_typed('B') { app.visit_longest(:backward) }
-  if is_typed('+') or is_typed('=') { app.zoom_in() }
-  if is_typed('-') { app.zoom_out() }
-  if is_either(:enter, 'z') { app.zoom_to_selection() }
-  if is_typed('0') { app.zoom_to_request() }
+  if is_typed('+') or is_typed('=') { app.zoom(:inward) }
+  if is_typed('-') { app.zoom(:outward) }
+  if is_either(:enter, 'z') { app.zoom(:to_selection) }
+  if is_typed('0') { app.zoom(:to_request) }
   if is_typed('r') { app.toggle_clocks() }
 }

@@ -606,7 +606,7 @@ test "in any trace, Enter closes the list and focuses on the operation that the 
   position = Int(choice) % listed.size
   session.send_keys("t" + "j".repeat(position) + "\r")
   _ = render(edit session, edit viewer)
-  expect viewer.list is none and viewer.app.focus == listed[position].operation
+  expect viewer.list is none and viewer.app.tour.focus == listed[position].operation
 }
 
 test "a long name leaves room to say how the focus ends" {
