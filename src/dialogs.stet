@@ -3,8 +3,8 @@ import extra/term_ui as ui
 import ./app { App }
 import ./bars { Activity }
 import ./palette
-import ./panels
 import ./readable
+import ./share_table
 
 // Each is opened and closed by its key.
 pub table Dialog | key: Char | title: Str {
@@ -42,7 +42,7 @@ const key_guide: List<(Str, Str)> = [
 pub fn show(app: App, dialog: Dialog, screen_columns: Size) {
   match dialog {
     :help => help()
-    :shares => panels.all_shares(app, min(width, screen_columns) - border_columns)
+    :shares => share_table.show_all(app, min(width, screen_columns) - border_columns)
     :clocks => clock_table(app)
   }
 }

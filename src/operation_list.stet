@@ -2,10 +2,10 @@
 import extra/term_ui as ui
 import extra/tui { Run, Style }
 import ./app { App }
+import ./figures { Figure, PathTime }
 import ./operations { Operation }
 import ./palette
 import ./readable
-import ./span { Nanos }
 import ./totals { Total }
 import ./waterfall
 
@@ -18,7 +18,8 @@ const figure_gap = 2
 // The list may be long, so all but the mark is worked out once, as it opens.
 pub type OperationList {
   pub readonly totals: Frozen<List<Total>>,
-  time_in_view: Nanos,
+  // The time of all of the operations together.
+  whole: PathTime,
   // The widths of its widest service and name, and of its widest count of calls.
   label_columns: Size = 0,
   calls_columns: Size = 0,
@@ -28,7 +29,8 @@ pub type OperationList {
 
 pub fn OperationList.of(app: App) -> OperationList {
   all = totals.by_operation(app.analysis.operations, app.timeline(), app.viewport.window)
-  var list = OperationList { time_in_view: all.sum(total => total.time), totals: Frozen.of(all) }
+  whole = PathTime { in_view: all.sum(total => total.time), overall: app.timeline().time.length() }
+  var list = OperationList { totals: Frozen.of(all), whole }
   for total in list.totals.value {
     operation = app.analysis.operations.all[total.operation]
     list.label_columns = max(list.label_columns, label_width(operation))
@@ -49,55 +51,67 @@ pub fn OperationList.move_mark(edit self, rows: Int) {
 
 pub fn OperationList.marked_operation(self) -> Size { @totals[@marked].operation }
 
-// A narrow list leaves out the figures that matter least. The column of calls grows to fit, and a
-// time that's rounded up to "10.00 min" takes one column of the gap before it.
-table Figure | title: Str | min_columns: Size | importance: Int {
-  time       | "time"     | 8                 | 0
-  of_view    | "of view"  | 7                 | 3
-  overall    | "overall"  | 7                 | 1
-  calls      | "calls"    | 5                 | 2
-}
+// What a row has beside its service and name.
+type Field = figure(Figure) | calls
 
-fn Figure.columns(self, list: OperationList) -> Size {
-  if self is :calls { max(@min_columns, list.calls_columns) } else { @min_columns }
-}
+// A narrow list leaves out the fields that matter least, so it has the first of these that fits.
+const layouts: List<List<Field>> = [
+  [:figure(:time), :figure(:of_view), :figure(:overall), :calls],
+  [:figure(:of_view), :figure(:overall), :calls],
+  [:figure(:of_view), :calls],
+  [:figure(:of_view)],
+]
 
-fn Figure.text(self, app: App, list: OperationList, total: Total) -> Text {
+fn Field.title(self) -> Text {
   match self {
-    :time => readable.duration(total.time)
-    :of_view => readable.share(total.time, list.time_in_view)
-    :overall => readable.share(total.overall, app.timeline().time.length())
+    :figure(figure) => "{figure.title}"
+    :calls => "calls"
+  }
+}
+
+// A time that's rounded up to "10.00 min" takes one column of the gap before it.
+fn Field.width(self, list: OperationList) -> Size {
+  match self {
+    :figure(:time) => 8
+    :figure(:of_view | :overall) => 7
+    :calls => max(5, list.calls_columns)
+  }
+}
+
+fn Field.text(self, list: OperationList, total: Total) -> Text {
+  match self {
+    :figure(figure) =>
+      figure.text(PathTime { in_view: total.time, overall: total.overall }, list.whole)
     :calls => calls_text(total)
   }
 }
 
 fn calls_text(total: Total) -> Text { "{total.calls_in_view}/{total.calls}" }
 
-// Returns the figures for a list that's this wide, and the columns that they leave for the labels.
-fn lay_out(list: OperationList, columns: Int) -> (List<Figure>, Size) {
-  for least in 0..Figure.all.size {
-    figures = Figure.all.filter(figure => figure.importance >= least)
-    room = columns - room_for(figures, list)
-    if room >= min(list.label_columns, min_label_columns) { return (figures, room) }
+// Returns the layout for a list that's this wide, and the room that it leaves for the labels.
+fn lay_out(list: OperationList, inner_width: Int) -> (List<Field>, Size) {
+  for layout in layouts {
+    room = inner_width - room_for(layout, list)
+    if room >= min(list.label_columns, min_label_columns) { return (layout, room) }
 
     // The last figure stays for as long as it's whole.
-    if figures.size == 1 and room >= -figure_gap { return (figures, max(room, 0)) }
+    if layout.size == 1 and room >= -figure_gap { return (layout, max(room, 0)) }
   }
 
-  ([], max(columns, 0))
+  ([], max(inner_width, 0))
 }
 
-fn room_for(figures: [Figure], list: OperationList) -> Int {
-  figures.sum(figure => figure_gap + figure.columns(list))
+fn room_for(layout: [Field], list: OperationList) -> Int {
+  layout.sum(field => figure_gap + field.width(list))
 }
 
 // Returns how many operations a screen this tall can show.
 pub fn page_rows(screen_rows: Size) -> Size { max(screen_rows - border_and_heading_rows, 1) }
 
 pub fn show(app: App, list: OperationList, screen_columns: Size, screen_rows: Size) {
-  (figures, label_columns) = lay_out(list, width(list, screen_columns) - border_columns)
+  (layout, label_columns) = lay_out(list, width(list, screen_columns) - border_columns)
   heading = [Run { text: tui.truncate("operation", label_columns), style: palette.muted }]
-  show_row(list, heading, label_columns, figures, palette.muted, figure => "{figure.title}")
+  show_row(list, heading, label_columns, layout, palette.muted, field => field.title())
 
   count = min(page_rows(screen_rows), list.totals.size)
   first = (list.marked - count / 2).clamp(0, list.totals.size - count)
@@ -106,12 +120,12 @@ pub fn show(app: App, list: OperationList, screen_columns: Size, screen_rows: Si
     Operation { service, name } = app.analysis.operations.all[total.operation]
     style = Style { reverse: position == list.marked }
     label = waterfall.name_runs(app, service, name, label_columns, style)
-    show_row(list, label, label_columns, figures, style, figure => figure.text(app, list, total))
+    show_row(list, label, label_columns, layout, style, field => field.text(list, total))
   }
 }
 
 pub fn width(list: OperationList, screen_columns: Size) -> Size {
-  needed = border_columns + list.label_columns + room_for(Figure.all, list)
+  needed = border_columns + list.label_columns + room_for(layouts[0], list)
   min(max(needed, min_width), screen_columns)
 }
 
@@ -119,12 +133,12 @@ fn show_row(
   list: OperationList,
   label: [Run],
   label_columns: Size,
-  figures: [Figure],
+  layout: [Field],
   style: Style,
-  text_of: fn(Figure) -> Text,
+  text_of: fn(Field) -> Text,
 ) {
   padding = Run { text: " ".repeat(max(label_columns - tui.row_width(label), 0)), style }
-  texts = figures.map(figure => text_of(figure).pad_start(figure.columns(list)))
+  texts = layout.map(field => text_of(field).pad_start(field.width(list)))
   ui.row(() => {
     ui.styled_text(label + [padding], wraps: false, width: :fixed(label_columns))
     ui.label(texts.join(" ".repeat(figure_gap)), style: style, align: :right, width: :fill)

@@ -42,15 +42,12 @@ pub fn offset(time: Nanos, step: Nanos, largest: Nanos) -> Text {
   "{quotient(time, unit.nanos, places)} {unit.symbol}"
 }
 
+// Writes "-" if there's nothing to take a share of.
 pub fn percent(part: Nanos, whole: Nanos) -> Text {
-  require whole > 0
+  require whole >= 0
 
+  if whole == 0 { return "-" }
   if 0 < part * 2000 < whole { "<0.1%" } else { quotient(part * 100, whole, 1) + "%" }
-}
-
-// Like `percent`, but there may be nothing to take a share of.
-pub fn share(part: Nanos, whole: Nanos) -> Text {
-  if whole == 0 { "-" } else { percent(part, whole) }
 }
 
 fn quotient(dividend: Nanos, divisor: Nanos, places: Int) -> Text {
@@ -69,4 +66,4 @@ expect offset(4_210_500_000, step: 500_000, largest: 4_300_000_000) == "4.2105 s
 expect offset(-200_000_000, step: 100_000_000, largest: 900_000_000) == "-200 ms"
 expect offset(120_000_000_000, step: 20_000_000_000, largest: 200_000_000_000) == "120 s"
 expect percent(1, 3) == "33.3%" and percent(5, 5) == "100.0%"
-expect percent(0, 5) == "0.0%" and percent(1, 5000) == "<0.1%"
+expect percent(0, 5) == "0.0%" and percent(1, 5000) == "<0.1%" and percent(0, 0) == "-"

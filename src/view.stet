@@ -7,6 +7,7 @@ import ./dialogs { Dialog }
 import ./operation_list { OperationList }
 import ./palette
 import ./panels
+import ./share_table
 import ./waterfall
 
 // On a screen with fewer rows, the waterfall gets the panels' room.
@@ -92,7 +93,9 @@ fn show_panels(app: App, rows: Size) {
   ui.row(height: :fixed(rows), () => {
     ui.panel("Span {id}", width: :fill, border_style: palette.muted, () => panels.details(app))
     ui.panel("Shares of the critical path", width: :fill, border_style: palette.muted, () => {
-      ui.with_size((columns, _) => panels.share_table(app, columns, rows - panel_border_rows - 1))
+      ui.with_size(
+        (columns, _) => share_table.show_in_view(app, columns, rows - panel_border_rows - 1)
+      )
     })
   })
 }
