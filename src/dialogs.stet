@@ -13,8 +13,10 @@ pub table Dialog | key: Char | title: Str {
   clocks         | 'o'       | "Clock offsets"
 }
 
+// What the border and the padding take of any dialog's width.
+pub const border_columns = 4
+
 pub const width = 64
-const border_columns = 4
 const term_columns = 16
 const shift_columns = 12
 

@@ -2,15 +2,14 @@
 import extra/term_ui as ui
 import extra/tui { Run, Style }
 import ./app { App }
+import ./dialogs { border_columns }
 import ./figures { Figure, PathTime }
+import ./labels
 import ./operations { Operation }
 import ./palette
-import ./readable
 import ./totals { Total }
-import ./waterfall
 
 const min_width = 64
-const border_columns = 4
 const border_and_heading_rows = 3
 const min_label_columns = 20
 const figure_gap = 2
@@ -32,17 +31,12 @@ pub fn OperationList.of(app: App) -> OperationList {
   whole = PathTime { in_view: all.sum(total => total.time), overall: app.timeline().time.length() }
   var list = OperationList { totals: Frozen.of(all), whole }
   for total in list.totals.value {
-    operation = app.analysis.operations.all[total.operation]
-    list.label_columns = max(list.label_columns, label_width(operation))
+    Operation { service, name } = app.analysis.operations.all[total.operation]
+    list.label_columns = max(list.label_columns, labels.width(service, name))
     list.calls_columns = max(list.calls_columns, calls_text(total).size)
   }
 
   list
-}
-
-fn label_width(operation: Operation) -> Size {
-  (service, name) = (readable.name(operation.service), readable.name(operation.name))
-  tui.display_width(service) + tui.display_width(" " + name)
 }
 
 pub fn OperationList.move_mark(edit self, rows: Int) {
@@ -119,7 +113,7 @@ pub fn show(app: App, list: OperationList, screen_columns: Size, screen_rows: Si
     total = list.totals[position]
     Operation { service, name } = app.analysis.operations.all[total.operation]
     style = Style { reverse: position == list.marked }
-    label = waterfall.name_runs(app, service, name, label_columns, style)
+    label = labels.runs(app.analysis.value, service, name, label_columns, style)
     show_row(list, label, label_columns, layout, style, field => field.text(list, total))
   }
 }

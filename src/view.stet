@@ -4,6 +4,7 @@ import extra/tui
 import ./app { App }
 import ./bars
 import ./dialogs { Dialog }
+import ./labels
 import ./operation_list { OperationList }
 import ./palette
 import ./panels
@@ -105,7 +106,9 @@ fn show_bottom_line(app: App, columns: Size) {
   operation = app.analysis.operations.all[focus]
   room = max(columns - 1 - focus_hint.size, 0)
   var runs: List<tui.Run> = [tui.Run { text: " " }]
-  runs.append(waterfall.name_runs(app, operation.service, operation.name, room, palette.strong))
+  runs.append(
+    labels.runs(app.analysis.value, operation.service, operation.name, room, palette.strong)
+  )
   runs.push(tui.Run { text: focus_hint, style: palette.muted })
   ui.styled_text(runs, wraps: false)
 }

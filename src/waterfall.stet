@@ -2,6 +2,7 @@
 import extra/tui { Frame, Run, Style }
 import ./app { App }
 import ./bars
+import ./labels
 import ./palette
 import ./readable
 import ./tree { Row }
@@ -69,22 +70,12 @@ fn label(app: App, row: Row, indent: Size, columns: Size) -> Frame {
   }
 
   room = max(columns - 1 - duration_columns - tui.row_width(runs), 0)
-  runs.append(name_runs(app, span.service, span.name, room, text_style))
+  runs.append(labels.runs(app.analysis.value, span.service, span.name, room, text_style))
   frame.put_row(1, 0, runs)
 
   duration = readable.duration(span.time.length())
   frame.put(columns - tui.display_width(duration), 0, duration, text_style)
   frame
-}
-
-// Fits a service and a name into `room` columns. A long service mustn't crowd out the name.
-pub fn name_runs(app: App, service: Str, name: Str, room: Size, style: Style) -> List<Run> {
-  color = if style.reverse { :usual } else { palette.color_of(app.analysis.value, service) }
-  shown_name = readable.name(name)
-  service_room = max(room / 2, room - tui.display_width(shown_name) - 1)
-  first = tui.truncate(readable.name(service), service_room)
-  second = tui.truncate(" " + shown_name, max(room - tui.display_width(first), 0))
-  [Run { text: first, style: Style { ..style, color, dim: false } }, Run { text: second, style }]
 }
 
 table fold_marker(has_children: Bool, is_folded: Bool) -> Str {
