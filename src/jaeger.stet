@@ -1,6 +1,6 @@
 // Reads the JSON that Jaeger's API returns, and that its web page offers as a download.
 import json { Node }
-import ./otlp
+import ./fields { items_if_any, read_id }
 import ./span { Interval, Kind, Nanos, Span }
 
 const nanos_per_microsecond = 1000
@@ -26,13 +26,13 @@ pub fn read_spans(document: Node) -> List<Span> {
 
 fn read_process(node: Node) -> Process {
   service = node.at("serviceName").text()
-  var tags = read_tags(node.at("tags"), value => text_of(value) else otlp.whole_number(value))
+  var tags = read_names(node.at("tags"))
 
   // Jaeger passes OpenTelemetry's attributes on, except for the service's name. Its own clients
   // have other names for a host.
   tags["service.name"] = service
   address = tags.get("ip").map(ip => as_address(ip))
-  host = otlp.host_in(tags) else tags.get("hostname") else address else service
+  host = fields.host_in(tags) else tags.get("hostname") else address else service
   Process { service, host }
 }
 
@@ -47,14 +47,14 @@ fn read_span(node: Node, processes: Map<Text, Process>) -> Span {
   process_id = node.at("processID")
   process = processes.get(process_id.text())
     else fail process_id.error("must name one of the trace's processes")
-  trace_id = otlp.read_id(node.at("traceID"))
+  trace_id = read_id(node.at("traceID"))
   parent = read_parent(node.at("references"), trace_id)
-  tags = read_tags(node.at("tags"), text_of)
+  tags = read_texts(node.at("tags"))
   start = Nanos(node.at("startTime").int(min: 0)) * nanos_per_microsecond
   duration = read_duration(node.at("duration"))
   Span {
     trace_id,
-    id: otlp.read_id(node.at("spanID")),
+    id: read_id(node.at("spanID")),
     parent_id: parent?.span_id,
     name: node.at("operationName").text(),
     service: process.service,
@@ -80,29 +80,41 @@ fn read_duration(node: Node) -> Nanos? {
 // A span may refer to several others. Links to other traces aren't parents.
 fn read_parent(list: Node, trace_id: Str) -> Reference? {
   var references = List<Reference>()
-  for node in otlp.items_if_any(list) {
-    if otlp.read_id(node.at("traceID")) != trace_id { continue }
+  for node in items_if_any(list) {
+    if read_id(node.at("traceID")) != trace_id { continue }
     is_awaited = node.at("refType").text() == "CHILD_OF"
-    references.push(Reference { span_id: otlp.read_id(node.at("spanID")), is_awaited })
+    references.push(Reference { span_id: read_id(node.at("spanID")), is_awaited })
   }
 
   references.first_where(reference => reference.is_awaited) else references.first()
 }
 
-// Returns the tags whose values `read_value` can read.
-fn read_tags(list: Node, read_value: fn(Node) -> Text?) -> Map<Text, Text> {
-  var tags = Map<Text, Text>()
-  for tag in otlp.items_if_any(list) {
-    key = tag.at("key").text()
-    if read_value(tag.at("value")) is some(value) { tags[key] = value }
+// Returns those of a process's tags that could be names.
+fn read_names(list: Node) -> Map<Text, Text> {
+  var names = Map<Text, Text>()
+  for tag in items_if_any(list) {
+    (key, value) = (tag.at("key").text(), tag.at("value"))
+    if fields.name_from(text_of(value), [value]) is some(name) { names[key] = name }
   }
 
-  tags
+  names
 }
 
+// Returns those of a span's tags that could say its kind, or that it failed. A number says neither.
+fn read_texts(list: Node) -> Map<Text, Text> {
+  var texts = Map<Text, Text>()
+  for tag in items_if_any(list) {
+    key = tag.at("key").text()
+    if text_of(tag.at("value")) is some(text) and not text.is_empty() { texts[key] = text }
+  }
+
+  texts
+}
+
+// A tag's true or false means the same with or without quotes.
 fn text_of(value: Node) -> Text? {
   match value.value() {
-    :text(text) if not text.is_empty() => text
+    :text(text) => text
     :bool(flag) => "{flag}"
     else => none
   }

@@ -1,16 +1,7 @@
 // Reads OpenTelemetry's JSON encoding of traces (OTLP/JSON).
 import json { Node }
+import ./fields { items_if_any, read_id }
 import ./span { Interval, Kind, Nanos, Span }
-
-// The attributes that can say whose clock timed a span, the best first. Some are only unique
-// together with the attributes in `scope`.
-table HostName | key: Str              | scope: Str {
-  machine      | "host.name"           | ""
-  machine_id   | "host.id"             | ""
-  node         | "k8s.node.name"       | ""
-  pod          | "k8s.pod.name"        | "k8s.namespace.name"
-  instance     | "service.instance.id" | "service.namespace service.name"
-}
 
 // The lists that hold a resource's spans. The second is the older name of the first.
 const scope_lists: List<Text> = ["scopeSpans", "instrumentationLibrarySpans"]
@@ -18,9 +9,9 @@ const scope_lists: List<Text> = ["scopeSpans", "instrumentationLibrarySpans"]
 pub fn read_spans(document: Node) -> List<Span> {
   var spans = List<Span>()
   for group in document.at("resourceSpans").items() {
-    attributes = read_attributes(group.at("resource").at("attributes"))
+    attributes = read_names(group.at("resource").at("attributes"))
     service = attributes.get("service.name") else "unknown"
-    host = host_in(attributes) else service
+    host = fields.host_in(attributes) else service
     count_before = spans.size
     for name in scope_lists {
       for scope in items_if_any(group.at(name)) {
@@ -46,13 +37,6 @@ fn refuse_other_lists(group: Node) {
   }
 }
 
-pub fn host_in(attributes: Map<Text, Text>) -> Text? {
-  best = try HostName.all.first_where(name => attributes.has(name.key))
-  var parts: List<Text> = best.scope.words().filter_map(key => attributes.get(key))
-  parts.push(attributes[best.key])
-  parts.join("/")
-}
-
 fn read_span(node: Node, service: Str, host: Str) -> Span {
   start = read_time(node.at("startTimeUnixNano"))
   end_node = node.at("endTimeUnixNano")
@@ -72,35 +56,20 @@ fn read_span(node: Node, service: Str, host: Str) -> Span {
   }
 }
 
-// An empty list may be left out, or be null.
-pub fn items_if_any(list: Node) -> json.Items {
-  if list.has_value() { list.items() } else { json.no_items }
-}
-
-// Returns the attributes that could be names, which are texts and whole numbers.
-fn read_attributes(list: Node) -> Map<Text, Text> {
-  var attributes = Map<Text, Text>()
+// Returns the attributes that could be names.
+fn read_names(list: Node) -> Map<Text, Text> {
+  var names = Map<Text, Text>()
   for attribute in items_if_any(list) {
     (key, value) = (attribute.at("key"), attribute.at("value"))
-    number = whole_number(value.at("intValue")) else whole_number(value.at("doubleValue"))
-    if value.at("stringValue").opt_text() is some(text) and not text.is_empty() {
-      attributes[key.text()] = text
-    } else if number is some(digits) and key.as_text() is some(name) {
-      attributes[name] = digits
-    }
+    text = value.at("stringValue").opt_text()
+    name = fields.name_from(text, [value.at("intValue"), value.at("doubleValue")]) else continue
+
+    // A number without a key is passed over, though a text without one is refused.
+    if key.as_text() is none and name != text { continue }
+    names[key.text()] = name
   }
 
-  attributes
-}
-
-// Returns the decimal digits of a whole number of any size, with or without quotes.
-pub fn whole_number(node: Node) -> Text? {
-  :number(written) | :text(written) = node.value() else return none
-  if written.to_int() is some(number) { return "{number}" }
-  digits = written.trim_prefix("-")
-  if not digits.is_empty() and digits.bytes.all(byte => byte.is_digit()) { return written }
-  float = try node.as_float()
-  if float == float.floor() { float.to_fixed(0) } else { none }
+  names
 }
 
 // A 64-bit number may be written with or without quotes.
@@ -108,8 +77,6 @@ fn read_time(node: Node) -> Nanos {
   digits = node.as_text() else return node.u64()
   digits.to_u64() else fail node.error("must be a whole number of nanoseconds")
 }
-
-pub fn read_id(node: Node) -> Text { span.normal_id(node.text()) }
 
 // Exporters write a root's parent as nothing, as an empty text or as zeros.
 fn read_parent_id(node: Node) -> Text? {
