@@ -88,21 +88,21 @@ pub fn scaled(spans: [Span], unit: Int) -> List<Span> {
 
 pub fn in_ms(spans: [Span]) -> List<Span> { scaled(spans, 1_000_000) }
 
-// A span of the cart trace, which is all on one host. Its times are in milliseconds.
-pub fn cart_span(service: Str, name: Str, start: Int, end: Int, parent: Str = "GET /cart") -> Span {
+// A span of a trace whose services are all on one host. Its times are in milliseconds.
+pub fn local_span(service: Str, name: Str, parent: Str, start: Int, end: Int) -> Span {
   Span { ..sample(name, parent, start * 1_000_000, end * 1_000_000), service }
 }
 
 // Three of its four queries are on the path. The last one and the cache's call run beside the bank.
 pub fn cart() -> List<Span> {
   [
-    cart_span("web", "GET /cart", 0, 1000, parent: ""),
-    cart_span("db", "SELECT item 1", 100, 200),
-    cart_span("db", "SELECT item 2", 200, 350),
-    cart_span("db", "SELECT item 3", 400, 500),
-    cart_span("bank", "charge", 600, 900),
-    cart_span("cache", "GET 7", 610, 650),
-    cart_span("db", "SELECT item 4", 620, 700),
+    local_span("web", "GET /cart", "", 0, 1000),
+    local_span("db", "SELECT item 1", "GET /cart", 100, 200),
+    local_span("db", "SELECT item 2", "GET /cart", 200, 350),
+    local_span("db", "SELECT item 3", "GET /cart", 400, 500),
+    local_span("bank", "charge", "GET /cart", 600, 900),
+    local_span("cache", "GET 7", "GET /cart", 610, 650),
+    local_span("db", "SELECT item 4", "GET /cart", 620, 700),
   ]
 }
 
@@ -110,8 +110,8 @@ pub fn cart() -> List<Span> {
 pub fn damaged_cart() -> List<Span> {
   cart() + [
     cart()[1],
-    cart_span("db", "SELECT item 5", 700, 800, parent: "gone"),
-    cart_span("mailer", "send", 900, 950, parent: "gone"),
+    local_span("db", "SELECT item 5", "gone", 700, 800),
+    local_span("mailer", "send", "gone", 900, 950),
   ]
 }
 
@@ -131,14 +131,14 @@ pub fn with_short_spans(drawn: [(Sketch, Flaw)]) -> List<Span> {
 // `GET key`, `escape`, `SET key` and `publish` are short, and `SELECT user` lasts exactly 1%.
 pub fn page() -> List<Span> {
   [
-    cart_span("web", "GET /page", 0, 1000, parent: ""),
-    cart_span("cache", "GET key", 100, 109, "GET /page"),
-    cart_span("db", "SELECT user", 200, 210, "GET /page"),
-    cart_span("web", "render", 300, 700, "GET /page"),
-    cart_span("web", "escape", 400, 405, "render"),
-    Span { ..cart_span("cache", "SET key", 800, 802, "GET /page"), has_failed: true },
-    Span { ..cart_span("web", "publish", 900, 904, "GET /page"), kind: :producer },
-    Span { ..cart_span("mailer", "send", 910, 990, "publish"), kind: :consumer },
+    local_span("web", "GET /page", "", 0, 1000),
+    local_span("cache", "GET key", "GET /page", 100, 109),
+    local_span("db", "SELECT user", "GET /page", 200, 210),
+    local_span("web", "render", "GET /page", 300, 700),
+    local_span("web", "escape", "render", 400, 405),
+    Span { ..local_span("cache", "SET key", "GET /page", 800, 802), has_failed: true },
+    Span { ..local_span("web", "publish", "GET /page", 900, 904), kind: :producer },
+    Span { ..local_span("mailer", "send", "publish", 910, 990), kind: :consumer },
   ]
 }
 
@@ -158,4 +158,10 @@ pub fn answered_call(
     Span { ..sample(id, parent, client.1, client.2, client.0, :client), has_failed },
     sample("{id} answer", id, server.1, server.2, server.0, :server),
   ]
+}
+
+// A request on host a that calls seven others, each for longer than the last.
+pub fn eight_services() -> List<Span> {
+  calls = List.filled_by(7, n => sample("call {n}", "r", n * 10, n * 11 + 1, host: "host{n}"))
+  calls + [sample("r", "", 0, 100)]
 }

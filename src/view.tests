@@ -1,37 +1,20 @@
-// A Session runs the view with no terminal.
 import ./analysis { Analysis }
 import ./demo
 import ./exports { as_jaeger, as_otlp }
 import ./readable
 import ./samples {
-  Flaw, Sketch, answered_call, cart, cart_span, from_flawed_sketches, from_sketches, in_ms, page,
-  sample, scaled, web_request, with_operations,
+  Flaw, Sketch, answered_call, cart, eight_services, local_span, from_flawed_sketches,
+  from_sketches, in_ms, page, sample, scaled, web_request, with_operations,
+}
+import ./screens {
+  frame_of, has_words, list_rows, login, render, screen_after, squeezed, viewer_of, words_between,
 }
 import ./span { Span }
 import ./totals
 import ./trace_file
 
-const example: [u8] = embed "../examples/login.json"
-
-fn viewer_of(spans: [Span], trace_count: Size = 1) -> Viewer {
-  Viewer { app: App.new(Analysis.of(spans), trace_count) }
-}
-
-fn render(edit session: ui.Session, edit viewer: Viewer) -> tui.Frame {
-  session.render((edit provider) => with ui.View = edit provider { show(edit viewer) })
-}
-
-fn frame_of(spans: [Span], keys: Str, size: (Int, Int) = (80, 24)) -> tui.Frame {
-  var viewer = viewer_of(spans), session = ui.Session.new(size)
-  session.send_keys(keys)
-  render(edit session, edit viewer)
-}
-
-// Returns the screen after these keys are typed at the example.
-fn screen_after(keys: Str) -> Text { frame_of(trace_file.read(example, none).spans, keys).text() }
-
 fn selection_after(keys: Str) -> Text {
-  highlighted = ui.highlighted_text(frame_of(trace_file.read(example, none).spans, keys))
+  highlighted = ui.highlighted_text(frame_of(login(), keys))
   highlighted.lines().last() else ""
 }
 
@@ -64,9 +47,6 @@ test "the example's whole screen" {
   ]
 }
 
-// Returns whether the screen has these words together, with any spaces between them.
-fn has_words(screen: Str, words: Str) -> Bool { screen.words().list().join(" ").contains(words) }
-
 test "the shares and the overview follow the zoom" {
   // The window is from 225 ms to 675 ms.
   screen = screen_after("+")
@@ -75,20 +55,16 @@ test "the shares and the overview follow the zoom" {
   expect screen.lines()[1] == "▁".repeat(20) + "▄".repeat(40) + "▁".repeat(20)
 }
 
-fn eight_services() -> List<Span> {
-  calls = List.filled_by(7, n => sample("call {n}", "r", n * 10, n * 11 + 1, host: "host{n}"))
-  calls + [sample("r", "", 0, 100)]
-}
-
 test "shares that don't fit are added together, and not dropped" {
   expect has_words(frame_of(eight_services(), "").text(), "4 others 10 ns 10.0% 10.0%")
 }
 
 // Returns the words in each row of the panel of shares, on a screen of 24 rows.
 fn panel_rows(spans: [Span], columns: Int) -> List<Text> {
-  frame_of(spans, "", (columns, 24)).text().lines()[16..22].map(line => {
-    line.cut_text("││").1?.trim_suffix("│").words().list().join(" ") else ""
-  })
+  frame_of(spans, "", (columns, 24))
+    .text()
+    .lines()[16..22]
+    .map(line => { squeezed(line.cut_text("││").1?.trim_suffix("│") else "") })
 }
 
 test "a narrow panel of shares leaves out figures, and keeps the names" {
@@ -117,7 +93,7 @@ test "at any width, shares have ten columns for a name, and as many whole figure
       else => ("time of view overall", "350 ms 70.0% 60.0%")
     }
 
-    expect heading.words().list().join(" ") == "service {titles}"
+    expect squeezed(heading) == "service {titles}"
     expect has_words(lines[at + 1].replace("│", " │ "), "│ tenletters {figures} │")
   }
 }
@@ -387,23 +363,6 @@ test "a dialog that's too long for the screen scrolls" {
   expect has_words(frame_of(eight_services(), "s\x1b[6~\x1b[6~", (80, 8)).text(), "host0 1 ns")
 }
 
-// Returns the words in each row of the list of operations, beginning with its heading.
-fn list_rows(frame: tui.Frame) -> List<Text> {
-  lines = frame.text().lines()
-  top = lines.find_where(line => line.contains("╭ Oper")) else panic("no list in {frame.text()}")
-  (before, after) = lines[top].cut_text("╭ Oper")
-  left = before.char_count()
-  right = left + "╭ Oper".char_count() + (after?.cut_text("╮").0.char_count() else 0)
-  var rows = List<Text>()
-  for line in lines[top + 1..] {
-    cells = line.char_list()
-    if cells[left] == '╰' { break }
-    rows.push(cells[left + 1..right].map(cell => "{cell}").join("").words().list().join(" "))
-  }
-
-  rows
-}
-
 test "t lists the operations, with the first one marked" {
   frame = frame_of(cart(), "t")
   expect list_rows(frame) == [
@@ -518,9 +477,9 @@ test "at any width, the list keeps 20 columns for a name, and as many whole figu
 
 fn queries_on_two_lines() -> List<Span> {
   [
-    cart_span("web", "GET /cart", 0, 1000, parent: ""),
-    cart_span("db", "SELECT price\n\tFROM books", 10, 400),
-    cart_span("db", "SELECT price\n\tFROM games", 400, 900),
+    local_span("web", "GET /cart", "", 0, 1000),
+    local_span("db", "SELECT price\n\tFROM books", "GET /cart", 10, 400),
+    local_span("db", "SELECT price\n\tFROM games", "GET /cart", 400, 900),
   ]
 }
 
@@ -696,9 +655,7 @@ test "the keys fold, filter and go to flags" {
 // Returns the words of each span's label, on a screen that has room for 43 of them.
 fn labels_after(spans: [Span], keys: Str) -> List<Text> {
   lines = frame_of(spans, keys, (120, 60)).text().lines()[4..47].filter(line => not line.is_blank())
-  lines.map(line => {
-    line.char_list().first_items(54).map(cell => "{cell}").join("").words().list().join(" ")
-  })
+  lines.map(line => words_between(line, 0, 54))
 }
 
 fn top_line_after(spans: [Span], keys: Str) -> Text { frame_of(spans, keys).text().lines()[0] }
