@@ -1,27 +1,21 @@
 import random
-import ./samples { HostNumber, Sketch, answered_call, from_sketches, sample }
+import ./samples {
+  HostNumber, Query, Sketch, agreeing_calls, answered_call, from_sketches, request_with_queries,
+  sample, web_request,
+}
 
 fn shifts_of(spans: [Span]) -> Text {
   find_shifts(spans, Tree.of(spans)).map((host, shift) => "{host} {shift}").join(", ")
 }
 
-// A client span on host a, and the server span on host b that answers it.
-fn call(id: Str, start: Int, end: Int, served_from: Int, served_to: Int) -> List<Span> {
-  [
-    sample(id, "root", start, end, "a", :client),
-    sample("{id} served", id, served_from, served_to, "b", :server),
-  ]
-}
-
-fn under_root(calls: [Span]) -> List<Span> { calls + [sample("root", "", 0, 10_000)] }
+fn shifts_for(queries: [Query]) -> Text { shifts_of(request_with_queries(10_000, queries)) }
 
 test "a clock that's behind is moved until no child starts before its parent" {
-  expect shifts_of(under_root(call("x", 100, 200, 55, 145) + call("y", 300, 400, 252, 342)))
-    == "a 0, b 48"
+  expect shifts_for([(100, 200, 55, 145), (300, 400, 252, 342)]) == "web 0, db 48"
 }
 
 test "a clock that's ahead is moved until each answer comes before its call ends" {
-  expect shifts_of(under_root(call("x", 100, 200, 155, 245))) == "a 0, b -45"
+  expect shifts_for([(100, 200, 155, 245)]) == "web 0, db -45"
 }
 
 test "a correction carries on to the hosts that a host calls" {
@@ -46,70 +40,65 @@ test "a server on another host answers any parent but a producer, with the same 
 }
 
 test "an answer that closes late is still moved until it doesn't start early" {
-  expect shifts_of(under_root(call("x", 100, 200, 40, 190))) == "a 0, b 60"
+  expect shifts_for([(100, 200, 40, 190)]) == "web 0, db 60"
 }
+
+const wild_query: Query = (5000, 5100, 5, 95)
 
 test "one wild timestamp doesn't overrule the host's other calls" {
-  wild = call("wild", 5000, 5100, 5, 95)
-  expect shifts_of(under_root(wild + call("x", 100, 200, 55, 145))) == "a 0, b 45"
-  expect shifts_of(under_root(wild + call("x", 100, 200, 105, 195))) == "a 0, b 0"
+  expect shifts_for([wild_query, (100, 200, 55, 145)]) == "web 0, db 45"
+  expect shifts_for([wild_query, (100, 200, 105, 195)]) == "web 0, db 0"
 }
 
-fn two_calls_ahead() -> List<Span> {
-  call("x", 100, 200, 705, 795) + call("y", 300, 400, 905, 995)
-}
+const two_queries_ahead: List<Query> = [(100, 200, 705, 795), (300, 400, 905, 995)]
 
 test "a clock that's ahead is corrected even if one of its spans is far too early" {
   wild_start = each(5, 4900)
-  wild = call("wild", 5000, 5100, wild_start, wild_start + 90)
-  expect shifts_of(under_root(wild + two_calls_ahead())) == "a 0, b -595"
+  expect shifts_for([(5000, 5100, wild_start, wild_start + 90)] + two_queries_ahead)
+    == "web 0, db -595"
 }
 
 test "a span that only ends late isn't made to start early, so the next best shift wins" {
-  expect shifts_of(under_root(call("z", 5000, 5100, 5100, 5190) + two_calls_ahead()))
-    == "a 0, b -90"
+  expect shifts_for([(5000, 5100, 5100, 5190)] + two_queries_ahead) == "web 0, db -90"
 }
 
 test "a call that's in order is outvoted by two that aren't" {
-  behind = call("x", 100, 200, 55, 145) + call("y", 300, 400, 255, 345)
-  expect shifts_of(under_root(behind + call("z", 500, 600, 505, 595))) == "a 0, b 45"
+  behind: List<Query> = [(100, 200, 55, 145), (300, 400, 255, 345)]
+  expect shifts_for(behind + [(500, 600, 505, 595)]) == "web 0, db 45"
 }
 
 test "answers that close late can't outvote one that's in order" {
-  closing_late = call("x", 100, 200, 40, 190) + call("y", 300, 400, 240, 390)
-  expect shifts_of(under_root(closing_late + call("z", 500, 600, 505, 595))) == "a 0, b 0"
-}
-
-// Returns `count` calls that are in order if the callee is moved `middle` more, give or take 5.
-fn group(caller: Str, callee: Str, count: Size, middle: Int) -> List<Span> {
-  List.filled_by(count, number => "{caller}{callee}{number}").flat_map(id => [
-    sample(id, "", 100, 200, caller, :client),
-    sample("{id} served", id, 105 - middle, 195 - middle, callee, :server),
-  ])
+  closing_late: List<Query> = [(100, 200, 40, 190), (300, 400, 240, 390)]
+  expect shifts_for(closing_late + [(500, 600, 505, 595)]) == "web 0, db 0"
 }
 
 test "a clock is corrected even if two callers each have a call in order" {
-  votes =
-    group("a", "c", 2, 50) + group("a", "c", 1, 0) + group("b", "c", 2, 50) + group("b", "c", 1, 0)
-  expect shifts_of(under_root(group("a", "b", 9, 0) + votes)) == "a 0, b 0, c 45"
+  votes = agreeing_calls("web", "c", 2, 50)
+    + agreeing_calls("web", "c", 1, 0)
+    + agreeing_calls("b", "c", 2, 50)
+    + agreeing_calls("b", "c", 1, 0)
+  expect shifts_of(web_request(10_000) + agreeing_calls("web", "b", 9, 0) + votes)
+    == "web 0, b 0, c 45"
 }
 
 test "among three hosts the larger group wins, and in a tie the one that's in order" {
-  through_b = group("a", "b", 9, 0) + group("b", "c", 2, 0)
-  expect shifts_of(under_root(through_b + group("a", "c", 3, 50))) == "a 0, b 0, c 45"
-  expect shifts_of(under_root(through_b + group("a", "c", 2, 50))) == "a 0, b 0, c 0"
+  through_b = agreeing_calls("web", "b", 9, 0) + agreeing_calls("b", "c", 2, 0)
+  expect shifts_of(web_request(10_000) + through_b + agreeing_calls("web", "c", 3, 50))
+    == "web 0, b 0, c 45"
+  expect shifts_of(web_request(10_000) + through_b + agreeing_calls("web", "c", 2, 50))
+    == "web 0, b 0, c 0"
 }
 
 test "if a group would break more calls than it mends, only what breaks none is corrected" {
-  through_b = group("a", "b", 9, 0) + group("b", "c", 3, 0)
-  through_d = group("a", "d", 9, 0) + group("d", "c", 3, 0)
-  spans = through_b + through_d + group("a", "c", 4, 50) + group("a", "e", 1, 50)
-  expect shifts_of(under_root(spans)) == "a 0, b 0, c 0, d 0, e 45"
+  through_b = agreeing_calls("web", "b", 9, 0) + agreeing_calls("b", "c", 3, 0)
+  through_d = agreeing_calls("web", "d", 9, 0) + agreeing_calls("d", "c", 3, 0)
+  spans =
+    through_b + through_d + agreeing_calls("web", "c", 4, 50) + agreeing_calls("web", "e", 1, 50)
+  expect shifts_of(web_request(10_000) + spans) == "web 0, b 0, c 0, d 0, e 45"
 }
 
 test "copies of a wild timestamp don't outvote the host's other calls" {
-  wild = call("wild", 5000, 5100, 5, 95)
-  expect shifts_of(under_root(wild + wild + call("x", 100, 200, 55, 145))) == "a 0, b 45"
+  expect shifts_for([wild_query, wild_query, (100, 200, 55, 145)]) == "web 0, db 45"
 }
 
 test "a copy of the span where a loop was cut doesn't close the loop again" {
@@ -118,9 +107,10 @@ test "a copy of the span where a loop was cut doesn't close the loop again" {
 }
 
 test "a span whose parent is missing moves with its host" {
-  spans = under_root(call("x", 100, 200, 55, 145) + [sample("lost", "gone", 500, 510, "b")])
+  spans =
+    request_with_queries(10_000, [(100, 200, 55, 145)]) + [sample("lost", "gone", 500, 510, "db")]
   corrected = shifted(spans, find_shifts(spans, Tree.of(spans)))
-  expect corrected[2].time == Interval { start: 545, end: 555 }
+  expect corrected[3].time == Interval { start: 545, end: 555 }
 }
 
 fn is_in_order(spans: [Span], child: Size, parent: Size) -> Bool {
@@ -371,7 +361,7 @@ fn among_many(seed: u64, host_count: HostCount, skew: Size, noise: Size) -> List
   for number in 0..2 * host_count {
     (caller, callee) = (rng.below(host_count), rng.below(host_count))
     middle = errors[caller] - errors[callee] + (rng.below(3) - 1) * rng.below(noise + 1)
-    for each in group("h{caller}", "h{callee}", 1 + rng.below(3), middle) {
+    for each in agreeing_calls("h{caller}", "h{callee}", 1 + rng.below(3), middle) {
       parent_id = each.parent_id.map(id => "{number} {id}")
       spans.push(Span { ..each, id: "{number} {each.id}", parent_id })
     }
@@ -395,7 +385,7 @@ test "among many hosts whose calls conflict, a correction is found and does no h
   host_count: HostCount,
 ) {
   // This host is called just once, so nothing can stand in the way of correcting it.
-  spans = among_many(seed, host_count, 0, 40) + group("h0", "apart", 1, 50)
+  spans = among_many(seed, host_count, 0, 40) + agreeing_calls("h0", "apart", 1, 50)
   family = Tree.of(spans)
   shifts = find_shifts(spans, family)
   expect effect_of(shifts, spans, family).is_allowed()
@@ -403,14 +393,16 @@ test "among many hosts whose calls conflict, a correction is found and does no h
 }
 
 fn expect_caution(seed: u64, host_count: HostCount) {
-  var spans = among_many(seed, host_count, 0, 40) + group("h0", "apart", 1, 50)
+  var spans = among_many(seed, host_count, 0, 40) + agreeing_calls("h0", "apart", 1, 50)
   wrong = effect_of(Map.of(spans, span => (span.host, Nanos(0))), spans, Tree.of(spans)).disagreeing
 
   // Four calls would move the hub, and so break more calls than the whole trace has to mend,
   // counting those four.
-  spans.append(group("h0", "hub", 4, 50))
+  spans.append(agreeing_calls("h0", "hub", 4, 50))
   for number in 0..(wrong + 4) / 3 + 1 {
-    spans.append(group("h0", "via {number}.", 5, 0) + group("via {number}.", "hub", 3, 0))
+    spans.append(
+      agreeing_calls("h0", "via {number}.", 5, 0) + agreeing_calls("via {number}.", "hub", 3, 0)
+    )
   }
 
   family = Tree.of(spans)

@@ -160,6 +160,24 @@ pub fn answered_call(
   ]
 }
 
+// The start and end of web's call, and then those of db's answer.
+pub type Query = (Int, Int, Int, Int)
+
+// A request to web that makes these calls to db, each of which is named after its start.
+pub fn request_with_queries(length: Int, queries: [Query]) -> List<Span> {
+  web_request(length) + queries.flat_map(((start, end, from, to)) => {
+    answered_call("{start}", "request", ("web", start, end), ("db", from, to))
+  })
+}
+
+// Returns `count` calls with no parent, which are in order if the callee is moved `middle` more
+// than the caller, give or take 5.
+pub fn agreeing_calls(caller: Str, callee: Str, count: Size, middle: Int) -> List<Span> {
+  List.filled_by(count, number => "{caller}{callee}{number}").flat_map(id => {
+    answered_call(id, "", (caller, 100, 200), (callee, 105 - middle, 195 - middle))
+  })
+}
+
 // A request on host a that calls seven others, each for longer than the last.
 pub fn eight_services() -> List<Span> {
   calls = List.filled_by(7, n => sample("call {n}", "r", n * 10, n * 11 + 1, host: "host{n}"))

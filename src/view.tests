@@ -3,8 +3,8 @@ import ./demo
 import ./exports { as_jaeger, as_otlp }
 import ./readable
 import ./samples {
-  Flaw, Sketch, answered_call, cart, eight_services, local_span, from_flawed_sketches,
-  from_sketches, in_ms, page, sample, scaled, web_request, with_operations,
+  Flaw, Query, Sketch, answered_call, request_with_queries, cart, eight_services, local_span,
+  from_flawed_sketches, from_sketches, in_ms, page, sample, scaled, web_request, with_operations,
 }
 import ./screens {
   frame_of, has_words, list_rows, login, render, screen_after, squeezed, viewer_of, words_between,
@@ -189,13 +189,10 @@ test "every span is drawn on a line of its own, with a mark just if it's flagged
 
 // Returns what one service exports of a request that spends nearly all of its time in a query.
 fn batch(service: Str) -> List<Span> {
-  in_ms([
-    sample("request", "", 0, 9000, "web", :server),
-    sample("call api", "request", 100, 8900, "web", :client),
-    sample("handle", "call api", 110, 8890, "api", :server),
-    sample("call db", "handle", 200, 8800, "api", :client),
-    sample("query", "call db", 210, 8790, "db", :server),
-  ]).filter(span => span.service == service)
+  spans = web_request(9000)
+    + answered_call("get", "request", ("web", 100, 8900), ("api", 110, 8890))
+    + answered_call("query", "get answer", ("api", 200, 8800), ("db", 210, 8790))
+  in_ms(spans).filter(span => span.service == service)
 }
 
 test "a batch that was sent twice is flagged, and doesn't take the blame" {
@@ -213,17 +210,6 @@ test "a batch that was sent twice is flagged, and doesn't take the blame" {
   expect screen.lines().any(line => line.contains("db query") and line.contains("█"))
 }
 
-// A request on web that makes these calls to db. Each has the caller's times, and then db's.
-fn queries(length: Int, calls: [(Int, Int, Int, Int)]) -> List<Span> {
-  var spans: List<Span> = [sample("request", "", 0, length, "web", :server)]
-  for (start, end, served_from, served_to) in calls {
-    spans.push(sample("call {start}", "request", start, end, "web", :client))
-    spans.push(sample("answer {start}", "call {start}", served_from, served_to, "db", :server))
-  }
-
-  in_ms(spans)
-}
-
 // Returns whether these keys lead to a span with this id and this flag.
 fn leads_to(spans: [Span], keys: Str, id: Str, flag: Str) -> Bool {
   screen = frame_of(spans, keys).text()
@@ -231,46 +217,50 @@ fn leads_to(spans: [Span], keys: Str, id: Str, flag: Str) -> Bool {
 }
 
 test "one call that's in order doesn't stop 200 from correcting a clock" {
-  var calls: List<(Int, Int, Int, Int)> = [(10, 200, 60, 153)]
+  var calls: List<Query> = [(10, 200, 60, 153)]
   for number in 1..=200 {
     start = 200 + 43 * number
     calls.push((start, start + 42, start - 49, start - 9))
   }
 
-  spans = queries(9000, calls)
+  spans = in_ms(request_with_queries(9000, calls))
   screen = frame_of(spans, "").text()
   expect screen.contains(" 1 flagged · 1 clock corrected")
   expect has_words(screen, "db 8.09 s 89.9%") and has_words(screen, "web 909 ms 10.1%")
   expect has_words(frame_of(spans, "o").text(), "db +49.0 ms")
-  expect leads_to(spans, "f", "answer 10", "Ends 2.00 ms after its caller")
+  expect leads_to(spans, "f", "10 answer", "Ends 2.00 ms after its caller")
 }
 
-const tied_calls: List<(Int, Int, Int, Int)> = [(100, 200, 55, 145), (500, 600, 505, 595)]
+const tied_calls: List<Query> = [(100, 200, 55, 145), (500, 600, 505, 595)]
 
 test "in a tie no clock moves, and the call that's out of order is flagged" {
-  spans = queries(1000, tied_calls)
+  spans = in_ms(request_with_queries(1000, tied_calls))
   expect frame_of(spans, "").text().contains(" 1 flagged · 0 clocks corrected")
-  expect leads_to(spans, "f", "answer 100", "Starts 45.0 ms before its parent")
+  expect leads_to(spans, "f", "100 answer", "Starts 45.0 ms before its parent")
 }
 
 test "a third call breaks the tie, and the call that's outvoted is flagged" {
-  spans = queries(1000, tied_calls + [(300, 400, 255, 345)])
+  spans = in_ms(request_with_queries(1000, tied_calls + [(300, 400, 255, 345)]))
   expect frame_of(spans, "").text().contains(" 1 flagged · 1 clock corrected")
   expect has_words(frame_of(spans, "o").text(), "db +45.0 ms")
-  expect leads_to(spans, "f", "answer 500", "Ends 40.0 ms after its caller")
+  expect leads_to(spans, "f", "500 answer", "Ends 40.0 ms after its caller")
 }
 
 test "copies of a call don't break the tie" {
-  spans = queries(1000, tied_calls)
+  spans = in_ms(request_with_queries(1000, tied_calls))
   repeated = spans + [spans[2], spans[2]]
   expect frame_of(repeated, "").text().contains(" 3 flagged · 0 clocks corrected")
 }
 
 test "no majority makes a child start before its parent" {
-  spans = queries(1000, [(100, 200, 145, 235), (300, 400, 345, 435), (500, 600, 505, 595)])
+  spans = in_ms(request_with_queries(1000, [
+    (100, 200, 145, 235),
+    (300, 400, 345, 435),
+    (500, 600, 505, 595),
+  ]))
   expect frame_of(spans, "").text().contains(" 2 flagged · 0 clocks corrected")
-  expect leads_to(spans, "f", "answer 100", "Ends 35.0 ms after its caller")
-  expect leads_to(spans, "ff", "answer 300", "Ends 35.0 ms after its caller")
+  expect leads_to(spans, "f", "100 answer", "Ends 35.0 ms after its caller")
+  expect leads_to(spans, "ff", "300 answer", "Ends 35.0 ms after its caller")
 }
 
 // A request to a proxy, which records no client span. The app's span starts at 220 ms by its clock.
