@@ -55,3 +55,9 @@ pub fn list_rows(frame: tui.Frame) -> List<Text> {
 
   rows
 }
+
+// Returns whether these keys lead to a span with this id and this flag.
+pub fn leads_to(spans: [Span], keys: Str, id: Str, flag: Str) -> Bool {
+  screen = frame_of(spans, keys).text()
+  screen.contains("Span {id} ") and screen.contains("! {flag}")
+}

@@ -3,11 +3,12 @@ import ./demo
 import ./exports { as_jaeger, as_otlp }
 import ./readable
 import ./samples {
-  Flaw, Query, Sketch, answered_call, request_with_queries, cart, eight_services, local_span,
-  from_flawed_sketches, from_sketches, in_ms, page, sample, scaled, web_request, with_operations,
+  Flaw, Sketch, answered_call, cart, eight_services, from_flawed_sketches, from_sketches, in_ms,
+  local_span, page, sample, scaled, web_request, with_operations,
 }
 import ./screens {
-  frame_of, has_words, list_rows, login, render, screen_after, squeezed, viewer_of, words_between,
+  frame_of, has_words, leads_to, list_rows, login, render, screen_after, squeezed, viewer_of,
+  words_between,
 }
 import ./span { Span }
 import ./totals
@@ -208,59 +209,6 @@ test "a batch that was sent twice is flagged, and doesn't take the blame" {
   }
 
   expect screen.lines().any(line => line.contains("db query") and line.contains("█"))
-}
-
-// Returns whether these keys lead to a span with this id and this flag.
-fn leads_to(spans: [Span], keys: Str, id: Str, flag: Str) -> Bool {
-  screen = frame_of(spans, keys).text()
-  screen.contains("Span {id} ") and screen.contains("! {flag}")
-}
-
-test "one call that's in order doesn't stop 200 from correcting a clock" {
-  var calls: List<Query> = [(10, 200, 60, 153)]
-  for number in 1..=200 {
-    start = 200 + 43 * number
-    calls.push((start, start + 42, start - 49, start - 9))
-  }
-
-  spans = in_ms(request_with_queries(9000, calls))
-  screen = frame_of(spans, "").text()
-  expect screen.contains(" 1 flagged · 1 clock corrected")
-  expect has_words(screen, "db 8.09 s 89.9%") and has_words(screen, "web 909 ms 10.1%")
-  expect has_words(frame_of(spans, "o").text(), "db +49.0 ms")
-  expect leads_to(spans, "f", "10 answer", "Ends 2.00 ms after its caller")
-}
-
-const tied_calls: List<Query> = [(100, 200, 55, 145), (500, 600, 505, 595)]
-
-test "in a tie no clock moves, and the call that's out of order is flagged" {
-  spans = in_ms(request_with_queries(1000, tied_calls))
-  expect frame_of(spans, "").text().contains(" 1 flagged · 0 clocks corrected")
-  expect leads_to(spans, "f", "100 answer", "Starts 45.0 ms before its parent")
-}
-
-test "a third call breaks the tie, and the call that's outvoted is flagged" {
-  spans = in_ms(request_with_queries(1000, tied_calls + [(300, 400, 255, 345)]))
-  expect frame_of(spans, "").text().contains(" 1 flagged · 1 clock corrected")
-  expect has_words(frame_of(spans, "o").text(), "db +45.0 ms")
-  expect leads_to(spans, "f", "500 answer", "Ends 40.0 ms after its caller")
-}
-
-test "copies of a call don't break the tie" {
-  spans = in_ms(request_with_queries(1000, tied_calls))
-  repeated = spans + [spans[2], spans[2]]
-  expect frame_of(repeated, "").text().contains(" 3 flagged · 0 clocks corrected")
-}
-
-test "no majority makes a child start before its parent" {
-  spans = in_ms(request_with_queries(1000, [
-    (100, 200, 145, 235),
-    (300, 400, 345, 435),
-    (500, 600, 505, 595),
-  ]))
-  expect frame_of(spans, "").text().contains(" 2 flagged · 0 clocks corrected")
-  expect leads_to(spans, "f", "100 answer", "Ends 35.0 ms after its caller")
-  expect leads_to(spans, "ff", "300 answer", "Ends 35.0 ms after its caller")
 }
 
 // A request to a proxy, which records no client span. The app's span starts at 220 ms by its clock.
