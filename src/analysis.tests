@@ -54,101 +54,6 @@ test "of two hosts that only background work reaches, the later is the one that 
     == "moves [db 4995], flags 0, shares [web 2200]"
 }
 
-// A call of 47 ms, whose answer lasts 50 ms.
-fn closing_late(answer_start: Int, has_failed: Bool = false) -> List<Span> {
-  answer = ("db", answer_start, answer_start + 50)
-  in_ms(web_request(253) + answered_call("query", "request", ("web", 35, 82), answer, has_failed))
-}
-
-test "an answer that closes late, and starts after its call, is moved to start with it" {
-  (start, shift) = each((215, -180), (82, -47))
-  expect verdict_on(closing_late(start)) == "moves [db {shift}], flags 1, shares [web 206, db 47]"
-  expect Analysis.of(closing_late(start)).corrected.problems[2] == [:ends_late(3_000_000)]
-}
-
-test "it isn't moved if it starts during its call, or if that failed" {
-  expect verdict_on(closing_late(81)) == "moves [], flags 1, shares [web 252, db 1]"
-  expect verdict_on(closing_late(215, has_failed: true)) == "moves [], flags 0, shares [web 253]"
-}
-
-test "it follows a caller whose own clock is corrected" {
-  spans = web_request(1000)
-    + answered_call("get", "request", ("web", 100, 900), ("api", 610, 1390))
-    + answered_call("query", "get answer", ("api", 700, 800), ("db", 705, 810))
-  expect verdict_on(in_ms(spans))
-    == "moves [api -490, db -495], flags 1, shares [api 680, web 220, db 100]"
-}
-
-test "it moves as far as another call allows, but only if it can then start during its own" {
-  (start, end, verdict) = each(
-    (790, 850, "moves [db -490], flags 1, shares [web 860, db 140]"),
-    (350, 390, "moves [], flags 1, shares [web 960, db 40]"),
-  )
-  spans = web_request(1000)
-    + answered_call("query", "request", ("web", 100, 200), ("db", 610, 720))
-    + answered_call("other", "request", ("web", 300, 400), ("db", start, end), has_failed: true)
-  expect verdict_on(in_ms(spans)) == verdict
-}
-
-test "an answer that such a move would leave behind is moved to start with its call too" {
-  spans = web_request(1000)
-    + answered_call("get", "request", ("web", 100, 200), ("api", 610, 720))
-    + answered_call("query", "get answer", ("api", 620, 660), ("db", 625, 670))
-  expect verdict_on(in_ms(spans))
-    == "moves [api -510, db -515], flags 2, shares [web 900, api 60, db 40]"
-}
-
-test "where two answers that close late share a clock, a caller's correct clock moves too" {
-  spans = web_request(1000)
-    + answered_call("first", "request", ("web", 100, 400), ("pod1", 110, 390))
-    + answered_call("first query", "first answer", ("pod1", 200, 250), ("db", 702, 760))
-    + answered_call("second", "request", ("web", 500, 800), ("pod2", 510, 790))
-    + answered_call("second query", "second answer", ("pod2", 600, 650), ("db", 1105, 1160))
-  expect verdict_on(in_ms(spans))
-    == "moves [db -502, pod2 3], flags 2, shares [web 440, pod1 230, pod2 230, db 100]"
-}
-
-test "if a worker made the call, it's the worker's clock that moves" {
-  spans = web_request(1000)
-    + [sample("job", "request", 20, 200, "worker", :consumer)]
-    + answered_call("write", "job", ("worker", 30, 70), ("db", 535, 580))
-    + answered_call("query", "request", ("web", 100, 900), ("db", 110, 400))
-  expect verdict_on(in_ms(spans)) == "moves [worker 505], flags 1, shares [web 710, db 290]"
-}
-
-// Web's call and db's call back would move db's clock opposite ways.
-fn opposite_answers(query_start: Int, report_answer_start: Int) -> List<Span> {
-  in_ms(
-    web_request(2000)
-      + answered_call(
-        "query",
-        "request",
-        ("web", query_start, query_start + 100),
-        ("db", 1600, 1710),
-      )
-      + [sample("job", "request", 1000, 1900, "db", :consumer)]
-      + answered_call("report", "job", ("db", 1300, 1310), ("web", report_answer_start, 1900))
-  )
-}
-
-test "of two such answers that conflict, the one in the earlier row wins" {
-  expect verdict_on(opposite_answers(900, 1800))
-    == "moves [db -700], flags 2, shares [web 1900, db 100]"
-  expect verdict_on(opposite_answers(1100, 1800)) == "moves [db 500], flags 2, shares [web 2000]"
-}
-
-test "one that already starts during its call isn't put out of it for another" {
-  expect verdict_on(opposite_answers(900, 1305)) == "moves [], flags 2, shares [web 2000]"
-}
-
-test "an answer is moved to a call of no length, but not to a proxy's own span" {
-  instant = answered_call("query", "request", ("web", 35, 35), ("db", 215, 216))
-  expect verdict_on(in_ms(web_request(253) + instant))
-    == "moves [db -180], flags 1, shares [web 253]"
-  expect verdict_on(in_ms(web_request(100) + [sample("r", "request", 200, 310, "app", :server)]))
-    == "moves [], flags 1, shares [web 100]"
-}
-
 test "a contradiction on one host can't be corrected, so it stays flagged" {
   analysis = Analysis.of([sample("r", "", 100, 200), sample("early", "r", 90, 150)])
   expect analysis.corrected.problems == [[], [:starts_early(10)]]

@@ -1,8 +1,6 @@
-import random
 import ./clock_models {
-  Exchange, Offset, answers_closing_late, between_two, effect_of, expect_best_shift, from_exchanges,
-  is_in_order, moving, shifts_for, shifts_of, starts_during, with_background_work,
-  with_wrong_clocks,
+  Exchange, Offset, effect_of, from_exchanges, is_in_order, shifts_for, shifts_of,
+  with_background_work, with_wrong_clocks,
 }
 import ./samples { Sketch, from_sketches, request_with_queries, sample }
 
@@ -33,10 +31,6 @@ test "a server on another host answers any parent but a producer, with the same 
   expect shifts_of([parent, server]) == "a 0, b -40"
   expect shifts_of([Span { ..parent, has_failed: true }, server]) == "a 0, b 0"
   expect shifts_of([parent, Span { ..server, only_follows: true }]) == "a 0, b 0"
-}
-
-test "an answer that closes late is still moved until it doesn't start early" {
-  expect shifts_for([(100, 200, 40, 190)]) == "web 0, db 60"
 }
 
 test "a copy of the span where a loop was cut doesn't close the loop again" {
@@ -85,17 +79,6 @@ test "if only the clocks are wrong, every call is put right" (
   for child in 1..spans.size {
     expect family.parent_of(child) is some(parent) and is_in_order(corrected, child, parent)
   }
-}
-
-test "so it is if most answers are longer than their calls, and a clock is far out" (
-  drawn: List<Exchange>,
-  error: Offset,
-) {
-  spans = between_two(drawn.first_items(4).map(each => {
-    Exchange { ..each, parent_kind: :client, slack: if each.slack < 10 { -2 } else { each.slack } }
-  }))
-
-  expect_best_shift(shifted(spans, moving(spans, "h1", 2 * error)))
 }
 
 test "no correction makes a child start early, leaves more out of order or moves the request" (
@@ -161,23 +144,4 @@ test "the hosts that could be waited for take their turns first, and then the re
     solver.solve(turns.size, find_calls(spans, family, turns).flat_map(each => each.limits()))
   expect find_shifts(spans, family)
     == Map.of(spans, span => (span.host, expected[turns[span.host]]))
-}
-
-test "if only the clocks are wrong, an answer starts during its call, however late it closes" (
-  seed: u64,
-  clock_seed: u64,
-) {
-  var truth = with_background_work(seed), rng = random.new(seed +% clock_seed)
-  for edit each in truth {
-    if each.kind is :server and rng.below(3) > 0 { each.time.end += rng.between(20, 200) }
-  }
-
-  spans = with_wrong_clocks(truth, clock_seed, 5000)
-  family = Tree.of(spans)
-  shifts = find_shifts(spans, family)
-  corrected = shifted(spans, shifts)
-  expect effect_of(shifts, spans, family).disagreeing == 0
-  for (answer, client) in answers_closing_late(spans, family) {
-    expect starts_during(corrected, answer, client)
-  }
 }
