@@ -1,63 +1,7 @@
-import ./exports { as_jaeger }
 import ./samples {
   Flaw, Sketch, answered_call, from_flawed_sketches, from_sketches, in_ms, sample, web_request,
 }
-import ./trace_file
-import ./verdicts { verdict_on }
-
-test "correcting a clock gives its service its real share" {
-  analysis = Analysis.of([
-    sample("r", "", 100, 200, "web", :client),
-    sample("query", "r", 20, 110, "db", :server),
-  ])
-  expect analysis.recorded.shares
-    == [Share { service: "web", time: 90 }, Share { service: "db", time: 10 }]
-  expect analysis.corrected.shares
-    == [Share { service: "db", time: 90 }, Share { service: "web", time: 10 }]
-  expect analysis.recorded.is_flagged(1) and not analysis.corrected.is_flagged(1)
-  expect analysis.recorded.extent == Interval { start: 20, end: 200 }
-}
-
-// A job on a worker whose clock is 5 s ahead. It calls db, whose clock is `db_error` ahead.
-fn background_job(db_error: Int) -> List<Span> {
-  answered_call("write", "job", ("worker", 5040, 5080), ("db", 45 + db_error, 75 + db_error)) + [
-    sample("publish", "request", 10, 20, "web", :producer),
-    sample("job", "publish", 5030, 5090, "worker", :consumer),
-  ]
-}
-
-fn timeout_beside_a_job(db_error: Int) -> List<Span> {
-  answer = ("db", 110 + db_error, 4000 + db_error)
-  query = answered_call("query", "request", ("web", 100, 2100), answer, has_failed: true)
-  in_ms(web_request(2200) + query + background_job(db_error))
-}
-
-test "a worker's wrong clock doesn't move that of a database which the request waited for" {
-  verdict = "moves [worker -4995], flags 0, shares [db 1990, web 210]"
-  spans = timeout_beside_a_job(0)
-  expect verdict_on(spans) == verdict
-
-  following = spans.map(span => {
-    if span.id == "job" { Span { ..span, kind: :internal, only_follows: true } } else { span }
-  })
-
-  expect verdict_on(trace_file.read(as_jaeger(following), none).spans) == verdict
-}
-
-test "if the database's clock is wrong too, it moves first, and the worker's follows it" {
-  expect verdict_on(timeout_beside_a_job(-1000))
-    == "moves [db 990, worker -5005], flags 0, shares [db 2000, web 200]"
-}
-
-test "of two hosts that only background work reaches, the later is the one that moves" {
-  expect verdict_on(in_ms(web_request(2200) + background_job(0)))
-    == "moves [db 4995], flags 0, shares [web 2200]"
-}
-
-test "a contradiction on one host can't be corrected, so it stays flagged" {
-  analysis = Analysis.of([sample("r", "", 100, 200), sample("early", "r", 90, 150)])
-  expect analysis.corrected.problems == [[], [:starts_early(10)]]
-}
+import ./screens { frame_of, has_words }
 
 test "a span that only waits for its child is still on the path" {
   timeline = Timeline.of([
@@ -71,56 +15,35 @@ test "a span that only waits for its child is still on the path" {
   expect timeline.is_on_path(1) and not timeline.is_on_path(3)
 }
 
-// A span's service, start and end.
-type Work = (Str, Duration, Duration)
-
-// Returns each service's share of a request to web, whose children all ran on its host.
-fn shares_of(length: Duration, children: [Work]) -> List<(Text, Duration)> {
-  var spans: List<Span> = [sample("r", "", 0, length.micros() * 1000, "web", :server)]
-  for (service, start, end) in children {
-    child = sample("s{spans.size}", "r", start.micros() * 1000, end.micros() * 1000, "web")
-    spans.push(Span { ..child, service })
-  }
-
-  shares = Analysis.of(spans).corrected.shares
-  shares.map(share => (share.service, 1us * Int(share.time / 1000)))
-}
-
-test "an upload that runs beside a loop of queries doesn't take their time" {
-  var children: List<Work> = [("store", 0ms, 6010ms)]
-  for number in 0..300 { children.push(("db", 30ms * number, 30ms * number + 29ms)) }
-  expect shares_of(9s, children) == [("db", 8700ms), ("web", 300ms)]
-}
-
-test "the child that ends nearest to the next one's start was waited for, in a tie the earlier" {
-  expect shares_of(2s, [("db", 0ms, 990ms), ("cache", 0ms, 1010ms), ("web", 1s, 2s)])
-    == [("web", 1010ms), ("db", 990ms)]
-  expect shares_of(2s, [("db", 0ms, 990ms), ("cache", 0ms, 1009ms), ("web", 1s, 2s)])
-    == [("cache", 1s), ("web", 1s)]
-}
-
-test "a query that overlaps the next child a little is blamed until that starts" {
-  expect shares_of(9s, [("db", 10ms, 8500ms), ("web", 8400ms, 8990ms)])
-    == [("db", 8390ms), ("web", 610ms)]
-}
-
-test "a child counts as finished if a tenth of it is left, and no more" {
-  expect shares_of(2s, [("db", 0ms, 1s), ("web", 900ms, 2s)]) == [("web", 1100ms), ("db", 900ms)]
-  expect shares_of(2s, [("db", 0ms, 1s), ("web", 899ms, 2s)]) == [("web", 2s)]
-}
-
-test "so does one with up to a millisecond left, unless that's most of it" {
-  expect shares_of(8ms, [("db", 0ms, 2.4ms), ("db", 2ms, 4.4ms), ("db", 4ms, 6.4ms)])
-    == [("db", 6.4ms), ("web", 1.6ms)]
-  expect shares_of(8ms, [("db", 0ms, 1.5ms), ("web", 0.7ms, 8ms)]) == [("web", 8ms)]
-}
-
 test "a correction changes neither the request nor any span's parent" (sketches: List<Sketch>) {
   // Without the root, the request has to be chosen among the others.
   spans = from_sketches(sketches)
   Analysis { recorded, corrected, .. } = Analysis.of(spans[min(1, sketches.size)..])
   expect corrected.request() == recorded.request()
   expect corrected.family.parents == recorded.family.parents
+}
+
+// Returns what one service exports of a request that spends nearly all of its time in a query.
+fn batch(service: Str) -> List<Span> {
+  spans = web_request(9000)
+    + answered_call("get", "request", ("web", 100, 8900), ("api", 110, 8890))
+    + answered_call("query", "get answer", ("api", 200, 8800), ("db", 210, 8790))
+  in_ms(spans).filter(span => span.service == service)
+}
+
+test "a batch that was sent twice is flagged, and doesn't take the blame" {
+  (services, counts) = each(
+    ("web api api db", "7 spans · 2 flagged"),
+    ("web web api api db db", "10 spans · 5 flagged"),
+    ("web api db web api db", "10 spans · 5 flagged"),
+  )
+  screen = frame_of(services.words().list().flat_map(service => batch(service)), "").text()
+  expect screen.contains(counts) and screen.contains("Path piece 5/9: 8.58 s")
+  for share in ["db 8.58 s 95.3%", "web 220 ms 2.4%", "api 200 ms 2.2%"] {
+    expect has_words(screen, share)
+  }
+
+  expect screen.lines().any(line => line.contains("db query") and line.contains("█"))
 }
 
 // What a user goes by to find the slow service. It has no indexes, since copies change those.

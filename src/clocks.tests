@@ -1,8 +1,18 @@
+// Which spans are out of order, which clock moves, and what no correction may do. Calls that
+// conflict are in voting.tests, and answers that close late are in closing_late.tests.
+import ./analysis { Analysis }
 import ./clock_models {
   Exchange, Offset, effect_of, from_exchanges, is_in_order, shifts_for, shifts_of,
   with_background_work, with_wrong_clocks,
 }
-import ./samples { Sketch, from_sketches, request_with_queries, sample }
+import ./exports { as_jaeger }
+import ./samples {
+  Sketch, answered_call, from_sketches, in_ms, request_with_queries, sample, web_request,
+}
+import ./screens { frame_of, has_words, leads_to }
+import ./trace_file
+import ./verdicts { verdict_on }
+import ./shares
 
 test "a clock that's behind is moved until no child starts before its parent" {
   expect shifts_for([(100, 200, 55, 145), (300, 400, 252, 342)]) == "web 0, db 48"
@@ -10,6 +20,19 @@ test "a clock that's behind is moved until no child starts before its parent" {
 
 test "a clock that's ahead is moved until each answer comes before its call ends" {
   expect shifts_for([(100, 200, 155, 245)]) == "web 0, db -45"
+}
+
+test "correcting a clock gives its service its real share" {
+  analysis = Analysis.of([
+    sample("r", "", 100, 200, "web", :client),
+    sample("query", "r", 20, 110, "db", :server),
+  ])
+  expect analysis.recorded.shares
+    == [shares.Share { service: "web", time: 90 }, shares.Share { service: "db", time: 10 }]
+  expect analysis.corrected.shares
+    == [shares.Share { service: "db", time: 90 }, shares.Share { service: "web", time: 10 }]
+  expect analysis.recorded.is_flagged(1) and not analysis.corrected.is_flagged(1)
+  expect analysis.recorded.extent == Interval { start: 20, end: 200 }
 }
 
 test "a correction carries on to the hosts that a host calls" {
@@ -25,12 +48,54 @@ test "a child that may outlive its parent isn't taken for a wrong clock" {
   expect shifts_of([client, Span { ..server, kind: :consumer }]) == "a 0, b 0"
 }
 
-test "a server on another host answers any parent but a producer, with the same exceptions" {
+test "a server on another host answers any parent but a producer, a failure or one that it follows" {
   kind: span.Kind = each(:client, :server, :internal, :consumer)
   (parent, server) = (sample("r", "", 0, 100, "a", kind), sample("s", "r", 50, 140, "b", :server))
   expect shifts_of([parent, server]) == "a 0, b -40"
   expect shifts_of([Span { ..parent, has_failed: true }, server]) == "a 0, b 0"
   expect shifts_of([parent, Span { ..server, only_follows: true }]) == "a 0, b 0"
+}
+
+// A request to a proxy, which records no client span. The app's span starts at 220 ms by its clock.
+fn behind_proxy(app_end: Int) -> List<Span> {
+  in_ms([
+    sample("request", "", 0, 9000, "proxy", :server),
+    sample("handle", "request", 220, app_end, "app", :server),
+  ])
+}
+
+test "the clock of a service behind a proxy is corrected" {
+  spans = behind_proxy(9180)
+  screen = frame_of(spans, "").text()
+  expect screen.contains(" 0 flagged · 1 clock corrected")
+  expect has_words(screen, "app 8.96 s 99.6%") and has_words(screen, "proxy 40.0 ms 0.4%")
+  expect has_words(frame_of(spans, "o").text(), "app -180 ms")
+  expect leads_to(spans, "rf", "handle", "Ends 180 ms after its caller")
+}
+
+test "a service that's longer than its proxy is flagged" {
+  spans = behind_proxy(9230)
+  screen = frame_of(spans, "").text()
+  expect screen.contains(" 1 flagged · 0 clocks corrected")
+  expect has_words(screen, "app 8.78 s 97.6%") and has_words(screen, "proxy 220 ms 2.4%")
+  expect leads_to(spans, "f", "handle", "Ends 230 ms after its caller")
+}
+
+test "a server may outlive a producer, a failure or a parent on its own host" {
+  spans = behind_proxy(9180)
+  parent = each(
+    Span { ..spans[0], kind: :producer },
+    Span { ..spans[0], has_failed: true },
+    Span { ..spans[0], host: "app" },
+  )
+  screen = frame_of([parent, spans[1]], "").text()
+  expect screen.contains(" 0 flagged · 0 clocks corrected")
+  expect has_words(screen, "app 8.78 s 97.6%") and has_words(screen, "proxy 220 ms 2.4%")
+}
+
+test "a contradiction on one host can't be corrected, so it stays flagged" {
+  analysis = Analysis.of([sample("r", "", 100, 200), sample("early", "r", 90, 150)])
+  expect analysis.corrected.problems == [[], [:starts_early(10)]]
 }
 
 test "a copy of the span where a loop was cut doesn't close the loop again" {
@@ -100,6 +165,42 @@ test "the final check accepts just the shifts that are allowed" (
   family = Tree.of(spans)
   shifts: Shifts = Map.of_pairs(List.filled_by(4, host => ("h{host}", Nanos(moves[host]))))
   expect does_no_harm(shifts, spans, family) == effect_of(shifts, spans, family).is_allowed()
+}
+
+// A job on a worker whose clock is 5 s ahead. It calls db, whose clock is `db_error` ahead.
+fn background_job(db_error: Int) -> List<Span> {
+  answered_call("write", "job", ("worker", 5040, 5080), ("db", 45 + db_error, 75 + db_error)) + [
+    sample("publish", "request", 10, 20, "web", :producer),
+    sample("job", "publish", 5030, 5090, "worker", :consumer),
+  ]
+}
+
+fn timeout_beside_a_job(db_error: Int) -> List<Span> {
+  answer = ("db", 110 + db_error, 4000 + db_error)
+  query = answered_call("query", "request", ("web", 100, 2100), answer, has_failed: true)
+  in_ms(web_request(2200) + query + background_job(db_error))
+}
+
+test "a worker's wrong clock doesn't move that of a database which the request waited for" {
+  verdict = "moves [worker -4995], flags 0, shares [db 1990, web 210]"
+  spans = timeout_beside_a_job(0)
+  expect verdict_on(spans) == verdict
+
+  following = spans.map(span => {
+    if span.id == "job" { Span { ..span, kind: :internal, only_follows: true } } else { span }
+  })
+
+  expect verdict_on(trace_file.read(as_jaeger(following), none).spans) == verdict
+}
+
+test "of two wrong clocks, a database that the request waited for moves first, and a worker follows" {
+  expect verdict_on(timeout_beside_a_job(-1000))
+    == "moves [db 990, worker -5005], flags 0, shares [db 2000, web 200]"
+}
+
+test "of two hosts that only background work reaches, the later is the one that moves" {
+  expect verdict_on(in_ms(web_request(2200) + background_job(0)))
+    == "moves [db 4995], flags 0, shares [web 2200]"
 }
 
 fn could_be_awaited(spans: [Span], family: Tree, index: Size) -> Bool {

@@ -1,3 +1,4 @@
+import ./analysis { Analysis }
 import ./samples { Flaw, Sketch, Tick, from_flawed_sketches, from_sketches, in_ms, sample, scaled }
 
 fn path_of(spans: [Span]) -> Text {
@@ -87,6 +88,50 @@ test "spans with no length don't break up the path" {
   expect path_of([sample("r", "", 5, 5), sample("a", "r", 0, 9)]) == ""
 }
 
+// A span's service, start and end.
+type Work = (Str, Duration, Duration)
+
+// Returns each service's share of a request to web, whose children all ran on its host.
+fn shares_of(length: Duration, children: [Work]) -> List<(Text, Duration)> {
+  var spans: List<Span> = [sample("r", "", 0, length.micros() * 1000, "web", :server)]
+  for (service, start, end) in children {
+    child = sample("s{spans.size}", "r", start.micros() * 1000, end.micros() * 1000, "web")
+    spans.push(Span { ..child, service })
+  }
+
+  shares = Analysis.of(spans).corrected.shares
+  shares.map(share => (share.service, 1us * Int(share.time / 1000)))
+}
+
+test "an upload that runs beside a loop of queries doesn't take their time" {
+  var children: List<Work> = [("store", 0ms, 6010ms)]
+  for number in 0..300 { children.push(("db", 30ms * number, 30ms * number + 29ms)) }
+  expect shares_of(9s, children) == [("db", 8700ms), ("web", 300ms)]
+}
+
+test "the child that ends nearest to the next one's start was waited for, in a tie the earlier" {
+  expect shares_of(2s, [("db", 0ms, 990ms), ("cache", 0ms, 1010ms), ("web", 1s, 2s)])
+    == [("web", 1010ms), ("db", 990ms)]
+  expect shares_of(2s, [("db", 0ms, 990ms), ("cache", 0ms, 1009ms), ("web", 1s, 2s)])
+    == [("cache", 1s), ("web", 1s)]
+}
+
+test "a query that overlaps the next child a little is blamed until that starts" {
+  expect shares_of(9s, [("db", 10ms, 8500ms), ("web", 8400ms, 8990ms)])
+    == [("db", 8390ms), ("web", 610ms)]
+}
+
+test "a child counts as finished if a tenth of it is left, and no more" {
+  expect shares_of(2s, [("db", 0ms, 1s), ("web", 900ms, 2s)]) == [("web", 1100ms), ("db", 900ms)]
+  expect shares_of(2s, [("db", 0ms, 1s), ("web", 899ms, 2s)]) == [("web", 2s)]
+}
+
+test "a child counts as finished with up to a millisecond left, unless that's most of it" {
+  expect shares_of(8ms, [("db", 0ms, 2.4ms), ("db", 2ms, 4.4ms), ("db", 4ms, 6.4ms)])
+    == [("db", 6.4ms), ("web", 1.6ms)]
+  expect shares_of(8ms, [("db", 0ms, 1.5ms), ("web", 0.7ms, 8ms)]) == [("web", 8ms)]
+}
+
 // Returns the span that's being waited for at one tick, by searching down from `parent`.
 fn waited_for(spans: [Span], parent: Size, tick: Nanos) -> Size {
   if spans[..parent].any(earlier => earlier.id == spans[parent].id) { return parent }
@@ -138,7 +183,7 @@ fn expect_plain_blame(spans: [Span]) {
   }
 }
 
-test "so is each moment of a trace with overruns, bad ends, shared ids and copies" (
+test "a trace with overruns, bad ends, shared ids and copies is blamed as a plain search blames it" (
   drawn: List<(Sketch, Flaw)>,
   request_kind: span.Kind,
 ) {
@@ -168,7 +213,7 @@ test "overruns near a tenth are blamed as a plain search blames them" {
   }
 }
 
-test "so are children that overlap in any way, at any scale" (
+test "children that overlap in any way, at any scale, are blamed as a plain search blames them" (
   drawn: List<(Tick, Tick)>,
   has_failed: Bool,
 ) {
@@ -181,7 +226,7 @@ test "so are children that overlap in any way, at any scale" (
 }
 
 // Many children end just before or just after another starts, so the choice is often close or tied.
-test "so are children that crowd around the same moments" (
+test "children that crowd around the same moments are blamed as a plain search blames them" (
   drawn: List<(Tick, Tick, Tick)>,
   request_kind: span.Kind,
 ) {

@@ -7,8 +7,7 @@ import ./samples {
   local_span, page, sample, scaled, web_request, with_operations,
 }
 import ./screens {
-  frame_of, has_words, leads_to, list_rows, login, render, screen_after, squeezed, viewer_of,
-  words_between,
+  frame_of, has_words, list_rows, login, render, screen_after, squeezed, viewer_of, words_between,
 }
 import ./span { Span }
 import ./totals
@@ -186,66 +185,6 @@ test "every span is drawn on a line of its own, with a mark just if it's flagged
     expect line.contains(" {span.service} {span.name} ")
     expect line.starts_with("!") != timeline.problems[row.span].is_empty()
   }
-}
-
-// Returns what one service exports of a request that spends nearly all of its time in a query.
-fn batch(service: Str) -> List<Span> {
-  spans = web_request(9000)
-    + answered_call("get", "request", ("web", 100, 8900), ("api", 110, 8890))
-    + answered_call("query", "get answer", ("api", 200, 8800), ("db", 210, 8790))
-  in_ms(spans).filter(span => span.service == service)
-}
-
-test "a batch that was sent twice is flagged, and doesn't take the blame" {
-  (services, counts) = each(
-    ("web api api db", "7 spans · 2 flagged"),
-    ("web web api api db db", "10 spans · 5 flagged"),
-    ("web api db web api db", "10 spans · 5 flagged"),
-  )
-  screen = frame_of(services.words().list().flat_map(service => batch(service)), "").text()
-  expect screen.contains(counts) and screen.contains("Path piece 5/9: 8.58 s")
-  for share in ["db 8.58 s 95.3%", "web 220 ms 2.4%", "api 200 ms 2.2%"] {
-    expect has_words(screen, share)
-  }
-
-  expect screen.lines().any(line => line.contains("db query") and line.contains("█"))
-}
-
-// A request to a proxy, which records no client span. The app's span starts at 220 ms by its clock.
-fn behind_proxy(app_end: Int) -> List<Span> {
-  in_ms([
-    sample("request", "", 0, 9000, "proxy", :server),
-    sample("handle", "request", 220, app_end, "app", :server),
-  ])
-}
-
-test "the clock of a service behind a proxy is corrected" {
-  spans = behind_proxy(9180)
-  screen = frame_of(spans, "").text()
-  expect screen.contains(" 0 flagged · 1 clock corrected")
-  expect has_words(screen, "app 8.96 s 99.6%") and has_words(screen, "proxy 40.0 ms 0.4%")
-  expect has_words(frame_of(spans, "o").text(), "app -180 ms")
-  expect leads_to(spans, "rf", "handle", "Ends 180 ms after its caller")
-}
-
-test "a service that's longer than its proxy is flagged" {
-  spans = behind_proxy(9230)
-  screen = frame_of(spans, "").text()
-  expect screen.contains(" 1 flagged · 0 clocks corrected")
-  expect has_words(screen, "app 8.78 s 97.6%") and has_words(screen, "proxy 220 ms 2.4%")
-  expect leads_to(spans, "f", "handle", "Ends 230 ms after its caller")
-}
-
-test "a server may outlive a producer, a failure or a parent on its own host" {
-  spans = behind_proxy(9180)
-  parent = each(
-    Span { ..spans[0], kind: :producer },
-    Span { ..spans[0], has_failed: true },
-    Span { ..spans[0], host: "app" },
-  )
-  screen = frame_of([parent, spans[1]], "").text()
-  expect screen.contains(" 0 flagged · 0 clocks corrected")
-  expect has_words(screen, "app 8.78 s 97.6%") and has_words(screen, "proxy 220 ms 2.4%")
 }
 
 test "the dialogs list the keys, every share and every clock" {
