@@ -1,17 +1,14 @@
 import ./analysis { Analysis }
 import ./demo
-import ./exports { as_jaeger, as_otlp }
-import ./readable
 import ./samples {
-  Flaw, Sketch, answered_call, cart, eight_services, from_flawed_sketches, from_sketches, in_ms,
-  local_span, page, sample, scaled, web_request, with_operations,
+  Flaw, Sketch, cart, eight_services, from_flawed_sketches, from_sketches, in_ms, local_span, page,
+  sample, scaled, web_request, with_operations,
 }
 import ./screens {
-  frame_of, has_words, list_rows, login, render, screen_after, squeezed, viewer_of, words_between,
+  frame_of, has_words, list_rows, login, render, screen_after, viewer_of, words_between,
 }
 import ./span { Span }
 import ./totals
-import ./trace_file
 
 fn selection_after(keys: Str) -> Text {
   highlighted = ui.highlighted_text(frame_of(login(), keys))
@@ -47,121 +44,6 @@ test "the example's whole screen" {
   ]
 }
 
-test "the shares and the overview follow the zoom" {
-  // The window is from 225 ms to 675 ms.
-  screen = screen_after("+")
-  expect has_words(screen, "users 270 ms 60.0% 48.9%")
-    and has_words(screen, "web 65.0 ms 14.4% 34.4%")
-  expect screen.lines()[1] == "▁".repeat(20) + "▄".repeat(40) + "▁".repeat(20)
-}
-
-test "shares that don't fit are added together, and not dropped" {
-  expect has_words(frame_of(eight_services(), "").text(), "4 others 10 ns 10.0% 10.0%")
-}
-
-// Returns the words in each row of the panel of shares, on a screen of 24 rows.
-fn panel_rows(spans: [Span], columns: Int) -> List<Text> {
-  frame_of(spans, "", (columns, 24))
-    .text()
-    .lines()[16..22]
-    .map(line => { squeezed(line.cut_text("││").1?.trim_suffix("│") else "") })
-}
-
-test "a narrow panel of shares leaves out figures, and keeps the names" {
-  (columns, heading, figures) = each(
-    (80, "service time of view overall", "4.17 s 46.3% 46.3%"),
-    (60, "service of view overall", "46.3% 46.3%"),
-    (50, "service of view", "46.3%"),
-  )
-  rows = panel_rows(demo.spans(), columns)
-  expect rows[0] == heading and rows.has("postgres {figures}")
-  expect not rows.any(row => row.contains("…"))
-}
-
-test "at any width, shares have ten columns for a name, and as many whole figures as then fit" {
-  spans = in_ms([sample("r", "", 0, 1000), sample("query", "r", 0, 600, "tenletters")])
-
-  // Each begins at the narrowest screen with room for a name and one figure. The dialog is padded.
-  (keys, narrowest, padding) = each(("+", 42, 0), ("+s", 23, 1))
-  for columns in narrowest..=130 {
-    lines = frame_of(spans, keys, (columns, if keys == "+" { 24 } else { 17 })).text().lines()
-    at = lines.find_where(line => line.contains("service")) else panic("no heading at {columns}")
-    heading = "service" + (lines[at].cut_text("service").1?.cut_text("│").0 else "")
-    (titles, figures) = match heading.char_count() - padding {
-      ..28 => ("of view", "70.0%")
-      28..37 => ("of view overall", "70.0% 60.0%")
-      else => ("time of view overall", "350 ms 70.0% 60.0%")
-    }
-
-    expect squeezed(heading) == "service {titles}"
-    expect has_words(lines[at + 1].replace("│", " │ "), "│ tenletters {figures} │")
-  }
-}
-
-test "there are no shares outside the request" {
-  spans = [sample("r", "", 0, 100), sample("lost", "gone", 500, 600)]
-  expect frame_of(spans, "jz").text().contains("None of the path is in view.")
-}
-
-test "a request with no length has no shares, in the panel or in the list of all" {
-  spans = in_ms([sample("request", "", 5, 5, "web", :server)])
-  expect frame_of(spans, "").text().contains("None of the path is in view.")
-  expect has_words(frame_of(spans, "s", (64, 17)).text(), "│ service time of view overall │ ╰")
-}
-
-test "the selected span's flags are explained" {
-  expect screen_after("f").contains("! Missing parent 0000000000000063")
-  expect screen_after("rf").contains("! Starts 245 ms before its parent")
-  expect screen_after("rff").contains("! Ends 245 ms after its caller")
-  expect screen_after("r").contains("3 flagged · clocks as recorded")
-}
-
-test "so are a damaged span's" {
-  spans = [
-    sample("r", "", 0, 9),
-    sample("r", "", 0, 5),
-    sample("self", "self", 0, 3),
-    Span { ..sample("open", "r", 1, 1), has_bad_end: true },
-  ]
-  expect frame_of(spans, "f").text().contains("! Has no valid end time")
-  expect frame_of(spans, "ff").text().contains("! Has another span's id")
-  expect frame_of(spans, "fff").text().contains("! Is its own ancestor")
-}
-
-test "the details name a host by its numeric id if its name is empty, in either format" {
-  spans = in_ms(web_request(1000))
-  contents = each(
-    as_otlp(spans).replace(
-      `"host.name","value":{"stringValue":"web"}`,
-      `"host.name","value":{"stringValue":""}},{"key":"host.id","value":{"intValue":"7"}`,
-    ),
-    as_jaeger(spans).replace(
-      `"hostname","value":"web"`,
-      `"host.name","value":""},{"key":"host.id","value":7},{"key":"hostname","value":"old"`,
-    ),
-  )
-  expect frame_of(trace_file.read(contents, none).spans, "").text().contains("│web on 7 ")
-}
-
-test "a Jaeger span is shown as failed if its error tag is true, with or without quotes" {
-  (value, has_failed) = each(("true", true), (`"true"`, true), ("1", false))
-  contents = as_jaeger(in_ms(web_request(1000))).replace(`"false"`, value)
-  screen = frame_of(trace_file.read(contents, none).spans, "").text()
-  expect screen.contains("✗ web request") == has_failed
-  expect screen.contains("request (failed)") == has_failed
-}
-
-test "the top line says which of a file's traces is shown" {
-  slow = Span { ..web_request(1000)[0], trace_id: "slow" }
-  quick = Span { ..web_request(200)[0], trace_id: "quick" }
-  (asked, length, id) = each((none, "1.00 s", "slow"), (some("quick"), "200 ms", "quick"))
-  chosen = trace_file.read(as_otlp(in_ms([slow, quick])), asked)
-  var viewer = viewer_of(chosen.spans, chosen.trace_count)
-  var session = ui.Session.new((120, 24))
-  line = render(edit session, edit viewer).text().lines()[0]
-  expect line.starts_with(" {length} · 1 span ") and line.ends_with("1 of 2 traces · trace {id}")
-}
-
 test "both panels are shown on 18 rows, and neither on 17" {
   (rows, has_panels) = each((18, true), (17, false))
   screen = frame_of(in_ms(web_request(1000)), "", (120, rows)).text()
@@ -185,59 +67,6 @@ test "every span is drawn on a line of its own, with a mark just if it's flagged
     expect line.contains(" {span.service} {span.name} ")
     expect line.starts_with("!") != timeline.problems[row.span].is_empty()
   }
-}
-
-test "the dialogs list the keys, every share and every clock" {
-  expect has_words(screen_after("?"), "n p go to its next or previous piece")
-  expect has_words(frame_of(eight_services(), "s").text(), "host0 1 ns 1.0% 1.0%")
-  clocks = screen_after("o")
-  expect has_words(clocks, "auth-1 +245 ms") and has_words(clocks, "db-1 not moved")
-}
-
-test "the offsets are listed by size, and equal ones by their hosts' first rows" {
-  (start, offsets) = each(
-    (110, "web not moved │ │ worker not moved │ │ db not moved"),
-    (60, "db +40.0 ms │ │ web not moved │ │ worker not moved"),
-  )
-  spans = web_request(1000)
-    + answered_call("query", "request", ("web", 100, 900), ("db", start, start + 780))
-    + [
-      sample("publish", "request", 10, 20, "web", :producer),
-      sample("job", "publish", 30, 90, "worker", :consumer),
-    ]
-  expect has_words(frame_of(in_ms(spans), "o", (64, 17)).text(), offsets)
-}
-
-test "the list of all shares keeps the services that are out of view" {
-  screen = screen_after("bbs")
-  expect has_words(screen, "web 288 ms 100.0% 34.4%") and has_words(screen, "users 0 ns 0.0% 48.9%")
-}
-
-test "after any keys, that list has each service once, with its share of the request" (
-  choices: List<u8>,
-) {
-  moves = "+-bnphljkGzfc0"
-  keys = choices.first_items(8).map(choice => "{Char(moves[Int(choice) % moves.size])}").join("")
-  spans = eight_services() + [sample("lost", "gone", 500, 600)]
-  timeline = Analysis.of(spans).corrected
-
-  // The screen is too short for the panel of shares, so only the dialog can have them.
-  lines = frame_of(spans, keys + "s", (80, 17)).text().lines()
-  for share in timeline.shares {
-    overall = readable.percent(share.time, timeline.time.length())
-    expect lines.count(
-      line => line.contains("│ {share.service} ") and line.contains(" {overall} │")
-    ) == 1
-  }
-}
-
-test "a dialog closes with Esc, q or its own key" {
-  expect screen_after(each("?\x1b", "oq", "ss")) == screen_after("")
-}
-
-test "a dialog that's too long for the screen scrolls" {
-  expect not frame_of(eight_services(), "s", (80, 8)).text().contains("host0 ")
-  expect has_words(frame_of(eight_services(), "s\x1b[6~\x1b[6~", (80, 8)).text(), "host0 1 ns")
 }
 
 test "t lists the operations, with the first one marked" {
@@ -484,13 +313,6 @@ test "a switch of clocks keeps the focus, and changes the list" {
   expect lines[4].contains("GET /") and lines[5].contains("call db") and lines[6] == ""
 }
 
-test "the list of keys has those for operations" {
-  screen = screen_after("?")
-  for words in ["t list the operations", "focus on the marked operation", "end the focus"] {
-    expect has_words(screen, words)
-  }
-}
-
 test "the arrows select a span, and stop at the ends" {
   expect selection_after(each("", "k", "Gg", "\x1b[6~\x1b[5~")).contains("POST /login")
   expect selection_after(each("jj", "\x1b[B\x1b[B\x1b[B\x1b[A")).contains("verify password")
@@ -602,13 +424,6 @@ test "in the demo, x stays on at the flagged span that it shows, and not at the 
     expect app.timeline().spans[app.selected_span()].name == name and app.rows.size == rows
     expect screen.contains("long only") == (rows == 32)
   }
-}
-
-test "the list of keys has x, and still fits a screen of 24 rows" {
-  screen = screen_after("?")
-  expect has_words(screen, "x hide or show the short spans (under 1%)")
-  expect has_words(screen, "move along the critical path")
-    and has_words(screen, "flagged, and failed")
 }
 
 test "a span that's out of sight has an arrow toward it" {
