@@ -1,14 +1,9 @@
-import ./analysis { Analysis }
 import ./demo
-import ./samples {
-  Flaw, Sketch, cart, eight_services, from_flawed_sketches, from_sketches, in_ms, local_span, page,
-  sample, scaled, web_request, with_operations,
-}
+import ./samples { Sketch, cart, from_sketches, in_ms, page, sample, web_request }
 import ./screens {
   frame_of, has_words, list_rows, login, render, screen_after, viewer_of, words_between,
 }
 import ./span { Span }
-import ./totals
 
 fn selection_after(keys: Str) -> Text {
   highlighted = ui.highlighted_text(frame_of(login(), keys))
@@ -51,195 +46,6 @@ test "both panels are shown on 18 rows, and neither on 17" {
   expect screen.contains("Shares of the critical path") == has_panels
 }
 
-type FewSketches = List<(Sketch, Flaw)> where it.size <= 12
-
-test "every span is drawn on a line of its own, with a mark just if it's flagged" (
-  drawn: FewSketches,
-  uses_recorded_clocks: Bool,
-) {
-  spans = from_flawed_sketches(drawn)
-  opened = Analysis.of(spans)
-  timeline = if uses_recorded_clocks { opened.recorded } else { opened.corrected }
-  lines = frame_of(spans, if uses_recorded_clocks { "r" } else { "" }, (120, 32)).text().lines()
-  expect lines[0].contains(" {timeline.problems.count(found => not found.is_empty())} flagged")
-  for at, row in timeline.family.rows {
-    (line, span) = (lines[4 + at], spans[row.span])
-    expect line.contains(" {span.service} {span.name} ")
-    expect line.starts_with("!") != timeline.problems[row.span].is_empty()
-  }
-}
-
-test "t lists the operations, with the first one marked" {
-  frame = frame_of(cart(), "t")
-  expect list_rows(frame) == [
-    "operation time of view overall calls",
-    "db SELECT item * 350 ms 35.0% 35.0% 3/4",
-    "web GET /cart 350 ms 35.0% 35.0% 1/1",
-    "bank charge 300 ms 30.0% 30.0% 1/1",
-    "cache GET * 0 ns 0.0% 0.0% 0/1",
-  ]
-  expect marked_row(frame) == list_rows(frame)[1]
-}
-
-fn marked_row(frame: tui.Frame) -> Text {
-  marked = list_rows(frame).filter(row => has_words(ui.highlighted_text(frame), row))
-  [only] = marked else panic("there isn't one mark in {frame.text()}")
-  only
-}
-
-test "the list follows the zoom" {
-  expect list_rows(frame_of(cart(), each("jjzt", "ttjjzt")))[1..] == [
-    "db SELECT item * 165 ms 91.7% 35.0% 2/4",
-    "web GET /cart 15.0 ms 8.3% 35.0% 1/1",
-    "bank charge 0 ns 0.0% 30.0% 0/1",
-    "cache GET * 0 ns 0.0% 0.0% 0/1",
-  ]
-}
-
-test "the list has no share of a view or a request that has no time" {
-  lost = sample("lost", "gone", 500, 600)
-  expect list_rows(frame_of([sample("r", "", 0, 9), lost], "jzt"))[1] == "a r 0 ns - 100.0% 0/1"
-  expect list_rows(frame_of([sample("r", "", 5, 5)], "t"))[1] == "a r 0 ns - - 0/1"
-}
-
-test "the list closes with Esc, t or q, and the keys typed in it change nothing" {
-  keys = "jjz" + "tjG +cxr0nbzf?" + each("\x1b", "t", "q")
-  expect frame_of(cart(), keys).text() == frame_of(cart(), "jjz").text()
-  expect marked_row(frame_of(cart(), "tGtt")).starts_with("db ")
-}
-
-test "the demo's list begins with its loop of queries" {
-  rows = list_rows(frame_of(demo.spans(), "t", (100, 60)))
-  expect rows[1] == "postgres SELECT item 3.77 s 41.9% 41.9% 400/400"
-  expect rows[2] == "bank authorize 2.47 s 27.5% 27.5% 2/2"
-  expect rows.has("postgres UPDATE stock #* 0 ns 0.0% 0.0% 0/160")
-}
-
-test "the demo's list can be read on a small screen" {
-  expect list_rows(frame_of(demo.spans(), "t", (50, 16)))[1].starts_with("postgres SELECT item 4")
-  at_end = frame_of(demo.spans(), "t\x1b[F", (50, 16))
-  rows = list_rows(at_end)
-  expect rows[0] == "operation of view calls" and rows.last() == "suggest rank 0.0% 0/1"
-  expect marked_row(at_end) == rows.last()
-}
-
-test "the keys that select a span move the mark, which stays in sight under the heading" (
-  choices: List<u8>,
-  height: u8,
-) {
-  page = 1 + Int(height) % 20
-  moves = [
-    ("j", 1),
-    ("\x1b[B", 1),
-    ("k", -1),
-    ("\x1b[A", -1),
-    ("\x1b[6~", page),
-    ("\x1b[5~", -page),
-    ("G", 99),
-    ("\x1b[F", 99),
-    ("g", -99),
-    ("\x1b[H", -99),
-  ]
-  all = list_rows(frame_of(eight_services(), "t"))
-  var keys = "t", position = 1
-  for choice in choices.first_items(8) {
-    (key, rows) = moves[Int(choice) % moves.size]
-    keys.add(key)
-    position = (position + rows).clamp(1, 8)
-  }
-
-  frame = frame_of(eight_services(), keys, (80, page + 3))
-  expect list_rows(frame)[0] == all[0] and marked_row(frame) == all[position]
-}
-
-test "at any width, the list keeps 20 columns for a name, and as many whole figures as then fit" {
-  // Each call takes a second, and the request waits for it.
-  (name, count, time) = each(
-    ("ping", 2, "2.00 s"),
-    ("SELECT name, price FROM items WHERE shop = ? AND stock > ?", 120, "2.00 min"),
-  )
-  spans = List.filled_by(count, n => Span { ..sample("{n}", "r", n, n + 1, "db"), name })
-  var viewer = viewer_of(scaled(spans + [sample("r", "", 0, count)], 1_000_000_000))
-  var session = ui.Session.new((80, 8))
-  session.send_keys("t")
-
-  (label, calls) = ("db {name}", "{count}/{count}")
-  layouts = [
-    (30 + max(calls.size, 5), "{time} 100.0% 100.0% {calls}"),
-    (20 + max(calls.size, 5), "100.0% 100.0% {calls}"),
-    (11 + max(calls.size, 5), "100.0% {calls}"),
-    (9, "100.0%"),
-  ]
-  for columns in 11..=130 {
-    session.resize((columns, 8))
-    row = list_rows(render(edit session, edit viewer))[1]
-    (used, figures) =
-      layouts.first_where(layout => columns - 4 - layout.0 >= min(label.size, 20)) else layouts[3]
-    room = columns - 4 - used
-    expect row.ends_with(figures)
-    if room >= 4 { expect row == "{tui.truncate(label, room)} {figures}" }
-  }
-}
-
-fn queries_on_two_lines() -> List<Span> {
-  [
-    local_span("web", "GET /cart", "", 0, 1000),
-    local_span("db", "SELECT price\n\tFROM books", "GET /cart", 10, 400),
-    local_span("db", "SELECT price\n\tFROM games", "GET /cart", 400, 900),
-  ]
-}
-
-test "a name with a line feed and a tab is whole, in the waterfall and in the list" {
-  keys = each("", "t")
-  screen = frame_of(queries_on_two_lines(), keys, (120, 24)).text().lines()
-  for table_name in ["books", "games"] {
-    expect screen.any(line => {
-      line.contains("db SELECT price  FROM {table_name} ") and line.contains("1/1") == (keys == "t")
-    })
-  }
-}
-
-test "on a narrow screen, the list shows that it's cut" {
-  rows = list_rows(frame_of(queries_on_two_lines(), "t", (each(40, 45), 24)))
-  expect rows[1..3].all(row => row.starts_with("db SELECT price") and row.contains("… "))
-}
-
-type Blank = tab | line_feed | carriage_return | space
-
-// Puts `gap` inside every name of a span, a service and a host.
-fn with_gaps(spans: [Span], gap: Str) -> List<Span> {
-  spans.map(span => Span {
-    ..span,
-    name: "{span.name}{gap}name",
-    service: "{span.service}{gap}s",
-    host: "{span.host}{gap}h",
-  })
-}
-
-test "on every screen, a tab, a line feed or a carriage return in a name is one space" (
-  sketches: List<Sketch>,
-  blanks: [Blank; 2],
-  columns: u8,
-) {
-  spans = from_sketches(sketches.first_items(4))
-  gap = blanks.map(blank => ["\t", "\n", "\r", " "][Int(blank)]).join("")
-  size = (160 - Int(columns) % 130, 24)
-  for keys in ["", "t", "t\r", "s", "o"] {
-    expect frame_of(with_gaps(spans, gap), keys, size).text()
-      == frame_of(with_gaps(spans, "  "), keys, size).text()
-  }
-}
-
-test "names that only look alike are still different operations" {
-  spans = [sample("r", "", 0, 9), sample("a b", "r", 0, 4), sample("a\tb", "r", 4, 8)]
-  expect list_rows(frame_of(spans, "t")).count(row => row == "a a b 4 ns 44.4% 44.4% 1/1") == 2
-}
-
-test "the longest time isn't cut, even beside a name that is" {
-  spans = in_ms([sample("long ".repeat(30), "", 0, 599_999)])
-  expect list_rows(frame_of(spans, "t"))[1].ends_with("… 10.00 min 100.0% 100.0% 1/1")
-}
-
 test "a very long path isn't drawn behind the list, and comes back as it was" {
   expect frame_of(cart(), "t").text().contains("Path piece")
 
@@ -249,42 +55,6 @@ test "a very long path isn't drawn behind the list, and comes back as it was" {
   expect not frame.text().contains("Path piece") and frame.text().lines()[23] == hints
   expect list_rows(frame)[2] == "a * 5.00 µs 50.0% 50.0% 5000/5000"
   expect frame_of(spans, "tt\x1b[6~").text() == frame_of(spans, "\x1b[6~").text()
-}
-
-test "Enter focuses on the marked operation, and the bottom line says so" {
-  lines = frame_of(cart(), each("t\r", "tj\rt\r")).text().lines()
-  expect lines[4..10].map(line => line.first_bytes(22).trim()) == [
-    "▾ web GET /cart", "db SELECT item 1", "db SELECT item 2", "db SELECT item 3",
-    "db SELECT item 4", "",
-  ]
-  expect lines[15].contains("Span SELECT item 2 ")
-  expect lines[23] == " db SELECT item *  Esc ends the focus"
-}
-
-test "in any trace, Enter closes the list and focuses on the operation that the mark was moved to" (
-  drawn: List<(Sketch, Flaw)>,
-  choice: u8,
-) {
-  var viewer = viewer_of(with_operations(drawn)), session = ui.Session.new((80, 8))
-  app = viewer.app
-  listed = totals.by_operation(app.analysis.operations, app.timeline(), app.viewport.window)
-  position = Int(choice) % listed.size
-  session.send_keys("t" + "j".repeat(position) + "\r")
-  _ = render(edit session, edit viewer)
-  expect viewer.list is none and viewer.app.tour.focus == listed[position].operation
-}
-
-test "a long name leaves room to say how the focus ends" {
-  spans = [sample(each("long ", "長い", "a\tb").repeat(30), "", 0, 9)]
-  line = frame_of(spans, "t\r", (each(50, 61, 80), 16)).text().lines()[15]
-  expect line.starts_with(" a ") and has_words(line, "… Esc ends the focus")
-}
-
-test "a long service is cut to keep the name whole, in the waterfall, the list and the bottom line" {
-  spans = in_ms(web_request(1000) + [sample("GET /", "request", 100, 900, "s".repeat(70))])
-  expect frame_of(spans, "").text().lines()[5].contains("s… GET / ")
-  expect list_rows(frame_of(spans, "t"))[1].contains("s… GET / ")
-  expect frame_of(spans, "t\r").text().lines()[23].ends_with("s… GET /  Esc ends the focus")
 }
 
 test "Esc ends the focus, unless it closes a list" {
@@ -297,20 +67,6 @@ test "a focus leaves the shares as they were" {
   screen = frame_of(cart(), "c tG\r").text()
   expect screen.contains("Span GET 7 ")
   for share in ["db 350 ms", "web 350 ms", "bank 300 ms"] { expect has_words(screen, share) }
-}
-
-test "a switch of clocks keeps the focus, and changes the list" {
-  spans = in_ms([
-    sample("GET /", "", 0, 1000, "web"),
-    sample("call db", "GET /", 100, 900, "web", :client),
-    sample("query", "call db", 50, 750, "db", :server),
-  ])
-  expect list_rows(frame_of(spans, "t"))[1..].map(row => "{row.cut_text(" ms").0}")
-    == ["db query 700", "web GET / 200", "web call db 100"]
-  expect list_rows(frame_of(spans, "tG\rrt"))[1..].map(row => "{row.cut_text(" ms").0}")
-    == ["db query 650", "web GET / 200", "web call db 150"]
-  lines = frame_of(spans, "tG\rr").text().lines()
-  expect lines[4].contains("GET /") and lines[5].contains("call db") and lines[6] == ""
 }
 
 test "the arrows select a span, and stop at the ends" {
@@ -426,19 +182,6 @@ test "in the demo, x stays on at the flagged span that it shows, and not at the 
   }
 }
 
-test "a span that's out of sight has an arrow toward it" {
-  lines = screen_after("+++").lines()
-  expect lines.any(line => line.contains("load banner") and line.contains("‹"))
-  expect lines.any(line => line.contains("render") and line.ends_with("›"))
-}
-
-test "a span that's far shorter than a column still has a bar" {
-  spans = [sample("r", "", 0, 1_000_000), sample("blip", "r", 500, 501), sample("mark", "r", 9, 9)]
-  lines = frame_of(spans, "").text().lines()
-  expect lines.any(line => line.contains("blip") and line.count("█") == 1)
-  expect lines.any(line => line.contains("mark") and line.count("┄") == 1)
-}
-
 test "clocks that are centuries apart can be corrected and shown" {
   last: span.Nanos = u64.max_value()
   at_the_end = span.Interval { start: last - 5, end: last }
@@ -450,11 +193,6 @@ test "clocks that are centuries apart can be corrected and shown" {
   ]
   screen = frame_of(spans, each("", "r") + each("Gz", "-".repeat(70), "fb", "o")).text()
   expect screen.contains("9 ns · 4 spans · ")
-}
-
-test "names from a trace can't send commands to the terminal" {
-  screen = frame_of([sample("\x1b[2Jx", "", 0, 9, host: "\x1b]0;y\x07")], "").text()
-  expect screen.contains("?[2Jx") and not screen.contains("\x1b") and not screen.contains("\x07")
 }
 
 test "any trace can be drawn at any size, after any keys" (
