@@ -1,8 +1,6 @@
-import ./demo
-import ./samples { Sketch, cart, from_sketches, in_ms, page, sample, web_request }
-import ./screens {
-  frame_of, has_words, list_rows, login, render, screen_after, viewer_of, words_between,
-}
+// The layout and the keys. What each part of the screen draws is tested beside its own module.
+import ./samples { Sketch, cart, from_sketches, in_ms, sample, web_request }
+import ./screens { frame_of, has_words, list_rows, login, render, screen_after, viewer_of }
 import ./span { Span }
 
 fn selection_after(keys: Str) -> Text {
@@ -81,18 +79,6 @@ test "the keys move along the path, and select what was being waited for" {
   expect screen_after("bb").contains("Path piece 8/9: 240 ms")
 }
 
-test "b goes on after the cursor has left its piece and come back, unless the view moved" {
-  spans = in_ms(
-    web_request(1000) + [
-      sample("load", "request", 0, 500, "web"),
-      sample("query", "request", 500, 800, "web"),
-      sample("render", "request", 820, 1000, "web"),
-    ]
-  )
-  (keys, id) = each(("bb", "query"), ("bbnb", "load"), ("bbnpb", "render"), ("bbnnppb", "load"))
-  expect frame_of(spans, keys).text().contains("Span {id} ")
-}
-
 test "the keys zoom" {
   expect screen_after(each("", "+-", "b0")).contains("showing 900 ms")
   expect screen_after(each("+", "=")).contains("At 450 ms, showing 450 ms")
@@ -105,81 +91,6 @@ test "the keys fold, filter and go to flags" {
   expect screen_after("").contains("load banner") and not screen_after("c").contains("load banner")
   expect selection_after(each("f", "F", "rfff")).contains("record login")
   expect selection_after("rf").contains("verify password")
-}
-
-// Returns the words of each span's label, on a screen that has room for 43 of them.
-fn labels_after(spans: [Span], keys: Str) -> List<Text> {
-  lines = frame_of(spans, keys, (120, 60)).text().lines()[4..47].filter(line => not line.is_blank())
-  lines.map(line => words_between(line, 0, 54))
-}
-
-fn top_line_after(spans: [Span], keys: Str) -> Text { frame_of(spans, keys).text().lines()[0] }
-
-test "x leaves the long spans at any zoom, and another x brings back the rest" {
-  keys = each("x", "xjz")
-  expect labels_after(page(), keys) == [
-    "▾ web GET /page 1.00 s",
-    "db SELECT user 10.0 ms",
-    "▾ web render 400 ms",
-    "✗ cache SET key 2.00 ms",
-    "▾ web publish 4.00 ms",
-    "mailer send 80.0 ms",
-  ]
-  expect top_line_after(page(), keys)
-    .contains("8 spans · 0 flagged · 0 clocks corrected · long only")
-  expect labels_after(page(), keys + "x").size == 8
-  expect not top_line_after(page(), keys + "x").contains("long only")
-  expect frame_of(page(), keys).text().lines()[23] == hints
-}
-
-test "x selects the ancestor of a span that it hides, with the same cursor and zoom" {
-  before = frame_of(page(), "jjjj").text()
-  after = frame_of(page(), "jjjj" + each("x", "xx")).text()
-  expect before.contains("Span escape ") and after.contains("Span render ")
-  expect after.lines()[1..4] == before.lines()[1..4]
-}
-
-test "x changes no share and no total" {
-  screen = frame_of(page(), "x").text()
-  for share in ["web 979 ms", "cache 11.0 ms", "db 10.0 ms"] { expect has_words(screen, share) }
-  listed = list_rows(frame_of(page(), "xt"))
-  expect listed.has("cache GET key 9.00 ms 0.9% 0.9% 1/1")
-  expect listed == list_rows(frame_of(page(), "t"))
-}
-
-test "the piece of a span that x hides is still visited, and selects its ancestor" {
-  expect frame_of(page(), "").text().contains("At 500 ms")
-  screen = frame_of(page(), "xp").text()
-  expect screen.contains("Path piece 7/13: 5.00 ms") and screen.contains("Span render ")
-  expect labels_after(page(), "xp").size == 6
-}
-
-test "c or a fold hides more than x, and stays when x is turned off" {
-  expect top_line_after(page(), each("xc", "cx")).contains("path only · long only")
-  keys = each("xc", "xGk ")
-  rows = labels_after(page(), keys)
-  expect rows.size == 5 and rows[4].contains("publish")
-  rows_without_x = labels_after(page(), keys + "x")
-  expect rows_without_x.size == 7 and rows_without_x[6].contains("publish")
-}
-
-test "x leaves 32 of the demo's rows, with either clocks" {
-  // As recorded, the database's clock is wrong, so its query is flagged.
-  (keys, flag) = each(("x", ""), ("xr", "! "))
-  rows = labels_after(demo.spans(), keys)
-  expect rows.size == 32 and rows.any(row => row.ends_with("publish order 4.00 ms"))
-  expect rows.filter(row => row.contains("SELECT item")) == ["{flag}postgres SELECT item 1.35 s"]
-}
-
-test "in the demo, x stays on at the flagged span that it shows, and not at the one it hides" {
-  var viewer = viewer_of(demo.spans()), session = ui.Session.new((80, 24))
-  for (keys, name, rows) in [("xF", "SMTP send", 32), ("\x1b[Hf", "UPDATE stock #160", 3233)] {
-    session.send_keys(keys)
-    screen = render(edit session, edit viewer).text()
-    app = viewer.app
-    expect app.timeline().spans[app.selected_span()].name == name and app.rows.size == rows
-    expect screen.contains("long only") == (rows == 32)
-  }
 }
 
 test "clocks that are centuries apart can be corrected and shown" {
