@@ -157,7 +157,7 @@ test "no correction makes a child start early, leaves more out of order or moves
   }
 }
 
-test "the final check accepts just the shifts that are allowed" (
+test "does_no_harm accepts just the shifts that a plain count allows" (
   exchanges: List<Exchange>,
   moves: [Offset; 4],
 ) {

@@ -124,7 +124,7 @@ test "a span with a negative duration is kept, with no length" {
   expect backward.has_bad_end and backward.time.length() == 0 and backward.host == "web"
 }
 
-test "so is one whose negative duration was written as an unsigned number" {
+test "a span whose negative duration was written as an unsigned number is kept, with no length" {
   backward = read_one(`"processID":"p1","startTime":5,"duration":18446744073709551612`)
   expect backward.has_bad_end and backward.time.length() == 0
 }

@@ -40,23 +40,23 @@ test "the terminal is put back after SIGTERM" {
   expect Terminal.mode is :normal and Signals.exit_signal == :term
 }
 
-test "it says so if there's no terminal" {
+test "a run with no terminal is refused, with the reason" {
   Terminal.attached = false
   expect main() == 1 and Log.lines.any(line => line.contains("can't use the terminal"))
 }
 
-test "it says so if the file is missing" {
+test "a missing file is refused, with the reason" {
   Env.arguments = ["other.json"]
   expect main() == 1 and Log.lines.any(line => line.contains("no such file"))
 }
 
-test "it says what's wrong with a file, without taking over the screen" {
+test "a damaged file is refused with what's wrong, without taking over the screen" {
   Fs.files["trace.json"] = copy `{"resourceSpans":[{"scopeSpans":[{"spans":[{}]}]}]}`.bytes
   expect main() == 1 and Stdout.out.is_empty()
   expect Log.lines.any(line => line.contains("spans[0].startTimeUnixNano"))
 }
 
-test "it names the line and the list of a batch that it can't read" {
+test "a batch that can't be read is refused by its line and its list" {
   lines = `{"resourceSpans":[]}` + "\n" + `{"resourceSpans":[{"scope_spans":[{}]}]}`
   Fs.files["trace.json"] = copy lines.bytes
   expect main() == 1
@@ -69,7 +69,7 @@ test "a file whose first line is damaged is refused with where its JSON goes wro
   expect main() == 1 and Log.lines.any(line => line.contains("syntax error at line 3, column 1"))
 }
 
-test "it says so if the file doesn't have the trace that was asked for" {
+test "a file without the trace that was asked for is refused, with the reason" {
   Env.arguments = ["trace.json", "--trace", "1234"]
   expect main() == 1 and Log.lines.any(line => line.contains("no trace with that id"))
 }
@@ -81,7 +81,7 @@ test "the demo needs no file" {
   expect main() == 0 and Stdout.out.contains("/checkout")
 }
 
-test "it needs either a file or the demo" {
+test "the command line needs either a file or the demo" {
   Env.arguments = each([], ["trace.json", "--demo"], ["--demo", "--trace", "1"])
   expect main() == 2 and Stdout.out.is_empty()
 }

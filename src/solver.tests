@@ -75,7 +75,7 @@ test "the shifts are those of a plain solver" (given: List<(Host, Host, Gap)>) {
 }
 
 // The limits mostly join hosts that are near one another, so that a move drags long chains along.
-test "so are those of a dozen hosts" (seed: u64) {
+test "the shifts of a dozen hosts are those of a plain solver" (seed: u64) {
   var rng = random.new(seed), limits = List<Limit>()
   for _ in 0..36 {
     leader = rng.below(12)
@@ -85,7 +85,9 @@ test "so are those of a dozen hosts" (seed: u64) {
   expect solve(12, limits) == plain_solve(12, limits)
 }
 
-test "and those of limits that are many enough to be prepared for" (seed: u64) {
+test "limits that are many enough to be prepared for give the shifts of a plain solver" (
+  seed: u64,
+) {
   var rng = random.new(seed)
   limits = List.filled_by(120, _ => limit(rng.below(4), rng.below(4), rng.between(-40, 60)))
   expect solve(4, limits) == plain_solve(4, limits)

@@ -129,7 +129,7 @@ test "instances that are named by numbers have clocks of their own" {
     == "moves [api/1 990], flags 0, shares [api 660, web 340]"
 }
 
-test "so do Jaeger's processes whose addresses are numbers" {
+test "Jaeger's processes whose addresses are numbers have clocks of their own" {
   contents = as_jaeger(two_instances())
     .replace(`"hostname","value":"first"`, `"ip","value":167772161`)
     .replace(`"hostname","value":"second"`, `"ip","value":167772162`)
