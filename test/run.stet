@@ -88,58 +88,12 @@ const internal_kind = 1
 const server_kind = 2
 const client_kind = 3
 
-// Each host's clock is a second behind the one before.
-fn span_line(number: Int, parent: Int, host: Int, start_ms: Int, end_ms: Int) -> Text {
-  (start, end) = ((start_ms - host * 1000) * ms, (end_ms - host * 1000) * ms)
-  line_of(number, parent, "h{host}", internal_kind, start, end)
-}
+// Writes a trace by its true times. `errors` says how far ahead each wrong clock is.
+type Writer { errors: Map<Text, Int>, lines: Text = "", count: Int = 0 }
 
-// The request makes all of the calls itself, one after another, to a thousand hosts.
-fn wide_trace() -> Text {
-  var lines = span_line(1, 0, 0, 0, large_count)
-  for number in 2..=large_count {
-    lines.add(span_line(number, 1, number % 1000, number - 1, number))
-  }
-
-  lines
-}
-
-// Each span is the child of the one before.
-fn deep_trace() -> Text {
-  var lines = ""
-  for number in 1..=large_count {
-    lines.add(
-      span_line(number, number - 1, (number - 1) % 50, number, 2 * large_count + 1 - number)
-    )
-  }
-
-  lines
-}
-
-// All on one host. A third of the children are a loop at the request's end. At each of its calls,
-// another third count as finished but end further away, and the rest are far from finished.
-fn overlapping_trace() -> Text {
-  end = 30 * large_count
-  var lines = span_line(1, 0, 0, 0, end)
-  for number in 1..=large_count {
-    (from, to) = match number % 3 {
-      0 => (end - number, end - number + 2)
-      1 => (number, end + number)
-      else => (end - 2 * large_count, end + large_count + number)
-    }
-
-    lines.add(span_line(number + 1, 1, 0, from, to))
-  }
-
-  lines
-}
-
-// Writes calls between hosts, one of whose clocks is wrong.
-type Writer { wrong_host: Text, error: Int, lines: Text = "", count: Int = 0 }
-
-// Returns the span's number.
+// Returns the span's number. They count from 1, and a parent of 0 is none.
 fn Writer.span(edit self, parent: Int, host: Str, kind: Int, start: Int, end: Int) -> Int {
-  error = if host == @wrong_host { @error } else { 0 }
+  error = @errors.get(host) else 0
   @count += 1
   @lines.add(line_of(@count, parent, host, kind, start + error, end + error))
   @count
@@ -149,6 +103,52 @@ fn Writer.span(edit self, parent: Int, host: Str, kind: Int, start: Int, end: In
 fn Writer.call(edit self, parent: Int, client: (Str, Int, Int), server: (Str, Int, Int)) -> Int {
   call = @span(parent, client.0, client_kind, client.1, client.2)
   @span(call, server.0, server_kind, server.1, server.2)
+}
+
+// The hosts are h0, h1 and so on, and each one's clock is a second behind the one before.
+fn staggered_clocks(hosts: Size) -> Map<Text, Int> {
+  Map.of_pairs(List.filled_by(hosts, host => ("h{host}", -host * 1000 * ms)))
+}
+
+// The request makes all of the calls itself, one after another, to a thousand hosts.
+fn wide_trace() -> Text {
+  var writer = Writer { errors: staggered_clocks(1000) }
+  request = writer.span(0, "h0", internal_kind, 0, large_count * ms)
+  for number in 2..=large_count {
+    _ = writer.span(request, "h{number % 1000}", internal_kind, (number - 1) * ms, number * ms)
+  }
+
+  writer.lines
+}
+
+// Each span is the child of the one before.
+fn deep_trace() -> Text {
+  var writer = Writer { errors: staggered_clocks(50) }, parent = 0
+  for number in 1..=large_count {
+    (start, end) = (number * ms, (2 * large_count + 1 - number) * ms)
+    parent = writer.span(parent, "h{(number - 1) % 50}", internal_kind, start, end)
+  }
+
+  writer.lines
+}
+
+// All on one host. A third of the children are a loop at the request's end. At each of its calls,
+// another third count as finished but end further away, and the rest are far from finished.
+fn overlapping_trace() -> Text {
+  end = 30 * large_count
+  var writer = Writer { errors: Map() }
+  request = writer.span(0, "h0", internal_kind, 0, end * ms)
+  for number in 1..=large_count {
+    (from, to) = match number % 3 {
+      0 => (end - number, end - number + 2)
+      1 => (number, end + number)
+      else => (end - 2 * large_count, end + large_count + number)
+    }
+
+    _ = writer.span(request, "h0", internal_kind, from * ms, to * ms)
+  }
+
+  writer.lines
 }
 
 // How web reaches a gateway, which passes each call to one of 4,900 hosts in turn.
@@ -163,7 +163,8 @@ table Route    | calls: Int | flagged: Int {
 }
 
 fn gateway_trace(route: Route, wrong_host: Str, error_ms: Int) -> Text {
-  var writer = Writer { wrong_host, error: error_ms * ms }, rng = random.new(8)
+  var writer = Writer { errors: Map() }, rng = random.new(8)
+  writer.errors[wrong_host] = error_ms * ms
   request = writer.span(0, "web", server_kind, 0, 250_000 * ms)
   for number in 0..route.calls {
     (at, api) = (number * 10 * ms, "api-{number % 4900}")
