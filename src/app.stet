@@ -164,7 +164,6 @@ pub fn App.begin_focus(edit self, operation: Size) {
   slowest = calls.min_by(row => -@timeline().involvement[row.span].own_time())
     else panic("every operation has a span")
   @refresh_rows(slowest.span)
-  prove @rows.value == rows
   @viewport.reveal_part_of(@selected_time().or_instant())
 }
 

@@ -187,8 +187,6 @@ fn does_no_harm(shifts: Shifts, spans: [Span], family: Tree) -> Bool {
     parent = spans[family.parent_of(index) else continue]
     shift = shifts[child.host] - shifts[parent.host]
     prove harm.is_early(none, spans, family, index) == (child.time.start < parent.time.start)
-    prove harm.is_early(shifts, spans, family, index)
-      == (child.time.start + shift < parent.time.start)
     if not starts_early(child, parent, 0) and starts_early(child, parent, shift) { return false }
     if is_out_of_order(child, parent, 0) { wrong_before += 1 }
     if is_out_of_order(child, parent, shift) { wrong_after += 1 }

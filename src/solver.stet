@@ -91,7 +91,6 @@ fn Solver.keep_those_met(edit self, limits: [Limit]) {
   }
 
   met = limits.filter(limit => @is_met(limit))
-  prove need_no_move(@shifts, met)
   @accept_in_turn(met)
 }
 

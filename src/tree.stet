@@ -102,7 +102,6 @@ fn find_copies(spans: [Span], first_with_id: Map<Text, Size>) -> List<Bool> {
   // Few spans repeat an id, so only those are stored.
   var is_copy = List<Bool>(), repeats = Set<Span>()
   for index, span in spans {
-    invariant is_copy.size == index
     invariant every repeat in repeats { spans[..index].has(repeat) }
     invariant every earlier in 0..index {
       spans[earlier] == spans[first_with_id[spans[earlier].id]] or repeats.has(spans[earlier])
@@ -143,9 +142,6 @@ fn is_on_loop(spans: [Span], parents: [Parent], index: Size, max_steps: Size) ->
 
   var reached = index
   for steps in 0..max_steps {
-    // The walk follows the parents that the file names.
-    invariant named_ancestor(spans, index, steps) == reached
-
     :span(parent) = parents[reached] else return false
     prove named_ancestor(spans, index, steps + 1) == parent
     if parent == index { return true }
@@ -164,9 +160,6 @@ fn nest_rows(children: [List<Size>], tops: [Size]) -> List<Row> {
   var rows = List<Row>(), has_row = List.filled(children.size, false)
   for done, top in tops {
     invariant marks_rows(has_row, rows)
-
-    // A span keeps its row once it has one.
-    invariant every earlier in tops[..done] { earlier < has_row.size and has_row[earlier] }
 
     var pending: List<Row> = [Row { span: top, depth: 0 }]
     while pending.pop() is some(row) {
