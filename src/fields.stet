@@ -11,8 +11,8 @@ pub fn items_if_any(list: Node) -> json.Items {
 
 // Returns the name that an attribute or a tag gives to a host or a service. That's its text unless
 // it's empty, or else the first whole number in `numbers`, which are the places where one could be.
-pub fn name_from(text: Str?, numbers: [Node]) -> Text? {
-  if text is some(name) and not name.is_empty() { return name }
+pub fn name_from(take text: Text?, numbers: [Node]) -> Text? {
+  if not (text else "").is_empty() { return text }
   for node in numbers {
     if whole_number(node) is some(digits) { return digits }
   }

@@ -62,10 +62,10 @@ fn read_names(list: Node) -> Map<Text, Text> {
   for attribute in items_if_any(list) {
     (key, value) = (attribute.at("key"), attribute.at("value"))
     text = value.at("stringValue").opt_text()
-    name = fields.name_from(text, [value.at("intValue"), value.at("doubleValue")]) else continue
 
     // A number without a key is passed over, though a text without one is refused.
-    if key.as_text() is none and name != text { continue }
+    if (text else "").is_empty() and key.as_text() is none { continue }
+    name = fields.name_from(text, [value.at("intValue"), value.at("doubleValue")]) else continue
     names[key.text()] = name
   }
 
