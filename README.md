@@ -56,55 +56,7 @@ In the demo, press `x` to hide the short spans, `b` a few times to see what took
 
 In a bar, `█` is the span's own work on the critical path, `━` is waiting for a child that's on it, and `┄` is work that wasn't being waited for. `!` marks a flagged span and `✗` a failed one. The second line is the whole request, with the part that's in view raised.
 
-## Short spans
-
-A span is short if it lasts less than 1% of the request, whatever the zoom or the clocks. `x` hides the short spans, and the top line then says `long only`. A short span keeps its row if it failed, or if it has a descendant that failed or isn't short, even one that's hidden for another reason. Space and `c` hide more rows as usual.
-
-No figure changes, and the keys that move along the path visit the same pieces. In place of a hidden span, its nearest ancestor that's shown is selected. `x` stays on until you press it again, go to a flagged span that it hides, or focus on an operation that has a span that it hides.
-
-## Operations
-
-Spans are one operation if they have the same service and the same name, once each id in the name is replaced by `*`. An id is a UUID, a word of digits alone, or a word of 16 or more hexadecimal digits, in either case. A word is a whole run of ASCII letters and digits. So `GET /users/17` is `GET /users/*` and `shard_07` is `shard_*`, but `item7` stays as it is.
-
-The limit is that a number isn't always an id: `HTTP 200` and `HTTP 500` are counted together.
-
-`t` lists every operation, the largest `time` first. That's its spans' own time on the part of the path that's in view. `calls`, such as `3/4`, is how many of its spans have some of that time, out of all that the trace has, not counting exact copies. A narrow list leaves out `time`, then `overall`, then `calls`.
-
-Enter focuses on the marked operation. The waterfall then shows only the request, that operation's spans and their ancestors, with the span that has the most own time on the path selected. `n`, `p`, `b` and `B` visit only its pieces of the path. Esc ends the focus, and so does going to a flagged span that it hides.
-
-## Which child was waited for
-
-The path is found by going backward from a moment, which is a span's end or the start of the child that came next. The child that was waited for is the one whose end is nearest to that moment, before or after it. A tie goes to the earlier end, and then to the longer child.
-
-Only children that started before that moment and count as finished can be chosen. A child counts as finished if at most a tenth of it is left, or if what's left is at most 1 ms and at most half of it. It's blamed only up to that moment. The exception is a client call or a failed span, which waits at its own end for its last child to finish, even one that outlives it, as after a timeout.
-
-The limit is that times alone can't tell a span that closed late from background work. Background work that happens to end nearest to such a moment is blamed, and a child that was waited for gets nothing if it closed later than the rule allows.
-
-## Which calls are believed
-
-A span is out of order if it starts before its parent, or if it's a server span that ends after a parent that it answers. It answers a client call on any host. It also answers any other parent on a different host, such as a proxy's own span, unless that's a producer. It never answers a parent that failed or has a bad end, or one that it only follows from. So a call that nobody waited for, and that has no client span, can be mistaken for a wrong clock.
-
-Between two hosts, the shift that most of their calls agree on wins, unless it would make a child start before its parent or leave more spans out of order. Exact copies of spans, as an exporter writes when it retries, are shown and flagged but count for nothing.
-
-Where calls among three or more hosts conflict, the larger group of calls wins, and in a tie the one that's in order. A group is the calls between two hosts that their vote leaves in order, or those that it puts right, or those that it overrules. Calls that stay out of order by their own vote come last.
-
-The limit is that groups are weighed one against one, so the result isn't always the fewest flags, and one group can overrule several smaller ones. If that would leave more spans out of order than there were, then throughout the trace no call that was in order is overruled, even by its own two hosts' majority.
-
-## Which clock moves
-
-The request's host is never moved. The others move in turn, each as little as it can. Those with a span that the request could wait for go first, in the order of those spans' recorded rows. That's a descendant of the request with no consumer or follows-from span on the way down, counting itself. The other hosts follow, in the order of their first recorded rows.
-
-The limit is that a clock that only background work or a failed call reaches can still be mistaken for the right one.
-
-## Answers that close late
-
-A server span that's longer than the client call that it answers is flagged at any shift. If it's on another host, and the correction would leave it starting at or after that call's end, the clocks move until the two start together, or as nearly as the other calls allow. It overrules no other call, and if they leave it no room to start during its own, it moves nothing. An answer that such a move would leave behind is treated the same way.
-
-Where these answers conflict, any that already start during their calls stay so, and the rest go in the order of their recorded rows. In that order each gets room to start during its call, and then in that order each gets as near to its call's start as it can.
-
-The limit is that they aren't counted, so one answer with a bad timestamp can move a correct clock, and shut out many later ones. A later one may also be left starting in its call's last nanosecond.
-
-[NOTES.md](NOTES.md) has the other rules for moving a clock, and for what counts as waiting.
+[NOTES.md](NOTES.md) has the exact rules for the path, the clocks, short spans and operations.
 
 ## What's proved
 
