@@ -59,7 +59,7 @@ None.
 
 **Files and damaged traces**
 - A file is read line by line if its first line that isn't blank is JSON by itself, and more follow. Blank lines and a collector's lines of metrics or logs are passed over, and the first line of anything else that can't be read is refused by its number.
-- Any other file is read as one document. So if the first line is damaged, the refusal gives the line and column where the JSON stops making sense, which may be in a later line that's sound.
+- Any other file is read as one document. So if its first line is cut short or otherwise isn't JSON, the refusal gives the line and column where the JSON stops making sense, which may be in a later line that's sound.
 - A resource's spans are those under `scopeSpans`, and then those under its older name, `instrumentationLibrarySpans`. If it has none, but has some other list that isn't empty, the file is refused with where and why.
 - Hexadecimal ids are the same in either case, in a file and after `--trace`, and are shown in lower case.
 - A loop of parents is cut at its longest span, which is flagged.

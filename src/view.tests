@@ -37,6 +37,12 @@ test "the example's whole screen" {
   ]
 }
 
+const readme: [u8] = embed "../README.md"
+
+test "README.md's picture is the screen that its example opens with" {
+  expect readme.contains("```\n" + screen_after("").trim_end() + "\n```")
+}
+
 test "both panels are shown on 18 rows, and neither on 17" {
   (rows, has_panels) = each((18, true), (17, false))
   screen = frame_of(in_ms(web_request(1000)), "", (120, rows)).text()
